@@ -1,0 +1,68 @@
+// The floor plan: where each chamber hangs, and which tubes join the pegs.
+import json { Json }
+import ./grid { Gap, Peg }
+import ./parts { Bore, Chamber }
+
+// Tubes that meet at a peg with no chamber make a bend or a junction.
+pub type Plan {
+  pub readonly chambers: Map<Chamber, Peg>,
+  pub readonly tubes: Map<Gap, Bore> = Map(),
+  pub readonly covered: Set<Chamber> = Set(),
+}
+  claim @chambers.has(:cage)
+  // No two chambers hang on one peg.
+  // allow(slow-guard): There are only nine chambers.
+  claim every a, here in @chambers {
+    every b, there in @chambers { a == b or here != there }
+  }
+
+pub Plan is Json
+
+pub fn Plan.new(cage: Peg) -> Plan {
+  var chambers = Map<Chamber, Peg>()
+  chambers[:cage] = cage
+  Plan { chambers }
+}
+
+pub fn Plan.cage(self) -> Peg { @chambers[:cage] }
+
+pub fn Plan.chamber_at(self, peg: Peg) -> Chamber? {
+  for chamber, its_peg in @chambers {
+    if its_peg == peg { return chamber }
+  }
+
+  none
+}
+
+pub fn Plan.tube_between(self, a: Peg, b: Peg) -> Bore? { @tubes.get(try Gap.between(a, b)) }
+
+pub fn Plan.tubes_at(self, peg: Peg) -> List<Bore> {
+  peg.neighbors().filter_map(other => @tube_between(peg, other))
+}
+
+// Whether there's anything at this peg for a hamster to stand in.
+pub fn Plan.has_floor(self, peg: Peg) -> Bool {
+  @chamber_at(peg) is not none or not @tubes_at(peg).is_empty()
+}
+
+// Hangs a new chamber or moves one, and returns false if the peg is taken.
+pub fn Plan.hang(edit self, chamber: Chamber, peg: Peg) -> Bool {
+  if @chamber_at(peg) is not none { return false }
+  @chambers[chamber] = peg
+  true
+}
+
+pub fn Plan.take_down(edit self, chamber: Chamber) {
+  require chamber != :cage
+
+  _ = @chambers.swap_remove(chamber)
+  @covered.swap_remove(chamber)
+}
+
+pub fn Plan.lay_tube(edit self, gap: Gap, bore: Bore) { @tubes[gap] = bore }
+
+pub fn Plan.remove_tube(edit self, gap: Gap) { _ = @tubes.swap_remove(gap) }
+
+pub fn Plan.set_covered(edit self, chamber: Chamber, is_covered: Bool) {
+  if is_covered { @covered.add(chamber) } else { @covered.swap_remove(chamber) }
+}

@@ -1,4 +1,7 @@
+import random
 import ./grid { Gap, Peg }
+import ./parts { Chamber }
+import ./plan { Plan }
 
 // The peg with a name such as "B3".
 pub fn peg(name: Str) -> Peg {
@@ -7,4 +10,23 @@ pub fn peg(name: Str) -> Peg {
 
 pub fn gap(from: Str, to: Str) -> Gap {
   Gap.between(peg(from), peg(to)) else panic("those pegs aren't neighbors")
+}
+
+// A random plan. They range from a few loose tubes to a full mesh, with any mix of the two bores.
+pub fn tangle(seed: u32) -> Plan {
+  var dice = random.new(seed)
+  var home = Plan(grid.pegs[dice.below(grid.pegs.size)])
+  for chamber in Chamber.all {
+    if home.hang(chamber, grid.pegs[dice.below(grid.pegs.size)]) {
+      home.set_covered(chamber, dice.below(5) == 0)
+    }
+  }
+
+  (tube_percent, wide_percent) = (20 + dice.below(81), dice.below(101))
+  for each in grid.gaps {
+    if dice.below(100) >= tube_percent { continue }
+    home.lay_tube(each, if dice.below(100) < wide_percent { :wide } else { :narrow })
+  }
+
+  home
 }

@@ -1,0 +1,93 @@
+// How the hamster decides which room is for what.
+import json { Json }
+import ./grid { Peg }
+import ./parts { Chamber }
+import ./plan { Plan }
+import ./routes
+import ./survey { Room }
+import ./tastes { Factor, Hamster, Role }
+
+// Beyond this many tubes, everywhere seems equally far to her.
+pub const far = 6
+
+// What earlier nights have left for her nose: which room she last used for each role, and how many
+// nights' droppings lie in each.
+pub data Traces is Json { scents: Map<Role, Chamber> = Map(), droppings: Map<Chamber, u8> = Map() }
+
+pub data Choice { bed: Chamber, pantry: Chamber, toilet: Chamber }
+
+pub fn Choice.of(self, role: Role) -> Chamber {
+  match role {
+    :bed => @bed
+    :pantry => @pantry
+    :toilet => @toilet
+  }
+}
+
+// All that a decision depends on.
+pub data Outlook { hamster: Hamster, plan: Plan, traces: Traces = Traces {} }
+
+// She picks her bedroom first, then her toilet, and then her pantry. With only two rooms, the
+// pantry is in the bedroom.
+pub fn Outlook.choose(self) -> Choice {
+  // If any route leads from the cage to another chamber, her toilet isn't her bedroom or her
+  // pantry.
+  claim every route: List<Peg> {
+    if leads_to_another_room(@plan, route) {
+      result.toilet != result.bed and result.toilet != result.pantry
+    }
+  }
+
+  rooms = survey.reachable(@plan)
+  prove every route: List<Peg> {
+    if leads_to_another_room(@plan, route) {
+      any other in rooms { other != :cage }
+    }
+  } by {
+    routes.reaches_end(@plan, routes.distances(@plan, @plan.cage()), route)
+  }
+
+  bed = @favorite(rooms, :bed, :cage) else :cage
+  toilet = @favorite(rooms.filter(room => room != bed), :toilet, bed) else bed
+  pantry = @favorite(rooms.filter(room => room != bed and room != toilet), :pantry, bed) else bed
+  Choice { bed, pantry, toilet }
+}
+
+pub spec fn leads_to_another_room(home: Plan, route: [Peg]) -> Bool {
+  routes.is_route(home, route)
+    and route[0] == home.cage()
+    and any chamber, peg in home.chambers { chamber != :cage and peg == route[route.size - 1] }
+}
+
+// A tie goes to the room that's listed first.
+fn Outlook.favorite(self, rooms: [Chamber], role: Role, bed: Chamber) -> Chamber? {
+  claim if result is some(best) { rooms.has(best) } else { rooms.is_empty() }
+
+  rooms.min_by(chamber => -@score(role, survey.room(@plan, chamber), bed))
+}
+
+pub fn Outlook.score(self, role: Role, room: Room, bed: Chamber) -> Int {
+  Factor.all.sum(factor => @points(role, factor, room, bed))
+}
+
+pub fn Outlook.points(self, role: Role, factor: Factor, room: Room, bed: Chamber) -> Int {
+  @hamster.weight(role, factor) * @amount(role, factor, room, bed)
+}
+
+// How much of a factor a room has.
+pub fn Outlook.amount(self, role: Role, factor: Factor, room: Room, bed: Chamber) -> Int {
+  match factor {
+    :darkness => room.darkness
+    :draft => room.draft
+    :traffic => room.traffic
+    :from_dish => @felt_distance(room, :cage)
+    :from_bed => @felt_distance(room, bed)
+    :scent => if @traces.scents.get(role) == room.chamber { 1 } else { 0 }
+    :droppings => Int(@traces.droppings.get(room.chamber) else 0)
+    :sand => if room.chamber == :sand { 1 } else { 0 }
+  }
+}
+
+fn Outlook.felt_distance(self, room: Room, other: Chamber) -> Int {
+  min(room.distances.get(@plan.chambers[other]) else far, far)
+}

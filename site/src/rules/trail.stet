@@ -1,0 +1,107 @@
+// The record of a night, one beat at a time. The hamster can only do anything by adding a beat, and
+// the page plays these same beats back, so the claims here cover all that she's seen to do.
+import ./grid { Peg }
+import ./plan { Plan }
+import ./stock { Place, Stock }
+import ./tastes { Hamster }
+
+pub type Cargo = seeds | bedding
+
+pub type Act =
+  | wake
+  | crawl
+  | sniff
+  | pouch(Cargo, Int)
+  | stuck(Peg)
+  | detour
+  | drop(Cargo, Int)
+  | stash(Cargo, Int)
+  | eat(Int)
+  | run
+  | relieve
+  | sleep
+
+// Where she is and where everything lies, just after an act.
+pub data Beat { at: Peg, act: Act, seeds: Stock, bedding: Stock }
+
+pub fn Beat.load(self) -> Int { @seeds.cheeks + @bedding.cheeks }
+
+pub fn Beat.stock(self, cargo: Cargo) -> edit Stock {
+  if cargo == :seeds { @seeds } else { @bedding }
+}
+
+pub type Trail {
+  pub readonly hamster: Hamster,
+  pub readonly plan: Plan,
+  pub readonly beats: List<Beat>,
+}
+  claim @beats.size > 0
+  // She only ever moves through a tube that she fits, with the load that she has.
+  claim every i in 1..@beats.size { is_fair_move(@plan, @hamster, @beats[i - 1], @beats[i]) }
+  // No seed appears or vanishes during the night.
+  claim every beat in @beats { beat.seeds.served == @beats[0].seeds.served }
+
+spec fn is_fair_move(home: Plan, hamster: Hamster, before: Beat, after: Beat) -> Bool {
+  load = before.seeds.cheeks + before.bedding.cheeks
+  fits = match home.tube_between(before.at, after.at) {
+    some(:wide) => true
+    some(:narrow) => load <= hamster.narrow_load
+    none => false
+  }
+
+  before.at == after.at or (fits and after.seeds.cheeks + after.bedding.cheeks == load)
+}
+
+pub fn Trail.new(hamster: Hamster, take home: Plan, take first: Beat) -> Trail {
+  Trail { hamster, plan: home, beats: [first] }
+}
+
+pub fn Trail.now(self) -> read Beat { @beats[@beats.size - 1] }
+
+// Returns false, and leaves her where she is, if there's no tube that she fits through.
+pub fn Trail.crawl(edit self, to: Peg) -> Bool {
+  bore = @plan.tube_between(@now().at, to) else return false
+  if bore == :narrow and @now().load() > @hamster.narrow_load { return false }
+  @beats.push(Beat { ..@now(), at: to, act: :crawl })
+  true
+}
+
+// Adds an act that moves nothing.
+pub fn Trail.note(edit self, act: Act) { @beats.push(Beat { ..@now(), act }) }
+
+// Fills her cheeks from the pile at her feet, or from the dish.
+pub fn Trail.pouch(edit self, cargo: Cargo, wanted: Int, from: Place) {
+  require @is_in_reach(from)
+
+  var next = copy @now()
+  next.act = :pouch(cargo, next.stock(cargo).move(wanted, from, :cheeks))
+  @beats.push(next)
+}
+
+// Leaves part of her load behind, where she stands.
+pub fn Trail.drop(edit self, cargo: Cargo, wanted: Int) {
+  var next = copy @now()
+  next.act = :drop(cargo, next.stock(cargo).move(wanted, :cheeks, :pile(@now().at)))
+  @beats.push(next)
+}
+
+// Empties her cheeks where she meant to.
+pub fn Trail.stash(edit self, cargo: Cargo) {
+  var next = copy @now()
+  next.act = :stash(cargo, next.stock(cargo).move_all(:cheeks, :pile(@now().at)))
+  @beats.push(next)
+}
+
+pub fn Trail.eat(edit self, wanted: Int, from: Place) {
+  require @is_in_reach(from)
+
+  var next = copy @now()
+  next.seeds.move(wanted, from, :cheeks)
+  next.act = :eat(next.seeds.cheeks)
+  next.seeds.eat_from_cheeks()
+  @beats.push(next)
+}
+
+pub fn Trail.is_in_reach(self, place: Place) -> Bool {
+  place == :pile(@now().at) or (place == :dish and @now().at == @plan.cage())
+}

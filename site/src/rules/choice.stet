@@ -25,7 +25,7 @@ pub fn Choice.of(self, role: Role) -> Chamber {
 }
 
 // All that a decision depends on.
-pub data Outlook { hamster: Hamster, plan: Plan, traces: Traces = Traces {} }
+pub data Outlook is Json { hamster: Hamster, plan: Plan, traces: Traces = Traces {} }
 
 // She picks her bedroom first, then her toilet, and then her pantry. With only two rooms, the
 // pantry is in the bedroom.

@@ -1,0 +1,149 @@
+// What the hamster does with a night. Nothing here is left to chance, so the same evening always
+// gives the same night.
+import json { Json }
+import ./choice { Choice, Outlook }
+import ./grid { Peg }
+import ./parts { Chamber }
+import ./routes
+import ./stock { Place, Stock }
+import ./survey
+import ./tastes { Role }
+import ./trail { Beat, Cargo, Trail }
+
+pub const cheekful = 6
+pub const full_nest = 6
+
+const supper = 3
+const midnight_snack = 4
+
+// She tires of carrying one thing from one place after this many trips.
+const most_trips = 4
+
+pub data Evening is Json { outlook: Outlook, seeds: Stock, bedding: Stock }
+
+pub type Night {
+  pub readonly evening: Evening,
+  pub readonly choice: Choice,
+  pub readonly trail: Trail,
+}
+
+pub fn Night.new(take evening: Evening) -> Night {
+  claim result.choice == evening.outlook.choose()
+  claim identical(result.trail.plan, evening.outlook.plan)
+  claim result.trail.hamster == evening.outlook.hamster
+  claim result.trail.now().seeds.served == evening.seeds.served
+
+  chosen = evening.outlook.choose()
+  var steps = wake(evening)
+  explore(edit steps)
+  make_bed(edit steps, chosen.bed, former_place(evening.outlook, :bed))
+  fill_pantry(edit steps, chosen.pantry, former_place(evening.outlook, :pantry))
+  wind_down(edit steps, chosen)
+  Night { evening, choice: chosen, trail: steps }
+}
+
+// Where she last had the room for a role, if it still smells of her and she can get there.
+fn former_place(outlook: Outlook, role: Role) -> Peg? {
+  chamber = try outlook.traces.scents.get(role)
+  if survey.reachable(outlook.plan).has(chamber) { outlook.plan.chambers[chamber] } else { none }
+}
+
+// If her bed has been cut off from the dish, she's lifted back into the cage.
+fn wake(evening: Evening) -> Trail {
+  outlook = evening.outlook
+  at = former_place(outlook, :bed) else outlook.plan.cage()
+  first = Beat { at, act: :wake, seeds: evening.seeds, bedding: evening.bedding }
+  Trail(outlook.hamster, outlook.plan, first)
+}
+
+// She sniffs every room, always going on to the nearest that's left.
+fn explore(edit steps: Trail) {
+  var left = survey.reachable(steps.plan).map(chamber => steps.plan.chambers[chamber])
+  loop {
+    from_here = routes.distances(steps.plan, steps.now().at)
+    nearest = left.min_by(peg => from_here[peg]) else return
+    walk(edit steps, nearest)
+    steps.note(:sniff)
+    left.retain(peg => peg != nearest)
+  }
+}
+
+// She takes what she can from her old nest, and then makes one trip to the hay rack for the rest.
+fn make_bed(edit steps: Trail, bed: Chamber, old_nest: Peg?) {
+  nest = steps.plan.chambers[bed]
+  if old_nest is some(peg) and peg != nest {
+    carry(edit steps, :bedding, cheekful, :pile(peg), nest)
+  }
+
+  carry(edit steps, :bedding, full_nest - steps.now().bedding.at(:pile(nest)), :dish, nest)
+}
+
+fn fill_pantry(edit steps: Trail, pantry: Chamber, old_hoard: Peg?) {
+  hoard = steps.plan.chambers[pantry]
+  if old_hoard is some(peg) and peg != hoard {
+    for _ in 0..most_trips { carry(edit steps, :seeds, cheekful, :pile(peg), hoard) }
+  }
+
+  walk(edit steps, steps.plan.cage())
+  steps.eat(supper, :dish)
+  for _ in 0..most_trips { carry(edit steps, :seeds, cheekful, :dish, hoard) }
+}
+
+fn wind_down(edit steps: Trail, chosen: Choice) {
+  if survey.reachable(steps.plan).has(:wheel) {
+    visit(edit steps, :wheel)
+    steps.note(:run)
+  }
+
+  hoard: Place = :pile(steps.plan.chambers[chosen.pantry])
+  if steps.now().seeds.at(hoard) > 0 {
+    visit(edit steps, chosen.pantry)
+    steps.eat(midnight_snack, hoard)
+  }
+
+  visit(edit steps, chosen.toilet)
+  steps.note(:relieve)
+  visit(edit steps, chosen.bed)
+  steps.note(:sleep)
+}
+
+// Makes one trip, unless there's nothing to fetch.
+fn carry(edit steps: Trail, cargo: Cargo, wanted: Int, from: Place, goal: Peg) {
+  if wanted <= 0 or steps.now().stock(cargo).at(from) == 0 { return }
+  walk(edit steps, if from is :pile(peg) { peg } else { steps.plan.cage() })
+  steps.pouch(cargo, wanted, from)
+  walk(edit steps, goal)
+  if steps.now().stock(cargo).cheeks > 0 { steps.stash(cargo) }
+}
+
+fn visit(edit steps: Trail, chamber: Chamber) { walk(edit steps, steps.plan.chambers[chamber]) }
+
+// She always tries the shortest way. If her cheeks stick, she goes round by wide tubes, and if
+// there's no way round, she drops just enough to squeeze through.
+fn walk(edit steps: Trail, goal: Peg) {
+  route = routes.shortest(steps.plan, steps.now().at, goal)
+    else panic("she only wants what she can reach")
+  for next in route {
+    if steps.crawl(next) { continue }
+    steps.note(:stuck(next))
+    if routes.shortest(steps.plan, steps.now().at, goal, needed: :wide) is some(way_round) {
+      steps.note(:detour)
+      for peg in way_round { squeeze_through(edit steps, peg) }
+      return
+    }
+
+    lighten(edit steps)
+    squeeze_through(edit steps, next)
+  }
+}
+
+fn lighten(edit steps: Trail) {
+  for cargo in Cargo.all {
+    excess = steps.now().load() - steps.hamster.narrow_load
+    if excess > 0 and steps.now().stock(cargo).cheeks > 0 { steps.drop(cargo, excess) }
+  }
+}
+
+fn squeeze_through(edit steps: Trail, to: Peg) {
+  if not steps.crawl(to) { panic("she has made sure that she fits") }
+}

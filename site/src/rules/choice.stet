@@ -14,14 +14,18 @@ pub const far = 6
 // nights' droppings lie in each.
 pub data Traces is Json { scents: Map<Role, Chamber> = Map(), droppings: Map<Chamber, u8> = Map() }
 
-pub data Choice { bed: Chamber, pantry: Chamber, toilet: Chamber }
+pub data Choice is Json { bed: Chamber, pantry: Chamber, toilet: Chamber }
 
-pub fn Choice.of(self, role: Role) -> Chamber {
+pub fn Choice.of(self, role: Role) -> edit Chamber {
   match role {
     :bed => @bed
     :pantry => @pantry
     :toilet => @toilet
   }
+}
+
+pub fn Choice.roles_of(self, chamber: Chamber) -> List<Role> {
+  Role.all.filter(role => @of(role) == chamber)
 }
 
 // All that a decision depends on.

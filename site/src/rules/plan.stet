@@ -52,6 +52,12 @@ pub fn Plan.hang(edit self, chamber: Chamber, peg: Peg) -> Bool {
   true
 }
 
+pub fn Plan.swap(edit self, a: Chamber, b: Chamber) {
+  (here, there) = (@chambers[a], @chambers[b])
+  @chambers[a] = there
+  @chambers[b] = here
+}
+
 pub fn Plan.take_down(edit self, chamber: Chamber) {
   require chamber != :cage
 

@@ -1,0 +1,200 @@
+// A hamster's home from day to day: remodeling it, cleaning it, and turning out the lights.
+import json { Json }
+import ./choice { Choice, Outlook, Traces }
+import ./grid { Gap, Peg }
+import ./night { Evening, Night }
+import ./parts { Bore, Chamber }
+import ./plan { Plan }
+import ./sketch
+import ./stock { Stock }
+import ./stories { Story }
+import ./tastes { Hamster, Role }
+import ./trail { Cargo }
+
+pub const full_dish = 12
+
+const most_droppings = 9
+
+pub type Change =
+  | lay(Gap, Bore)
+  | lift(Gap)
+  | hang(Chamber, Peg)
+  | take_down(Chamber)
+  | cover(Chamber, Bool)
+  | sign(Role, Chamber)
+  | scoop(Chamber)
+  | sweep(Cargo, Peg)
+  | scrub(Chamber)
+
+pub type Refusal =
+  | out_of_tubes(Bore)
+  | out_of_blankets
+  | peg_taken
+  | cage_stays
+  | heart_set
+  | no_such_chamber
+
+// A night can be worked out again from its evening, so that's all that is kept of it.
+pub data LastNight is Json { evening: Evening, was_upset: Bool }
+
+pub type Home {
+  pub readonly hamster: Hamster,
+  pub readonly plan: Plan,
+  pub readonly signs: Choice,
+  pub readonly seeds: Stock = Stock(),
+  pub readonly bedding: Stock = Stock(),
+  pub readonly traces: Traces = Traces {},
+  pub readonly is_upset: Bool = false,
+  pub readonly nights: Size = 0,
+  pub readonly last_night: LastNight? = none,
+}
+
+pub Home is Json
+
+pub fn Home.new(hamster: Hamster) -> Home {
+  Home.built(hamster, sketch.read(stories.of(hamster).sketch))
+}
+
+pub fn Home.built(hamster: Hamster, take built: Plan) -> Home {
+  var home = Home { hamster, plan: built, signs: stories.of(hamster).signs }
+  home.restock()
+  home
+}
+
+pub fn Home.story(self) -> Story { stories.of(@hamster) }
+
+pub fn Home.spare_tubes(self, bore: Bore) -> Int {
+  @story().tubes(bore) - @plan.tubes.count((_, laid) => laid == bore)
+}
+
+pub fn Home.spare_blankets(self) -> Int { @story().blankets - @plan.covered.size }
+
+pub fn Home.spare_chambers(self) -> List<Chamber> {
+  @story().chambers.filter(chamber => not @plan.chambers.has(chamber))
+}
+
+// Where she spends the day.
+pub fn Home.sleeping_at(self) -> Peg { @peg_used_as(:bed) else @plan.cage() }
+
+pub fn Home.peg_used_as(self, role: Role) -> Peg? {
+  @plan.chambers.get(try @traces.scents.get(role))
+}
+
+// Whether scrubbing this chamber, or taking it down, would upset her.
+pub fn Home.is_precious(self, chamber: Chamber) -> Bool {
+  @traces.scents.get(:bed) == chamber or @traces.scents.get(:pantry) == chamber
+}
+
+pub fn Home.lights_out(edit self) {
+  // The only seeds that a night adds are those that fill the dish.
+  claim @seeds.served == old @seeds.served + max(full_dish - old @seeds.dish, 0)
+
+  @restock()
+  outlook = Outlook { hamster: @hamster, plan: @plan, traces: @traces }
+  played = Night(Evening { outlook, seeds: @seeds, bedding: @bedding })
+  @seeds = played.trail.now().seeds
+  @bedding = played.trail.now().bedding
+  leave_traces(edit @traces, played.choice)
+  @last_night = LastNight { evening: played.evening, was_upset: @is_upset }
+  @is_upset = false
+  @nights += 1
+}
+
+fn leave_traces(edit traces: Traces, chosen: Choice) {
+  for role in Role.all { traces.scents[role] = chosen.of(role) }
+  edit droppings = traces.droppings.get_or_insert(chosen.toilet, 0)
+  if droppings < most_droppings { droppings += 1 }
+}
+
+fn Home.restock(edit self) {
+  @seeds.top_up(full_dish)
+  @bedding.top_up(night.full_nest)
+}
+
+pub fn Home.apply(edit self, change: Change) fails Refusal {
+  // No cleaning or remodeling makes, loses or eats a seed.
+  claim @seeds.served == old @seeds.served and @seeds.eaten == old @seeds.eaten
+  claim if fails { identical(self, old self) }
+
+  match change {
+    :lay(gap, bore) => @lay(gap, bore)
+    :lift(gap) => @plan.remove_tube(gap)
+    :hang(chamber, peg) => @hang(chamber, peg)
+    :take_down(chamber) => @take_down(chamber)
+    :cover(chamber, is_covered) => @cover(chamber, is_covered)
+    :sign(role, chamber) => @move_sign(role, chamber)
+    :scoop(chamber) => _ = @traces.droppings.swap_remove(chamber)
+    :sweep(cargo, peg) => @sweep(cargo, peg)
+    :scrub(chamber) => @scrub(chamber)
+  }
+
+  // Whatever lay in a part that has gone is tipped back into the dish.
+  for peg in grid.pegs {
+    if not @plan.has_floor(peg) { @empty(peg) }
+  }
+}
+
+fn Home.lay(edit self, gap: Gap, bore: Bore) {
+  if @plan.tubes.get(gap) == bore { return }
+  if @spare_tubes(bore) <= 0 { fail Refusal.out_of_tubes(bore) }
+  @plan.lay_tube(gap, bore)
+}
+
+// A chamber that's moved takes its contents along, and trades places with any that's in its way.
+fn Home.hang(edit self, chamber: Chamber, peg: Peg) {
+  (from, other) = (@plan.chambers.get(chamber), @plan.chamber_at(peg))
+  if from == peg { return }
+  if chamber == :cage or other == :cage { fail Refusal.cage_stays }
+  if not @story().chambers.has(chamber) { fail Refusal.no_such_chamber }
+  if from is none and other is not none { fail Refusal.peg_taken }
+
+  if other is some(neighbor) { @plan.swap(chamber, neighbor) } else { _ = @plan.hang(chamber, peg) }
+  left = from else return
+  shift(edit @seeds, left, peg, is_swap: other is not none)
+  shift(edit @bedding, left, peg, is_swap: other is not none)
+}
+
+fn shift(edit piles: Stock, from: Peg, to: Peg, is_swap: Bool = false) {
+  coming_back = if is_swap { piles.at(:pile(to)) } else { 0 }
+  piles.move_all(:pile(from), :pile(to))
+  piles.move(coming_back, :pile(to), :pile(from))
+}
+
+fn Home.take_down(edit self, chamber: Chamber) {
+  if chamber == :cage { fail Refusal.cage_stays }
+  @scrub(chamber)
+  @plan.take_down(chamber)
+}
+
+fn Home.cover(edit self, chamber: Chamber, is_covered: Bool) {
+  if not @plan.chambers.has(chamber) { fail Refusal.no_such_chamber }
+  needs_one = is_covered and not @plan.covered.has(chamber)
+  if needs_one and @spare_blankets() <= 0 { fail Refusal.out_of_blankets }
+  @plan.set_covered(chamber, is_covered)
+}
+
+fn Home.move_sign(edit self, role: Role, chamber: Chamber) {
+  if @story().fixed.has(role) { fail Refusal.heart_set }
+  if not @plan.chambers.has(chamber) { fail Refusal.no_such_chamber }
+  @signs.of(role) = chamber
+}
+
+// Sweeping is gentle, and goes round her nest and her hoard.
+fn Home.sweep(edit self, cargo: Cargo, peg: Peg) {
+  if cargo == :seeds and @peg_used_as(:pantry) != peg { @seeds.move_all(:pile(peg), :dish) }
+  if cargo == :bedding and @peg_used_as(:bed) != peg { @bedding.move_all(:pile(peg), :dish) }
+}
+
+// Scrubbing takes out everything, even the scent that would have brought her back.
+fn Home.scrub(edit self, chamber: Chamber) {
+  peg = @plan.chambers.get(chamber) else fail Refusal.no_such_chamber
+  if @is_precious(chamber) { @is_upset = true }
+  @empty(peg)
+  @traces.scents.retain((_, scented) => scented != chamber)
+  _ = @traces.droppings.swap_remove(chamber)
+}
+
+fn Home.empty(edit self, peg: Peg) {
+  @seeds.move_all(:pile(peg), :dish)
+  @bedding.move_all(:pile(peg), :dish)
+}

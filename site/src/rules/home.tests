@@ -1,0 +1,80 @@
+import ./helpers { gap, peg }
+
+// She sleeps in the box at D1, keeps five seeds in the hut at C1, and uses the sand bath at A1.
+fn after_one_night() -> Home {
+  var home = Home.built(:biscuit, sketch.read("S=C=H=B"))
+  home.lights_out()
+  home
+}
+
+test "a night leaves her scent and her droppings, and the next evening fills the dish" {
+  var home = after_one_night()
+  expect home.sleeping_at() == peg("D1") and home.traces.droppings.get(:sand) == 1
+  home.lights_out()
+  expect (home.nights, home.seeds.served, home.seeds.eaten) == (2, 24, 14)
+  expect home.traces.droppings.get(:sand) == 2
+}
+
+test "scooping and sweeping leave her scent, her nest and her hoard" {
+  var home = after_one_night()
+  home.apply(:scoop(:sand))
+  home.apply(:sweep(:seeds, peg("C1")))
+  home.apply(:sweep(:bedding, peg("D1")))
+  expect home.traces.droppings.is_empty() and home.traces.scents.size == 3 and not home.is_upset
+  expect home.seeds.in_piles() == 5 and home.bedding.in_piles() == 6
+}
+
+test "scrubbing her toilet only loses the scent, but scrubbing her pantry upsets her" {
+  var home = after_one_night()
+  home.apply(:scrub(:sand))
+  expect not home.is_upset and not home.traces.scents.has(:toilet)
+  home.apply(:scrub(:hut))
+  expect home.is_upset and home.seeds.dish == 5
+  home.lights_out()
+  expect not home.is_upset and home.last_night?.was_upset == true
+}
+
+test "chambers that trade places take their contents along" {
+  var home = after_one_night()
+  home.apply(:hang(:hut, peg("D1")))
+  expect home.plan.chamber_at(peg("C1")) == :carton and home.sleeping_at() == peg("C1")
+  expect home.seeds.at(:pile(peg("D1"))) == 5 and home.bedding.at(:pile(peg("C1"))) == 6
+}
+
+test "seeds in a tube that's taken away go back in the dish" {
+  var home = Home.built(:biscuit, sketch.read("C=+-H"))
+  home.lights_out()
+  home.apply(:lift(gap("A1", "B1")))
+  expect home.seeds.dish == 0
+  home.apply(:lift(gap("B1", "C1")))
+  expect home.seeds.dish == 5
+}
+
+test "some changes are refused" {
+  var home = after_one_night()
+  home.apply(:cover(:hut, true))
+  expect home.apply(:cover(:sand, true)) fails Refusal.out_of_blankets
+  expect home.apply(:hang(:cage, peg("F4"))) fails Refusal.cage_stays
+  expect home.apply(:hang(:hut, peg("B1"))) fails Refusal.cage_stays
+  expect home.apply(:take_down(:cage)) fails Refusal.cage_stays
+  expect home.apply(:hang(:tower, peg("C1"))) fails Refusal.peg_taken
+  expect home.apply(:hang(:teapot, peg("F4"))) fails Refusal.no_such_chamber
+  expect home.apply(:sign(:bed, :hut)) fails Refusal.heart_set
+}
+
+test "no run of days uses more than the kit, or leaves a pile in midair" (
+  hamster: Hamster,
+  days: List<List<Change>>,
+) {
+  var home = Home(hamster)
+  for changes in days {
+    for change in changes {
+      home.apply(change) catch _ { continue }
+    }
+
+    home.lights_out()
+    expect Bore.all.all(bore => home.spare_tubes(bore) >= 0) and home.spare_blankets() >= 0
+    expect home.seeds.piles.all((at, _) => home.plan.has_floor(at)) and home.seeds.cheeks == 0
+    expect json.try_decode<Home>(json.encode(home)) == home
+  }
+}

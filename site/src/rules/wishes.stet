@@ -1,0 +1,93 @@
+// Whether the owner and the hamster agree on a home, going by its last night.
+import ./home { Home }
+import ./night { Night }
+import ./parts { Chamber }
+import ./reasons
+import ./stock { Stock }
+import ./survey
+import ./tastes { Role }
+
+pub table Need | title: Str {
+  explore      | "Every chamber to explore"
+  tidy         | "No abandoned piles"
+  fresh        | "No old droppings"
+  calm         | "Her nest and hoard left alone"
+}
+
+pub data Verdict { is_met: Bool, detail: Text = "" }
+
+// A sign can be moved to suit her after the night, but a new floor plan needs a new night.
+pub fn is_agreed(current: Home, last: Night) -> Bool {
+  are_all_met(current, last) and current.plan == last.evening.outlook.plan
+}
+
+pub fn are_all_met(current: Home, last: Night) -> Bool {
+  count_met(current, last) == Role.all.size + Need.all.size
+}
+
+pub fn count_met(current: Home, last: Night) -> Int {
+  Role.all.count(role => judge_sign(current, last, role).is_met)
+    + Need.all.count(need => judge_need(current, last, need).is_met)
+}
+
+pub fn judge_sign(current: Home, last: Night, role: Role) -> Verdict {
+  intended = current.signs.of(role)
+  if last.choice.of(role) == intended { return Verdict { is_met: true } }
+  Verdict { is_met: false, detail: reasons.why_not(last, role, intended) }
+}
+
+pub fn judge_need(current: Home, last: Night, need: Need) -> Verdict {
+  complaint = match need {
+    :explore => missed_chambers(current, last)
+    :tidy => abandoned_piles(last)
+    :fresh => old_droppings(last)
+    :calm => disturbance(current)
+  }
+
+  Verdict { is_met: complaint is none, detail: complaint else "" }
+}
+
+fn missed_chambers(current: Home, last: Night) -> Text? {
+  reached = survey.reachable(last.evening.outlook.plan)
+  missed = current.story().chambers.filter(chamber => not reached.has(chamber))
+  if missed.is_empty() { return none }
+  "She couldn't get to {reasons.listed(missed.map(chamber => chamber.phrase()))}."
+}
+
+fn abandoned_piles(last: Night) -> Text? {
+  dawn = last.trail.now()
+  seeds = lying_outside(dawn.seeds, last, last.choice.pantry)
+  tufts = lying_outside(dawn.bedding, last, last.choice.bed)
+
+  var found = List<Text>()
+  if seeds > 0 { found.push(seeds.with_noun("seed", "seeds")) }
+  if tufts > 0 {
+    found.push(tufts.with_noun("tuft of bedding", "tufts of bedding"))
+  }
+
+  if found.is_empty() { return none }
+
+  has_dropped = last.trail.beats.any(beat => beat.act is :drop(_, _))
+  advice = if has_dropped {
+    "Full cheeks need a way through wide tubes."
+  } else {
+    "Sweep up before lights out."
+  }
+
+  "{reasons.listed(found)} lay about. {advice}"
+}
+
+fn lying_outside(piles: Stock, last: Night, room: Chamber) -> Int {
+  piles.in_piles() - piles.at(:pile(last.evening.outlook.plan.chambers[room]))
+}
+
+fn old_droppings(last: Night) -> Text? {
+  dirty = last.evening.outlook.traces.droppings.keys()
+  if dirty.is_empty() { return none }
+  "Nobody had scooped {reasons.listed(dirty.map(chamber => chamber.phrase()))}."
+}
+
+fn disturbance(current: Home) -> Text? {
+  if current.last_night?.was_upset != true { return none }
+  "You cleared out her things, and she sulked all night."
+}

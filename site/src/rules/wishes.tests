@@ -1,0 +1,58 @@
+import ./helpers { gap, peg }
+import ./sketch
+
+fn last_night(current: Home) -> Night {
+  Night(current.last_night?.evening else panic("no night has passed"))
+}
+
+fn after_a_night(drawing: Str) -> Home {
+  var built = Home.built(:biscuit, sketch.read(drawing))
+  built.lights_out()
+  built
+}
+
+fn sign_detail(current: Home, role: Role) -> Text {
+  judge_sign(current, last_night(current), role).detail
+}
+
+fn need_detail(current: Home, need: Need) -> Text {
+  judge_need(current, last_night(current), need).detail
+}
+
+test "she gives the two biggest reasons for her choice" {
+  // The hut has darkness 6 and draft 2. The tower has darkness 0 and draft 2, and is on the way to
+  // the sand bath. Each is one tube from the dish.
+  built = after_a_night("S=T=C=H")
+  expect sign_detail(built, :bed)
+    == "She chose the wooden hut, scoring it 9 against −7. It is darker and is quieter."
+  expect sign_detail(built, :pantry)
+    == "She chose the glass tower. She had already made the wooden hut her bedroom."
+  expect judge_sign(built, last_night(built), :toilet).is_met
+}
+
+test "she names the chambers that she couldn't get to" {
+  built = after_a_night("T C=H=S")
+  expect sign_detail(built, :bed)
+    == "She chose the wooden hut. She couldn't get to the glass tower."
+  expect need_detail(built, :explore)
+    == "She couldn't get to the glass tower, the cardboard box and the wheel."
+}
+
+test "piles count whether she has just dropped them, or they weren't swept up" {
+  var built = after_a_night("C=+-H")
+  expect need_detail(built, :tidy)
+    == "5 seeds and 4 tufts of bedding lay about. Full cheeks need a way through wide tubes."
+  built.apply(:lay(gap("B1", "C1"), :wide))
+  built.apply(:sweep(:bedding, peg("B1")))
+  built.lights_out()
+  expect need_detail(built, :tidy) == "5 seeds lay about. Sweep up before lights out."
+}
+
+test "she minds old droppings, and a nest that was scrubbed" {
+  var built = after_a_night("S=C=H")
+  expect need_detail(built, :fresh) == "" and need_detail(built, :calm) == ""
+  built.apply(:scrub(:hut))
+  built.lights_out()
+  expect need_detail(built, :fresh) == "Nobody had scooped the sand bath."
+  expect not judge_need(built, last_night(built), :calm).is_met
+}

@@ -1,0 +1,64 @@
+import ./grid
+import ./home { Home }
+import ./night { Night }
+import ./sketch
+import ./wishes
+
+// One home that each hamster will agree to.
+table solution(hamster: Hamster) -> Str {
+  :biscuit => ". . .\n\n. T-S\n  #\n. H=C\n    |\n. . W-B"
+  :pip     => "\n\nP=T\n#\nC W\n| |\nS-H"
+  :duchess => "\n\n. . . . . B\n          #\n. . . W-C=N\n      |\n. . S-L"
+  :pepper  => "\n\n. T C\n  | #\n. H-N-W\n  | #\n. L P"
+  :waffles => ". . . B=T\n      #\n. . . C\n      |\n. . . N-W\n      |\n. S-H-L"
+  :clover  => "\n\n. B-L W-P\n  |   |\nH=T=C-S\n#\nN"
+}
+
+// Takes everything down, and builds the solution by the changes that a player can make.
+fn rebuild(edit built: Home) {
+  wanted = sketch.read(solution(built.hamster))
+  for chamber in built.plan.chambers.keys() {
+    built.apply(if chamber == :cage { :scrub(chamber) } else { :take_down(chamber) })
+  }
+
+  for gap in grid.gaps { built.apply(:lift(gap)) }
+  for chamber, peg in wanted.chambers { built.apply(:hang(chamber, peg)) }
+  for gap, bore in wanted.tubes { built.apply(:lay(gap, bore)) }
+  if built.spare_blankets() > 0 { built.apply(:cover(built.signs.bed, true)) }
+}
+
+fn play(edit built: Home) -> Night {
+  for chamber in built.story().chambers { built.apply(:scoop(chamber)) }
+  built.lights_out()
+  Night(built.last_night?.evening else panic("a night has just passed"))
+}
+
+test "each first try fits its kit, and doesn't get the owner's way" {
+  for hamster in Hamster.all {
+    var built = Home(hamster)
+    expect Bore.all.all(bore => built.spare_tubes(bore) >= 0)
+    expect built.plan.chambers.all((chamber, _) => built.story().chambers.has(chamber))
+    last = play(edit built)
+    fixed = built.story().fixed
+    expect fixed.is_empty() or fixed.any(role => last.choice.of(role) != built.signs.of(role))
+  }
+}
+
+test "every hamster can be brought to agree" {
+  for hamster in Hamster.all {
+    var built = Home(hamster)
+    _ = play(edit built)
+    rebuild(edit built)
+
+    // She sulks for the first night, because her nest was taken down.
+    _ = play(edit built)
+    last = play(edit built)
+    for role in Role.all {
+      if not built.story().fixed.has(role) { built.apply(:sign(role, last.choice.of(role))) }
+    }
+
+    expect wishes.is_agreed(built, last)
+    built.apply(:lift(built.plan.tubes.keys()[0]))
+    expect wishes.are_all_met(built, last) and not wishes.is_agreed(built, last)
+  }
+}

@@ -1,0 +1,15 @@
+.tuft { fill: #fffdfa; stroke: #c3aee0; stroke-width: 1.6; }
+.seed { fill: #f4dd9c; stroke: #4a3520; stroke-width: 1.4; stroke-linejoin: round; }
+.bowl { fill: #ee6d5e; stroke: #a8392f; stroke-width: 2.5; stroke-linejoin: round; }
+.droppings rect { fill: #3a2414; stroke: #d9b98a; stroke-width: 0.8; }
+.whiff { fill: none; stroke: #8aa13f; stroke-width: 2.5; stroke-linecap: round; }
+
+.count {
+  font: 800 17px var(--font-sans);
+  text-anchor: middle;
+  fill: #4a3520;
+  stroke: #fffaf0;
+  stroke-width: 5;
+  stroke-linejoin: round;
+  paint-order: stroke;
+}

@@ -7,8 +7,8 @@ import ./layout
 
 // Where each item of a heap goes, from the middle of its base outward. A larger heap shows no more.
 const heap: List<(Int, Int)> = [
-  (0, 0), (8, 0), (-8, 0), (4, -6), (-4, -6), (16, 0), (-16, 0), (12, -6), (-12, -6), (0, -12), (8, -12),
-  (-8, -12), (4, -18), (-4, -18), (0, -24),
+  (0, 0), (8, 0), (-8, 0), (4, -6), (-4, -6), (16, 0), (-16, 0), (12, -6), (-12, -6), (0, -12),
+  (8, -12), (-8, -12), (4, -18), (-4, -18), (0, -24),
 ]
 
 // The height of the floor at a peg, below the peg itself.
@@ -20,7 +20,11 @@ fn floor(built: Plan, peg: Peg) -> Int {
 // Bedding is drawn behind the hamster, so that she lies in it.
 pub view Bedding(built: Plan, bedding: Stock) {
   for peg, count in bedding.piles key peg.name() {
-    <g class="tufts" data-peg={peg.name()} transform="{layout.place(peg)} translate(-4 {floor(built, peg) - 3})">
+    <g
+      class="tufts"
+      data-peg={peg.name()}
+      transform="{layout.place(peg)} translate(-4 {floor(built, peg) - 3})"
+    >
       for i, (x, y) in heap[..min(count, heap.size)] key i {
         <path
           class="tuft"
@@ -39,7 +43,11 @@ pub view Seeds(built: Plan, seeds: Stock) {
     if seeds.dish > 0 { <Count count={seeds.dish}/> }
   </g>
   for peg, count in seeds.piles key peg.name() {
-    <g class="pile" data-peg={peg.name()} transform="{layout.place(peg)} translate({if built.chamber_at(peg) is none { 6 } else { 18 }} {floor(built, peg)})">
+    <g
+      class="pile"
+      data-peg={peg.name()}
+      transform="{layout.place(peg)} translate({if built.chamber_at(peg) is none { 6 } else { 18 }} {floor(built, peg)})"
+    >
       <Heap count={count}/>
       <Count count={count}/>
     </g>
@@ -63,7 +71,14 @@ pub view Droppings(built: Plan, droppings: Map<Chamber, u8>) {
     peg = built.chambers.get(chamber) else continue
     <g class="droppings" data-peg={peg.name()} transform="{layout.place(peg)} translate(-18 33)">
       for i, (x, y) in heap[..min(3 * Int(nights), heap.size)] key i {
-        <rect x="-4.5" y="-2.2" width="9" height="4.4" rx="2.2" transform="translate({x * 5 / 4} {y}) rotate({i * 41})"/>
+        <rect
+          x="-4.5"
+          y="-2.2"
+          width="9"
+          height="4.4"
+          rx="2.2"
+          transform="translate({x * 5 / 4} {y}) rotate({i * 41})"
+        />
       }
       <path class="whiff" d="M -8 -12 q -5 -6 0 -11 t 0 -11 M 6 -14 q -5 -6 0 -11 t 0 -11"/>
     </g>

@@ -12,7 +12,9 @@ pub view Labels(built: Plan, signs: Choice, uses: Map<Role, Chamber>) {
         <g transform="translate(-64 {-58 - 26 * i}) rotate(-7)"><Sign role={role}/></g>
       }
       for i, role in Role.all.filter(role => uses.get(role) == chamber) key i {
-        <g transform="translate(72 {60 + 25 * i})"><PawMark role={role} is_agreed={signs.of(role) == chamber}/></g>
+        <g transform="translate(72 {60 + 25 * i})">
+          <PawMark role={role} is_agreed={signs.of(role) == chamber}/>
+        </g>
       }
     </g>
   }

@@ -1,4 +1,5 @@
 // Whether the owner and the hamster agree on a home, going by its last night.
+import ./diary
 import ./home { Home }
 import ./night { Night }
 import ./parts { Chamber }
@@ -60,10 +61,8 @@ fn abandoned_piles(last: Night) -> Text? {
   tufts = lying_outside(dawn.bedding, last, last.choice.bed)
 
   var found = List<Text>()
-  if seeds > 0 { found.push(seeds.with_noun("seed", "seeds")) }
-  if tufts > 0 {
-    found.push(tufts.with_noun("tuft of bedding", "tufts of bedding"))
-  }
+  if seeds > 0 { found.push(diary.amount(:seeds, seeds)) }
+  if tufts > 0 { found.push(diary.amount(:bedding, tufts)) }
 
   if found.is_empty() { return none }
 

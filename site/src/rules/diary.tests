@@ -1,0 +1,42 @@
+import ./helpers { gap }
+import ./home { Home }
+import ./sketch
+
+fn next_night(edit current: Home) -> List<Entry> {
+  current.lights_out()
+  entries(Night(current.last_night?.evening else panic("a night has just passed")))
+}
+
+test "a night is told from nine until six" {
+  var current = Home.built(:pip, sketch.read("C=+-H"))
+  told = next_night(edit current)
+  expect told.map(entry => entry.text) == [
+    "Wakes up in the cage.",
+    "Has a good sniff round the cage.",
+    "Has a good sniff round the wooden hut.",
+    "Stuffs her cheeks with 6 tufts of bedding from the hay rack.",
+    "Gets stuck at the narrow tube B1–C1.",
+    "Leaves 2 tufts of bedding in the tubes at B1, to squeeze through.",
+    "Lines the wooden hut with 4 tufts of bedding.",
+    "Eats 3 seeds in the cage.",
+    "Stuffs her cheeks with 6 seeds from the dish.",
+    "Gets stuck at the narrow tube B1–C1.",
+    "Leaves 2 seeds in the tubes at B1, to squeeze through.",
+    "Hoards 4 seeds in the wooden hut.",
+    "Stuffs her cheeks with 3 seeds from the dish.",
+    "Hoards 3 seeds in the wooden hut.",
+    "Eats 4 seeds in the wooden hut.",
+    "Uses the cage as her toilet.",
+    "Curls up in the wooden hut.",
+  ]
+  expect told[0].time == "21:00" and told[told.size - 1].time == "06:00"
+  expect told.count(entry => entry.is_trouble) == 4
+}
+
+test "it says when she had to be lifted out of a bed that was cut off" {
+  var current = Home.built(:pip, sketch.read("C=H"))
+  _ = next_night(edit current)
+  expect next_night(edit current)[0].text == "Wakes up in the wooden hut."
+  current.apply(:lift(gap("A1", "B1")))
+  expect next_night(edit current)[0].text == "Her bed is cut off, so you lift her into the cage."
+}

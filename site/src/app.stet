@@ -1,10 +1,57 @@
+import icons { Icon }
 import ./board { Board }
 import ./game
+import ./ledger { Ledger }
+import ./night_bar { NightBar }
+import ./picture/critter { Portrait }
+import ./playback
+
+live is_night = playback.watched is not none
 
 view Page() {
-  <main>
-    <h1>"The Hamster's Floor Plan"</h1>
-    <button class="primary" on.click={game.lights_out()}>"Lights out"</button>
+  <div class="page" class.dark={@is_night}>
+    <header><h1>"The Hamster's Floor Plan"</h1></header>
+    <main>
+      <Stage/>
+      <aside><Resident/></aside>
+    </main>
+  </div>
+}
+
+view Stage() {
+  <section class="stage" aria-label="The home">
+    if playback.watched is some(shown) { <NightBar shown={shown}/> }
     <Board/>
-  </main>
+    if playback.watched is some(shown) {
+      <p class="caption">{playback.entries_so_far.last()?.text else ""}</p>
+      <Ledger seeds={shown.trail.beats[playback.index].seeds}/>
+    } else {
+      <Ledger seeds={game.current.seeds}/>
+    }
+  </section>
+}
+
+view Resident() {
+  <section class="resident">
+    <Portrait hamster={game.hamster}/>
+    <hgroup>
+      <h2>{game.hamster.title}</h2>
+      <p>
+        "{game.hamster.breed} · "
+        if @is_night { "Night {game.current.nights}" } else { "Day {game.current.nights + 1}" }
+      </p>
+    </hgroup>
+    <button class="primary" on.click={if @is_night { playback.stop() } else { lights_out() }}>
+      if @is_night {
+        <Icon name={icons.sunrise}/>"Skip to morning"
+      } else {
+        <Icon name={icons.moon}/>"Lights out"
+      }
+    </button>
+  </section>
+}
+
+fn lights_out() {
+  game.lights_out()
+  playback.start()
 }

@@ -6,17 +6,25 @@ import ./picture/habitat { Habitat }
 import ./picture/labels { Labels }
 import ./picture/layout
 import ./picture/scenery { Scenery }
+import ./picture/pose
+import ./playback
 import ./rules/home { Home }
+import ./rules/night { Night }
+import ./rules/trail { Trail }
 
 pub view Board() {
-  <div class="board">
+  <div class="board" class.at-night={playback.watched is not none}>
     <svg
       viewBox="0 0 {layout.width} {layout.height}"
       role="group"
       aria-label="{game.hamster.title}'s home"
     >
       <Scenery/>
-      <ByDay shown={game.current}/>
+      if playback.watched is some(shown) {
+        <ByNight shown={shown}/>
+      } else {
+        <ByDay shown={game.current}/>
+      }
     </svg>
   </div>
 }
@@ -35,4 +43,46 @@ view ByDay(shown: Home) {
     <Droppings built={shown.plan} droppings={shown.traces.droppings}/>
   </g>
   <Labels built={shown.plan} signs={shown.signs} uses={shown.traces.scents}/>
+}
+
+view ByNight(shown: Night) {
+  live built = shown.trail.plan
+  live beat = shown.trail.beats[playback.index]
+  live has_used_toilet = shown.trail.beats[..=playback.index].any(past => past.act == :relieve)
+  live traces = if @has_used_toilet { shown.traces_at_dawn() } else { shown.evening.outlook.traces }
+
+  <g class="dimmed"><Habitat built={@built} is_wheel_spinning={@beat.act == :run}/></g>
+  <g aria-hidden="true">
+    <Bedding built={@built} bedding={@beat.bedding}/>
+    <Seeds built={@built} seeds={@beat.seeds}/>
+    <Droppings built={@built} droppings={@traces.droppings}/>
+    <Runner steps={shown.trail}/>
+  </g>
+}
+
+view Runner(steps: Trail) {
+  live beat = steps.beats[playback.index]
+  live now = pose.at(steps, playback.index, playback.part)
+
+  <g class="runner" transform="translate({@now.x.to_fixed(0)} {@now.y.to_fixed(0)})">
+    <circle r="80" fill="url(#glow)"/>
+    <g
+      class="turn"
+      style.rotate="{@now.tilt}deg"
+      class.left={@now.facing < 0}
+      class.squeezed={@now.is_squeezed}
+    >
+      if @beat.act == :sleep {
+        <critter.Asleep hamster={steps.hamster}/>
+      } else {
+        <critter.Awake hamster={steps.hamster} load={@beat.load()} gait={@now.gait}/>
+      }
+    </g>
+    if pose.thought_for(@beat.act) is some(word) {
+      <g class="thought">
+        <path d="M -18 -76 h 44 a 16 16 0 0 1 0 32 h -12 l -10 12 l -2 -12 h -20 a 16 16 0 0 1 0 -32"/>
+        <text x="4" y="-54">{word}</text>
+      </g>
+    }
+  </g>
 }

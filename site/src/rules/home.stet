@@ -13,8 +13,6 @@ import ./trail { Cargo }
 
 pub const full_dish = 12
 
-const most_droppings = 9
-
 pub type Change =
   | lay(Gap, Bore)
   | lift(Gap)
@@ -94,16 +92,10 @@ pub fn Home.lights_out(edit self) {
   played = Night(Evening { outlook, seeds: @seeds, bedding: @bedding })
   @seeds = played.trail.now().seeds
   @bedding = played.trail.now().bedding
-  leave_traces(edit @traces, played.choice)
+  @traces = played.traces_at_dawn()
   @last_night = LastNight { evening: played.evening, was_upset: @is_upset }
   @is_upset = false
   @nights += 1
-}
-
-fn leave_traces(edit traces: Traces, chosen: Choice) {
-  for role in Role.all { traces.scents[role] = chosen.of(role) }
-  edit droppings = traces.droppings.get_or_insert(chosen.toilet, 0)
-  if droppings < most_droppings { droppings += 1 }
 }
 
 fn Home.restock(edit self) {

@@ -1,7 +1,7 @@
 // What the hamster does with a night. Nothing here is left to chance, so the same evening always
 // gives the same night.
 import json { Json }
-import ./choice { Choice, Outlook }
+import ./choice { Choice, Outlook, Traces }
 import ./grid { Peg }
 import ./parts { Chamber }
 import ./routes
@@ -15,6 +15,7 @@ pub const full_nest = 6
 
 const supper = 3
 const midnight_snack = 4
+const most_droppings = 9
 
 // She tires of carrying one thing from one place after this many trips.
 const most_trips = 4
@@ -40,6 +41,14 @@ pub fn Night.new(take evening: Evening) -> Night {
   fill_pantry(edit steps, chosen.pantry, former_place(evening.outlook, :pantry))
   wind_down(edit steps, chosen)
   Night { evening, choice: chosen, trail: steps }
+}
+
+pub fn Night.traces_at_dawn(self) -> Traces {
+  var traces = @evening.outlook.traces
+  for role in Role.all { traces.scents[role] = @choice.of(role) }
+  edit droppings = traces.droppings.get_or_insert(@choice.toilet, 0)
+  if droppings < most_droppings { droppings += 1 }
+  traces
 }
 
 // Where she last had the room for a role, if it still smells of her and she can get there.

@@ -1,4 +1,3 @@
-import ./choice { Traces }
 import ./helpers { peg }
 import ./plan { Plan }
 import ./sketch

@@ -1,0 +1,32 @@
+/* The page is no wider than lets the whole board fit in the window's height. */
+.page {
+  --side: 350px;
+  max-width: clamp(1000px, (100dvh - 200px) * 1140 / 720 + var(--side) + 60px, 1600px);
+  margin-inline: auto;
+  padding: 12px 20px 32px;
+}
+
+header { display: flex; align-items: center; gap: 8px 12px; margin-bottom: 10px; }
+h1 { margin-inline-end: auto; font-size: 1.75rem; }
+
+main { display: grid; grid-template-columns: minmax(0, 1fr) var(--side); gap: 20px; align-items: start; }
+.stage, aside { display: grid; grid-template-columns: minmax(0, 1fr); gap: 8px; }
+
+.caption { min-height: 1.5em; font-weight: 600; }
+
+.resident { display: grid; grid-template-columns: 60px 1fr; align-items: center; gap: 6px 12px; }
+.resident h2 { font-size: 1.4rem; }
+.resident p { color: var(--muted-foreground); font-size: 0.9rem; }
+.resident > button { grid-column: 1 / -1; min-height: 44px; font-size: 1.05rem; font-weight: 700; }
+
+aside {
+  gap: 12px;
+  padding: 14px 16px 16px;
+  border: 1px solid var(--border);
+  border-radius: 16px;
+  background: var(--panel);
+}
+
+@media (max-width: 56rem) {
+  main { grid-template-columns: minmax(0, 1fr); gap: 12px; }
+}

@@ -1,0 +1,62 @@
+// Plays back the last night. That night has already been worked out and saved, so nothing is lost
+// if the playback is skipped, or the page is closed.
+import ./game
+import ./picture/pose
+import ./rules/diary
+import ./rules/night { Night }
+
+const fast_speed = 3.0
+
+var is_open = false
+
+// The beat that's on show, and how much of it has gone by.
+pub var index = 0
+pub var part = 0.0
+pub var is_paused = false
+pub var is_fast = false
+
+pub live watched: Night? = if @is_open { game.last_night } else { none }
+pub live entries: List<diary.Entry> = game.last_night.map(last => diary.entries(last)) else []
+pub live entries_so_far = @entries.filter(entry => not @is_open or entry.beat <= @index)
+
+pub fn start() {
+  (@is_open, @is_paused, @index, @part) = (true, false, 0, 0.0)
+}
+
+pub fn stop() { @is_open = false }
+
+pub fn toggle_pause() { @is_paused = not @is_paused }
+
+pub fn toggle_speed() { @is_fast = not @is_fast }
+
+// Stops halfway through the beat, where its act is plainest.
+pub fn seek(beat: Int) {
+  (@is_open, @is_paused, @index, @part) = (true, true, beat, 0.5)
+}
+
+task play {
+  run while @is_open and not @is_paused
+
+  var last_frame = await Window.next_frame()
+  loop {
+    now = await Window.next_frame()
+
+    // A hidden tab gets no frames, so a long gap counts as a short one.
+    seconds = min(now - last_frame, 250.0) / 1000.0
+    last_frame = now
+    advance(if @is_fast { seconds * fast_speed } else { seconds })
+  }
+}
+
+fn advance(seconds: F64) {
+  shown = @watched else return stop()
+  beats = shown.trail.beats
+  @part += seconds / pose.seconds_for(beats[@index].act)
+  if @part < 1.0 { return }
+  if @index == beats.size - 1 { return stop() }
+
+  // The time that's left over goes to the next beat, so that a long crawl doesn't stutter.
+  left_over = (@part - 1.0) * pose.seconds_for(beats[@index].act)
+  (@index, @part) = (@index + 1, 0.0)
+  advance(left_over)
+}

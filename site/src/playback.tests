@@ -1,0 +1,61 @@
+import test_tabs { BrowserTab, css, open_tab, wait }
+
+with test_tabs
+
+fn at_night() -> BrowserTab {
+  tab = open_tab("/")
+  tab.set_frame_rate(5)
+  tab.click("Lights out")
+  tab
+}
+
+fn ledger(tab: BrowserTab) -> List<Text> { tab.texts(css(".ledger b")) }
+
+test "a night plays through to the morning, and the seeds add up in every frame" {
+  tab = at_night()
+  expect tab.texts(css(".caption")) == ["Wakes up in the cage."]
+  var has_carried = false
+  while tab.is_visible("Skip to morning") {
+    counts = ledger(tab).map(text => text.to_int() else panic("that isn't a number"))
+    expect counts[0] == 12 and counts[1..].sum() == 12
+    if counts[2] == 6 { has_carried = true }
+    wait(400ms)
+  }
+
+  expect has_carried and ledger(tab) == ["12", "0", "0", "5", "7"]
+  expect tab.is_visible("Golden Syrian · Day 2")
+}
+
+test "pausing stops the clock, and fast forward triples its pace" {
+  tab = at_night()
+  tab.click("Pause")
+  wait(1m)
+  expect tab.texts(css("time")) == ["21:00"]
+  tab.click("Play")
+  tab.click("Fast forward")
+  wait(8s)
+  expect tab.is_visible("Skip to morning")
+  wait(5s)
+  expect tab.is_visible("Lights out")
+}
+
+test "the slider finds the moment when she's stuck" {
+  tab = at_night()
+
+  // Her tour takes 24 beats. Then she goes three tubes to the cage, fills up, and goes two more.
+  tab.type("Time of night", "31")
+  expect tab.texts(css(".caption")) == ["Gets stuck at the narrow tube D1–D2."]
+
+  // D2 is at (645, 275), and she's a tenth of the way up to D1.
+  expect tab.attribute(css(".runner"), "transform") == "translate(645 260)"
+  expect tab.attribute(css(".runner .critter"), "data-load") == "6"
+  expect tab.count(css(".droppings")) == 0 and tab.count(css(".tuft")) == 0
+  tab.type("Time of night", "80")
+  expect tab.texts(css("time")) == ["06:00"] and tab.count(css(".droppings")) == 1
+}
+
+test "a night that's skipped ends as one that's watched does" {
+  tab = at_night()
+  tab.click("Skip to morning")
+  expect ledger(tab) == ["12", "0", "0", "5", "7"]
+}

@@ -7,12 +7,12 @@
   --font-size: 15px;
   --font-sans: ui-rounded, "Nunito", "Avenir Next", "Segoe UI", system-ui, sans-serif;
   --font-heading: "Iowan Old Style", "Palatino Linotype", Georgia, serif;
-  --paper: light-dark(#fbf3e4, #1a1a2e);
+  --background: light-dark(#fbf3e4, #1a1a2e);
   --panel: light-dark(#fffdf8, #25253f);
   --toolbar-height: 48px;
 }
 
-body { background: var(--paper); transition: background-color 0.8s; }
+html, body { background: var(--background); transition: background-color 0.8s; }
 
 .portrait { display: block; }
 

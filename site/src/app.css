@@ -13,6 +13,7 @@ main { display: grid; grid-template-columns: minmax(0, 1fr) var(--side); gap: 20
 .stage, aside { display: grid; grid-template-columns: minmax(0, 1fr); gap: 8px; }
 
 .caption { min-height: 1.5em; font-weight: 600; }
+.hint { font-weight: 400; }
 
 .resident { display: grid; grid-template-columns: 60px 1fr; align-items: center; gap: 6px 12px; }
 .resident h2 { font-size: 1.4rem; }

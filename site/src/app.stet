@@ -1,10 +1,14 @@
 import icons { Icon }
+import widgets/toasts
+import widgets/tooltips
 import ./board { Board }
 import ./game
 import ./ledger { Ledger }
 import ./night_bar { NightBar }
 import ./picture/critter { Portrait }
 import ./playback
+import ./toolbar { Toolbar }
+import ./workshop
 
 live is_night = playback.watched is not none
 
@@ -15,17 +19,20 @@ view Page() {
       <Stage/>
       <aside><Resident/></aside>
     </main>
+    <toasts.ToastList/>
+    <tooltips.Tooltips/>
   </div>
 }
 
 view Stage() {
   <section class="stage" aria-label="The home">
-    if playback.watched is some(shown) { <NightBar shown={shown}/> }
+    if playback.watched is some(shown) { <NightBar shown={shown}/> } else { <Toolbar/> }
     <Board/>
     if playback.watched is some(shown) {
       <p class="caption">{playback.entries_so_far.last()?.text else ""}</p>
       <Ledger seeds={shown.trail.beats[playback.index].seeds}/>
     } else {
+      <p class="caption hint">{workshop.tool.hint()}</p>
       <Ledger seeds={game.current.seeds}/>
     }
   </section>

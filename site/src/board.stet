@@ -1,5 +1,7 @@
 // The picture of the home.
 import ./game
+import ./handles { Handles }
+import ./workshop
 import ./picture/contents { Bedding, Droppings, Seeds }
 import ./picture/critter
 import ./picture/habitat { Habitat }
@@ -18,15 +20,27 @@ pub view Board() {
       viewBox="0 0 {layout.width} {layout.height}"
       role="group"
       aria-label="{game.hamster.title}'s home"
+      on.pointermove={follow(event)}
+      on.pointerup={workshop.release(event.id)}
+      on.pointercancel={workshop.cancel_drag()}
     >
       <Scenery/>
       if playback.watched is some(shown) {
         <ByNight shown={shown}/>
       } else {
-        <ByDay shown={game.current}/>
+        <ByDay shown={workshop.preview}/>
+        <Handles/>
       }
     </svg>
   </div>
+}
+
+// The event gives pixels on the screen, and the picture may be drawn at any size.
+fn follow(event: PointerEvent) {
+  scale = F64(layout.width) / event.width
+  if layout.peg_near(event.x * scale, event.y * scale) is some(peg) {
+    workshop.drag_to(peg, event.id)
+  }
 }
 
 view ByDay(shown: Home) {

@@ -1,13 +1,21 @@
 // The game as it's kept in this browser: a home for each hamster, and whose is open.
 import json { Json }
 import storage
-import ./rules/home { Home }
+import extra/undo
+import widgets/toasts
+import ./rules/home { Change, Home, Refusal }
 import ./rules/night { Night }
 import ./rules/tastes { Hamster }
 
 data Saved is Json { hamster: Hamster = :biscuit, homes: Map<Hamster, Home> = Map() }
 
-live saved = storage.slot("floor-plan", Saved {})
+live saved = storage.slot("floor-plan", Saved {}, on.outside_change: @history.clear())
+
+// Only today's changes can be undone.
+var history = undo.History<Home>.new(max_steps: 200)
+
+pub live can_undo = @history.can_undo()
+pub live can_redo = @history.can_redo()
 
 pub live hamster = @saved.value.hamster
 pub live current = @saved.value.homes.get(@hamster) else Home(@hamster)
@@ -20,5 +28,39 @@ fn save(changed: Home) { @saved.change(it => it.homes[changed.hamster] = changed
 pub fn lights_out() {
   var changed = copy @current
   changed.lights_out()
+  @history.clear()
   save(changed)
+}
+
+// Makes the changes as one step, and returns false if one of them was refused.
+pub fn make(changes: [Change]) -> ignorable Bool {
+  var changed = copy @current
+  refusal = changed.apply_all(changes)
+  if changed != @current {
+    @history.record(@current)
+    save(changed)
+  }
+
+  if refusal is some(why) { toasts.show(explain(why), kind: :warning) }
+  refusal is none
+}
+
+table explain(refusal: Refusal) -> Str {
+  :out_of_tubes(:wide)   => "You're out of wide tubes. Remove one to use it somewhere else."
+  :out_of_tubes(:narrow) => "You're out of narrow tubes. Remove one to use it somewhere else."
+  :out_of_blankets       => "You have no blanket to spare."
+  :peg_taken             => "There's already a chamber on that peg."
+  :cage_stays            => "The cage is bolted to the board."
+  :heart_set             => "Your heart is set on that one."
+  :no_such_chamber       => "That chamber isn't on the board."
+}
+
+pub fn undo_change() {
+  var changed = copy @current
+  if @history.undo(edit changed) { save(changed) }
+}
+
+pub fn redo_change() {
+  var changed = copy @current
+  if @history.redo(edit changed) { save(changed) }
 }

@@ -1,4 +1,5 @@
 // The wall that the home hangs on, with the window and the door that make its corners differ.
+import ../rules/grid
 import ./layout
 
 pub view Scenery() {
@@ -15,6 +16,7 @@ pub view Scenery() {
     <rect class="nightfall" width={layout.width} height={layout.height}/>
     <path class="beam" fill="url(#beam)" d="M 70 52 L 760 150 L 420 520 L 70 262 Z"/>
     <WindowFrame/>
+    <Coordinates/>
     <g class="breeze">
       <path d="M 1100 668 C 1020 672 960 650 890 655 c -34 3 -36 -30 -10 -28"/>
       <path d="M 1090 560 C 1060 520 1010 495 950 500 c -30 3 -34 -26 -10 -26"/>
@@ -82,4 +84,15 @@ view Door() {
   <path class="door-panels" d="M 1150 330 H 1108 V 470 H 1150 M 1150 530 H 1108 V 670 H 1150"/>
   <circle class="doorknob" cx="1087" cy="502" r="9"/>
   <rect class="door-gap" x="1068" y="700" width="96" height="20"/>
+}
+
+view Coordinates() {
+  for peg in grid.pegs key peg.name() {
+    if peg.row == 0 {
+      <text class="coordinate" x={layout.x(peg)} y="23">{peg.letter()}</text>
+    }
+    if peg.column == 0 {
+      <text class="coordinate" x="121" y={layout.y(peg) + 6}>"{peg.row + 1}"</text>
+    }
+  }
 }

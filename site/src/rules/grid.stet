@@ -29,7 +29,9 @@ pub fn Peg.at(column: Int, row: Int) -> Peg? {
 }
 
 // A peg is named as a square is on a map, from A1 at the top left.
-pub fn Peg.name(self) -> Text { "{Char("ABCDEF"[@column])}{@row + 1}" }
+pub fn Peg.name(self) -> Text { "{@letter()}{@row + 1}" }
+
+pub fn Peg.letter(self) -> Text { "{Char("ABCDEF"[@column])}" }
 
 pub fn Peg.neighbors(self) -> List<Peg> {
   offsets = [(-1, 0), (1, 0), (0, -1), (0, 1)]
@@ -46,7 +48,22 @@ pub fn Gap.between(a: Peg, b: Peg) -> Gap? {
   none
 }
 
+// The gaps on the way to another peg, going across first and then up or down.
+pub fn Peg.gaps_to(self, goal: Peg) -> List<Gap> {
+  var found = List<Gap>(), at = self
+  while at != goal {
+    right = (goal.column - at.column).clamp(-1, 1)
+    down = if right == 0 { (goal.row - at.row).clamp(-1, 1) } else { 0 }
+    next = Peg { column: at.column + right, row: at.row + down }
+    found.push(Gap.between(at, next) else panic("it's one step away"))
+    at = next
+  }
+
+  found
+}
+
 pub fn Gap.name(self) -> Text { "{@from.name()}–{@to.name()}" }
 
 expect pegs.size == 24 and gaps.size == 38
 expect Peg { column: 5, row: 0 }.neighbors().map(peg => peg.name()) == ["E1", "F2"]
+expect pegs[8].gaps_to(pegs[0]).map(gap => gap.name()) == ["B2–C2", "A2–B2", "A1–A2"]

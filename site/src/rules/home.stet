@@ -126,6 +126,15 @@ pub fn Home.apply(edit self, change: Change) fails Refusal {
   }
 }
 
+// Stops at the first change that's refused, and keeps those before it.
+pub fn Home.apply_all(edit self, changes: [Change]) -> ignorable Refusal? {
+  for change in changes {
+    @apply(change) catch refusal { return refusal }
+  }
+
+  none
+}
+
 fn Home.lay(edit self, gap: Gap, bore: Bore) {
   if @plan.tubes.get(gap) == bore { return }
   if @spare_tubes(bore) <= 0 { fail Refusal.out_of_tubes(bore) }

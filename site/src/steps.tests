@@ -1,0 +1,16 @@
+// Steps and questions that several files of page tests share.
+import test_tabs { BrowserTab, css }
+
+pub fn skip_a_night(tab: BrowserTab) {
+  tab.click("Lights out")
+  tab.click("Skip to morning")
+}
+
+pub fn pick_tube(tab: BrowserTab, title: Str) { tab.click(css("[aria-label^='{title} tubes']")) }
+
+// How many wide and narrow tubes the toolbar says are left.
+pub fn tubes_left(tab: BrowserTab) -> List<Text> { tab.texts(css(".toolbar .left")) }
+
+pub fn shows_tube(tab: BrowserTab, gap: Str, bore: Str) -> Bool {
+  tab.count(css(".tube-inside.{bore}[data-gap='{gap}']")) == 1
+}

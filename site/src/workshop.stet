@@ -1,0 +1,125 @@
+// Remodeling: which tool is in hand, and what a click, a drag or a key does with it.
+import ./game
+import ./playback
+import ./rules/grid { Gap, Peg }
+import ./rules/home { Change, Home }
+import ./rules/parts { Bore, Chamber }
+
+pub type Tool = hand | tube(Bore) | remover | hanger(Chamber)
+
+pub fn Tool.hint(self) -> Text {
+  match self {
+    :hand => "Click a chamber to look inside, or drag it to another peg."
+    :tube(:wide) => "Drag from peg to peg. Wide tubes fit full cheeks, but let in a draft."
+    :tube(:narrow) =>
+      "Drag from peg to peg. Narrow tubes let in no draft, but full cheeks get stuck."
+    :remover => "Click a tube or a chamber to put it back in the kit."
+    :hanger(chamber) => "Click a peg to hang {chamber.phrase()} there."
+  }
+}
+
+pub fn Tool.works_on_gaps(self) -> Bool { self is :tube(_) | :remover }
+
+// A drag changes nothing until it's let go. It has no peg while it's still in the gap where it
+// began.
+data Drag { pointer: Int, at: Peg?, carried: Chamber? = none, changes: List<Change> = [] }
+
+pub var tool = Tool.hand
+var picked: Chamber? = none
+var drag: Drag? = none
+
+// The browser sends a click at the end of a drag, which mustn't count as one.
+var has_just_dragged = false
+
+pub live selected: Chamber? = if @picked is some(chamber)
+    and game.current.plan.chambers.has(chamber) {
+  chamber
+} else {
+  none
+}
+
+// The home as it would be if the drag ended now.
+pub live preview = with_changes(game.current, @drag?.changes else [])
+
+fn with_changes(take changed: Home, changes: [Change]) -> Home {
+  changed.apply_all(changes)
+  changed
+}
+
+task put_tools_away {
+  restart on game.hamster, playback.watched is none
+
+  (@tool, @picked, @drag) = (:hand, none, none)
+}
+
+pub fn choose(chosen: Tool) { (@tool, @drag) = (chosen, none) }
+
+pub fn select(chamber: Chamber?) { @picked = chamber }
+
+pub fn click_peg(peg: Peg) {
+  if not replace(edit @has_just_dragged, false) { use_on_peg(peg) }
+}
+
+pub fn use_on_peg(peg: Peg) {
+  here = game.current.plan.chamber_at(peg)
+  match @tool {
+    :hanger(chamber) => if game.make([:hang(chamber, peg)]) { (@tool, @picked) = (:hand, chamber) }
+    :remover => game.make([:take_down(here else return)])
+    else => @picked = here
+  }
+}
+
+pub fn click_gap(gap: Gap) {
+  if not replace(edit @has_just_dragged, false) { game.make(changes_along([gap])) }
+}
+
+// Does from the keyboard what a drag to the next peg would.
+pub fn nudge(from: Peg, to: Peg) -> Bool {
+  if @tool == :hand and game.current.plan.chamber_at(from) is some(chamber) {
+    return game.make([:hang(chamber, to)])
+  }
+
+  game.make(changes_along(from.gaps_to(to)))
+}
+
+fn changes_along(gaps: [Gap]) -> List<Change> {
+  match @tool {
+    :tube(bore) => gaps.map(gap => Change.lay(gap, bore))
+    :remover => gaps.map(gap => Change.lift(gap))
+    else => []
+  }
+}
+
+pub fn press_peg(peg: Peg, pointer: Int) {
+  carried = if @tool == :hand { game.current.plan.chamber_at(peg) } else { none }
+  @has_just_dragged = false
+  @drag = Drag { pointer, at: peg, carried }
+}
+
+pub fn press_gap(gap: Gap, pointer: Int) {
+  @drag = Drag { pointer, at: none, changes: changes_along([gap]) }
+}
+
+pub fn drag_to(peg: Peg, pointer: Int) {
+  var moved = copy (@drag else return)
+  if moved.pointer != pointer or moved.at == peg { return }
+  if moved.carried is some(chamber) {
+    moved.changes = [:hang(chamber, peg)]
+  } else if moved.at is some(last) {
+    moved.changes += changes_along(last.gaps_to(peg))
+  }
+
+  moved.at = peg
+  @drag = moved
+}
+
+pub fn release(pointer: Int) {
+  if @drag?.pointer != pointer { return }
+  ended = @drag.take() else return
+  @has_just_dragged = not ended.changes.is_empty()
+  game.make(ended.changes)
+}
+
+pub fn cancel_drag() {
+  if @drag.take() is not none { @has_just_dragged = true }
+}

@@ -5,6 +5,7 @@ import ./board { Board }
 import ./game
 import ./ledger { Ledger }
 import ./night_bar { NightBar }
+import ./panels/notebook { Notebook }
 import ./picture/critter { Portrait }
 import ./playback
 import ./toolbar { Toolbar }
@@ -17,7 +18,7 @@ view Page() {
     <header><h1>"The Hamster's Floor Plan"</h1></header>
     <main>
       <Stage/>
-      <aside><Resident/></aside>
+      <aside><Resident/><Notebook/></aside>
     </main>
     <toasts.ToastList/>
     <tooltips.Tooltips/>

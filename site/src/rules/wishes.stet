@@ -15,6 +15,9 @@ pub table Need | title: Str {
   calm         | "Her nest and hoard left alone"
 }
 
+// There's a wish for each of the owner's signs, and one for each of the hamster's needs.
+pub const total: Int = Role.all.size + Need.all.size
+
 pub data Verdict { is_met: Bool, detail: Text = "" }
 
 // A sign can be moved to suit her after the night, but a new floor plan needs a new night.
@@ -23,7 +26,7 @@ pub fn is_agreed(current: Home, last: Night) -> Bool {
 }
 
 pub fn are_all_met(current: Home, last: Night) -> Bool {
-  count_met(current, last) == Role.all.size + Need.all.size
+  count_met(current, last) == total
 }
 
 pub fn count_met(current: Home, last: Night) -> Int {

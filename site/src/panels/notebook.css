@@ -1,0 +1,9 @@
+.leaf { display: grid; grid-template-columns: minmax(0, 1fr); gap: 8px; margin: 0; padding: 0; }
+
+.leaf :global(h3) {
+  margin-top: 6px;
+  color: var(--muted-foreground);
+  font: 700 0.75rem var(--font-sans);
+  letter-spacing: 0.06em;
+  text-transform: uppercase;
+}

@@ -1,0 +1,48 @@
+import test_tabs { BrowserTab, css, open_tab }
+import ../steps { skip_a_night }
+
+with test_tabs
+
+fn met(tab: BrowserTab) -> List<Text> { tab.texts(css(".met .title")) }
+
+test "the wishes are judged only after a night, with her reasons" {
+  tab = open_tab("/")
+  expect tab.count(css(".met, .unmet")) == 0
+  skip_a_night(tab)
+  expect tab.is_visible("Last night met 3 of 7 wishes.")
+  expect met(tab)
+    == ["Toilet in the sand bath", "No old droppings", "Her nest and hoard left alone"]
+
+  // The hut has darkness 7 and draft 1, and is 4 tubes out. The tower has 0, 1 and 3.
+  expect tab.texts(css(".unmet small")) == [
+    "She chose the wooden hut, scoring it 16 against 1. It is darker and is further from the dish.",
+    "She chose the glass tower. She had already made the wooden hut her bedroom. Let her have her way",
+    "She couldn't get to the cardboard box.",
+    "4 tufts of bedding lay about. Full cheeks need a way through wide tubes.",
+  ]
+}
+
+test "the owner can give in, except where their heart is set" {
+  tab = open_tab("/")
+  skip_a_night(tab)
+  expect not tab.is_visible("Let her have her way about the bedroom")
+  tab.click("Let her have her way about the pantry")
+  expect met(tab).has("Pantry in the glass tower")
+    and tab.is_visible("Last night met 4 of 7 wishes.")
+  expect tab.texts(css("[data-room=tower] .sign")) == ["Bedroom", "Pantry"]
+}
+
+test "the diary keeps pace with the night, and a line of it goes back to that moment" {
+  tab = open_tab("/")
+  tab.click("Lights out")
+  expect tab.texts(css(".diary .what")) == ["Wakes up in the cage."]
+    and not tab.is_visible("Wishes")
+  tab.click("Skip to morning")
+  tab.click("Diary")
+  expect tab.texts(css(".diary .what")).last() == "Curls up in the wooden hut."
+  tab.click(css(".what", text: "Uses the sand bath as her toilet."))
+  expect tab.texts(css(".caption")) == ["Uses the sand bath as her toilet."]
+  expect tab.attribute(css(".runner"), "transform") == "translate(795 592)"
+  tab.click("Skip to morning")
+  expect tab.is_visible("Golden Syrian · Day 2")
+}

@@ -14,6 +14,7 @@
 
 html, body { background: var(--background); transition: background-color 0.8s; }
 
+p { margin: 0; }
 .portrait { display: block; }
 
 @media (prefers-reduced-motion: reduce) {

@@ -29,7 +29,6 @@ pub view Board() {
         <ByNight shown={shown}/>
       } else {
         <ByDay shown={workshop.preview}/>
-        <Handles/>
       }
     </svg>
   </div>
@@ -56,6 +55,7 @@ view ByDay(shown: Home) {
     <Seeds built={shown.plan} seeds={shown.seeds}/>
     <Droppings built={shown.plan} droppings={shown.traces.droppings}/>
   </g>
+  <Handles/>
   <Labels built={shown.plan} signs={shown.signs} uses={shown.traces.scents}/>
 }
 

@@ -51,7 +51,7 @@ table explain(refusal: Refusal) -> Str {
   :out_of_blankets       => "You have no blanket to spare."
   :peg_taken             => "There's already a chamber on that peg."
   :cage_stays            => "The cage is bolted to the board."
-  :heart_set             => "Your heart is set on that one."
+  :heart_set             => "That sign stays where it is. Your heart is set on it."
   :no_such_chamber       => "That chamber isn't on the board."
 }
 

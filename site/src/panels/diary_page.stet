@@ -4,10 +4,16 @@ import ../playback
 
 pub view DiaryPage() {
   live is_watching = playback.watched is not none
-  live entries = if @is_watching { playback.entries_so_far.reversed() } else { playback.entries_so_far }
+  live entries = if @is_watching {
+    playback.entries_so_far.reversed()
+  } else {
+    playback.entries_so_far
+  }
 
   if @entries.is_empty() {
-    <p class="muted">"Nothing has happened yet. Turn the lights out, and see what she gets up to."</p>
+    <p class="muted">
+      "Nothing has happened yet. Turn the lights out, and see what she gets up to."
+    </p>
   } else {
     if not @is_watching {
       <button on.click={playback.start()}><Icon name={icons.play}/>"Watch it again"</button>

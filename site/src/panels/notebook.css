@@ -7,3 +7,5 @@
   letter-spacing: 0.06em;
   text-transform: uppercase;
 }
+
+.due { min-width: 1.4em; border-radius: 1em; background: #a8386b; color: white; font-size: 0.78rem; font-weight: 700; line-height: 1.4em; text-align: center; }

@@ -2,12 +2,19 @@
 import widgets/tabs
 import ../game
 import ../playback
+import ../rules/chores
+import ../rules/survey
+import ../workshop
+import ./chore_list { ChoreList }
 import ./diary_page { DiaryPage }
+import ./room_card { RoomCard, RoomPicker }
 import ./wish_list { WishList }
 
 table Section | title: Str {
-  wishes | "Wishes"
-  diary  | "Diary"
+  wishes      | "Wishes"
+  chores      | "Clean"
+  room        | "Rooms"
+  diary       | "Diary"
 }
 
 // At night there's only the diary, since the rest would give the morning away.
@@ -20,14 +27,38 @@ pub view Notebook() {
 }
 
 view Sections() {
-  var open = Section.wishes
+  var chosen = Section.wishes
 
-  <tabs.Tabs id="notebook" aria-label="Notebook" items={Section.all} selected={@open} on.select={@open = value}>
-    view label(section) { {section.title} }
+  // Picking a chamber on the board turns to its page, for as long as it's picked.
+  live open = if workshop.selected is none { @chosen } else { Section.room }
+  live due = chores.due(game.current)
+
+  fn turn_to(section: Section) {
+    @chosen = section
+    workshop.select(none)
+  }
+
+  <tabs.Tabs
+    id="notebook"
+    aria-label="Notebook"
+    items={Section.all}
+    selected={@open}
+    on.select={turn_to(value)}
+  >
+    view label(section) {
+      {section.title}
+      if section == :chores and not @due.is_empty() { " "<span class="due">"{@due.size}"</span> }
+    }
   </tabs.Tabs>
   <tabs.Panel id="notebook" class="leaf">
     match @open {
       :wishes => <WishList/>
+      :chores => <ChoreList due={@due}/>
+      :room => if workshop.selected is some(chamber) {
+        <RoomCard room={survey.room(game.current.plan, chamber)}/>
+      } else {
+        <RoomPicker/>
+      }
       :diary => <DiaryPage/>
     }
   </tabs.Panel>

@@ -1,3 +1,4 @@
+.labels { pointer-events: none; }
 text { font: 700 15px var(--font-sans); text-anchor: middle; }
 
 .sign rect { fill: #fffdf5; stroke: #8a6236; stroke-width: 2; }

@@ -9,10 +9,10 @@ pub view Labels(built: Plan, signs: Choice, uses: Map<Role, Chamber>) {
   for chamber, peg in built.chambers key chamber.name {
     <g class="labels" data-room={chamber.name} transform={layout.place(peg)} aria-hidden="true">
       for i, role in signs.roles_of(chamber) key i {
-        <g transform="translate(-64 {-58 - 26 * i}) rotate(-7)"><Sign role={role}/></g>
+        <g transform="translate(-68 {-58 - 26 * i}) rotate(-7)"><Sign role={role}/></g>
       }
       for i, role in Role.all.filter(role => uses.get(role) == chamber) key i {
-        <g transform="translate(72 {60 + 25 * i})">
+        <g transform="translate(76 {60 + 25 * i})">
           <PawMark role={role} is_agreed={signs.of(role) == chamber}/>
         </g>
       }
@@ -22,7 +22,7 @@ pub view Labels(built: Plan, signs: Choice, uses: Map<Role, Chamber>) {
 
 view Sign(role: Role) {
   <g class="sign">
-    <rect x="-42" y="-12" width="84" height="25" rx="4"/>
+    <rect x="-44" y="-12" width="88" height="25" rx="4"/>
     <circle cy="-12" r="3.5"/>
     <text y="6">{role.title}</text>
   </g>
@@ -30,8 +30,8 @@ view Sign(role: Role) {
 
 view PawMark(role: Role, is_agreed: Bool) {
   <g class="paw-mark" class.agreed={is_agreed}>
-    <rect x="-47" y="-12" width="94" height="24" rx="12"/>
+    <rect x="-47" y="-12" width="100" height="24" rx="12"/>
     <path d="M -33 4 h 0 M -39 -1 h 0 M -35 -5 h 0 M -30 -5 h 0 M -27 -1 h 0 M -35 3 h 4 l -2 -2 Z"/>
-    <text x="10" y="5">{role.word()}</text>
+    <text x="13" y="5">{role.word()}</text>
   </g>
 }

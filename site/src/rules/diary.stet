@@ -35,7 +35,7 @@ pub fn amount(cargo: Cargo, count: Int) -> Text {
 
 fn sentence(told: Night, i: Int) -> Text? {
   beat = told.trail.beats[i]
-  here = told.trail.plan.chamber_at(beat.at)?.phrase() else "the tubes at {beat.at.name()}"
+  here = told.trail.plan.phrase_for(beat.at)
   match beat.act {
     :crawl => none
     :wake if was_lifted(told) => "Her bed is cut off, so you lift her into the cage."

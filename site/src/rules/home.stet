@@ -175,6 +175,7 @@ fn Home.cover(edit self, chamber: Chamber, is_covered: Bool) {
 }
 
 fn Home.move_sign(edit self, role: Role, chamber: Chamber) {
+  if @signs.of(role) == chamber { return }
   if @story().fixed.has(role) { fail Refusal.heart_set }
   if not @plan.chambers.has(chamber) { fail Refusal.no_such_chamber }
   @signs.of(role) = chamber

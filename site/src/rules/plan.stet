@@ -34,6 +34,11 @@ pub fn Plan.chamber_at(self, peg: Peg) -> Chamber? {
   none
 }
 
+// A peg as it's named in the middle of a sentence.
+pub fn Plan.phrase_for(self, peg: Peg) -> Text {
+  @chamber_at(peg)?.phrase() else "the tubes at {peg.name()}"
+}
+
 pub fn Plan.tube_between(self, a: Peg, b: Peg) -> Bore? { @tubes.get(try Gap.between(a, b)) }
 
 pub fn Plan.tubes_at(self, peg: Peg) -> List<Bore> {

@@ -25,9 +25,7 @@ pub fn is_agreed(current: Home, last: Night) -> Bool {
   are_all_met(current, last) and current.plan == last.evening.outlook.plan
 }
 
-pub fn are_all_met(current: Home, last: Night) -> Bool {
-  count_met(current, last) == total
-}
+pub fn are_all_met(current: Home, last: Night) -> Bool { count_met(current, last) == total }
 
 pub fn count_met(current: Home, last: Night) -> Int {
   Role.all.count(role => judge_sign(current, last, role).is_met)

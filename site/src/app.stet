@@ -6,6 +6,7 @@ import ./game
 import ./ledger { Ledger }
 import ./night_bar { NightBar }
 import ./panels/notebook { Notebook }
+import ./panels/scorecard { Scorecard }
 import ./picture/critter { Portrait }
 import ./playback
 import ./toolbar { Toolbar }
@@ -19,6 +20,7 @@ view Page() {
     <main>
       <Stage/>
       <aside><Resident/><Notebook/></aside>
+      if game.last_night is some(last) and not @is_night { <Scorecard last={last}/> }
     </main>
     <toasts.ToastList/>
     <tooltips.Tooltips/>

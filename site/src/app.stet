@@ -4,6 +4,7 @@ import widgets/tooltips
 import ./board { Board }
 import ./game
 import ./ledger { Ledger }
+import ./lens { LensPicker }
 import ./night_bar { NightBar }
 import ./panels/notebook { Notebook }
 import ./panels/scorecard { Scorecard }
@@ -36,6 +37,7 @@ view Stage() {
       <Ledger seeds={shown.trail.beats[playback.index].seeds}/>
     } else {
       <p class="caption hint">{workshop.tool.hint()}</p>
+      <LensPicker/>
       <Ledger seeds={game.current.seeds}/>
     }
   </section>

@@ -2,6 +2,7 @@
 import ./game
 import ./handles { Handles }
 import ./workshop
+import ./lens { Readings }
 import ./picture/contents { Bedding, Droppings, Seeds }
 import ./picture/critter
 import ./picture/habitat { Habitat }
@@ -57,6 +58,7 @@ view ByDay(shown: Home) {
   </g>
   <Handles/>
   <Labels built={shown.plan} signs={shown.signs} uses={shown.traces.scents}/>
+  <Readings built={shown.plan}/>
 }
 
 view ByNight(shown: Night) {

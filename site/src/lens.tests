@@ -1,0 +1,30 @@
+import test_tabs { BrowserTab, css, open_tab }
+
+with test_tabs
+
+// The chambers read from the top: tower, hut, wheel, cage and sand bath.
+fn levels(tab: BrowserTab) -> List<Text> { tab.texts(css(".readings .level")) }
+
+test "each lens shows its own measure, and a second press puts it away" {
+  tab = open_tab("/")
+  tab.click("Darkness")
+  expect levels(tab) == ["0", "7", "2", "3", "4"]
+  expect tab.texts(css(".readings [data-peg=F4]")) == ["+4"]
+  tab.click("Draft")
+  expect levels(tab) == ["1", "1", "4", "7", "5"]
+  expect tab.texts(css(".readings [data-peg=F1]")) == ["+1"]
+  tab.click("Traffic")
+  expect levels(tab) == ["0", "0", "6", "10", "0"]
+  tab.click("Distance")
+  expect levels(tab) == ["3", "4", "2", "0", "3"]
+  tab.click("Distance")
+  expect levels(tab) == []
+}
+
+test "a chamber that isn't joined has no distance" {
+  tab = open_tab("/")
+  tab.click("Distance")
+  tab.click("Hang the cardboard box")
+  tab.click("Peg at A1")
+  expect levels(tab)[0] == "–"
+}

@@ -1,6 +1,9 @@
 import icons { Icon }
+import widgets/dialog
 import widgets/toasts
 import widgets/tooltips
+import ./adoption { Adoption }
+import ./agreement { Agreement }
 import ./board { Board }
 import ./game
 import ./ledger { Ledger }
@@ -13,16 +16,29 @@ import ./playback
 import ./toolbar { Toolbar }
 import ./workshop
 
+var is_choosing = false
+
 live is_night = playback.watched is not none
 
 view Page() {
   <div class="page" class.dark={@is_night}>
-    <header><h1>"The Hamster's Floor Plan"</h1></header>
+    <header>
+      <h1>"The Hamster's Floor Plan"</h1>
+      <button class="ghost" on.click={@is_choosing = true}>
+        <Icon name={icons.paw_print}/>"Hamsters"
+      </button>
+    </header>
     <main>
       <Stage/>
-      <aside><Resident/><Notebook/></aside>
+      <aside>
+        <Resident/>
+        if game.is_agreed and not @is_night { <Agreement/> }
+        <Notebook/>
+      </aside>
       if game.last_night is some(last) and not @is_night { <Scorecard last={last}/> }
     </main>
+    if @is_choosing { <Adoption on.close={@is_choosing = false}/> }
+    <dialog.ConfirmDialog/>
     <toasts.ToastList/>
     <tooltips.Tooltips/>
   </div>

@@ -8,7 +8,7 @@ import ./picture/critter
 import ./picture/habitat { Habitat }
 import ./picture/labels { Labels }
 import ./picture/layout
-import ./picture/scenery { Scenery }
+import ./picture/scenery { Bunting, Scenery }
 import ./picture/pose
 import ./playback
 import ./rules/home { Home }
@@ -56,6 +56,7 @@ view ByDay(shown: Home) {
     <Seeds built={shown.plan} seeds={shown.seeds}/>
     <Droppings built={shown.plan} droppings={shown.traces.droppings}/>
   </g>
+  if game.is_agreed { <Bunting/> }
   <Handles/>
   <Labels built={shown.plan} signs={shown.signs} uses={shown.traces.scents}/>
   <Readings built={shown.plan}/>

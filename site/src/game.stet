@@ -4,10 +4,15 @@ import storage
 import extra/undo
 import widgets/toasts
 import ./rules/home { Change, Home, Refusal }
-import ./rules/night { Night }
 import ./rules/tastes { Hamster }
+import ./rules/wishes
 
-data Saved is Json { hamster: Hamster = :biscuit, homes: Map<Hamster, Home> = Map() }
+// `records` has the fewest nights that it has taken to agree with each hamster.
+data Saved is Json {
+  hamster: Hamster = :biscuit,
+  homes: Map<Hamster, Home> = Map(),
+  records: Map<Hamster, Size> = Map(),
+}
 
 live saved = storage.slot("floor-plan", Saved {}, on.outside_change: @history.clear())
 
@@ -19,11 +24,31 @@ pub live can_redo = @history.can_redo()
 
 pub live hamster = @saved.value.hamster
 pub live current = @saved.value.homes.get(@hamster) else Home(@hamster)
+pub live last_night = @current.replay()
+pub live is_agreed = @last_night is some(last) and wishes.is_agreed(@current, last)
+pub live records = @saved.value.records
 
-live last_evening = @current.last_night?.evening
-pub live last_night = @last_evening.map(evening => Night(evening))
+// Every change to a home goes through here, and any of them may be the one that settles it.
+fn save(changed: Home) {
+  is_settled = changed.replay() is some(last) and wishes.is_agreed(changed, last)
+  @saved.change(it => {
+    it.homes[changed.hamster] = changed
+    if is_settled {
+      edit record = it.records.get_or_insert(changed.hamster, changed.nights)
+      record = min(record, changed.nights)
+    }
+  })
+}
 
-fn save(changed: Home) { @saved.change(it => it.homes[changed.hamster] = changed) }
+pub fn visit(chosen: Hamster) {
+  @history.clear()
+  @saved.change(it => it.hamster = chosen)
+}
+
+pub fn start_over() {
+  @history.clear()
+  save(Home(@hamster))
+}
 
 pub fn lights_out() {
   var changed = copy @current

@@ -65,12 +65,14 @@ view GapHandle(gap: Gap) {
     height="60"
     rx="12"
     role="button"
+    tabindex="-1"
     aria-label={
       if @tube is some(bore) { "{gap.name()}, {bore.name} tube" } else { "{gap.name()}, no tube" }
     }
     on.pointerdown={if event.button == 0 { workshop.press_gap(gap, event.id) }}
     on.pointermove={}
     on.click={workshop.click_gap(gap)}
+    on.keydown.enter={workshop.use_on_gap(gap)}
   />
 }
 

@@ -3,11 +3,13 @@
 import ./game
 import ./picture/pose
 import ./rules/diary
-import ./rules/night { Night }
+import ./rules/night { Evening, Night }
 
 const fast_speed = 3.0
 
-var is_open = false
+// The night that was asked for. It stops being shown if it's no longer the last one, as when
+// another hamster is visited, or another tab plays on.
+var opened: Evening? = none
 
 // The beat that's on show, and how much of it has gone by.
 pub var index = 0
@@ -15,15 +17,17 @@ pub var part = 0.0
 pub var is_paused = false
 pub var is_fast = false
 
+live is_open = @opened is not none and @opened == game.last_night?.evening
+
 pub live watched: Night? = if @is_open { game.last_night } else { none }
 pub live entries: List<diary.Entry> = game.last_night.map(last => diary.entries(last)) else []
 pub live entries_so_far = @entries.filter(entry => not @is_open or entry.beat <= @index)
 
 pub fn start() {
-  (@is_open, @is_paused, @index, @part) = (true, false, 0, 0.0)
+  (@opened, @is_paused, @index, @part) = (game.last_night?.evening, false, 0, 0.0)
 }
 
-pub fn stop() { @is_open = false }
+pub fn stop() { @opened = none }
 
 pub fn toggle_pause() { @is_paused = not @is_paused }
 
@@ -31,7 +35,7 @@ pub fn toggle_speed() { @is_fast = not @is_fast }
 
 // Stops halfway through the beat, where its act is plainest.
 pub fn seek(beat: Int) {
-  (@is_open, @is_paused, @index, @part) = (true, true, beat, 0.5)
+  (@opened, @is_paused, @index, @part) = (game.last_night?.evening, true, beat, 0.5)
 }
 
 task play {

@@ -70,8 +70,10 @@ pub fn use_on_peg(peg: Peg) {
 }
 
 pub fn click_gap(gap: Gap) {
-  if not replace(edit @has_just_dragged, false) { game.make(changes_along([gap])) }
+  if not replace(edit @has_just_dragged, false) { use_on_gap(gap) }
 }
+
+pub fn use_on_gap(gap: Gap) { game.make(changes_along([gap])) }
 
 // Does from the keyboard what a drag to the next peg would.
 pub fn nudge(from: Peg, to: Peg) -> Bool {

@@ -10,6 +10,7 @@ pub view WishList() {
     <Standing last={last}/>
   } else {
     <p class="blurb">{game.current.story().blurb}</p>
+    <small>{game.hamster.quirk()}</small>
   }
   <h3>"You would like"</h3>
   <ul class="yours">
@@ -30,7 +31,7 @@ view Standing(last: Night) {
   live met = wishes.count_met(game.current, last)
 
   <p class="standing" role="status">
-    if wishes.is_agreed(game.current, last) {
+    if game.is_agreed {
       "You both agree on this home."
     } else if @met == wishes.total {
       "You've remodeled since she agreed. Give her another night."

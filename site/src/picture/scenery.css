@@ -38,3 +38,14 @@
 @keyframes blow {
   to { stroke-dashoffset: -520; }
 }
+
+.string { fill: none; stroke: #6b5a3e; stroke-width: 2.5; }
+.color-0 { fill: #ee6d5e; }
+.color-1 { fill: #ffcd4a; }
+.color-2 { fill: #35b0a6; }
+.color-3 { fill: #8a7bd8; }
+.confetti { transform-box: fill-box; transform-origin: center; animation: fall 2.6s ease-in; }
+
+@keyframes fall {
+  to { translate: 40px 780px; rotate: 620deg; }
+}

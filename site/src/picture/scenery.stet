@@ -96,3 +96,31 @@ view Coordinates() {
     }
   }
 }
+
+// Flags along the top of the board and falling confetti, for a home that's agreed on.
+pub view Bunting() {
+  <g class="bunting" aria-hidden="true">
+    for swag in 0..3 {
+      <g transform="translate({380 * swag} 0)">
+        <path class="string" d="M 0 4 Q 190 72 380 4"/>
+        for i in 1..10 {
+          <path
+            class="color-{i % 4}"
+            d="M -14 0 H 14 L 0 30 Z"
+            transform="translate({38 * i} {4 + 136 * i * (10 - i) / 100}) rotate({4 * (5 - i)})"
+          />
+        }
+      </g>
+    }
+    for i in 0..48 {
+      <rect
+        class="confetti color-{i % 4}"
+        x={i * 431 % layout.width}
+        y="-30"
+        width="11"
+        height="17"
+        style.animation-delay="{i * 53 % 1500}ms"
+      />
+    }
+  </g>
+}

@@ -4,7 +4,7 @@ import ./sketch
 
 fn next_night(edit current: Home) -> List<Entry> {
   current.lights_out()
-  entries(Night(current.last_night?.evening else panic("a night has just passed")))
+  entries(current.replay() else panic("a night has just passed"))
 }
 
 test "a night is told from nine until six" {

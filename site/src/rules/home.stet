@@ -98,6 +98,8 @@ pub fn Home.lights_out(edit self) {
   @nights += 1
 }
 
+pub fn Home.replay(self) -> Night? { Night(try @last_night?.evening) }
+
 fn Home.restock(edit self) {
   @seeds.top_up(full_dish)
   @bedding.top_up(night.full_nest)

@@ -26,7 +26,9 @@ pub Rating is fields.Fields
 // The best room comes first.
 pub fn ratings(last: Night, role: Role) -> List<Rating> {
   rooms = survey.reachable(last.trail.plan)
-  rooms.map(chamber => rate(last, role, survey.room(last.trail.plan, chamber))).sorted_by(rating => -rating.total)
+  rooms
+    .map(chamber => rate(last, role, survey.room(last.trail.plan, chamber)))
+    .sorted_by(rating => -rating.total)
 }
 
 fn rate(last: Night, role: Role, room: survey.Room) -> Rating {
@@ -46,6 +48,12 @@ fn rate(last: Night, role: Role, room: survey.Room) -> Rating {
     sand: points[:sand],
     total: outlook.score(role, room, bed),
     is_chosen,
-    note: if is_chosen { "Her choice" } else if taken is some(earlier) { "Already her {earlier.word()}" } else { "" },
+    note: if is_chosen {
+      "Her choice"
+    } else if taken is some(earlier) {
+      "Already her {earlier.word()}"
+    } else {
+      ""
+    },
   }
 }

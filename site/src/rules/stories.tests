@@ -30,7 +30,7 @@ fn rebuild(edit built: Home) {
 fn play(edit built: Home) -> Night {
   for chamber in built.story().chambers { built.apply(:scoop(chamber)) }
   built.lights_out()
-  Night(built.last_night?.evening else panic("a night has just passed"))
+  built.replay() else panic("a night has just passed")
 }
 
 test "each first try fits its kit, and doesn't get the owner's way" {

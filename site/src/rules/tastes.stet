@@ -45,3 +45,14 @@ pub fn Hamster.weight(self, role: Role, factor: Factor) -> Int {
 
   if @fussy_about == factor { usual * 2 } else { usual }
 }
+
+pub fn Hamster.quirk(self) -> Text {
+  fit = if @narrow_load == 0 {
+    "only with empty cheeks"
+  } else {
+    "with up to {@narrow_load} in her cheeks"
+  }
+
+  fuss = @fussy_about.map(factor => " {factor.title} counts double with her.") else ""
+  "She fits a narrow tube {fit}.{fuss}"
+}

@@ -1,9 +1,7 @@
 import ./helpers { gap, peg }
 import ./sketch
 
-fn last_night(current: Home) -> Night {
-  Night(current.last_night?.evening else panic("no night has passed"))
-}
+fn last_night(current: Home) -> Night { current.replay() else panic("no night has passed") }
 
 fn after_a_night(drawing: Str) -> Home {
   var built = Home.built(:biscuit, sketch.read(drawing))

@@ -1,0 +1,93 @@
+import test_tabs { BrowserTab, css, open_tab }
+import ./steps { pick_tube, skip_a_night }
+
+with test_tabs
+
+// The tower gets the blanket and the dark peg at E1, with wide tubes all the way there.
+fn please_biscuit(tab: BrowserTab) {
+  tab.click("Wooden hut at E1")
+  tab.click("Hang elsewhere")
+  tab.click("Glass tower at B1")
+  tab.click("Glass tower at E1")
+  tab.click("Add a blanket (1 left)")
+  tab.click("Hang the cardboard box")
+  tab.click("Peg at B3")
+  pick_tube(tab, "Wide")
+  tab.click("D1–D2, narrow tube")
+  tab.click("D1–E1, narrow tube")
+}
+
+fn call_on(tab: BrowserTab, name: Str) {
+  tab.click("Hamsters")
+  tab.click("Visit {name}")
+}
+
+test "a home is agreed on, and the record outlasts starting over" {
+  tab = open_tab("/")
+  please_biscuit(tab)
+  tab.click("Lights out")
+  expect not tab.is_visible("Home, sweet home")
+  tab.click("Skip to morning")
+  expect tab.is_visible("You and Biscuit agree, after 1 night.") and tab.count(css(".bunting")) == 1
+
+  tab.click("Hamsters")
+  tab.click("Start Biscuit's home over")
+  tab.click("Yes, start over")
+  expect tab.is_visible("Golden Syrian · Day 1") and tab.is_visible("Wooden hut at E1")
+  tab.click("Hamsters")
+  expect tab.texts(css(".hamster .badge")) == ["Agreed in 1 night"]
+}
+
+test "remodeling an agreed home calls for another night" {
+  tab = open_tab("/")
+  please_biscuit(tab)
+  skip_a_night(tab)
+  pick_tube(tab, "Narrow")
+  tab.click("A1–B1, no tube")
+  expect tab.is_visible("You've remodeled since she agreed. Give her another night.")
+  expect not tab.is_visible("Home, sweet home")
+  tab.click("Undo")
+  tab.click("Meet Pip")
+  expect tab.is_visible("Roborovski dwarf · Day 1") and tab.is_disabled("Redo")
+}
+
+test "each hamster keeps her own home, and a change of hamster ends the playback" {
+  tab = open_tab("/")
+  call_on(tab, "Duchess")
+  skip_a_night(tab)
+  call_on(tab, "Biscuit")
+  tab.click("Lights out")
+  tab.type("Time of night", "80")
+  call_on(tab, "Duchess")
+  expect tab.is_visible("Long-haired Syrian · Day 2") and tab.is_visible("Cage at E3")
+}
+
+test "declining to start over changes nothing" {
+  tab = open_tab("/")
+  skip_a_night(tab)
+  tab.click("Hamsters")
+  tab.click("Start Biscuit's home over")
+  tab.click("Cancel")
+  tab.click("Close")
+  expect tab.is_visible("Golden Syrian · Day 2")
+}
+
+test "a night that's being watched gives way when another tab plays the next one" {
+  tab = open_tab("/")
+  tab.click("Lights out")
+  tab.type("Time of night", "80")
+  other = open_tab("/")
+  other.click("Remove")
+  other.click("C2–C3, wide tube")
+  skip_a_night(other)
+  expect tab.is_visible("Golden Syrian · Day 3")
+}
+
+test "a save that can't be read starts a new game" {
+  tab = open_tab("/")
+  skip_a_night(tab)
+  text = tab.stored(:local, "floor-plan") else panic("nothing was saved")
+  tab.store(:local, "floor-plan", text.replace(`"eaten":7`, `"eaten":6`))
+  tab.reload()
+  expect tab.is_visible("Golden Syrian · Day 1")
+}

@@ -1,11 +1,14 @@
 import icons { Icon }
 import widgets/dialog
+import widgets/shortcuts
 import widgets/toasts
 import widgets/tooltips
 import ./adoption { Adoption }
 import ./agreement { Agreement }
 import ./board { Board }
+import ./commands
 import ./game
+import ./help { Help }
 import ./ledger { Ledger }
 import ./lens { LensPicker }
 import ./night_bar { NightBar }
@@ -16,18 +19,16 @@ import ./playback
 import ./toolbar { Toolbar }
 import ./workshop
 
-var is_choosing = false
+type Popup = hamsters | help
+
+var popup: Popup? = none
+var listener = shortcuts.Listener()
 
 live is_night = playback.watched is not none
 
 view Page() {
-  <div class="page" class.dark={@is_night}>
-    <header>
-      <h1>"The Hamster's Floor Plan"</h1>
-      <button class="ghost" on.click={@is_choosing = true}>
-        <Icon name={icons.paw_print}/>"Hamsters"
-      </button>
-    </header>
+  <div class="page" class.dark={@is_night} on.keydown={if @listener.press(event, commands.available) is some(order) { commands.run(order) }}>
+    <Masthead/>
     <main>
       <Stage/>
       <aside>
@@ -37,11 +38,20 @@ view Page() {
       </aside>
       if game.last_night is some(last) and not @is_night { <Scorecard last={last}/> }
     </main>
-    if @is_choosing { <Adoption on.close={@is_choosing = false}/> }
+    if @popup == :hamsters { <Adoption on.close={@popup = none}/> }
+    if @popup == :help { <Help on.close={@popup = none}/> }
     <dialog.ConfirmDialog/>
     <toasts.ToastList/>
     <tooltips.Tooltips/>
   </div>
+}
+
+view Masthead() {
+  <header>
+    <h1>"The Hamster's Floor Plan"</h1>
+    <button class="ghost" aria-label="Hamsters" on.click={@popup = :hamsters}><Icon name={icons.paw_print}/><span class="wide-only">"Hamsters"</span></button>
+    <button class="ghost" aria-label="How to play" on.click={@popup = :help}><Icon name={icons.circle_question_mark}/><span class="wide-only">"How to play"</span></button>
+  </header>
 }
 
 view Stage() {
@@ -53,8 +63,8 @@ view Stage() {
       <Ledger seeds={shown.trail.beats[playback.index].seeds}/>
     } else {
       <p class="caption hint">{workshop.tool.hint()}</p>
-      <LensPicker/>
       <Ledger seeds={game.current.seeds}/>
+      <LensPicker/>
     }
   </section>
 }
@@ -69,7 +79,7 @@ view Resident() {
         if @is_night { "Night {game.current.nights}" } else { "Day {game.current.nights + 1}" }
       </p>
     </hgroup>
-    <button class="primary" on.click={if @is_night { playback.stop() } else { lights_out() }}>
+    <button class="primary" on.click={commands.run(if @is_night { :skip } else { :lights_out })}>
       if @is_night {
         <Icon name={icons.sunrise}/>"Skip to morning"
       } else {
@@ -77,9 +87,4 @@ view Resident() {
       }
     </button>
   </section>
-}
-
-fn lights_out() {
-  game.lights_out()
-  playback.start()
 }

@@ -49,10 +49,18 @@ fn with_changes(take changed: Home, changes: [Change]) -> Home {
 task put_tools_away {
   restart on game.hamster, playback.watched is none
 
-  (@tool, @picked, @drag) = (:hand, none, none)
+  put_down()
 }
 
-pub fn choose(chosen: Tool) { (@tool, @drag) = (chosen, none) }
+pub fn choose(chosen: Tool) {
+  cancel_drag()
+  @tool = chosen
+}
+
+pub fn put_down() {
+  choose(:hand)
+  @picked = none
+}
 
 pub fn select(chamber: Chamber?) { @picked = chamber }
 

@@ -1,0 +1,43 @@
+import test_tabs { css, open_tab }
+import ./steps { tubes_left }
+
+with test_tabs
+
+test "the keys pick tools, undo, and run a night, and the day's keys do nothing at night" {
+  tab = open_tab("/")
+  tab.press("3")
+  tab.click("A1–B1, no tube")
+  tab.press("ctrl+z")
+  expect tubes_left(tab) == ["3", "6"]
+  tab.press("n")
+  tab.press("n")
+  expect tab.is_visible("Golden Syrian · Night 1")
+  tab.press("p")
+  expect tab.is_visible("Play")
+  tab.press("m")
+  expect tab.is_visible("Golden Syrian · Day 2")
+}
+
+test "Escape abandons a drag, and so does nightfall" {
+  for key in ["escape", "n"] {
+    tab = open_tab("/", browser: key)
+    tab.press("3")
+    tab.point_at(css("#peg-E1"), 40.0, 40.0)
+    tab.pointer_down()
+    tab.point_at(css("#peg-F2"), 40.0, 40.0)
+    expect tubes_left(tab) == ["3", "4"]
+    tab.press(key)
+    tab.pointer_up()
+    tab.press("m")
+    expect tubes_left(tab) == ["3", "6"]
+  }
+}
+
+test "the help gives this hamster's limit, and keeps the keys from the game" {
+  tab = open_tab("/")
+  tab.click("How to play")
+  expect tab.has_text(css("dialog"), "She fits a narrow tube with up to 2 in her cheeks.")
+  tab.press("n")
+  tab.click("Close")
+  expect tab.is_visible("Golden Syrian · Day 1")
+}

@@ -9,12 +9,16 @@
   --font-heading: "Iowan Old Style", "Palatino Linotype", Georgia, serif;
   --background: light-dark(#fbf3e4, #1a1a2e);
   --panel: light-dark(#fffdf8, #25253f);
+  --popover: var(--panel);
+  --border: light-dark(#e6dbc6, #3b3b5c);
+  --secondary: light-dark(#f1e8d6, #37375a);
+  --muted: var(--secondary);
   --toolbar-height: 48px;
 }
 
 html, body { background: var(--background); transition: background-color 0.8s; }
 
-p { margin: 0; }
+h1, h2, h3, p { margin: 0; }
 .portrait { display: block; }
 
 @media (prefers-reduced-motion: reduce) {

@@ -27,7 +27,13 @@ var listener = shortcuts.Listener()
 live is_night = playback.watched is not none
 
 view Page() {
-  <div class="page" class.dark={@is_night} on.keydown={if @listener.press(event, commands.available) is some(order) { commands.run(order) }}>
+  <div
+    class="page"
+    class.dark={@is_night}
+    on.keydown={
+      if @listener.press(event, commands.available) is some(order) { commands.run(order) }
+    }
+  >
     <Masthead/>
     <main>
       <Stage/>
@@ -49,8 +55,13 @@ view Page() {
 view Masthead() {
   <header>
     <h1>"The Hamster's Floor Plan"</h1>
-    <button class="ghost" aria-label="Hamsters" on.click={@popup = :hamsters}><Icon name={icons.paw_print}/><span class="wide-only">"Hamsters"</span></button>
-    <button class="ghost" aria-label="How to play" on.click={@popup = :help}><Icon name={icons.circle_question_mark}/><span class="wide-only">"How to play"</span></button>
+    <p class="tagline">"You put up the signs. She makes up her own mind."</p>
+    <button class="ghost" aria-label="Hamsters" on.click={@popup = :hamsters}>
+      <Icon name={icons.paw_print}/><span class="wide-only">"Hamsters"</span>
+    </button>
+    <button class="ghost" aria-label="How to play" on.click={@popup = :help}>
+      <Icon name={icons.circle_question_mark}/><span class="wide-only">"How to play"</span>
+    </button>
   </header>
 }
 
@@ -63,8 +74,7 @@ view Stage() {
       <Ledger seeds={shown.trail.beats[playback.index].seeds}/>
     } else {
       <p class="caption hint">{workshop.tool.hint()}</p>
-      <Ledger seeds={game.current.seeds}/>
-      <LensPicker/>
+      <div class="readouts"><LensPicker/><Ledger seeds={game.current.seeds}/></div>
     }
   </section>
 }
@@ -79,7 +89,7 @@ view Resident() {
         if @is_night { "Night {game.current.nights}" } else { "Day {game.current.nights + 1}" }
       </p>
     </hgroup>
-    <button class="primary" on.click={commands.run(if @is_night { :skip } else { :lights_out })}>
+    <button class="primary" on.click={flip_switch(event)}>
       if @is_night {
         <Icon name={icons.sunrise}/>"Skip to morning"
       } else {
@@ -87,4 +97,10 @@ view Resident() {
       }
     </button>
   </section>
+}
+
+// One button both starts a night and skips it, so the second half of a double click is ignored.
+fn flip_switch(event: PointerEvent) {
+  if event.click_count > 1 { return }
+  commands.run(if @is_night { :skip } else { :lights_out })
 }

@@ -9,3 +9,9 @@
 
 .thought path { fill: white; stroke: #3a3566; stroke-width: 2; }
 .thought text { font: 700 19px var(--font-sans); text-anchor: middle; fill: #3a3566; }
+
+/* On a phone, most of the wall is cropped off, to leave the pegs far enough apart for a finger. */
+@media (max-width: 40rem) {
+  .board { margin-inline: -10px; border-radius: 0; }
+  .board > svg { width: 114%; max-width: none; margin-inline: -7%; }
+}

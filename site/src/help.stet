@@ -11,15 +11,31 @@ pub view Help(on.close) {
       <h2>"How to play"</h2>
       <button on.click={on.close()}>"Close"</button>
     </header>
-    <p>"You put up the signs, but your hamster can't read. Build a home in which her choices match your signs, and her own four wishes are met."</p>
+    <p>
+      "You put up the signs, but your hamster can't read. Build a home in which her choices match your signs, and her own four wishes are met."
+    </p>
     <ol>
-      <li><b>"Build. "</b>"Hang every chamber, and join them to the cage with tubes. It's darker away from the window, and draftier by the door."</li>
-      <li><b>"Turn the lights out. "</b>"She rates every room. She sleeps somewhere dark, still and quiet, has her toilet far from her bed, and hoards in the dark, close to her bed and the dish."</li>
-      <li><b>"Mind her cheeks. "</b>"She carries up to {night.cheekful} seeds or tufts at a time. {game.hamster.quirk()} When she sticks, she goes round by wide tubes, or else drops what won't fit."</li>
-      <li><b>"Inspect, clean and remodel. "</b>"Her paw marks show what she chose, and the table under the board shows why. You can give in about any sign, unless your heart is set on it."</li>
+      <li>
+        <b>"Build. "</b>
+        "Hang every chamber, and join them to the cage with tubes. It's darker away from the window, and draftier by the door."
+      </li>
+      <li>
+        <b>"Turn the lights out. "</b>
+        "She rates every room. She sleeps somewhere dark, still and quiet, has her toilet far from her bed, and hoards in the dark, close to her bed and the dish."
+      </li>
+      <li>
+        <b>"Mind her cheeks. "</b>
+        "She carries up to {night.cheekful} seeds or tufts at a time. {game.hamster.quirk()} When she sticks, she goes round by wide tubes, or else drops what won't fit."
+      </li>
+      <li>
+        <b>"Inspect, clean and remodel. "</b>
+        "Her paw marks show what she chose, and the table under the board shows why. You can give in about any sign, unless your heart is set on it."
+      </li>
     </ol>
     <h3>"Keys"</h3>
-    <p>"On the board, the arrows go from peg to peg, Enter clicks, and Shift with an arrow drags."</p>
+    <p>
+      "On the board, the arrows go from peg to peg, Enter clicks, and Shift with an arrow drags."
+    </p>
     <shortcuts.Sheet commands={commands.by_day + commands.by_night}/>
   </dialog.Dialog>
 }

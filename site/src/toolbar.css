@@ -13,3 +13,11 @@
 .tray > span { margin-inline: 8px 4px; font-size: 0.85rem; }
 .tray .tool { padding: 1px 3px; border-style: dashed; }
 .tray svg { width: 36px; height: 36px; }
+
+@media (max-width: 40rem) {
+  .toolbar { gap: 4px; }
+  .toolbar > .tool { flex: 1 1 auto; gap: 4px; padding-inline: 4px; font-size: 0.8rem; }
+  .swatch { width: 14px; }
+  .tray { flex: 1 1 60%; }
+  .tray > span { margin-inline-start: 0; }
+}

@@ -14,7 +14,13 @@ pub view Scorecard(last: Night) {
       <h2>"How {last.trail.hamster.title} rated the rooms last night"</h2>
       <div class="segmented" role="group" aria-label="Ratings">
         for each in Role.all {
-          <button aria-pressed={each == @role} on.click={@role = each}>"As a {each.word()}"</button>
+          <button
+            aria-label="As a {each.word()}"
+            aria-pressed={each == @role}
+            on.click={@role = each}
+          >
+            {each.title}
+          </button>
         }
       </div>
     </header>

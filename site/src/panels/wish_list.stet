@@ -10,7 +10,7 @@ pub view WishList() {
     <Standing last={last}/>
   } else {
     <p class="blurb">{game.current.story().blurb}</p>
-    <small>{game.hamster.quirk()}</small>
+    <small>"{game.hamster.quirk()} Turn the lights out to see what she makes of this home."</small>
   }
   <h3>"You would like"</h3>
   <ul class="yours">

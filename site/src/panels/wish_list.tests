@@ -18,7 +18,7 @@ test "the wishes are judged only after a night, with her reasons" {
     "She chose the wooden hut, scoring it 16 against 1. It is darker and is further from the dish.",
     "She chose the glass tower. She had already made the wooden hut her bedroom. Let her have her way",
     "She couldn't get to the cardboard box.",
-    "4 tufts of bedding lay about. Full cheeks need a way through wide tubes.",
+    "4 tufts of bedding lay about. With full cheeks, she needs wide tubes all the way.",
   ]
 }
 

@@ -9,6 +9,8 @@
 .fur, .cheek, .ear { stroke: var(--line); stroke-width: 1.8; }
 .fur { fill: var(--fur); }
 .belly, .cheek { fill: var(--belly); }
+.cheek { stroke-dasharray: 0 6 52 42; stroke-linecap: butt; }
+.blush { fill: var(--skin); opacity: 0.6; }
 .band { fill: none; }
 .waffles .band { fill: var(--belly); }
 .ear, .skin, .paw { fill: var(--skin); }

@@ -19,15 +19,7 @@ pub view Awake(hamster: Hamster, load: Int = 0, gait: Gait = :still) {
         class="belly"
         d="M -20 13 C -10 6 6 8 14 2 C 20 -1 25 -1 29 1 C 29 8 21 15 10 15 H -12 Z"
       />
-      if load > 0 {
-        <ellipse
-          class="cheek"
-          cx={14 - load / 2}
-          cy="6"
-          rx={7.0 + 1.5 * F64(load)}
-          ry={5.0 + 1.2 * F64(load)}
-        />
-      }
+      if load > 0 { <Cheek load={load}/> }
       <circle class="ear" cx="7" cy="-16" r="6.5"/>
       <circle class="eye" cx="20" cy="-6" r="3"/>
       <circle fill="white" cx="21" cy="-7" r="1.1"/>
@@ -36,6 +28,13 @@ pub view Awake(hamster: Hamster, load: Int = 0, gait: Gait = :still) {
     </g>
     <ellipse class="paw near" cx="-14" cy="17" rx="5.5" ry="3"/>
     <ellipse class="paw far" cx="9" cy="18" rx="4" ry="2.5"/>
+  </g>
+}
+
+view Cheek(load: Int) {
+  <g transform="translate({15 - load / 2} 6)">
+    <ellipse class="cheek" pathLength="100" rx={7.5 + 1.6 * F64(load)} ry={5.5 + 1.5 * F64(load)}/>
+    <ellipse class="blush" cx="1" rx={3.5 + 0.4 * F64(load)} ry={2.2 + 0.3 * F64(load)}/>
   </g>
 }
 
@@ -58,8 +57,8 @@ pub view Asleep(hamster: Hamster) {
   </g>
 }
 
-pub view Portrait(hamster: Hamster, load: Int = 2) {
+pub view Portrait(hamster: Hamster) {
   <svg class="portrait" viewBox="-38 -38 80 74" aria-hidden="true">
-    <Awake hamster={hamster} load={load}/>
+    <Awake hamster={hamster} load={2}/>
   </svg>
 }

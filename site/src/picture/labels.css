@@ -12,5 +12,6 @@ text { font: 700 15px var(--font-sans); text-anchor: middle; }
 
 /* The picture is small on a phone, so its words are made larger. */
 @media (max-width: 40rem) {
-  .sign, .paw-mark { scale: 1.3; }
+  .sign { scale: 1.3; }
+  .paw-mark { scale: 1.3; translate: 14px 6px; }
 }

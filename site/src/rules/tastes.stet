@@ -53,6 +53,6 @@ pub fn Hamster.quirk(self) -> Text {
     "with up to {@narrow_load} in her cheeks"
   }
 
-  fuss = @fussy_about.map(factor => " {factor.title} counts double with her.") else ""
+  fuss = @fussy_about.map(factor => " {factor.title} counts double in her ratings.") else ""
   "She fits a narrow tube {fit}.{fuss}"
 }

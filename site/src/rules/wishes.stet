@@ -69,7 +69,7 @@ fn abandoned_piles(last: Night) -> Text? {
 
   has_dropped = last.trail.beats.any(beat => beat.act is :drop(_, _))
   advice = if has_dropped {
-    "Full cheeks need a way through wide tubes."
+    "With full cheeks, she needs wide tubes all the way."
   } else {
     "Sweep up before lights out."
   }

@@ -39,7 +39,7 @@ test "she names the chambers that she couldn't get to" {
 test "piles count whether she has just dropped them, or they weren't swept up" {
   var built = after_a_night("C=+-H")
   expect need_detail(built, :tidy)
-    == "5 seeds and 4 tufts of bedding lay about. Full cheeks need a way through wide tubes."
+    == "5 seeds and 4 tufts of bedding lay about. With full cheeks, she needs wide tubes all the way."
   built.apply(:lay(gap("B1", "C1"), :wide))
   built.apply(:sweep(:bedding, peg("B1")))
   built.lights_out()

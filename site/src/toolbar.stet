@@ -46,6 +46,7 @@ view ToolButton(tool: Tool, label: Str, tip: Str, children: view()) {
     data-tip={tip}
     aria-pressed={workshop.tool == tool}
     on.click={workshop.choose(tool)}
+    on.pointerdown={if tool is :hanger(_) and event.button == 0 { workshop.choose(tool) }}
   >
     children()
   </button>

@@ -130,6 +130,12 @@ pub fn release(pointer: Int) {
   game.make(ended.changes)
 }
 
+// A press that ends on a peg, without having begun on the board, has brought a chamber from the
+// tray.
+pub fn drop_from_tray(peg: Peg) {
+  if @drag is none and @tool is :hanger(_) { use_on_peg(peg) }
+}
+
 pub fn cancel_drag() {
   if @drag.take() is not none { @has_just_dragged = true }
 }

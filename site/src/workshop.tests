@@ -38,6 +38,12 @@ test "a chamber is hung from the kit, and can be put back" {
     and tab.is_visible("The cage is bolted to the board.")
 }
 
+test "a chamber can be dragged straight from the kit" {
+  tab = open_tab("/")
+  tab.drag("Hang the cardboard box", "Peg at F2")
+  expect tab.is_visible("Cardboard box at F2") and tab.is_visible("Not joined to the cage yet.")
+}
+
 test "a drag lays a run of tubes, which one Undo takes back" {
   tab = open_tab("/")
   pick_tube(tab, "Narrow")

@@ -11,7 +11,7 @@
   --panel: light-dark(#fffdf8, #25253f);
   --popover: var(--panel);
   --border: light-dark(#e6dbc6, #3b3b5c);
-  --secondary: light-dark(#f1e8d6, #37375a);
+  --secondary: light-dark(#f1e8d6, #2b2b48);
   --muted: var(--secondary);
   --toolbar-height: 48px;
 }

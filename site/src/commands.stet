@@ -6,7 +6,7 @@ import ./workshop { Tool }
 
 pub type Order = pick(Tool) | put_down | undo | redo | lights_out | pause | skip
 
-pub const by_day: List<Command<Order>> = [
+const by_day: List<Command<Order>> = [
   Command { id: Order.pick(:hand), label: "Move", keys: "1" },
   Command { id: Order.pick(:tube(:wide)), label: "Wide tubes", keys: "2" },
   Command { id: Order.pick(:tube(:narrow)), label: "Narrow tubes", keys: "3" },
@@ -17,10 +17,12 @@ pub const by_day: List<Command<Order>> = [
   Command { id: Order.lights_out, label: "Lights out", keys: "n" },
 ]
 
-pub const by_night: List<Command<Order>> = [
+const by_night: List<Command<Order>> = [
   Command { id: Order.pause, label: "Pause the night", keys: "p" },
   Command { id: Order.skip, label: "Skip to morning", keys: "m" },
 ]
+
+pub const all: List<Command<Order>> = by_day + by_night
 
 pub live available = if playback.watched is none { by_day } else { by_night }
 

@@ -36,6 +36,6 @@ pub view Help(on.close) {
     <p>
       "On the board, the arrows go from peg to peg, Enter clicks, and Shift with an arrow drags."
     </p>
-    <shortcuts.Sheet commands={commands.by_day + commands.by_night}/>
+    <shortcuts.Sheet commands={commands.all}/>
   </dialog.Dialog>
 }

@@ -33,13 +33,23 @@ pub fn Night.new(take evening: Evening) -> Night {
   claim identical(result.trail.plan, evening.outlook.plan)
   claim result.trail.hamster == evening.outlook.hamster
   claim result.trail.now().seeds.served == evening.seeds.served
+  claim result.trail.now().act == :sleep
+  claim result.trail.bed == evening.outlook.plan.chambers.get(result.choice.bed)
+  claim result.trail.toilet == evening.outlook.plan.chambers.get(result.choice.toilet)
+
+  // If any route leads from the cage to another chamber, she never sleeps where she has fouled.
+  claim every route: List<Peg> {
+    if choice.leads_to_another_room(evening.outlook.plan, route) {
+      result.trail.bed != result.trail.toilet
+    }
+  }
 
   chosen = evening.outlook.choose()
-  var steps = wake(evening)
+  var steps = wake(evening, chosen)
   explore(edit steps)
   make_bed(edit steps, chosen.bed, former_place(evening.outlook, :bed))
   fill_pantry(edit steps, chosen.pantry, former_place(evening.outlook, :pantry))
-  wind_down(edit steps, chosen)
+  wind_down(edit steps, chosen.pantry)
   Night { evening, choice: chosen, trail: steps }
 }
 
@@ -58,11 +68,12 @@ fn former_place(outlook: Outlook, role: Role) -> Peg? {
 }
 
 // If her bed has been cut off from the dish, she's lifted back into the cage.
-fn wake(evening: Evening) -> Trail {
+fn wake(evening: Evening, chosen: Choice) -> Trail {
   outlook = evening.outlook
   at = former_place(outlook, :bed) else outlook.plan.cage()
   first = Beat { at, act: :wake, seeds: evening.seeds, bedding: evening.bedding }
-  Trail(outlook.hamster, outlook.plan, first)
+  (bed, toilet) = (outlook.plan.chambers[chosen.bed], outlook.plan.chambers[chosen.toilet])
+  Trail(outlook.hamster, outlook.plan, bed, toilet, first)
 }
 
 // She sniffs every room, always going on to the nearest that's left.
@@ -98,21 +109,23 @@ fn fill_pantry(edit steps: Trail, pantry: Chamber, old_hoard: Peg?) {
   for _ in 0..most_trips { carry(edit steps, :seeds, cheekful, :dish, hoard) }
 }
 
-fn wind_down(edit steps: Trail, chosen: Choice) {
+fn wind_down(edit steps: Trail, pantry: Chamber) {
+  claim steps.now().act == :sleep
+
   if survey.reachable(steps.plan).has(:wheel) {
     visit(edit steps, :wheel)
     steps.note(:run)
   }
 
-  hoard: Place = :pile(steps.plan.chambers[chosen.pantry])
+  hoard: Place = :pile(steps.plan.chambers[pantry])
   if steps.now().seeds.at(hoard) > 0 {
-    visit(edit steps, chosen.pantry)
+    visit(edit steps, pantry)
     steps.eat(midnight_snack, hoard)
   }
 
-  visit(edit steps, chosen.toilet)
+  walk(edit steps, steps.toilet)
   steps.note(:relieve)
-  visit(edit steps, chosen.bed)
+  walk(edit steps, steps.bed)
   steps.note(:sleep)
 }
 
@@ -130,6 +143,8 @@ fn visit(edit steps: Trail, chamber: Chamber) { walk(edit steps, steps.plan.cham
 // She always tries the shortest way. If her cheeks stick, she goes round by wide tubes, and if
 // there's no way round, she drops just enough to squeeze through.
 fn walk(edit steps: Trail, goal: Peg) {
+  claim steps.now().at == goal
+
   route = routes.shortest(steps.plan, steps.now().at, goal)
     else panic("she only wants what she can reach")
   for next in route {

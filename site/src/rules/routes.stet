@@ -24,17 +24,27 @@ pub spec fn is_complete(home: Plan, reached: Distances) -> Bool {
 
 pub fn distances(home: Plan, goal: Peg, needed: Bore = :narrow) -> Distances {
   claim result.has(goal)
+  claim every peg, count in result { count >= 0 and (count == 0) == (peg == goal) }
   claim if needed == :narrow { is_complete(home, result) }
 
   var steps = Map<Peg, Int>()
   steps[goal] = 0
-  while nearest_unreached(home, steps, needed) is some((peg, count)) { steps[peg] = count }
+  while nearest_unreached(home, steps, needed) is some((peg, count)) {
+    invariant steps.has(goal)
+      and every other, tubes in steps { tubes >= 0 and (tubes == 0) == (other == goal) }
+
+    steps[peg] = count
+  }
+
   steps
 }
 
 // Of the pegs that are one tube beyond those reached so far, the closest to the goal.
 fn nearest_unreached(home: Plan, steps: Distances, needed: Bore) -> (Peg, Int)? {
   claim if result is none and needed == :narrow { is_complete(home, steps) }
+  claim if result is some((peg, count)) {
+    not steps.has(peg) and any _, before in steps { count == before + 1 }
+  }
 
   var nearest: (Peg, Int)? = none
   for gap, bore in home.tubes {
@@ -54,6 +64,8 @@ fn nearest_unreached(home: Plan, steps: Distances, needed: Bore) -> (Peg, Int)? 
 
 // The pegs to crawl through on a shortest way, leaving out the start. It's none if there's no way.
 pub fn shortest(home: Plan, start: Peg, goal: Peg, needed: Bore = :narrow) -> List<Peg>? {
+  claim if result is some(route) { (route.last() else start) == goal }
+
   steps = distances(home, goal, needed)
   var route = List<Peg>(), at = start
   for left in reverse 0..try steps.get(start) {

@@ -33,6 +33,8 @@ pub fn Beat.stock(self, cargo: Cargo) -> edit Stock {
 pub type Trail {
   pub readonly hamster: Hamster,
   pub readonly plan: Plan,
+  pub readonly bed: Peg,
+  pub readonly toilet: Peg,
   pub readonly beats: List<Beat>,
 }
   claim @beats.size > 0
@@ -40,6 +42,12 @@ pub type Trail {
   claim every i in 1..@beats.size { is_fair_move(@plan, @hamster, @beats[i - 1], @beats[i]) }
   // No seed appears or vanishes during the night.
   claim every beat in @beats { beat.seeds.served == @beats[0].seeds.served }
+  // She sleeps only in her bed, and relieves herself only in her toilet.
+  claim every beat in @beats { is_in_its_place(beat.act, beat.at, @bed, @toilet) }
+
+fn is_in_its_place(act: Act, at: Peg, bed: Peg, toilet: Peg) -> Bool {
+  (act != :sleep or at == bed) and (act != :relieve or at == toilet)
+}
 
 spec fn is_fair_move(home: Plan, hamster: Hamster, before: Beat, after: Beat) -> Bool {
   load = before.seeds.cheeks + before.bedding.cheeks
@@ -52,8 +60,16 @@ spec fn is_fair_move(home: Plan, hamster: Hamster, before: Beat, after: Beat) ->
   before.at == after.at or (fits and after.seeds.cheeks + after.bedding.cheeks == load)
 }
 
-pub fn Trail.new(hamster: Hamster, take home: Plan, take first: Beat) -> Trail {
-  Trail { hamster, plan: home, beats: [first] }
+pub fn Trail.new(
+  hamster: Hamster,
+  take home: Plan,
+  bed: Peg,
+  toilet: Peg,
+  take first: Beat,
+) -> Trail {
+  require first.act == :wake
+
+  Trail { hamster, plan: home, bed, toilet, beats: [first] }
 }
 
 pub fn Trail.now(self) -> read Beat { @beats[@beats.size - 1] }
@@ -67,7 +83,11 @@ pub fn Trail.crawl(edit self, to: Peg) -> Bool {
 }
 
 // Adds an act that moves nothing.
-pub fn Trail.note(edit self, act: Act) { @beats.push(Beat { ..@now(), act }) }
+pub fn Trail.note(edit self, act: Act) {
+  proved require is_in_its_place(act, @now().at, @bed, @toilet)
+
+  @beats.push(Beat { ..@now(), act })
+}
 
 // Fills her cheeks from the pile at her feet, or from the dish.
 pub fn Trail.pouch(edit self, cargo: Cargo, wanted: Int, from: Place) {

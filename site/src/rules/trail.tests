@@ -5,7 +5,12 @@ fn at_the_dish(drawing: Str) -> Trail {
   var seeds = Stock()
   seeds.top_up(12)
   home = sketch.read(drawing)
-  Trail(:biscuit, home, Beat { at: home.cage(), act: :wake, seeds, bedding: Stock() })
+  Trail(:biscuit, home, home.cage(), home.cage(), Beat {
+    at: home.cage(),
+    act: :wake,
+    seeds,
+    bedding: Stock(),
+  })
 }
 
 test "Biscuit fits a narrow tube with two seeds, and not with three" {

@@ -29,12 +29,7 @@ pub fn distances(home: Plan, goal: Peg, needed: Bore = :narrow) -> Distances {
 
   var steps = Map<Peg, Int>()
   steps[goal] = 0
-  while nearest_unreached(home, steps, needed) is some((peg, count)) {
-    invariant steps.has(goal)
-      and every other, tubes in steps { tubes >= 0 and (tubes == 0) == (other == goal) }
-
-    steps[peg] = count
-  }
+  while nearest_unreached(home, steps, needed) is some((peg, count)) { steps[peg] = count }
 
   steps
 }

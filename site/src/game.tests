@@ -91,3 +91,15 @@ test "a save that can't be read starts a new game" {
   tab.reload()
   expect tab.is_visible("Golden Syrian · Day 1")
 }
+
+test "agreeing again on a later night doesn't spoil the record" {
+  tab = open_tab("/")
+  please_biscuit(tab)
+  skip_a_night(tab)
+  tab.click("Clean 1")
+  tab.click("Scoop: Droppings in the sand bath")
+  skip_a_night(tab)
+  expect tab.is_visible("You and Biscuit agree, after 2 nights.")
+  tab.click("Hamsters")
+  expect tab.texts(css(".hamster .badge")) == ["Agreed in 1 night"]
+}

@@ -59,3 +59,25 @@ test "a night that's skipped ends as one that's watched does" {
   tab.click("Skip to morning")
   expect ledger(tab) == ["12", "0", "0", "5", "7"]
 }
+
+test "the picture shows the seeds where they are at that moment" {
+  tab = at_night()
+
+  // She has eaten three, and has carried six to the tower.
+  tab.type("Time of night", "45")
+  expect tab.texts(css(".caption")) == ["Hoards 6 seeds in the glass tower."]
+  expect tab.texts(css(".dish .count")) == ["3"] and tab.texts(css(".pile[data-peg=B1]")) == ["6"]
+  expect ledger(tab) == ["12", "3", "0", "6", "3"]
+}
+
+test "she's squeezed only in a narrow tube, and faces the way that she last went" {
+  tab = at_night()
+  tab.type("Time of night", "33")
+  expect tab.attribute(css(".runner"), "transform") == "translate(645 200)"
+  expect tab.count(css(".turn.squeezed")) == 1 and tab.count(css(".turn.left")) == 0
+
+  // She has turned left along row 2, and is climbing the wide tube to the tower.
+  tab.type("Time of night", "44")
+  expect tab.attribute(css(".runner"), "transform") == "translate(345 200)"
+  expect tab.count(css(".turn.squeezed")) == 0 and tab.count(css(".turn.left")) == 1
+}

@@ -32,3 +32,12 @@ test "remodeling doesn't change last night's ratings" {
   tab.click("Wooden hut at E1")
   expect tab.texts(css("td .total")) == ["16", "1", "−2", "−14", "−28"]
 }
+
+test "the headings give this hamster's weights" {
+  tab = open_tab("/")
+  tab.click("Hamsters")
+  tab.click("Visit Duchess")
+  skip_a_night(tab)
+  expect tab.texts(css("thead th"))[2..6]
+    == ["Darkness (+2)", "Draft (−4)", "Traffic (−2)", "Tubes from the dish (+1)"]
+}

@@ -1,5 +1,10 @@
 .adoption { width: min(58rem, 100vw - 24px); max-width: none; }
-.hamsters { display: grid; grid-template-columns: repeat(auto-fill, minmax(15rem, 1fr)); gap: 10px; }
+
+.hamsters {
+  display: grid;
+  grid-template-columns: repeat(auto-fill, minmax(15rem, 1fr));
+  gap: 10px;
+}
 
 .hamster {
   display: grid;

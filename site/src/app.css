@@ -8,13 +8,33 @@
 
 header { display: flex; align-items: center; gap: 8px 12px; margin-bottom: 10px; }
 h1 { font-size: 1.75rem; }
-.tagline { flex: 1; padding-top: 6px; color: var(--muted-foreground); font: italic 1.05rem var(--font-heading); }
 
-main { display: grid; grid-template-columns: minmax(0, 1fr) var(--side); gap: 20px; align-items: start; }
+.tagline {
+  flex: 1;
+  padding-top: 6px;
+  color: var(--muted-foreground);
+  font: italic 1.05rem var(--font-heading);
+}
+
+main {
+  display: grid;
+  grid-template-columns: minmax(0, 1fr) var(--side);
+  gap: 20px;
+  align-items: start;
+}
+
 .stage, aside { display: grid; grid-template-columns: minmax(0, 1fr); gap: 8px; }
 
 .caption { min-height: 1.5em; font-weight: 600; }
-.readouts { display: flex; flex-wrap: wrap; align-items: center; justify-content: space-between; gap: 8px 16px; }
+
+.readouts {
+  display: flex;
+  flex-wrap: wrap;
+  align-items: center;
+  justify-content: space-between;
+  gap: 8px 16px;
+}
+
 .hint { font-weight: 400; }
 
 .resident { display: grid; grid-template-columns: 60px 1fr; align-items: center; gap: 6px 12px; }

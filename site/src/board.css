@@ -1,5 +1,12 @@
 .board { overflow: hidden; border-radius: 16px; box-shadow: 0 2px 10px #0002; }
-.board > svg { display: block; width: 100%; touch-action: none; user-select: none; -webkit-user-select: none; }
+
+.board > svg {
+  display: block;
+  width: 100%;
+  touch-action: none;
+  user-select: none;
+  -webkit-user-select: none;
+}
 
 .dimmed { filter: brightness(0.72) saturate(0.85); }
 

@@ -1,19 +1,19 @@
 // The picture of the home.
 import ./game
 import ./handles { Handles }
-import ./workshop
 import ./lens { Readings }
 import ./picture/contents { Bedding, Droppings, Seeds }
 import ./picture/critter
 import ./picture/habitat { Habitat }
 import ./picture/labels { Labels }
 import ./picture/layout
-import ./picture/scenery { Bunting, Scenery }
 import ./picture/pose
+import ./picture/scenery { Bunting, Scenery }
 import ./playback
 import ./rules/home { Home }
 import ./rules/night { Night }
 import ./rules/trail { Trail }
+import ./workshop
 
 pub view Board() {
   <div class="board" class.at-night={playback.watched is not none}>
@@ -47,12 +47,7 @@ view ByDay(shown: Home) {
   <Habitat built={shown.plan}/>
   <g aria-hidden="true">
     <Bedding built={shown.plan} bedding={shown.bedding}/>
-    <g
-      class="sleeper"
-      transform="{layout.place(shown.sleeping_at())} translate({if shown.sleeping_at() == shown.plan.cage() { 18 } else { 0 }} 14)"
-    >
-      <critter.Asleep hamster={shown.hamster}/>
-    </g>
+    <Sleeper shown={shown}/>
     <Seeds built={shown.plan} seeds={shown.seeds}/>
     <Droppings built={shown.plan} droppings={shown.traces.droppings}/>
   </g>
@@ -60,6 +55,15 @@ view ByDay(shown: Home) {
   <Handles/>
   <Labels built={shown.plan} signs={shown.signs} uses={shown.traces.scents}/>
   <Readings built={shown.plan}/>
+}
+
+// In the cage she lies to one side, to leave room for the dish.
+view Sleeper(shown: Home) {
+  live aside = if shown.sleeping_at() == shown.plan.cage() { 18 } else { 0 }
+
+  <g class="sleeper" transform="{layout.place(shown.sleeping_at())} translate({@aside} 14)">
+    <critter.Asleep hamster={shown.hamster}/>
+  </g>
 }
 
 view ByNight(shown: Night) {

@@ -6,7 +6,14 @@ rect { fill: transparent; stroke-width: 3; outline: none; }
 
 .laying rect { cursor: crosshair; }
 .laying .gap-handle:not(.taken) { stroke: #8a623655; stroke-width: 2; stroke-dasharray: 5 6; }
-.hanging .peg-handle:not(.taken) { cursor: pointer; fill: #fff3; stroke: #8a623688; stroke-dasharray: 5 7; }
+
+.hanging .peg-handle:not(.taken) {
+  cursor: pointer;
+  fill: #fff3;
+  stroke: #8a623688;
+  stroke-dasharray: 5 7;
+}
+
 .removing .taken { cursor: pointer; }
 
 @media (hover: hover) {

@@ -11,7 +11,15 @@
 .readings { pointer-events: none; }
 circle { fill: var(--tint); stroke: white; stroke-width: 3; }
 text { font: 800 27px var(--font-sans); text-anchor: middle; fill: white; }
-.bonus { font-size: 22px; fill: var(--tint); stroke: #fffaf0; stroke-width: 5; stroke-linejoin: round; paint-order: stroke; }
+
+.bonus {
+  font-size: 22px;
+  fill: var(--tint);
+  stroke: #fffaf0;
+  stroke-width: 5;
+  stroke-linejoin: round;
+  paint-order: stroke;
+}
 
 @media (max-width: 40rem) {
   .lenses { flex: 1 1 100%; }

@@ -1,13 +1,35 @@
-.toolbar { display: flex; flex-wrap: wrap; align-items: center; gap: 6px; min-height: var(--toolbar-height); }
+.toolbar {
+  display: flex;
+  flex-wrap: wrap;
+  align-items: center;
+  gap: 6px;
+  min-height: var(--toolbar-height);
+}
+
 .history { display: flex; margin-inline-start: auto; }
 
-.tool { min-height: 42px; padding-inline: 11px; border: 2px solid var(--border); background: var(--panel); }
-.tool[aria-pressed="true"] { border-color: var(--primary); background: color-mix(in srgb, var(--primary) 14%, var(--panel)); }
+.tool {
+  min-height: 42px;
+  padding-inline: 11px;
+  border: 2px solid var(--border);
+  background: var(--panel);
+}
+
+.tool[aria-pressed="true"] {
+  border-color: var(--primary);
+  background: color-mix(in srgb, var(--primary) 14%, var(--panel));
+}
 
 .swatch { width: 20px; border: 2px solid; border-radius: 4px; }
 .swatch.wide { height: 18px; border-color: #1f8f8a; background: #c4f1ea; }
 .swatch.narrow { height: 10px; border-color: #cf6420; background: #ffdfbd; }
-.left { min-width: 2ch; color: var(--muted-foreground); font-variant-numeric: tabular-nums; font-weight: 700; }
+
+.left {
+  min-width: 2ch;
+  color: var(--muted-foreground);
+  font-variant-numeric: tabular-nums;
+  font-weight: 700;
+}
 
 .tray { display: flex; flex-wrap: wrap; align-items: center; gap: 4px; }
 .tray > span { margin-inline: 8px 4px; font-size: 0.85rem; }

@@ -8,4 +8,13 @@
   text-transform: uppercase;
 }
 
-.due { min-width: 1.4em; border-radius: 1em; background: #a8386b; color: white; font-size: 0.78rem; font-weight: 700; line-height: 1.4em; text-align: center; }
+.due {
+  min-width: 1.4em;
+  border-radius: 1em;
+  background: #a8386b;
+  color: white;
+  font-size: 0.78rem;
+  font-weight: 700;
+  line-height: 1.4em;
+  text-align: center;
+}

@@ -2,13 +2,30 @@ small { display: block; font-size: 0.82rem; line-height: 1.35; }
 small:not(.warning) { color: var(--muted-foreground); }
 
 .picker { display: grid; grid-template-columns: repeat(3, 1fr); gap: 4px; }
-.picker button { display: grid; justify-items: center; align-content: start; padding: 6px 2px; border-radius: 10px; font-size: 0.82rem; text-align: center; white-space: normal; }
+
+.picker button {
+  display: grid;
+  justify-items: center;
+  align-content: start;
+  padding: 6px 2px;
+  border-radius: 10px;
+  font-size: 0.82rem;
+  text-align: center;
+  white-space: normal;
+}
+
 .picker button:hover { background: var(--muted); }
 svg { width: 64px; height: 64px; }
 
 .room-title { display: grid; grid-template-columns: 64px 1fr; align-items: center; gap: 10px; }
 
-.gauge { display: grid; grid-template-columns: 5.2em 1fr 1.6em; align-items: center; column-gap: 8px; }
+.gauge {
+  display: grid;
+  grid-template-columns: 5.2em 1fr 1.6em;
+  align-items: center;
+  column-gap: 8px;
+}
+
 .gauge meter { width: 100%; }
 .gauge b { text-align: end; }
 .gauge small { grid-column: 1 / -1; }

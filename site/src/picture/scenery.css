@@ -10,10 +10,21 @@
 .sun { fill: #ffd84d; }
 .moon { fill: #fdf6d8; opacity: 0; }
 .hill { fill: #7dbb6e; }
-.window-frame { fill: none; stroke: #fffaf0; stroke-width: 11; stroke-linejoin: round; stroke-linecap: round; }
+
+.window-frame {
+  fill: none;
+  stroke: #fffaf0;
+  stroke-width: 11;
+  stroke-linejoin: round;
+  stroke-linecap: round;
+}
+
 .coordinate { font: 700 16px var(--font-sans); text-anchor: middle; fill: #6b5a3e; }
 .nightfall { fill: #14163a; opacity: 0; }
-.nightfall, .sky, .sun, .moon, .hill, .beam, .window-frame { transition: opacity 0.8s, fill 0.8s, stroke 0.8s; }
+
+.nightfall, .sky, .sun, .moon, .hill, .beam, .window-frame {
+  transition: opacity 0.8s, fill 0.8s, stroke 0.8s;
+}
 
 :global(.at-night) .nightfall { opacity: 0.84; }
 :global(.at-night) .coordinate { fill: #9fa3cf; }

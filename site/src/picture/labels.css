@@ -5,8 +5,8 @@ text { font: 700 15px var(--font-sans); text-anchor: middle; }
 .sign circle { fill: #d6453d; }
 .sign text { fill: #553a1c; }
 
-.paw-mark rect { fill: #a8386b; stroke: white; stroke-width: 2; }
-.paw-mark.agreed rect { fill: #2c7d46; }
+.paw-mark :is(rect, polygon) { fill: #a8386b; stroke: white; stroke-width: 2; }
+.paw-mark.agreed :is(rect, polygon) { fill: #2c7d46; }
 .paw-mark path { stroke: white; stroke-width: 4; stroke-linecap: round; stroke-linejoin: round; }
 .paw-mark text { fill: white; font-size: 14px; }
 

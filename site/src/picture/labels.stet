@@ -28,8 +28,10 @@ view Sign(role: Role) {
   </g>
 }
 
+// The tail says which chamber it belongs to, when there is one on each side.
 view PawMark(role: Role, is_agreed: Bool) {
   <g class="paw-mark" class.agreed={is_agreed}>
+    <polygon points="-44,-4 -52,-26 -28,-10"/>
     <rect x="-47" y="-12" width="100" height="24" rx="12"/>
     <path d="M -33 4 h 0 M -39 -1 h 0 M -35 -5 h 0 M -30 -5 h 0 M -27 -1 h 0 M -35 3 h 4 l -2 -2 Z"/>
     <text x="13" y="5">{role.word()}</text>

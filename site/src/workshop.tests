@@ -58,6 +58,19 @@ test "a drag lays a run of tubes, which one Undo takes back" {
   expect tubes_left(tab) == ["3", "3"]
 }
 
+test "a drag that runs out of tubes keeps those that it laid, and every seed" {
+  tab = open_tab("/")
+  skip_a_night(tab)
+  pick_tube(tab, "Wide")
+  press_on(tab, "F1")
+  move_over(tab, "F4")
+  move_over(tab, "E4")
+  tab.pointer_up()
+  expect tab.is_visible("You're out of wide tubes. Remove one to use it somewhere else.")
+  expect shows_tube(tab, "F3–F4", "wide") and not shows_tube(tab, "E4–F4", "wide")
+  expect tab.texts(css(".ledger b")) == ["12", "0", "0", "5", "7"] and tab.count(css(".tuft")) == 6
+}
+
 test "a chamber that's dragged onto another trades places with it" {
   tab = open_tab("/")
   press_on(tab, "B1")

@@ -46,6 +46,19 @@ pub type Home {
   pub readonly nights: Size = 0,
   pub readonly last_night: LastNight? = none,
 }
+  // No cleaning or remodeling makes, loses or eats a seed or a tuft, or puts one in her cheeks.
+  claim every method except [lights_out, restock] {
+    is_rearranged(old @seeds, @seeds) and is_rearranged(old @bedding, @bedding)
+  }
+  // Nor does it turn the calendar, or change what happened last night.
+  claim every method except [lights_out] {
+    @nights == old @nights and identical(@last_night, old @last_night)
+  }
+  claim every method { @hamster == old @hamster }
+
+spec fn is_rearranged(before: Stock, after: Stock) -> Bool {
+  after.served == before.served and after.eaten == before.eaten and after.cheeks == before.cheeks
+}
 
 pub Home is Json
 
@@ -106,8 +119,6 @@ fn Home.restock(edit self) {
 }
 
 pub fn Home.apply(edit self, change: Change) fails Refusal {
-  // No cleaning or remodeling makes, loses or eats a seed.
-  claim @seeds.served == old @seeds.served and @seeds.eaten == old @seeds.eaten
   claim if fails { identical(self, old self) }
 
   match change {
@@ -130,11 +141,27 @@ pub fn Home.apply(edit self, change: Change) fails Refusal {
 
 // Stops at the first change that's refused, and keeps those before it.
 pub fn Home.apply_all(edit self, changes: [Change]) -> ignorable Refusal? {
-  for change in changes {
+  claim identical((self, result), in_turn(old self, changes))
+
+  for at, change in changes {
+    invariant identical(in_turn(self, changes[at..]), in_turn(old self, changes))
+
     @apply(change) catch refusal { return refusal }
   }
 
   none
+}
+
+spec fn in_turn(home: Home, changes: [Change]) -> (Home, Refusal?) {
+  first = changes.first() else return (home, none)
+  (changed, refusal) = attempt(home, first)
+  if refusal is none { in_turn(changed, changes[1..]) } else { (home, refusal) }
+}
+
+// `apply`, in a form that a claim can call.
+fn attempt(take home: Home, change: Change) -> (Home, Refusal?) {
+  home.apply(change) catch refusal { return (home, refusal) }
+  (home, none)
 }
 
 fn Home.lay(edit self, gap: Gap, bore: Bore) {

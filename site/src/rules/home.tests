@@ -50,6 +50,31 @@ test "seeds in a tube that's taken away go back in the dish" {
   expect home.seeds.dish == 5
 }
 
+test "bedding that's scrubbed out, swept up or left in a removed part goes back in the rack" {
+  var home = Home.built(:biscuit, sketch.read("C=+-H"))
+  home.lights_out()
+
+  // Two tufts are in her nest in the hut, and she left four at B1.
+  cases: List<(List<Change>, Int)> = [
+    ([:scrub(:hut)], 2),
+    ([:take_down(:hut)], 2),
+    ([:sweep(:bedding, peg("B1"))], 4),
+    ([:lift(gap("A1", "B1")), :lift(gap("B1", "C1"))], 4),
+  ]
+  for (changes, in_rack) in cases {
+    var cleaned = copy home
+    expect cleaned.apply_all(changes) is none
+    expect (cleaned.bedding.dish, cleaned.bedding.in_piles()) == (in_rack, 6 - in_rack)
+  }
+}
+
+test "a run of changes stops at the first that's refused, and keeps those before it" {
+  var home = after_one_night(), expected = after_one_night()
+  expected.apply(:scoop(:sand))
+  expect home.apply_all([:scoop(:sand), :take_down(:cage), :scrub(:hut)]) == Refusal.cage_stays
+  expect home == expected and home.seeds.in_piles() == 5
+}
+
 test "some changes are refused" {
   var home = after_one_night()
   home.apply(:cover(:hut, true))

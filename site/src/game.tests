@@ -62,6 +62,18 @@ test "each hamster keeps her own home, and a change of hamster ends the playback
   expect tab.is_visible("Long-haired Syrian · Day 2") and tab.is_visible("Cage at E3")
 }
 
+test "a night is played by the hamster who's being visited, within her own limit" {
+  tab = open_tab("/")
+  call_on(tab, "Clover")
+  tab.click("Hang the wooden hut")
+  tab.click("Peg at D3")
+  pick_tube(tab, "Narrow")
+  tab.click("C3–D3, no tube")
+  skip_a_night(tab)
+  expect tab.is_visible("How Clover rated the rooms last night")
+  expect tab.count(css("[data-peg=C3] .tuft")) == 3 and tab.count(css("[data-peg=D3] .tuft")) == 3
+}
+
 test "declining to start over changes nothing" {
   tab = open_tab("/")
   skip_a_night(tab)

@@ -63,6 +63,8 @@ spec fn is_rearranged(before: Stock, after: Stock) -> Bool {
 pub Home is Json
 
 pub fn Home.new(hamster: Hamster) -> Home {
+  claim result.hamster == hamster
+
   Home.built(hamster, sketch.read(stories.of(hamster).sketch))
 }
 
@@ -100,6 +102,20 @@ pub fn Home.lights_out(edit self) {
   // The only seeds that a night adds are those that fill the dish.
   claim @seeds.served == old @seeds.served + max(full_dish - old @seeds.dish, 0)
 
+  // The night is played by this home's own hamster, in this home as it stood at dusk, and the
+  // morning is what that night left.
+  claim @last_night is some(last) and begins_from(Night(last.evening), old self)
+  claim @last_night is some(last) and leads_to(Night(last.evening), self)
+  claim identical(@plan, old @plan) and @signs == old @signs and @nights == old @nights + 1
+  claim @last_night?.was_upset == old @is_upset and not @is_upset
+
+  // If any route leads from the cage to another chamber, she isn't found asleep in her toilet.
+  claim every route: List<Peg> {
+    if choice.leads_to_another_room(@plan, route) {
+      @peg_used_as(:toilet) is some(fouled) and fouled != @sleeping_at()
+    }
+  }
+
   @restock()
   outlook = Outlook { hamster: @hamster, plan: @plan, traces: @traces }
   played = Night(Evening { outlook, seeds: @seeds, bedding: @bedding })
@@ -111,7 +127,39 @@ pub fn Home.lights_out(edit self) {
   @nights += 1
 }
 
-pub fn Home.replay(self) -> Night? { Night(try @last_night?.evening) }
+spec fn begins_from(played: Night, dusk: Home) -> Bool {
+  first = played.trail.beats[0]
+  played.trail.hamster == dusk.hamster
+    and identical(played.trail.plan, dusk.plan)
+    and identical(played.evening.outlook, Outlook {
+      hamster: dusk.hamster,
+      plan: dusk.plan,
+      traces: dusk.traces,
+    })
+    and is_topped_up(dusk.seeds, first.seeds, full_dish)
+    and is_topped_up(dusk.bedding, first.bedding, night.full_nest)
+}
+
+spec fn is_topped_up(before: Stock, after: Stock, level: Int) -> Bool {
+  after.dish == max(before.dish, level)
+    and identical(after.piles, before.piles)
+    and after.cheeks == before.cheeks
+    and after.eaten == before.eaten
+}
+
+spec fn leads_to(played: Night, dawn: Home) -> Bool {
+  last = played.trail.now()
+  identical(dawn.seeds, last.seeds)
+    and identical(dawn.bedding, last.bedding)
+    and identical(dawn.traces, played.traces_at_dawn())
+    and dawn.sleeping_at() == last.at
+}
+
+pub fn Home.replay(self) -> Night? {
+  claim identical(result, @last_night.map(last => Night(last.evening)))
+
+  Night(try @last_night?.evening)
+}
 
 fn Home.restock(edit self) {
   @seeds.top_up(full_dish)

@@ -15,6 +15,22 @@ test "a night leaves her scent and her droppings, and the next evening fills the
   expect home.traces.droppings.get(:sand) == 2
 }
 
+// How many of her six tufts she gets through a narrow tube on her first night.
+fn tufts_squeezed_through(hamster: Hamster) -> Int {
+  var home = Home.built(hamster, sketch.read("C=+-H"))
+  home.lights_out()
+  home.bedding.at(:pile(peg("C1")))
+}
+
+test tufts_squeezed_through {
+  :biscuit => 2
+  :pip     => 4
+  :duchess => 0
+  :pepper  => 2
+  :waffles => 1
+  :clover  => 3
+}
+
 test "scooping and sweeping leave her scent, her nest and her hoard" {
   var home = after_one_night()
   home.apply(:scoop(:sand))

@@ -27,22 +27,23 @@ pub type Night {
   pub readonly choice: Choice,
   pub readonly trail: Trail,
 }
-
-pub fn Night.new(take evening: Evening) -> Night {
-  claim result.choice == evening.outlook.choose()
-  claim identical(result.trail.plan, evening.outlook.plan)
-  claim result.trail.hamster == evening.outlook.hamster
-  claim result.trail.now().seeds.served == evening.seeds.served
-  claim result.trail.now().act == :sleep
-  claim result.trail.bed == evening.outlook.plan.chambers.get(result.choice.bed)
-  claim result.trail.toilet == evening.outlook.plan.chambers.get(result.choice.toilet)
-
+  claim @choice == @evening.outlook.choose()
+  // The trail is that evening's: the same hamster, in the same plan, with everything where it lay.
+  claim @trail.hamster == @evening.outlook.hamster
+  claim identical(@trail.plan, @evening.outlook.plan)
+  claim identical(@trail.beats[0].seeds, @evening.seeds)
+  claim identical(@trail.beats[0].bedding, @evening.bedding)
+  claim @trail.now().act == :sleep
+  claim @trail.bed == @evening.outlook.plan.chambers.get(@choice.bed)
+  claim @trail.toilet == @evening.outlook.plan.chambers.get(@choice.toilet)
   // If any route leads from the cage to another chamber, she never sleeps where she has fouled.
   claim every route: List<Peg> {
-    if choice.leads_to_another_room(evening.outlook.plan, route) {
-      result.trail.bed != result.trail.toilet
-    }
+    if choice.leads_to_another_room(@evening.outlook.plan, route) { @trail.bed != @trail.toilet }
   }
+
+pub fn Night.new(take evening: Evening) -> Night {
+  claim identical(result.evening, evening)
+  claim result.trail.now().seeds.served == evening.seeds.served
 
   chosen = evening.outlook.choose()
   var steps = wake(evening, chosen)
@@ -54,6 +55,14 @@ pub fn Night.new(take evening: Evening) -> Night {
 }
 
 pub fn Night.traces_at_dawn(self) -> Traces {
+  // Her paw marks show the rooms that she chose, and there are new droppings only in her toilet.
+  claim every role: Role { result.scents.get(role) == @choice.of(role) }
+  claim every room: Chamber {
+    before = @evening.outlook.traces.droppings.get(room)
+    after = result.droppings.get(room)
+    if room == @choice.toilet { (after else 0) > 0 } else { after == before }
+  }
+
   var traces = @evening.outlook.traces
   for role in Role.all { traces.scents[role] = @choice.of(role) }
   edit droppings = traces.droppings.get_or_insert(@choice.toilet, 0)

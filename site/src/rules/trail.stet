@@ -44,6 +44,10 @@ pub type Trail {
   claim every beat in @beats { beat.seeds.served == @beats[0].seeds.served }
   // She sleeps only in her bed, and relieves herself only in her toilet.
   claim every beat in @beats { is_in_its_place(beat.act, beat.at, @bed, @toilet) }
+  // A night only grows at its end.
+  claim every method {
+    identical(self, Trail { ..old self, beats: @beats }) and identical(@beats[0], old @beats[0])
+  }
 
 fn is_in_its_place(act: Act, at: Peg, bed: Peg, toilet: Peg) -> Bool {
   (act != :sleep or at == bed) and (act != :relieve or at == toilet)

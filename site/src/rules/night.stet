@@ -140,6 +140,8 @@ fn wind_down(edit steps: Trail, pantry: Chamber) {
 
 // Makes one trip, unless there's nothing to fetch.
 fn carry(edit steps: Trail, cargo: Cargo, wanted: Int, from: Place, goal: Peg) {
+  proved require from != :cheeks
+
   if wanted <= 0 or steps.now().stock(cargo).at(from) == 0 { return }
   walk(edit steps, if from is :pile(peg) { peg } else { steps.plan.cage() })
   steps.pouch(cargo, wanted, from)

@@ -39,7 +39,15 @@ pub fn Plan.phrase_for(self, peg: Peg) -> Text {
   @chamber_at(peg)?.phrase() else "the tubes at {peg.name()}"
 }
 
-pub fn Plan.tube_between(self, a: Peg, b: Peg) -> Bore? { @tubes.get(try Gap.between(a, b)) }
+pub fn Plan.tube_between(self, a: Peg, b: Peg) -> Bore? {
+  // The claims about where she can crawl rest on this.
+  claim every gap: Gap {
+    if (gap.from, gap.to) == (a, b) or (gap.from, gap.to) == (b, a) { result == @tubes.get(gap) }
+  }
+  claim if result is not none { (a.column - b.column).abs() + (a.row - b.row).abs() == 1 }
+
+  @tubes.get(try Gap.between(a, b))
+}
 
 pub fn Plan.tubes_at(self, peg: Peg) -> List<Bore> {
   peg.neighbors().filter_map(other => @tube_between(peg, other))

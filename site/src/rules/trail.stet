@@ -40,8 +40,13 @@ pub type Trail {
   claim @beats.size > 0
   // She only ever moves through a tube that she fits, with the load that she has.
   claim every i in 1..@beats.size { is_fair_move(@plan, @hamster, @beats[i - 1], @beats[i]) }
-  // No seed appears or vanishes during the night.
+  // Things move only where she stands, so nothing gets past a tube except in her cheeks.
+  claim every i in 1..@beats.size { is_within_reach(@plan, @beats[i - 1], @beats[i]) }
+  // Each act does what it says and no more, so the diary and the picture can go by it.
+  claim every i in 1..@beats.size { is_as_told(@beats[i - 1], @beats[i]) }
+  // No seed or tuft appears or vanishes during the night.
   claim every beat in @beats { beat.seeds.served == @beats[0].seeds.served }
+  claim every beat in @beats { beat.bedding.served == @beats[0].bedding.served }
   // She sleeps only in her bed, and relieves herself only in her toilet.
   claim every beat in @beats { is_in_its_place(beat.act, beat.at, @bed, @toilet) }
   // A night only grows at its end.
@@ -64,6 +69,44 @@ spec fn is_fair_move(home: Plan, hamster: Hamster, before: Beat, after: Beat) ->
   before.at == after.at or (fits and after.seeds.cheeks + after.bedding.cheeks == load)
 }
 
+spec fn is_within_reach(home: Plan, before: Beat, after: Beat) -> Bool {
+  is_untouched_elsewhere(home, before.at, before.seeds, after.seeds)
+    and is_untouched_elsewhere(home, before.at, before.bedding, after.bedding)
+    and (before.at == after.at or is_all_untouched(before, after))
+}
+
+spec fn is_untouched_elsewhere(home: Plan, here: Peg, before: Stock, after: Stock) -> Bool {
+  (home.chambers.get(:cage) == here or after.dish == before.dish)
+    and every peg: Peg { peg == here or after.piles.get(peg) == before.piles.get(peg) }
+}
+
+spec fn is_all_untouched(before: Beat, after: Beat) -> Bool {
+  identical(after.seeds, before.seeds) and identical(after.bedding, before.bedding)
+}
+
+spec fn is_as_told(before: Beat, after: Beat) -> Bool {
+  is_right = match after.act {
+    :wake => false
+    :pouch(cargo, count) => count >= 0 and changes_cheeks(before, after, cargo, count)
+    :drop(cargo, count) | :stash(cargo, count) => count >= 0
+      and changes_cheeks(before, after, cargo, -count)
+      and after.stock(cargo).dish == before.stock(cargo).dish
+    :eat(count) =>
+      after.seeds.eaten == before.seeds.eaten + count and identical(after.bedding, before.bedding)
+    :crawl | :sniff | :stuck(_) | :detour | :run | :relieve | :sleep =>
+      is_all_untouched(before, after)
+  }
+
+  is_right and (after.act == :crawl) == (after.at != before.at)
+}
+
+spec fn changes_cheeks(before: Beat, after: Beat, cargo: Cargo, change: Int) -> Bool {
+  other: Cargo = if cargo == :seeds { :bedding } else { :seeds }
+  after.stock(cargo).cheeks == before.stock(cargo).cheeks + change
+    and after.stock(cargo).eaten == before.stock(cargo).eaten
+    and identical(after.stock(other), before.stock(other))
+}
+
 pub fn Trail.new(
   hamster: Hamster,
   take home: Plan,
@@ -80,6 +123,10 @@ pub fn Trail.now(self) -> read Beat { @beats[@beats.size - 1] }
 
 // Returns false, and leaves her where she is, if there's no tube that she fits through.
 pub fn Trail.crawl(edit self, to: Peg) -> Bool {
+  spec tube = old @plan.tube_between(@now().at, to)
+  claim result == (tube == :wide or (tube == :narrow and old @now().load() <= @hamster.narrow_load))
+  claim if result { @now().at == to } else { identical(self, old self) }
+
   bore = @plan.tube_between(@now().at, to) else return false
   if bore == :narrow and @now().load() > @hamster.narrow_load { return false }
   @beats.push(Beat { ..@now(), at: to, act: :crawl })
@@ -88,6 +135,7 @@ pub fn Trail.crawl(edit self, to: Peg) -> Bool {
 
 // Adds an act that moves nothing.
 pub fn Trail.note(edit self, act: Act) {
+  proved require act is :sniff | :stuck(_) | :detour | :run | :relieve | :sleep
   proved require is_in_its_place(act, @now().at, @bed, @toilet)
 
   @beats.push(Beat { ..@now(), act })
@@ -95,7 +143,7 @@ pub fn Trail.note(edit self, act: Act) {
 
 // Fills her cheeks from the pile at her feet, or from the dish.
 pub fn Trail.pouch(edit self, cargo: Cargo, wanted: Int, from: Place) {
-  require @is_in_reach(from)
+  proved require @is_in_reach(from)
 
   var next = copy @now()
   next.act = :pouch(cargo, next.stock(cargo).move(wanted, from, :cheeks))
@@ -117,7 +165,7 @@ pub fn Trail.stash(edit self, cargo: Cargo) {
 }
 
 pub fn Trail.eat(edit self, wanted: Int, from: Place) {
-  require @is_in_reach(from)
+  proved require @is_in_reach(from)
 
   var next = copy @now()
   next.seeds.move(wanted, from, :cheeks)

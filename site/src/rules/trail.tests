@@ -2,14 +2,15 @@ import ./helpers { peg }
 import ./sketch
 
 fn at_the_dish(drawing: Str) -> Trail {
-  var seeds = Stock()
+  var seeds = Stock(), bedding = Stock()
   seeds.top_up(12)
+  bedding.top_up(6)
   home = sketch.read(drawing)
   Trail(:biscuit, home, home.cage(), home.cage(), Beat {
     at: home.cage(),
     act: :wake,
     seeds,
-    bedding: Stock(),
+    bedding,
   })
 }
 
@@ -29,6 +30,15 @@ test "full cheeks fit a wide tube, but nobody crosses a gap that has no tube" {
   var night = at_the_dish("C=H T")
   night.pouch(:seeds, 6, :dish)
   expect night.crawl(peg("B1")) and not night.crawl(peg("C1"))
+}
+
+test "seeds and bedding count together toward her limit" {
+  var night = at_the_dish("C-H")
+  night.pouch(:seeds, 2, :dish)
+  night.pouch(:bedding, 1, :dish)
+  expect not night.crawl(peg("B1"))
+  night.drop(:bedding, 1)
+  expect night.crawl(peg("B1"))
 }
 
 test "she eats no more than there is" {

@@ -51,6 +51,39 @@ test "remodeling an agreed home calls for another night" {
   expect tab.is_visible("Roborovski dwarf · Day 1") and tab.is_disabled("Redo")
 }
 
+test "moving a chamber or a blanket calls for another night too" {
+  tab = open_tab("/")
+  please_biscuit(tab)
+  skip_a_night(tab)
+  tab.click("Glass tower at E1")
+  tab.click("Take the blanket off")
+  expect not tab.is_visible("Home, sweet home")
+  tab.click("Add a blanket (1 left)")
+  expect tab.is_visible("Home, sweet home")
+  tab.click("Hang elsewhere")
+  tab.click("Peg at D1")
+  expect tab.is_visible("Glass tower at D1") and not tab.is_visible("Home, sweet home")
+}
+
+test "giving in about the last sign earns the record, but not in a plan that she hasn't tried" {
+  tab = open_tab("/")
+  please_biscuit(tab)
+  tab.click("Move")
+  tab.click("Wheel at A3")
+  tab.click("Toilet")
+  skip_a_night(tab)
+  tab.click("Remove")
+  tab.click("A3–B3, wide tube")
+  tab.click("Let her have her way about the toilet")
+  tab.click("Hamsters")
+  expect tab.count(css(".hamster .badge")) == 0
+  tab.click("Close")
+  pick_tube(tab, "Wide")
+  tab.click("A3–B3, no tube")
+  tab.click("Hamsters")
+  expect tab.texts(css(".hamster .badge")) == ["Agreed in 1 night"]
+}
+
 test "each hamster keeps her own home, and a change of hamster ends the playback" {
   tab = open_tab("/")
   call_on(tab, "Duchess")

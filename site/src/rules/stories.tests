@@ -1,5 +1,6 @@
 import ./grid
-import ./home { Home }
+import ./helpers
+import ./home { Change, Home }
 import ./night { Night }
 import ./sketch
 import ./wishes
@@ -44,21 +45,54 @@ test "each first try fits its kit, and doesn't get the owner's way" {
   }
 }
 
+fn solved(hamster: Hamster) -> (Home, Night) {
+  var built = Home(hamster)
+  _ = play(edit built)
+  rebuild(edit built)
+
+  // She sulks for the first night, because her nest was taken down.
+  _ = play(edit built)
+  last = play(edit built)
+  for role in Role.all {
+    if not built.story().fixed.has(role) { built.apply(:sign(role, last.choice.of(role))) }
+  }
+
+  (built, last)
+}
+
 test "every hamster can be brought to agree" {
   for hamster in Hamster.all {
-    var built = Home(hamster)
-    _ = play(edit built)
-    rebuild(edit built)
-
-    // She sulks for the first night, because her nest was taken down.
-    _ = play(edit built)
-    last = play(edit built)
-    for role in Role.all {
-      if not built.story().fixed.has(role) { built.apply(:sign(role, last.choice.of(role))) }
-    }
-
+    (built, last) = solved(hamster)
     expect wishes.is_agreed(built, last)
-    built.apply(:lift(built.plan.tubes.keys()[0]))
-    expect wishes.are_all_met(built, last) and not wishes.is_agreed(built, last)
   }
+}
+
+test "any change to the plan calls for another night, until it's put back" {
+  for hamster in Hamster.all {
+    (built, last) = solved(hamster)
+    for (change, reverse_it) in remodelings(built) {
+      var changed = copy built
+      changed.apply(change)
+      expect wishes.are_all_met(changed, last) and not wishes.is_agreed(changed, last)
+      changed.apply(reverse_it)
+      expect wishes.is_agreed(changed, last)
+    }
+  }
+}
+
+// One change of each kind that the kit allows, with the change that puts it back.
+fn remodelings(built: Home) -> List<(Change, Change)> {
+  (bed, toilet, gap) = (built.signs.bed, built.signs.toilet, built.plan.tubes.keys()[0])
+  (bed_peg, bore) = (built.plan.chambers[bed], built.plan.tubes[gap])
+  var found: List<(Change, Change)> = [
+    (:lift(gap), :lay(gap, bore)),
+    (:hang(bed, helpers.peg("F1")), :hang(bed, bed_peg)),
+    (:hang(bed, built.plan.chambers[toilet]), :hang(bed, bed_peg)),
+    (:take_down(toilet), :hang(toilet, built.plan.chambers[toilet])),
+  ]
+  if built.plan.covered.has(bed) { found.push((:cover(bed, false), :cover(bed, true))) }
+
+  other: Bore = if bore == :wide { :narrow } else { :wide }
+  if built.spare_tubes(other) > 0 { found.push((:lay(gap, other), :lay(gap, bore))) }
+  found
 }

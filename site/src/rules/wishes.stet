@@ -1,8 +1,10 @@
 // Whether the owner and the hamster agree on a home, going by its last night.
 import ./diary
+import ./grid { Peg }
 import ./home { Home }
 import ./night { Night }
 import ./parts { Chamber }
+import ./plan { Plan }
 import ./reasons
 import ./stock { Stock }
 import ./survey
@@ -22,10 +24,36 @@ pub data Verdict { is_met: Bool, detail: Text = "" }
 
 // A sign can be moved to suit her after the night, but a new floor plan needs a new night.
 pub fn is_agreed(current: Home, last: Night) -> Bool {
+  claim result == (is_same_plan(current.plan, last.trail.plan) and are_all_met(current, last))
+
   are_all_met(current, last) and current.plan == last.evening.outlook.plan
 }
 
-pub fn are_all_met(current: Home, last: Night) -> Bool { count_met(current, last) == total }
+spec fn is_same_plan(today: Plan, tried: Plan) -> Bool {
+  today.chambers == tried.chambers and today.tubes == tried.tubes and today.covered == tried.covered
+}
+
+spec fn is_satisfied(current: Home, last: Night, need: Need) -> Bool {
+  (tried, dawn) = (last.evening.outlook.plan, last.trail.now())
+  match need {
+    :explore => every chamber in current.story().chambers { survey.reachable(tried).has(chamber) }
+    :tidy => is_all_in(dawn.seeds, tried.chambers.get(last.choice.pantry))
+      and is_all_in(dawn.bedding, tried.chambers.get(last.choice.bed))
+    :fresh => last.evening.outlook.traces.droppings.is_empty()
+    :calm => current.last_night?.was_upset != true
+  }
+}
+
+spec fn is_all_in(things: Stock, room: Peg?) -> Bool {
+  every peg, _ in things.piles { peg == room }
+}
+
+pub fn are_all_met(current: Home, last: Night) -> Bool {
+  claim result
+    == (current.signs == last.choice and every need: Need { is_satisfied(current, last, need) })
+
+  count_met(current, last) == total
+}
 
 pub fn count_met(current: Home, last: Night) -> Int {
   Role.all.count(role => judge_sign(current, last, role).is_met)
@@ -33,12 +61,16 @@ pub fn count_met(current: Home, last: Night) -> Int {
 }
 
 pub fn judge_sign(current: Home, last: Night, role: Role) -> Verdict {
+  claim result.is_met == (current.signs.of(role) == last.choice.of(role))
+
   intended = current.signs.of(role)
   if last.choice.of(role) == intended { return Verdict { is_met: true } }
   Verdict { is_met: false, detail: reasons.why_not(last, role, intended) }
 }
 
 pub fn judge_need(current: Home, last: Night, need: Need) -> Verdict {
+  claim result.is_met == is_satisfied(current, last, need)
+
   complaint = match need {
     :explore => missed_chambers(current, last)
     :tidy => abandoned_piles(last)
@@ -78,6 +110,8 @@ fn abandoned_piles(last: Night) -> Text? {
 }
 
 fn lying_outside(piles: Stock, last: Night, room: Chamber) -> Int {
+  claim (result <= 0) == is_all_in(piles, last.evening.outlook.plan.chambers.get(room))
+
   piles.in_piles() - piles.at(:pile(last.evening.outlook.plan.chambers[room]))
 }
 

@@ -1,6 +1,6 @@
 import random
 import ./grid { Gap, Peg }
-import ./parts { Chamber }
+import ./parts { Bore, Chamber }
 import ./plan { Plan }
 
 // The peg with a name such as "B3".
@@ -29,4 +29,21 @@ pub fn tangle(seed: u32) -> Plan {
   }
 
   home
+}
+
+// The plain way to count: spread one tube further from the goal in each round.
+pub fn count_by_rounds(home: Plan, start: Peg, goal: Peg, needed: Bore) -> Int? {
+  var reached: List<Peg> = [goal]
+  for round in 0..grid.pegs.size {
+    if reached.has(start) { return round }
+    var further = copy reached
+    for gap, bore in home.tubes {
+      is_touched = reached.has(gap.from) or reached.has(gap.to)
+      if is_touched and (bore == :wide or bore == needed) { further.extend([gap.from, gap.to]) }
+    }
+
+    reached = grid.pegs.filter(each => further.has(each))
+  }
+
+  none
 }

@@ -1,4 +1,6 @@
+import random
 import ./helpers { peg }
+import ./parts { Bore }
 import ./plan { Plan }
 import ./sketch
 import ./tastes { Hamster }
@@ -62,6 +64,38 @@ test "when she changes rooms, she takes her nest and her hoard along" {
   expect piles(night.trail.now().bedding) == ["D1 6"] and piles(night.trail.now().seeds) == ["C1 5"]
 }
 
+// She moves her pantry from the loft to the hut, on a night when the dish has only her supper.
+fn left_in_old_pantry(hoard: Size) -> Int {
+  var evening = first_evening(sketch.read("T=C=H=B\n  #\n  S=L"))
+  evening.outlook.traces.scents[:pantry] = :loft
+  evening.seeds = Stock()
+  evening.seeds.top_up(hoard + 3)
+  evening.seeds.move(hoard, :dish, :pile(peg("C2")))
+  Night(evening).trail.now().seeds.at(:pile(peg("C2")))
+}
+
+// She makes up to four trips, with six seeds each.
+test left_in_old_pantry {
+  13  => 0
+  24  => 0
+  25  => 1
+  100 => 76
+}
+
+fn left_in_dish(dish: Size) -> Int {
+  var evening = first_evening(sketch.read("S=C=H=B"))
+  evening.seeds.top_up(dish)
+  Night(evening).trail.now().seeds.dish
+}
+
+// She eats three, and then makes up to four trips.
+test left_in_dish {
+  16  => 0
+  27  => 0
+  28  => 1
+  100 => 73
+}
+
 test "she's lifted into the cage if her bed is cut off, and its bedding stays there" {
   var evening = first_evening(sketch.read("C . H"))
   evening.outlook.traces.scents[:bed] = :hut
@@ -89,5 +123,128 @@ test "in any home, she uses the rooms that she chose, and ends with empty cheeks
     if beat.act is :stash(:seeds, _) { expect beat.at == chambers[night.choice.pantry] }
     if beat.act is :stash(:bedding, _) { expect beat.at == chambers[night.choice.bed] }
     if beat.act is :drop(_, _) { expect beat.load() == hamster.narrow_load }
+  }
+}
+
+// A dish, an old hoard or an old nest, from empty to more than she can move in a night.
+type Heap = Int where 0 <= it <= 40
+data Heaps { dish: Heap, hoard: Heap, rack: Heap, nest: Heap }
+
+// An evening with a hoard and a nest in rooms that smell of her, picked at random from the plan.
+fn later_evening(home: Plan, hamster: Hamster, seed: u32, heaps: Heaps) -> Evening {
+  var dice = random.new(seed), traces = Traces {}, seeds = Stock(), bedding = Stock()
+  rooms = home.chambers.keys()
+  for role in Role.all { traces.scents[role] = rooms[dice.below(rooms.size)] }
+  seeds.top_up(heaps.dish + heaps.hoard)
+  seeds.move(heaps.hoard, :dish, :pile(home.chambers[traces.scents[:pantry]]))
+  bedding.top_up(heaps.rack + heaps.nest)
+  bedding.move(heaps.nest, :dish, :pile(home.chambers[traces.scents[:bed]]))
+  Evening { outlook: Outlook { hamster, plan: home, traces }, seeds, bedding }
+}
+
+fn tubes_between(home: Plan, a: Peg, b: Peg, needed: Bore = :narrow) -> Int? {
+  helpers.count_by_rounds(home, a, b, needed)
+}
+
+test "through wide tubes, the morning's piles are as plain sums say" (
+  seed: u32,
+  hamster: Hamster,
+  heaps: Heaps,
+) {
+  var home = helpers.tangle(seed)
+  for gap in home.tubes.keys() { home.lay_tube(gap, :wide) }
+  evening = later_evening(home, hamster, seed, heaps)
+  night = Night(evening)
+  dawn = night.trail.now()
+
+  old_pantry = home.chambers[evening.outlook.traces.scents[:pantry]]
+  pantry = home.chambers[night.choice.pantry]
+  can_reach_hoard = tubes_between(home, home.cage(), old_pantry) is not none
+  hoarded = if old_pantry == pantry {
+    heaps.hoard
+  } else if can_reach_hoard {
+    min(heaps.hoard, 24)
+  } else {
+    0
+  }
+
+  at_dish = min(heaps.dish, 3)
+  fetched = min(heaps.dish - at_dish, 24)
+  in_pantry = min(hoarded + fetched, 4)
+  expect dawn.seeds.dish == heaps.dish - at_dish - fetched
+  expect dawn.seeds.at(:pile(pantry)) == hoarded + fetched - in_pantry
+  expect dawn.seeds.eaten == at_dish + in_pantry
+  if old_pantry != pantry {
+    expect dawn.seeds.at(:pile(old_pantry)) == heaps.hoard - hoarded
+  }
+
+  old_bed = home.chambers[evening.outlook.traces.scents[:bed]]
+  bed = home.chambers[night.choice.bed]
+  can_reach_nest = tubes_between(home, home.cage(), old_bed) is not none
+  kept = if old_bed == bed { heaps.nest } else if can_reach_nest { min(heaps.nest, 6) } else { 0 }
+  from_rack = min(max(6 - kept, 0), heaps.rack)
+  expect (dawn.bedding.at(:pile(bed)), dawn.bedding.dish)
+    == (kept + from_rack, heaps.rack - from_rack)
+  if old_bed != bed { expect dawn.bedding.at(:pile(old_bed)) == heaps.nest - kept }
+  expect night.trail.beats[0].at == if can_reach_nest { old_bed } else { home.cage() }
+}
+
+test "on a later night in any home, she sticks, goes round and drops only when she must" (
+  seed: u32,
+  hamster: Hamster,
+  heaps: Heaps,
+) {
+  home = helpers.tangle(seed)
+  night = Night(later_evening(home, hamster, seed, heaps))
+  beats = night.trail.beats
+  expect night.trail.now().load() == 0
+
+  // Where she's taking what she last picked up.
+  var goal = home.cage()
+  for i, beat in beats {
+    expect beat.load() <= 6
+    match beat.act {
+      :pouch(:seeds, _) => goal = home.chambers[night.choice.pantry]
+      :pouch(:bedding, _) => goal = home.chambers[night.choice.bed]
+      :stash(_, _) => expect beat.at == goal
+      :stuck(next) => {
+        expect home.tube_between(beat.at, next) == :narrow and beat.load() > hamster.narrow_load
+        has_way_round = tubes_between(home, beat.at, goal, needed: :wide) is not none
+        expect if has_way_round {
+          beats[i + 1].act == :detour
+        } else {
+          beats[i + 1].act is :drop(_, _)
+        }
+      }
+      :drop(_, _) => expect beats[i - 1].act is :stuck(_) and beat.load() == hamster.narrow_load
+      else => {}
+    }
+  }
+}
+
+test "between one act and the next, she crawls by a shortest way" (
+  seed: u32,
+  hamster: Hamster,
+  heaps: Heaps,
+) {
+  home = helpers.tangle(seed)
+  night = Night(later_evening(home, hamster, seed, heaps))
+  beats = night.trail.beats
+  var last = 0
+  for i, beat in beats {
+    if beat.act == :crawl { continue }
+    from = beats[last]
+    needed: Bore = if from.act == :detour { :wide } else { :narrow }
+
+    // If she has dropped her whole load, she still goes to where she was taking it.
+    via = if from.act is :drop(cargo, _) and from.load() == 0 {
+      home.chambers[if cargo == :seeds { night.choice.pantry } else { night.choice.bed }]
+    } else {
+      from.at
+    }
+
+    first = tubes_between(home, from.at, via) else panic("there's no way there")
+    expect tubes_between(home, via, beat.at, needed: needed) == max(i - last - 1, 0) - first
+    last = i
   }
 }

@@ -1,5 +1,5 @@
 import ./grid { Gap }
-import ./helpers { peg }
+import ./helpers { count_by_rounds, peg }
 import ./sketch
 
 const ring = """
@@ -20,23 +20,6 @@ test "there's no way to a chamber that isn't joined, and an empty one to where y
   home = sketch.read(ring)
   expect shortest(home, peg("A1"), peg("D1")) is none
   expect names(shortest(home, peg("D1"), peg("D1"))) == ""
-}
-
-// The plain way to count: spread one tube further from the goal in each round.
-fn count_by_rounds(home: Plan, start: Peg, goal: Peg, needed: Bore) -> Int? {
-  var reached: List<Peg> = [goal]
-  for round in 0..grid.pegs.size {
-    if reached.has(start) { return round }
-    var further = copy reached
-    for gap, bore in home.tubes {
-      is_touched = reached.has(gap.from) or reached.has(gap.to)
-      if is_touched and (bore == :wide or bore == needed) { further.extend([gap.from, gap.to]) }
-    }
-
-    reached = grid.pegs.filter(each => further.has(each))
-  }
-
-  none
 }
 
 test "a route is as short as a plain search says" (seed: u32, start: Peg, goal: Peg, needed: Bore) {

@@ -55,9 +55,20 @@ pub type Home {
     @nights == old @nights and identical(@last_night, old @last_night)
   }
   claim every method { @hamster == old @hamster }
+  claim every method {
+    if fits_kit(@hamster, old @plan) { fits_kit(@hamster, @plan) }
+  }
 
 spec fn is_rearranged(before: Stock, after: Stock) -> Bool {
   after.served == before.served and after.eaten == before.eaten and after.cheeks == before.cheeks
+}
+
+spec fn fits_kit(hamster: Hamster, built: Plan) -> Bool {
+  kit = stories.of(hamster)
+  built.tubes.count((_, bore) => bore == :wide) <= kit.wide_tubes
+    and built.tubes.count((_, bore) => bore == :narrow) <= kit.narrow_tubes
+    and built.covered.size <= kit.blankets
+    and every chamber, _ in built.chambers { kit.chambers.has(chamber) }
 }
 
 pub Home is Json
@@ -167,7 +178,18 @@ fn Home.restock(edit self) {
 }
 
 pub fn Home.apply(edit self, change: Change) fails Refusal {
+  claim succeeds == is_allowed(old self, change)
   claim if fails { identical(self, old self) }
+
+  // Since the total is kept, whatever leaves a pile here has gone back in the dish or the rack.
+  claim if succeeds {
+    every peg: Peg {
+      every cargo: Cargo {
+        kept = pile_after(old self, change, cargo, peg)
+        pile(self, cargo, peg) == if @plan.has_floor(peg) { kept } else { 0 }
+      }
+    }
+  }
 
   match change {
     :lay(gap, bore) => @lay(gap, bore)
@@ -181,9 +203,79 @@ pub fn Home.apply(edit self, change: Change) fails Refusal {
     :scrub(chamber) => @scrub(chamber)
   }
 
-  // Whatever lay in a part that has gone is tipped back into the dish.
-  for peg in grid.pegs {
+  prove every peg: Peg {
+    every cargo: Cargo {
+      pile(self, cargo, peg) == pile_after(old self, change, cargo, peg)
+    }
+  }
+
+  @tip_out_loose_piles()
+}
+
+// Whatever lay in a part that has gone is tipped back into the dish.
+fn Home.tip_out_loose_piles(edit self) {
+  claim identical(self, Home { ..old self, seeds: @seeds, bedding: @bedding })
+  claim every peg: Peg {
+    every cargo: Cargo {
+      pile(self, cargo, peg) == if @plan.has_floor(peg) { pile(old self, cargo, peg) } else { 0 }
+    }
+  }
+
+  for at, peg in grid.pegs {
+    invariant identical(self, Home { ..old self, seeds: @seeds, bedding: @bedding })
+    invariant every other: Peg {
+      every cargo: Cargo {
+        is_tipped = grid.pegs[..at].has(other) and not @plan.has_floor(other)
+        pile(self, cargo, other) == if is_tipped { 0 } else { pile(old self, cargo, other) }
+      }
+    }
+
     if not @plan.has_floor(peg) { @empty(peg) }
+  }
+}
+
+spec fn is_allowed(home: Home, change: Change) -> Bool {
+  hung = home.plan.chambers
+  match change {
+    :lay(gap, bore) => home.plan.tubes.get(gap) == bore or home.spare_tubes(bore) > 0
+    :hang(chamber, peg) => hung.get(chamber) == peg
+      or (chamber != :cage
+        and home.plan.cage() != peg
+        and home.story().chambers.has(chamber)
+        and (hung.has(chamber) or every _, taken in hung { taken != peg }))
+    :take_down(chamber) => hung.has(chamber) and chamber != :cage
+    :cover(chamber, is_covered) => hung.has(chamber)
+      and (not is_covered or home.plan.covered.has(chamber) or home.spare_blankets() > 0)
+    :sign(role, chamber) =>
+      home.signs.of(role) == chamber or (hung.has(chamber) and not home.story().fixed.has(role))
+    :scrub(chamber) => hung.has(chamber)
+    :lift(_) | :scoop(_) | :sweep(_, _) => true
+  }
+}
+
+spec fn pile(home: Home, cargo: Cargo, peg: Peg) -> Int {
+  (if cargo == :seeds { home.seeds.piles.get(peg) } else { home.bedding.piles.get(peg) }) else 0
+}
+
+// What a change leaves in the pile at a peg, if there's still a floor there.
+spec fn pile_after(before: Home, change: Change, cargo: Cargo, peg: Peg) -> Int {
+  hung = before.plan.chambers
+  here = pile(before, cargo, peg)
+  is_hers = before.peg_used_as(if cargo == :seeds { :pantry } else { :bed }) == peg
+  match change {
+    :scrub(chamber) | :take_down(chamber) => if hung.get(chamber) == peg { 0 } else { here }
+    :sweep(swept, at) => if swept == cargo and at == peg and not is_hers { 0 } else { here }
+    :hang(chamber, to) => {
+      from = hung.get(chamber) else return here
+      if from == to or (peg != from and peg != to) { return here }
+      is_swap = any _, taken in hung { taken == to }
+      if is_swap {
+        return pile(before, cargo, if peg == to { from } else { to })
+      }
+
+      if peg == to { here + pile(before, cargo, from) } else { 0 }
+    }
+    else => here
   }
 }
 
@@ -220,6 +312,14 @@ fn Home.lay(edit self, gap: Gap, bore: Bore) {
 
 // A chamber that's moved takes its contents along, and trades places with any that's in its way.
 fn Home.hang(edit self, chamber: Chamber, peg: Peg) {
+  claim if succeeds {
+    every at: Peg {
+      every cargo: Cargo {
+        pile(self, cargo, at) == pile_after(old self, :hang(chamber, peg), cargo, at)
+      }
+    }
+  }
+
   (from, other) = (@plan.chambers.get(chamber), @plan.chamber_at(peg))
   if from == peg { return }
   if chamber == :cage or other == :cage { fail Refusal.cage_stays }
@@ -233,6 +333,14 @@ fn Home.hang(edit self, chamber: Chamber, peg: Peg) {
 }
 
 fn shift(edit piles: Stock, from: Peg, to: Peg, is_swap: Bool = false) {
+  spec here = old piles.at(:pile(from))
+  spec there = old piles.at(:pile(to))
+  claim piles.at(:pile(from)) == if is_swap { there } else { 0 }
+  claim piles.at(:pile(to)) == if is_swap { here } else { here + there }
+  claim every peg: Peg {
+    peg == from or peg == to or piles.piles.get(peg) == old piles.piles.get(peg)
+  }
+
   coming_back = if is_swap { piles.at(:pile(to)) } else { 0 }
   piles.move_all(:pile(from), :pile(to))
   piles.move(coming_back, :pile(to), :pile(from))
@@ -274,6 +382,13 @@ fn Home.scrub(edit self, chamber: Chamber) {
 }
 
 fn Home.empty(edit self, peg: Peg) {
+  claim identical(self, Home { ..old self, seeds: @seeds, bedding: @bedding })
+  claim every other: Peg {
+    every cargo: Cargo {
+      pile(self, cargo, other) == if other == peg { 0 } else { pile(old self, cargo, other) }
+    }
+  }
+
   @seeds.move_all(:pile(peg), :dish)
   @bedding.move_all(:pile(peg), :dish)
 }

@@ -116,6 +116,79 @@ test "no run of days uses more than the kit, or leaves a pile in midair" (
     home.lights_out()
     expect Bore.all.all(bore => home.spare_tubes(bore) >= 0) and home.spare_blankets() >= 0
     expect home.seeds.piles.all((at, _) => home.plan.has_floor(at)) and home.seeds.cheeks == 0
+    expect home.bedding.piles.all((at, _) => home.plan.has_floor(at)) and home.bedding.cheeks == 0
     expect json.try_decode<Home>(json.encode(home)) == home
+  }
+}
+
+// All of a home that the owner can change, apart from its piles.
+data Fittings {
+  chambers: Map<Chamber, Peg>,
+  tubes: Map<Gap, Bore>,
+  covered: Set<Chamber>,
+  signs: Choice,
+  traces: Traces,
+  is_upset: Bool,
+}
+
+fn fittings(home: Home) -> Fittings {
+  Fittings {
+    chambers: home.plan.chambers,
+    tubes: home.plan.tubes,
+    covered: home.plan.covered,
+    signs: home.signs,
+    traces: home.traces,
+    is_upset: home.is_upset,
+  }
+}
+
+// The plain way to make a change that isn't refused.
+fn Fittings.apply(edit self, change: Change) {
+  match change {
+    :lay(laid, bore) => @tubes[laid] = bore
+    :lift(lifted) => @tubes.retain((each, _) => each != lifted)
+    :hang(chamber, to) => {
+      for other in @chambers.keys() {
+        if @chambers[other] == to { @chambers[other] = @chambers[chamber] }
+      }
+
+      @chambers[chamber] = to
+    }
+    :take_down(chamber) => {
+      @apply(:scrub(chamber))
+      @apply(:cover(chamber, false))
+      @chambers.retain((each, _) => each != chamber)
+    }
+    :cover(chamber, true) => @covered.add(chamber)
+    :cover(chamber, false) => @covered.swap_remove(chamber)
+    :sign(:bed, chamber) => @signs.bed = chamber
+    :sign(:pantry, chamber) => @signs.pantry = chamber
+    :sign(:toilet, chamber) => @signs.toilet = chamber
+    :scoop(chamber) => @traces.droppings.retain((each, _) => each != chamber)
+    :sweep(_, _) => {}
+    :scrub(chamber) => {
+      if @traces.scents.any((role, room) => room == chamber and role != :toilet) {
+        @is_upset = true
+      }
+
+      @traces.scents.retain((_, room) => room != chamber)
+      @apply(:scoop(chamber))
+    }
+  }
+}
+
+test "a change does what it says to the plan, the signs and her traces, and no more" (
+  hamster: Hamster,
+  days: List<List<Change>>,
+) {
+  var home = Home(hamster)
+  for changes in days {
+    home.lights_out()
+    var model = fittings(home)
+    for change in changes {
+      home.apply(change) catch _ { continue }
+      model.apply(change)
+      expect fittings(home) == model
+    }
   }
 }

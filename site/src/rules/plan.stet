@@ -27,6 +27,12 @@ pub fn Plan.new(cage: Peg) -> Plan {
 pub fn Plan.cage(self) -> Peg { @chambers[:cage] }
 
 pub fn Plan.chamber_at(self, peg: Peg) -> Chamber? {
+  claim if result is some(found) {
+    @chambers.get(found) == peg
+  } else {
+    every _, taken in @chambers { taken != peg }
+  }
+
   for chamber, its_peg in @chambers {
     if its_peg == peg { return chamber }
   }
@@ -44,6 +50,7 @@ pub fn Plan.tube_between(self, a: Peg, b: Peg) -> Bore? {
   claim every gap: Gap {
     if (gap.from, gap.to) == (a, b) or (gap.from, gap.to) == (b, a) { result == @tubes.get(gap) }
   }
+
   claim if result is not none { (a.column - b.column).abs() + (a.row - b.row).abs() == 1 }
 
   @tubes.get(try Gap.between(a, b))
@@ -55,6 +62,10 @@ pub fn Plan.tubes_at(self, peg: Peg) -> List<Bore> {
 
 // Whether there's anything at this peg for a hamster to stand in.
 pub fn Plan.has_floor(self, peg: Peg) -> Bool {
+  claim result
+    == ((any _, taken in @chambers { taken == peg })
+      or any gap, _ in @tubes { gap.from == peg or gap.to == peg })
+
   @chamber_at(peg) is not none or not @tubes_at(peg).is_empty()
 }
 

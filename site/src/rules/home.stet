@@ -2,6 +2,9 @@
 import json { Json }
 import ./choice { Choice, Outlook, Traces }
 import ./grid { Gap, Peg }
+import ./home_spec {
+  begins_from, fits_kit, in_turn, is_allowed, is_rearranged, leads_to, pile, pile_after,
+}
 import ./night { Evening, Night }
 import ./parts { Bore, Chamber }
 import ./plan { Plan }
@@ -54,22 +57,11 @@ pub type Home {
   claim every method except [lights_out] {
     @nights == old @nights and identical(@last_night, old @last_night)
   }
+  // It stays the same hamster's, and never outgrows her kit.
   claim every method { @hamster == old @hamster }
   claim every method {
     if fits_kit(@hamster, old @plan) { fits_kit(@hamster, @plan) }
   }
-
-spec fn is_rearranged(before: Stock, after: Stock) -> Bool {
-  after.served == before.served and after.eaten == before.eaten and after.cheeks == before.cheeks
-}
-
-spec fn fits_kit(hamster: Hamster, built: Plan) -> Bool {
-  kit = stories.of(hamster)
-  built.tubes.count((_, bore) => bore == :wide) <= kit.wide_tubes
-    and built.tubes.count((_, bore) => bore == :narrow) <= kit.narrow_tubes
-    and built.covered.size <= kit.blankets
-    and every chamber, _ in built.chambers { kit.chambers.has(chamber) }
-}
 
 pub Home is Json
 
@@ -136,34 +128,6 @@ pub fn Home.lights_out(edit self) {
   @last_night = LastNight { evening: played.evening, was_upset: @is_upset }
   @is_upset = false
   @nights += 1
-}
-
-spec fn begins_from(played: Night, dusk: Home) -> Bool {
-  first = played.trail.beats[0]
-  played.trail.hamster == dusk.hamster
-    and identical(played.trail.plan, dusk.plan)
-    and identical(played.evening.outlook, Outlook {
-      hamster: dusk.hamster,
-      plan: dusk.plan,
-      traces: dusk.traces,
-    })
-    and is_topped_up(dusk.seeds, first.seeds, full_dish)
-    and is_topped_up(dusk.bedding, first.bedding, night.full_nest)
-}
-
-spec fn is_topped_up(before: Stock, after: Stock, level: Int) -> Bool {
-  after.dish == max(before.dish, level)
-    and identical(after.piles, before.piles)
-    and after.cheeks == before.cheeks
-    and after.eaten == before.eaten
-}
-
-spec fn leads_to(played: Night, dawn: Home) -> Bool {
-  last = played.trail.now()
-  identical(dawn.seeds, last.seeds)
-    and identical(dawn.bedding, last.bedding)
-    and identical(dawn.traces, played.traces_at_dawn())
-    and dawn.sleeping_at() == last.at
 }
 
 pub fn Home.replay(self) -> Night? {
@@ -234,51 +198,6 @@ fn Home.tip_out_loose_piles(edit self) {
   }
 }
 
-spec fn is_allowed(home: Home, change: Change) -> Bool {
-  hung = home.plan.chambers
-  match change {
-    :lay(gap, bore) => home.plan.tubes.get(gap) == bore or home.spare_tubes(bore) > 0
-    :hang(chamber, peg) => hung.get(chamber) == peg
-      or (chamber != :cage
-        and home.plan.cage() != peg
-        and home.story().chambers.has(chamber)
-        and (hung.has(chamber) or every _, taken in hung { taken != peg }))
-    :take_down(chamber) => hung.has(chamber) and chamber != :cage
-    :cover(chamber, is_covered) => hung.has(chamber)
-      and (not is_covered or home.plan.covered.has(chamber) or home.spare_blankets() > 0)
-    :sign(role, chamber) =>
-      home.signs.of(role) == chamber or (hung.has(chamber) and not home.story().fixed.has(role))
-    :scrub(chamber) => hung.has(chamber)
-    :lift(_) | :scoop(_) | :sweep(_, _) => true
-  }
-}
-
-spec fn pile(home: Home, cargo: Cargo, peg: Peg) -> Int {
-  (if cargo == :seeds { home.seeds.piles.get(peg) } else { home.bedding.piles.get(peg) }) else 0
-}
-
-// What a change leaves in the pile at a peg, if there's still a floor there.
-spec fn pile_after(before: Home, change: Change, cargo: Cargo, peg: Peg) -> Int {
-  hung = before.plan.chambers
-  here = pile(before, cargo, peg)
-  is_hers = before.peg_used_as(if cargo == :seeds { :pantry } else { :bed }) == peg
-  match change {
-    :scrub(chamber) | :take_down(chamber) => if hung.get(chamber) == peg { 0 } else { here }
-    :sweep(swept, at) => if swept == cargo and at == peg and not is_hers { 0 } else { here }
-    :hang(chamber, to) => {
-      from = hung.get(chamber) else return here
-      if from == to or (peg != from and peg != to) { return here }
-      is_swap = any _, taken in hung { taken == to }
-      if is_swap {
-        return pile(before, cargo, if peg == to { from } else { to })
-      }
-
-      if peg == to { here + pile(before, cargo, from) } else { 0 }
-    }
-    else => here
-  }
-}
-
 // Stops at the first change that's refused, and keeps those before it.
 pub fn Home.apply_all(edit self, changes: [Change]) -> ignorable Refusal? {
   claim identical((self, result), in_turn(old self, changes))
@@ -290,18 +209,6 @@ pub fn Home.apply_all(edit self, changes: [Change]) -> ignorable Refusal? {
   }
 
   none
-}
-
-spec fn in_turn(home: Home, changes: [Change]) -> (Home, Refusal?) {
-  first = changes.first() else return (home, none)
-  (changed, refusal) = attempt(home, first)
-  if refusal is none { in_turn(changed, changes[1..]) } else { (home, refusal) }
-}
-
-// `apply`, in a form that a claim can call.
-fn attempt(take home: Home, change: Change) -> (Home, Refusal?) {
-  home.apply(change) catch refusal { return (home, refusal) }
-  (home, none)
 }
 
 fn Home.lay(edit self, gap: Gap, bore: Bore) {

@@ -34,6 +34,10 @@ pub data Outlook is Json { hamster: Hamster, plan: Plan, traces: Traces = Traces
 // She picks her bedroom first, then her toilet, and then her pantry. With only two rooms, the
 // pantry is in the bedroom.
 pub fn Outlook.choose(self) -> Choice {
+  claim never panics
+  claim terminates
+  claim every role: Role { survey.reachable(@plan).has(result.of(role)) }
+
   // If any route leads from the cage to another chamber, her toilet isn't her bedroom or her
   // pantry.
   claim every route: List<Peg> {
@@ -65,16 +69,24 @@ pub spec fn leads_to_another_room(home: Plan, route: [Peg]) -> Bool {
 
 // A tie goes to the room that's listed first.
 fn Outlook.favorite(self, rooms: [Chamber], role: Role, bed: Chamber) -> Chamber? {
+  proved require @plan.chambers.has(bed) and rooms.all(room => @plan.chambers.has(room))
+  claim never panics
   claim if result is some(best) { rooms.has(best) } else { rooms.is_empty() }
 
   rooms.min_by(chamber => -@score(role, survey.room(@plan, chamber), bed))
 }
 
 pub fn Outlook.score(self, role: Role, room: Room, bed: Chamber) -> Int {
+  require @plan.chambers.has(bed)
+  claim never panics
+  claim result.abs() < 1_000_000
+
   Factor.all.sum(factor => @points(role, factor, room, bed))
 }
 
 pub fn Outlook.points(self, role: Role, factor: Factor, room: Room, bed: Chamber) -> Int {
+  claim result.abs() < 100_000
+
   @hamster.weight(role, factor) * @amount(role, factor, room, bed)
 }
 

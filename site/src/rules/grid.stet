@@ -34,6 +34,10 @@ pub fn Peg.name(self) -> Text { "{@letter()}{@row + 1}" }
 pub fn Peg.letter(self) -> Text { "{Char("ABCDEF"[@column])}" }
 
 pub fn Peg.neighbors(self) -> List<Peg> {
+  claim every other: Peg {
+    result.has(other) == ((@column - other.column).abs() + (@row - other.row).abs() == 1)
+  }
+
   offsets = [(-1, 0), (1, 0), (0, -1), (0, 1)]
   offsets.filter_map(((right, down)) => Peg.at(@column + right, @row + down))
 }

@@ -4,7 +4,8 @@ import json { Json }
 import ./choice { Choice, Outlook, Traces }
 import ./grid { Peg }
 import ./parts { Chamber }
-import ./routes
+import ./plan { Plan }
+import ./routes { is_joined_to_cage }
 import ./stock { Place, Stock }
 import ./survey
 import ./tastes { Role }
@@ -42,6 +43,10 @@ pub type Night {
   }
 
 pub fn Night.new(take evening: Evening) -> Night {
+  // A night always plays to its end. Only a save that was edited by hand could overflow her load.
+  claim never panics except [Beat.load]
+  claim terminates
+
   claim identical(result.evening, evening)
   claim result.trail.now().seeds.served == evening.seeds.served
 
@@ -70,14 +75,23 @@ pub fn Night.traces_at_dawn(self) -> Traces {
   traces
 }
 
+spec fn can_reach(home: Plan, chamber: Chamber) -> Bool {
+  home.chambers.get(chamber) is some(peg) and is_joined_to_cage(home, peg)
+}
+
 // Where she last had the room for a role, if it still smells of her and she can get there.
 fn former_place(outlook: Outlook, role: Role) -> Peg? {
+  claim if result is some(peg) { is_joined_to_cage(outlook.plan, peg) }
+
   chamber = try outlook.traces.scents.get(role)
   if survey.reachable(outlook.plan).has(chamber) { outlook.plan.chambers[chamber] } else { none }
 }
 
 // If her bed has been cut off from the dish, she's lifted back into the cage.
 fn wake(evening: Evening, chosen: Choice) -> Trail {
+  proved require can_reach(evening.outlook.plan, chosen.bed)
+  proved require can_reach(evening.outlook.plan, chosen.toilet)
+
   outlook = evening.outlook
   at = former_place(outlook, :bed) else outlook.plan.cage()
   first = Beat { at, act: :wake, seeds: evening.seeds, bedding: evening.bedding }
@@ -87,8 +101,14 @@ fn wake(evening: Evening, chosen: Choice) -> Trail {
 
 // She sniffs every room, always going on to the nearest that's left.
 fn explore(edit steps: Trail) {
+  claim never panics except [Beat.load]
+  claim terminates
+
   var left = survey.reachable(steps.plan).map(chamber => steps.plan.chambers[chamber])
   loop {
+    invariant every peg in left { is_joined_to_cage(steps.plan, peg) }
+    decreases left.size
+
     from_here = routes.distances(steps.plan, steps.now().at)
     nearest = left.min_by(peg => from_here[peg]) else return
     walk(edit steps, nearest)
@@ -99,6 +119,10 @@ fn explore(edit steps: Trail) {
 
 // She takes what she can from her old nest, and then makes one trip to the hay rack for the rest.
 fn make_bed(edit steps: Trail, bed: Chamber, old_nest: Peg?) {
+  proved require can_reach(steps.plan, bed)
+  proved require if old_nest is some(peg) { is_joined_to_cage(steps.plan, peg) }
+  claim never panics except [Beat.load]
+
   nest = steps.plan.chambers[bed]
   if old_nest is some(peg) and peg != nest {
     carry(edit steps, :bedding, cheekful, :pile(peg), nest)
@@ -108,6 +132,10 @@ fn make_bed(edit steps: Trail, bed: Chamber, old_nest: Peg?) {
 }
 
 fn fill_pantry(edit steps: Trail, pantry: Chamber, old_hoard: Peg?) {
+  proved require can_reach(steps.plan, pantry)
+  proved require if old_hoard is some(peg) { is_joined_to_cage(steps.plan, peg) }
+  claim never panics except [Beat.load]
+
   hoard = steps.plan.chambers[pantry]
   if old_hoard is some(peg) and peg != hoard {
     for _ in 0..most_trips { carry(edit steps, :seeds, cheekful, :pile(peg), hoard) }
@@ -119,6 +147,8 @@ fn fill_pantry(edit steps: Trail, pantry: Chamber, old_hoard: Peg?) {
 }
 
 fn wind_down(edit steps: Trail, pantry: Chamber) {
+  proved require can_reach(steps.plan, pantry)
+  claim never panics except [Beat.load]
   claim steps.now().act == :sleep
 
   if survey.reachable(steps.plan).has(:wheel) {
@@ -140,7 +170,9 @@ fn wind_down(edit steps: Trail, pantry: Chamber) {
 
 // Makes one trip, unless there's nothing to fetch.
 fn carry(edit steps: Trail, cargo: Cargo, wanted: Int, from: Place, goal: Peg) {
-  proved require from != :cheeks
+  proved require from == :dish or (from is :pile(peg) and is_joined_to_cage(steps.plan, peg))
+  proved require is_joined_to_cage(steps.plan, goal)
+  claim never panics except [Beat.load]
 
   if wanted <= 0 or steps.now().stock(cargo).at(from) == 0 { return }
   walk(edit steps, if from is :pile(peg) { peg } else { steps.plan.cage() })
@@ -149,21 +181,32 @@ fn carry(edit steps: Trail, cargo: Cargo, wanted: Int, from: Place, goal: Peg) {
   if steps.now().stock(cargo).cheeks > 0 { steps.stash(cargo) }
 }
 
-fn visit(edit steps: Trail, chamber: Chamber) { walk(edit steps, steps.plan.chambers[chamber]) }
+fn visit(edit steps: Trail, chamber: Chamber) {
+  proved require can_reach(steps.plan, chamber)
+  claim steps.now().at == steps.plan.chambers.get(chamber)
+
+  walk(edit steps, steps.plan.chambers[chamber])
+}
 
 // She always tries the shortest way. If her cheeks stick, she goes round by wide tubes, and if
 // there's no way round, she drops just enough to squeeze through.
 fn walk(edit steps: Trail, goal: Peg) {
+  proved require is_joined_to_cage(steps.plan, goal)
+  claim never panics except [Beat.load]
   claim steps.now().at == goal
 
   route = routes.shortest(steps.plan, steps.now().at, goal)
     else panic("she only wants what she can reach")
-  for next in route {
+  spec start = steps.now().at
+  for i, next in route {
+    invariant steps.now().at == if i == 0 { start } else { route[i - 1] }
+
+    prove routes.is_open(steps.plan, steps.now().at, next, :narrow)
     if steps.crawl(next) { continue }
     steps.note(:stuck(next))
     if routes.shortest(steps.plan, steps.now().at, goal, needed: :wide) is some(way_round) {
       steps.note(:detour)
-      for peg in way_round { squeeze_through(edit steps, peg) }
+      go_round(edit steps, way_round)
       return
     }
 
@@ -172,7 +215,25 @@ fn walk(edit steps: Trail, goal: Peg) {
   }
 }
 
+fn go_round(edit steps: Trail, route: [Peg]) {
+  proved require routes.is_open_all_along(steps.plan, steps.now().at, route, :wide)
+  claim never panics except [Beat.load]
+  claim steps.now().at == (route.last() else old steps.now().at)
+
+  for i, peg in route {
+    invariant steps.now().at == if i == 0 { old steps.now().at } else { route[i - 1] }
+
+    squeeze_through(edit steps, peg)
+  }
+}
+
 fn lighten(edit steps: Trail) {
+  claim never panics except [Beat.load]
+  claim steps.now().at == old steps.now().at
+
+  // She drops just enough to fit.
+  claim steps.now().load() == min(old steps.now().load(), steps.hamster.narrow_load)
+
   for cargo in Cargo.all {
     excess = steps.now().load() - steps.hamster.narrow_load
     if excess > 0 and steps.now().stock(cargo).cheeks > 0 { steps.drop(cargo, excess) }

@@ -12,19 +12,26 @@ const loft_draft = 2
 const wheel_rattle = 3
 const passing_traffic = 2
 
-// Darkness, draft and traffic run from 0 to `top_level`.
+pub type Level = Int where 0 <= it <= top_level
+
 pub data Room {
   key chamber: Chamber,
   peg: Peg,
-  darkness: Int,
-  draft: Int,
-  traffic: Int,
+  darkness: Level,
+  draft: Level,
+  traffic: Level,
   distances: Distances,
 }
 
 // The chambers that can be reached from the cage, which is always one of them.
 pub fn reachable(home: Plan) -> List<Chamber> {
+  claim never panics
   claim result.has(:cage)
+  claim every chamber: Chamber {
+    result.has(chamber)
+      == (home.chambers.get(chamber) is some(peg) and routes.is_joined_to_cage(home, peg))
+  }
+
   claim every chamber, peg in home.chambers {
     result.has(chamber) == routes.distances(home, home.cage()).has(peg)
   }
@@ -34,6 +41,9 @@ pub fn reachable(home: Plan) -> List<Chamber> {
 }
 
 pub fn room(home: Plan, chamber: Chamber) -> Room {
+  require home.chambers.has(chamber)
+  claim never panics
+
   peg = home.chambers[chamber]
   distances = routes.distances(home, peg)
   Room {

@@ -2,6 +2,7 @@
 // the page plays these same beats back, so the claims here cover all that she's seen to do.
 import ./grid { Peg }
 import ./plan { Plan }
+import ./routes { is_joined_to_cage }
 import ./stock { Place, Stock }
 import ./tastes { Hamster }
 
@@ -38,6 +39,8 @@ pub type Trail {
   pub readonly beats: List<Beat>,
 }
   claim @beats.size > 0
+  claim is_joined_to_cage(@plan, @beats[@beats.size - 1].at)
+  claim is_joined_to_cage(@plan, @bed) and is_joined_to_cage(@plan, @toilet)
   // She only ever moves through a tube that she fits, with the load that she has.
   claim every i in 1..@beats.size { is_fair_move(@plan, @hamster, @beats[i - 1], @beats[i]) }
   // Things move only where she stands, so nothing gets past a tube except in her cheeks.
@@ -115,6 +118,8 @@ pub fn Trail.new(
   take first: Beat,
 ) -> Trail {
   require first.act == :wake
+  proved require is_joined_to_cage(home, first.at)
+  proved require is_joined_to_cage(home, bed) and is_joined_to_cage(home, toilet)
 
   Trail { hamster, plan: home, bed, toilet, beats: [first] }
 }
@@ -152,6 +157,10 @@ pub fn Trail.pouch(edit self, cargo: Cargo, wanted: Int, from: Place) {
 
 // Leaves part of her load behind, where she stands.
 pub fn Trail.drop(edit self, cargo: Cargo, wanted: Int) {
+  spec count = min(max(wanted, 0), old @now().stock(cargo).cheeks)
+  claim never panics
+  claim @now().at == old @now().at and changes_cheeks(old @now(), @now(), cargo, -count)
+
   var next = copy @now()
   next.act = :drop(cargo, next.stock(cargo).move(wanted, :cheeks, :pile(@now().at)))
   @beats.push(next)

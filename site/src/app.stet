@@ -16,8 +16,14 @@ import ./panels/notebook { Notebook }
 import ./panels/scorecard { Scorecard }
 import ./picture/critter { Portrait }
 import ./playback
+import ./rules/home { Home }
 import ./toolbar { Toolbar }
 import ./workshop
+
+// A home's own claims cover what's done to it by day. These stop any handler from getting round
+// them, by slipping in a night or swapping in a new home.
+claim never uses Home.lights_out except [game.lights_out]
+claim never uses Home.built except [game.start_over, game.kept_home]
 
 type Popup = hamsters | help
 

@@ -23,10 +23,14 @@ pub live can_undo = @history.can_undo()
 pub live can_redo = @history.can_redo()
 
 pub live hamster = @saved.value.hamster
-pub live current = @saved.value.homes.get(@hamster) else Home(@hamster)
+pub live current = kept_home(@saved.value)
 pub live last_night = @current.replay()
 pub live is_agreed = @last_night is some(last) and wishes.is_agreed(@current, last)
 pub live records = @saved.value.records
+
+tested claim @current.hamster == @hamster
+
+fn kept_home(game: Saved) -> Home { game.homes.get(game.hamster) else Home(game.hamster) }
 
 // Every change to a home goes through here, and any of them may be the one that settles it.
 fn save(changed: Home) {

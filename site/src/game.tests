@@ -22,6 +22,12 @@ fn call_on(tab: BrowserTab, name: Str) {
   tab.click("Visit {name}")
 }
 
+fn begin_again(tab: BrowserTab, name: Str) {
+  tab.click("Hamsters")
+  tab.click("Start {name}'s home over")
+  tab.click("Yes, start over")
+}
+
 test "a home is agreed on, and the record outlasts starting over" {
   tab = open_tab("/")
   please_biscuit(tab)
@@ -30,9 +36,7 @@ test "a home is agreed on, and the record outlasts starting over" {
   tab.click("Skip to morning")
   expect tab.is_visible("You and Biscuit agree, after 1 night.") and tab.count(css(".bunting")) == 1
 
-  tab.click("Hamsters")
-  tab.click("Start Biscuit's home over")
-  tab.click("Yes, start over")
+  begin_again(tab, "Biscuit")
   expect tab.is_visible("Golden Syrian · Day 1") and tab.is_visible("Wooden hut at E1")
   tab.click("Hamsters")
   expect tab.texts(css(".hamster .badge")) == ["Agreed in 1 night"]
@@ -115,6 +119,65 @@ test "declining to start over changes nothing" {
   tab.click("Cancel")
   tab.click("Close")
   expect tab.is_visible("Golden Syrian · Day 2")
+}
+
+test "starting over resets only this hamster's home, and can't be undone" {
+  tab = open_tab("/")
+  skip_a_night(tab)
+  call_on(tab, "Duchess")
+  skip_a_night(tab)
+  tab.click("Remove")
+  tab.click("Coconut at D1")
+  begin_again(tab, "Duchess")
+  expect tab.is_visible("Long-haired Syrian · Day 1") and tab.is_visible("Coconut at D1")
+  expect tab.is_disabled("Undo")
+  call_on(tab, "Biscuit")
+  expect tab.is_visible("Golden Syrian · Day 2")
+}
+
+test "nobody is started over if another tab visits her while the question is open" {
+  tab = open_tab("/")
+  skip_a_night(tab)
+  other = open_tab("/")
+  tab.click("Hamsters")
+  tab.click("Start Biscuit's home over")
+  call_on(other, "Pip")
+  skip_a_night(other)
+  tab.click("Yes, start over")
+  expect other.is_visible("Roborovski dwarf · Day 2")
+}
+
+test "a quicker agreement betters the record" {
+  tab = open_tab("/")
+  please_biscuit(tab)
+  tab.click("Remove")
+  tab.click("A3–B3, wide tube")
+  skip_a_night(tab)
+  pick_tube(tab, "Wide")
+  tab.click("A3–B3, no tube")
+  tab.click("Clean 1")
+  tab.click("Scoop: Droppings in the sand bath")
+  skip_a_night(tab)
+  expect tab.is_visible("You and Biscuit agree, after 2 nights.")
+
+  begin_again(tab, "Biscuit")
+  tab.click("Move")
+  please_biscuit(tab)
+  skip_a_night(tab)
+  tab.click("Hamsters")
+  expect tab.texts(css(".hamster .badge")) == ["Agreed in 1 night"]
+}
+
+test "a change that's refused leaves the save as it was, with nothing to undo" {
+  tab = open_tab("/")
+  tab.click("Glass tower at B1")
+  tab.click("Add a blanket (1 left)")
+  skip_a_night(tab)
+  before = tab.stored(:local, "floor-plan")
+  tab.click("Wooden hut at E1")
+  tab.click("Add a blanket (0 left)")
+  expect tab.is_visible("You have no blanket to spare.") and tab.is_disabled("Undo")
+  expect before is not none and tab.stored(:local, "floor-plan") == before
 }
 
 test "a night that's being watched gives way when another tab plays the next one" {

@@ -1,4 +1,5 @@
 import test_tabs { BrowserTab, css, open_tab, wait }
+import ./steps { shows_tube }
 
 with test_tabs
 
@@ -68,6 +69,18 @@ test "the picture shows the seeds where they are at that moment" {
   expect tab.texts(css(".caption")) == ["Hoards 6 seeds in the glass tower."]
   expect tab.texts(css(".dish .count")) == ["3"] and tab.texts(css(".pile[data-peg=B1]")) == ["6"]
   expect ledger(tab) == ["12", "3", "0", "6", "3"]
+  expect tab.count(css("[data-peg=D2] .tuft")) == 4 and tab.count(css("[data-peg=E1] .tuft")) == 2
+}
+
+test "a night that's watched again shows the tubes that she had then" {
+  tab = at_night()
+  tab.click("Skip to morning")
+  tab.click("Remove")
+  tab.click("D1–D2, narrow tube")
+  expect not shows_tube(tab, "D1–D2", "narrow")
+  tab.click("Diary")
+  tab.click("Watch it again")
+  expect shows_tube(tab, "D1–D2", "narrow")
 }
 
 test "she's squeezed only in a narrow tube, and faces the way that she last went" {

@@ -64,6 +64,11 @@ test "she takes the best room that's left, of those she can reach" (
     pick = chosen.of(role)
     expect if left.is_empty() { pick == chosen.bed } else { left.has(pick) }
     expect left.all(other => score_of(seen, role, other) <= score_of(seen, role, pick))
+
+    // A tie goes to the chamber that's listed first.
+    first_best =
+      left.first_where(other => score_of(seen, role, other) == score_of(seen, role, pick))
+    expect left.is_empty() or first_best == pick
     left.retain(other => other != pick)
   }
 }

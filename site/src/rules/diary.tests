@@ -33,6 +33,28 @@ test "a night is told from nine until six" {
   expect told.count(entry => entry.is_trouble) == 4
 }
 
+test "it says when she goes round, and marks that as trouble" {
+  var current = Home.built(:pip, sketch.read("C-H\n# #\n+=+"))
+  expect next_night(edit current).filter(entry => entry.is_trouble)[..2].map(entry => entry.text)
+    == ["Gets stuck at the narrow tube A1–B1.", "Backs out, and goes round by the wide tubes."]
+}
+
+test "it says when she fetches from her old nest and her old hoard" {
+  var current = Home.built(:biscuit, sketch.read("T=C"))
+  _ = next_night(edit current)
+  current.apply(:hang(:hut, helpers.peg("C1")))
+  current.apply(:lay(gap("B1", "C1"), :wide))
+  expect next_night(edit current)
+      .map(entry => entry.text)
+      .filter(text => text.starts_with("Stuffs"))
+    == [
+      "Stuffs her cheeks with 6 tufts of bedding from her old nest.",
+      "Stuffs her cheeks with 5 seeds from her old hoard.",
+      "Stuffs her cheeks with 6 seeds from the dish.",
+      "Stuffs her cheeks with 3 seeds from the dish.",
+    ]
+}
+
 test "it says when she had to be lifted out of a bed that was cut off" {
   var current = Home.built(:pip, sketch.read("C=H"))
   _ = next_night(edit current)

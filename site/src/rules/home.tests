@@ -15,6 +15,14 @@ test "a night leaves her scent and her droppings, and the next evening fills the
   expect home.traces.droppings.get(:sand) == 2
 }
 
+test "droppings build up for nine nights, and no further" {
+  var home = Home.built(:biscuit, sketch.read("C"))
+  for nights in 1..=11 {
+    home.lights_out()
+    expect home.traces.droppings.get(:cage).map(count => Int(count)) == min(nights, 9)
+  }
+}
+
 // How many of her six tufts she gets through a narrow tube on her first night.
 fn tufts_squeezed_through(hamster: Hamster) -> Int {
   var home = Home.built(hamster, sketch.read("C=+-H"))

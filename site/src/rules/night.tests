@@ -119,6 +119,9 @@ test "in any home, she uses the rooms that she chose, and ends with empty cheeks
   expect places_of(night, :sniff).size == survey.reachable(evening.outlook.plan).size
   expect night.trail.now().load() == 0
 
+  has_wheel = survey.reachable(evening.outlook.plan).has(:wheel)
+  expect places_of(night, :run) == if has_wheel { [chambers[:wheel].name()] } else { [] }
+
   for beat in night.trail.beats {
     if beat.act is :stash(:seeds, _) { expect beat.at == chambers[night.choice.pantry] }
     if beat.act is :stash(:bedding, _) { expect beat.at == chambers[night.choice.bed] }

@@ -35,6 +35,13 @@ test "darkness, draft and traffic are as worked out by hand" {
   expect levels(home, :cage) == (1, 4 + 1, top_level)
 }
 
+test "a draft stops at the top of the scale" {
+  // The loft leaks 5, and is one peg from the door, which adds 3. Each wide tube adds 1.
+  home = sketch.read("C\n\n\n\n\n\n. . . +=L")
+  expect room(home, :loft).draft == 9
+  expect room(sketch.read("C\n\n\n\n\n        #\n. . . +=L=+"), :loft).draft == top_level
+}
+
 test "a blanket darkens a chamber, up to the top of the scale" {
   var home = sketch.read(example)
   home.set_covered(:tower, true)

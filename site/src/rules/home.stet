@@ -186,7 +186,6 @@ fn Home.tip_out_loose_piles(edit self) {
   }
 
   for at, peg in grid.pegs {
-    invariant identical(self, Home { ..old self, seeds: @seeds, bedding: @bedding })
     invariant every other: Peg {
       every cargo: Cargo {
         is_tipped = grid.pegs[..at].has(other) and not @plan.has_floor(other)

@@ -125,12 +125,7 @@ fn step_toward(home: Plan, steps: Distances, at: Peg, needed: Bore) -> Peg {
   claim steps.get(result) == steps[at] - 1 and is_open(home, at, result, needed)
 
   left = steps[at] - 1
-  neighbors = at.neighbors()
-  prove every peg, count in steps {
-    if count == left and is_open(home, at, peg, needed) { neighbors.has(peg) }
-  }
-
-  neighbors.first_where(peg => steps.get(peg) == left and is_open(home, at, peg, needed))
+  at.neighbors().first_where(peg => steps.get(peg) == left and is_open(home, at, peg, needed))
     else panic("each peg was reached from a nearer one")
 }
 

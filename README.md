@@ -21,31 +21,60 @@ It's written in Stet, whose pages are experimental, and has only been tried in C
 
 ## The rules, and what's proved
 
-These are proved for every floor plan and every hamster. A proof says nothing of a call that panics
-or never ends, so that a night always plays to its end is only tested, on random plans.
+These are proved for every floor plan and every hamster.
 
 1. **Every seed is in the dish, a cheek or a pile, or has been eaten** (`stock.stet`). That holds at
-   every beat of a night. A night adds only what fills the dish, and no cleaning or remodeling makes,
-   loses or eats a seed (`home.stet`).
+   every beat of a night, and for tufts of bedding too. A night adds only what fills the dish and
+   the hay rack. No cleaning or remodeling makes, loses or eats a seed or a tuft, whether it's one
+   change or a run of them, and even if one is refused (`home.stet`).
 2. **She uses only tubes that she fits through with her current load** (`trail.stet`). From one beat
    to the next she stays put, or goes through one tube that's wide, or narrow with a load within her
-   limit. Seeds and bedding both count.
+   limit. Seeds and bedding both count, and a tube that she fits never stops her. Things move only
+   where she stands, so nothing gets through a tube except in her cheeks.
 3. **She never chooses one room for both bed and toilet when another is reachable** (`choice.stet`).
    That covers any route of tubes from the cage to another chamber, and her pantry isn't in her
    toilet then either. She sleeps only in the bed that she chose, and relieves herself only in the
-   toilet that she chose (`night.stet`, `trail.stet`).
+   toilet that she chose. The morning's scents and new droppings are in those rooms (`night.stet`,
+   `trail.stet`).
 
-It's also proved that no two chambers share a peg, and that a change that's refused alters nothing.
+So are these:
+
+- **A night is the home's own.** It's played by that home's hamster, in its plan, with everything
+  where it lay at dusk. The morning is what it left, and a replay is the same night (`home.stet`).
+- **Every night plays to its end,** with her asleep. The one exception is a save that was edited by
+  hand to overflow the load in her cheeks (`night.stet`).
+- **By day, a pile stays where it is,** or moves with its chamber, or goes back in the dish or the
+  rack because it was swept up, scrubbed out or left with no floor (`home_spec.stet`).
+- **A change is refused only for the reasons in `is_allowed`,** and then it alters nothing. A run of
+  changes stops there, and keeps those before it. No two chambers share a peg, and a home that's
+  within its kit stays so.
+- **A home is agreed on just when** last night met all seven wishes, and every chamber, tube and
+  blanket is as it was that night (`wishes.stet`).
+
+### Where the proofs stop
+
+- They cover `site/src/rules/`, and not the page's state or what it draws. Of the page, the compiler
+  checks that it plays a night only in `game.lights_out`, and builds a new home only on starting
+  over or where none is saved (`app.stet`). That it saves, undoes and shows the right home is only
+  tested.
+- Apart from working out a night, they say nothing of a call that panics or never ends.
+- They take the tables as given: each hamster's limit, her weights and her kit.
+- A save is checked at run time, as it's read: its seeds and tufts must add up, and no two chambers
+  may share a peg. If not, a new game starts. The rest of a save is trusted.
 
 ## What's only tested
 
 - Her routes are the shortest, she goes round when she can, and she drops no more than she must.
-- She takes the best room that's left, and carries her things to the right ones.
-- The measures and scores match sums worked out by hand.
-- No home uses more than its kit, and each of the six can be agreed on.
+- She takes the best room that's left, carries her things to the right ones, and ends the night with
+  empty cheeks. With wide tubes, the morning's piles match plain sums, for heaps of up to 40.
+- Each hamster's limit, and the measures and scores, match sums worked out by hand. The reasons that
+  she gives are true.
+- What each change does to the plan, the signs and her scent matches a plain model, and the chores
+  clear all but her nest and her hoard.
+- Each hamster's first home is within its kit, and each of the six can be agreed on.
 - All that the page draws and says. Page tests read back the picture, the seed count, the wishes, the
-  chores, the diary and the ratings. They also cover dragging, Undo, the keys, a second tab, a damaged
-  save and a phone's screen.
+  chores, the diary and the ratings. They also cover dragging, Undo, the keys, the records, starting
+  over, a second tab, a damaged save and a phone's screen.
 
 ## What I decided where the brief is silent
 
@@ -54,16 +83,22 @@ It's also proved that no two chambers share a peg, and that a change that's refu
   any tube with empty cheeks. If her bed has been cut off, she's lifted into the cage at dusk.
 - She picks her bedroom, then her toilet, then her pantry. With two rooms, she hoards in her bedroom.
   Nothing is random, and a tie goes to the chamber that's listed first in `parts.stet`.
+- She carries six things at a time, and tires after four trips from one place. So she moves at most
+  24 seeds of an old hoard, and the rest count as an abandoned pile. She takes at most 24 from the
+  dish, after eating three there.
 - Seeds that are swept up, scrubbed out or left in a part that's removed go back in the dish.
-- A sign can be moved to suit her after a night, but a changed plan needs another night.
+- A sign can be moved to suit her after a night, but a changed plan needs another night, unless it's
+  put back as it was.
 - A night is saved as soon as the lights go out, so skipping it or reloading changes nothing. Undo
   reaches back only to that morning.
 
 ## The code
 
 - `site/src/rules/` has the rules, with no vars or views. `night.stet` is a good place to start.
+  `home_spec.stet` spells out what the claims in `home.stet` mean.
 - `site/src/picture/` draws the board in SVG, and `site/src/panels/` has what's beside and below it.
 - `game.stet`, `workshop.stet` and `playback.stet` hold the page's state.
+- `proofs/found/` keeps the proofs that took a long search.
 
 The page uses Stet's look, icons, dialogs, toasts, tabs, tooltips, shortcuts, data table and undo. It
 leaves out extra/zoomable, because a drag on the board lays tubes and can't also pan, and

@@ -28,6 +28,7 @@ pub live last_night = @current.replay()
 pub live is_agreed = @last_night is some(last) and wishes.is_agreed(@current, last)
 pub live records = @saved.value.records
 
+// The home on show belongs to the hamster who is being visited.
 tested claim @current.hamster == @hamster
 
 fn kept_home(game: Saved) -> Home { game.homes.get(game.hamster) else Home(game.hamster) }

@@ -58,6 +58,17 @@ test "scrubbing her toilet only loses the scent, but scrubbing her pantry upsets
   expect not home.is_upset and home.last_night?.was_upset == true
 }
 
+test "turned out of her nest, she doesn't sleep in her toilet while there's another room" {
+  var home = Home.built(:biscuit, sketch.read("C=H"))
+  home.lights_out()
+  home.apply(:scrub(:hut))
+  expect home.peg_used_as(:toilet) == peg("A1") and home.sleeping_at() == peg("B1")
+  home.lights_out()
+  expect home.replay().map(played => played.trail.beats[0].at) == peg("B1")
+  home.apply(:take_down(:hut))
+  expect home.sleeping_at() == peg("A1")
+}
+
 test "chambers that trade places take their contents along" {
   var home = after_one_night()
   home.apply(:hang(:hut, peg("D1")))

@@ -90,7 +90,18 @@ pub fn Home.spare_chambers(self) -> List<Chamber> {
 }
 
 // Where she spends the day.
-pub fn Home.sleeping_at(self) -> Peg { @peg_used_as(:bed) else @plan.cage() }
+pub fn Home.sleeping_at(self) -> Peg {
+  claim if @peg_used_as(:bed) is some(bed) { result == bed }
+
+  // If her bed has been cleared out, she stays out of her toilet as long as there's another room.
+  claim every route: List<Peg> {
+    if @peg_used_as(:bed) is none and choice.leads_to_another_room(@plan, route) {
+      result != @peg_used_as(:toilet)
+    }
+  }
+
+  @peg_used_as(:bed) else @plan.cage()
+}
 
 pub fn Home.peg_used_as(self, role: Role) -> Peg? {
   @plan.chambers.get(try @traces.scents.get(role))

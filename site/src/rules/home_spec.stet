@@ -5,6 +5,7 @@ import ./grid { Peg }
 import ./home { Change, Home, Refusal, full_dish }
 import ./night { Night }
 import ./plan { Plan }
+import ./routes { is_joined_to_cage }
 import ./stock { Stock }
 import ./stories
 import ./tastes { Hamster }
@@ -82,10 +83,12 @@ fn attempt(take current: Home, change: Change) -> (Home, Refusal?) {
   (current, none)
 }
 
-// Nothing happens between dusk and the first beat, except that the dish and the rack are filled.
+// Nothing happens between dusk and the first beat, except that the dish and the rack are filled,
+// and she's lifted into the cage if she's cut off from it.
 pub spec fn begins_from(played: Night, dusk: Home) -> Bool {
-  first = played.trail.beats[0]
+  (first, lay_at) = (played.trail.beats[0], dusk.sleeping_at())
   played.trail.hamster == dusk.hamster
+    and first.at == (if is_joined_to_cage(dusk.plan, lay_at) { lay_at } else { dusk.plan.cage() })
     and identical(played.trail.plan, dusk.plan)
     and identical(played.evening.outlook, Outlook {
       hamster: dusk.hamster,

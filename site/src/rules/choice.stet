@@ -67,6 +67,29 @@ pub spec fn leads_to_another_room(home: Plan, route: [Peg]) -> Bool {
     and any chamber, peg in home.chambers { chamber != :cage and peg == route[route.size - 1] }
 }
 
+// Her bed, or if she hasn't got one, the cage. If that's her toilet, any other room will do.
+pub fn resting_place(home: Plan, traces: Traces) -> Peg {
+  if traces.scents.get(:bed) is some(bed) and home.chambers.get(bed) is some(peg) { return peg }
+  if traces.scents.get(:toilet) != :cage { return home.cage() }
+  home.chambers[another_room(home) else :cage]
+}
+
+fn another_room(home: Plan) -> Chamber? {
+  claim if result is some(room) { room != :cage and home.chambers.has(room) }
+  claim every route: List<Peg> {
+    if leads_to_another_room(home, route) { result is not none }
+  }
+
+  found = survey.reachable(home).first_where(room => room != :cage)
+  prove every route: List<Peg> {
+    if leads_to_another_room(home, route) { found is not none }
+  } by {
+    routes.reaches_end(home, routes.distances(home, home.cage()), route)
+  }
+
+  found
+}
+
 // A tie goes to the room that's listed first.
 fn Outlook.favorite(self, rooms: [Chamber], role: Role, bed: Chamber) -> Chamber? {
   proved require @plan.chambers.has(bed) and rooms.all(room => @plan.chambers.has(room))

@@ -100,7 +100,7 @@ pub fn Home.sleeping_at(self) -> Peg {
     }
   }
 
-  @peg_used_as(:bed) else @plan.cage()
+  choice.resting_place(@plan, @traces)
 }
 
 pub fn Home.peg_used_as(self, role: Role) -> Peg? {

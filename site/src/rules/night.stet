@@ -34,6 +34,7 @@ pub type Night {
   claim identical(@trail.plan, @evening.outlook.plan)
   claim identical(@trail.beats[0].seeds, @evening.seeds)
   claim identical(@trail.beats[0].bedding, @evening.bedding)
+  claim @trail.beats[0].at == waking_place(@evening.outlook)
   claim @trail.now().act == :sleep
   claim @trail.bed == @evening.outlook.plan.chambers.get(@choice.bed)
   claim @trail.toilet == @evening.outlook.plan.chambers.get(@choice.toilet)
@@ -79,6 +80,11 @@ spec fn can_reach(home: Plan, chamber: Chamber) -> Bool {
   home.chambers.get(chamber) is some(peg) and is_joined_to_cage(home, peg)
 }
 
+spec fn waking_place(outlook: Outlook) -> Peg {
+  lay_at = choice.resting_place(outlook.plan, outlook.traces)
+  if is_joined_to_cage(outlook.plan, lay_at) { lay_at } else { outlook.plan.cage() }
+}
+
 // Where she last had the room for a role, if it still smells of her and she can get there.
 fn former_place(outlook: Outlook, role: Role) -> Peg? {
   claim if result is some(peg) { is_joined_to_cage(outlook.plan, peg) }
@@ -93,7 +99,8 @@ fn wake(evening: Evening, chosen: Choice) -> Trail {
   proved require can_reach(evening.outlook.plan, chosen.toilet)
 
   outlook = evening.outlook
-  at = former_place(outlook, :bed) else outlook.plan.cage()
+  (lay_at, cage) = (choice.resting_place(outlook.plan, outlook.traces), outlook.plan.cage())
+  at = if routes.shortest(outlook.plan, lay_at, cage) is none { cage } else { lay_at }
   first = Beat { at, act: :wake, seeds: evening.seeds, bedding: evening.bedding }
   (bed, toilet) = (outlook.plan.chambers[chosen.bed], outlook.plan.chambers[chosen.toilet])
   Trail(outlook.hamster, outlook.plan, bed, toilet, first)

@@ -1,3 +1,4 @@
+import ./chores
 import ./helpers { gap, peg }
 import ./sketch
 
@@ -53,4 +54,40 @@ test "she minds old droppings, and a nest that was scrubbed" {
   built.lights_out()
   expect need_detail(built, :fresh) == "Nobody had scooped the sand bath."
   expect not judge_need(built, last_night(built), :calm).is_met
+}
+
+// Does every chore before the lights go out.
+fn after_a_spotless_night(edit built: Home) -> Text {
+  expect built.apply_all(chores.due(built).map(chore => chore.change)) is none
+  built.lights_out()
+  need_detail(built, :tidy)
+}
+
+test "a nest that was cut off isn't blamed on the sweeping" {
+  var built = after_a_night("S=C=H=B")
+  built.apply(:lift(gap("C1", "D1")))
+  expect after_a_spotless_night(edit built)
+    == "6 tufts of bedding lay about. She couldn't get to her old nest."
+}
+
+test "a hoard that's too big to move isn't blamed on the sweeping" {
+  // She hoards five seeds a night, and then swaps her bedroom and her pantry.
+  var built = after_a_night("S=C=H=B")
+  for _ in 0..4 { expect after_a_spotless_night(edit built) == "" }
+  built.apply(:cover(:hut, true))
+  built.apply(:hang(:hut, peg("D1")))
+  expect after_a_spotless_night(edit built)
+    == "1 seed lay about. Her old hoard was too big to move, so sweep up the rest."
+}
+
+test "a nest that's too big to move isn't blamed on the sweeping" {
+  // The hut, with her four tufts in it, is hung over the six that she has dropped.
+  var built = after_a_night("C=+-H")
+  built.lights_out()
+  built.apply(:hang(:hut, peg("B1")))
+  built.apply(:hang(:carton, peg("C1")))
+  built.apply(:cover(:carton, true))
+  built.apply(:lay(gap("B1", "C1"), :wide))
+  expect after_a_spotless_night(edit built)
+    == "4 tufts of bedding lay about. Her old nest was too big to move, so sweep up the rest."
 }

@@ -1,5 +1,7 @@
+import random
 import ./chores
 import ./helpers { gap, peg }
+import ./home { Change }
 import ./sketch
 
 fn last_night(current: Home) -> Night { current.replay() else panic("no night has passed") }
@@ -90,4 +92,59 @@ test "a nest that's too big to move isn't blamed on the sweeping" {
   built.apply(:lay(gap("B1", "C1"), :wide))
   expect after_a_spotless_night(edit built)
     == "4 tufts of bedding lay about. Her old nest was too big to move, so sweep up the rest."
+}
+
+// A random home, after up to eight nights with no cleaning, and then a little remodeling.
+fn lived_in(seed: u32) -> Home {
+  var dice = random.new(seed), built = Home.built(:clover, helpers.tangle(seed))
+  for _ in 0..=dice.below(8) { built.lights_out() }
+  for _ in 0..dice.below(8) {
+    built.apply_all([
+      :lift(grid.gaps[dice.below(grid.gaps.size)]),
+      :hang(Chamber.all[dice.below(Chamber.all.size)], grid.pegs[dice.below(grid.pegs.size)]),
+    ])
+  }
+
+  built
+}
+
+fn sweepings(built: Home) -> List<Change> {
+  chores.due(built).map(chore => chore.change).filter(change => change is :sweep(_, _))
+}
+
+fn lying_about(built: Home) -> Int {
+  built.seeds.in_piles()
+    - own_pile(built, :pantry)
+    + built.bedding.in_piles()
+    - own_pile(built, :bed)
+}
+
+fn own_pile(built: Home, role: Role) -> Int {
+  at = built.peg_used_as(role) else panic("she has had a night")
+  (if role == :bed { built.bedding } else { built.seeds }).at(:pile(at))
+}
+
+test "the advice about piles gives every cause, and only true ones" (seed: u32, is_swept: Bool) {
+  set_time_limit(2m)
+  var dusk = lived_in(seed)
+  if is_swept { dusk.apply_all(sweepings(dusk)) }
+  var dawn = copy dusk, if_swept = copy dusk
+  dawn.lights_out()
+  if_swept.apply_all(sweepings(dusk))
+  if_swept.lights_out()
+
+  advice = need_detail(dawn, :tidy).cut_text(" lay about. ").1 else ""
+  expect advice.is_empty() == (lying_about(dawn) == 0)
+  expect advice.contains("Sweep up before") == (lying_about(if_swept) < lying_about(dawn))
+  expect advice.contains("wide tubes") == last_night(dawn).trail.beats.any(beat => {
+    beat.act is :drop(cargo, _) and sweepings(dawn).has(:sweep(cargo, beat.at))
+  })
+
+  for (role, name, most) in [(Role.bed, "nest", 6), (Role.pantry, "hoard", 24)] {
+    was_at = dusk.plan.chambers[dusk.traces.scents[role]]
+    can_reach = helpers.count_by_rounds(dusk.plan, dusk.plan.cage(), was_at, :narrow) is not none
+    to_move = if dawn.peg_used_as(role) == was_at { 0 } else { own_pile(dusk, role) }
+    expect advice.contains("couldn't get to her old {name}") == (not can_reach and to_move > 0)
+    expect advice.contains("old {name} was too big") == (can_reach and to_move > most)
+  }
 }

@@ -6,9 +6,11 @@ import ./night { Night }
 import ./parts { Chamber }
 import ./plan { Plan }
 import ./reasons
+import ./routes
 import ./stock { Stock }
 import ./survey
 import ./tastes { Role }
+import ./trail { Cargo }
 
 pub table Need | title: Str {
   explore      | "Every chamber to explore"
@@ -99,14 +101,52 @@ fn abandoned_piles(last: Night) -> Text? {
 
   if found.is_empty() { return none }
 
-  has_dropped = last.trail.beats.any(beat => beat.act is :drop(_, _))
-  advice = if has_dropped {
-    "With full cheeks, she needs wide tubes all the way."
-  } else {
-    "Sweep up before lights out."
+  causes = causes_of_piles(last, :seeds) + causes_of_piles(last, :bedding)
+  advice = Cause.all.filter(cause => causes.has(cause)).map(cause => "{cause.advice}")
+  "{reasons.listed(found)} lay about. {advice.join(" ")}"
+}
+
+table Cause     | advice: Str {
+  dropped       | "With full cheeks, she needs wide tubes all the way."
+  unswept       | "Sweep up before lights out."
+  hoard_cut_off | "She couldn't get to her old hoard."
+  nest_cut_off  | "She couldn't get to her old nest."
+  hoard_too_big | "Her old hoard was too big to move, so sweep up the rest."
+  nest_too_big  | "Her old nest was too big to move, so sweep up the rest."
+}
+
+// Why she left things lying where they were at dusk. What's hers couldn't have been swept up.
+table why_left(cargo: Cargo, is_hers: Bool, can_reach: Bool) -> Cause {
+  _        | false | _     => :unswept
+  :seeds   | true  | false => :hoard_cut_off
+  :bedding | true  | false => :nest_cut_off
+  :seeds   | true  | true  => :hoard_too_big
+  :bedding | true  | true  => :nest_too_big
+}
+
+fn causes_of_piles(last: Night, cargo: Cargo) -> List<Cause> {
+  role: Role = if cargo == :seeds { :pantry } else { :bed }
+  (tried, old_room) = (last.trail.plan, last.evening.outlook.traces.scents.get(role))
+
+  var found = List<Cause>()
+  for peg, count in last.trail.now().stock(cargo).piles {
+    room = tried.chamber_at(peg)
+    if room == last.choice.of(role) { continue }
+    dropped = dropped_at(last, cargo, peg)
+    if dropped > 0 { found.push(:dropped) }
+    if count > dropped {
+      can_reach = routes.shortest(tried, tried.cage(), peg) is not none
+      found.push(why_left(cargo, room is not none and room == old_room, can_reach))
+    }
   }
 
-  "{reasons.listed(found)} lay about. {advice}"
+  found
+}
+
+fn dropped_at(last: Night, cargo: Cargo, peg: Peg) -> Int {
+  last.trail.beats.sum(beat => {
+    if beat.at == peg and beat.act is :drop(what, count) and what == cargo { count } else { 0 }
+  })
 }
 
 fn lying_outside(piles: Stock, last: Night, room: Chamber) -> Int {

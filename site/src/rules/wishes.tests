@@ -119,6 +119,12 @@ fn lying_about(built: Home) -> Int {
     - own_pile(built, :bed)
 }
 
+// What's swept goes back in the dish, and she may drop it again, so her drops are left out.
+fn not_dropped(built: Home) -> Int {
+  beats = last_night(built).trail.beats
+  lying_about(built) - beats.sum(beat => if beat.act is :drop(_, count) { count } else { 0 })
+}
+
 fn own_pile(built: Home, role: Role) -> Int {
   at = built.peg_used_as(role) else panic("she has had a night")
   (if role == :bed { built.bedding } else { built.seeds }).at(:pile(at))
@@ -126,6 +132,14 @@ fn own_pile(built: Home, role: Role) -> Int {
 
 test "the advice about piles gives every cause, and only true ones" (seed: u32, is_swept: Bool) {
   set_time_limit(2m)
+  check_advice(seed, is_swept)
+}
+
+test "unswept piles are named, even if she would have dropped more from a fuller dish" {
+  check_advice(3539341681, false)
+}
+
+fn check_advice(seed: u32, is_swept: Bool) {
   var dusk = lived_in(seed)
   if is_swept { dusk.apply_all(sweepings(dusk)) }
   var dawn = copy dusk, if_swept = copy dusk
@@ -135,7 +149,7 @@ test "the advice about piles gives every cause, and only true ones" (seed: u32, 
 
   advice = need_detail(dawn, :tidy).cut_text(" lay about. ").1 else ""
   expect advice.is_empty() == (lying_about(dawn) == 0)
-  expect advice.contains("Sweep up before") == (lying_about(if_swept) < lying_about(dawn))
+  expect advice.contains("Sweep up before") == (not_dropped(if_swept) < not_dropped(dawn))
   expect advice.contains("wide tubes") == last_night(dawn).trail.beats.any(beat => {
     beat.act is :drop(cargo, _) and sweepings(dawn).has(:sweep(cargo, beat.at))
   })

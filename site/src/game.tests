@@ -211,3 +211,22 @@ test "agreeing again on a later night doesn't spoil the record" {
   tab.click("Hamsters")
   expect tab.texts(css(".hamster .badge")) == ["Agreed in 1 night"]
 }
+
+// Gives a tab another's save without telling it, as happens while a tab is frozen.
+fn miss_save(tab: BrowserTab, other: BrowserTab) {
+  text = other.stored(:local, "floor-plan") else panic("nothing was saved")
+  tab.store(:local, "floor-plan", text, is_heard: false)
+}
+
+test "a tab that missed another's nights doesn't save over them" {
+  (tab, other) = (open_tab("/"), open_tab("/", browser: "other"))
+  for _ in 0..3 { skip_a_night(other) }
+  miss_save(tab, other)
+  tab.click("Remove")
+  tab.press_in("Wheel at A3", "enter")
+  expect tab.is_visible("Golden Syrian · Day 4") and tab.is_visible("Wheel at A3")
+  expect tab.is_visible("The game had moved on in another tab. Take a look, and try again.")
+  tab.press_in("Wheel at A3", "enter")
+  tab.reload()
+  expect tab.is_visible("Golden Syrian · Day 4") and tab.is_visible("Hang the wheel")
+}

@@ -230,3 +230,44 @@ test "a tab that missed another's nights doesn't save over them" {
   tab.reload()
   expect tab.is_visible("Golden Syrian · Day 4") and tab.is_visible("Hang the wheel")
 }
+
+type Deed = remodel | undo | redo | lights_out | start_over | visit
+
+fn Deed.perform(self, tab: BrowserTab) {
+  match self {
+    :remodel => tab.press_in("Wooden hut at E1", "enter")
+    :undo => tab.click("Undo")
+    :redo => tab.click("Redo")
+    :lights_out => tab.click("Lights out")
+    :start_over => begin_again(tab, "Biscuit")
+    :visit => call_on(tab, "Pip")
+  }
+}
+
+fn saved_homes(tab: BrowserTab) -> Map<Hamster, Home> {
+  text = tab.stored(:local, "floor-plan") else panic("nothing was saved")
+  json.try_decode<Saved>(text)?.homes else panic("the save can't be read")
+}
+
+test "nothing that's done in a tab that has fallen behind changes a saved home" {
+  set_time_limit(2m)
+  for deed in Deed.all {
+    for name in ["Biscuit", "Pip"] {
+      tab = open_tab("/", browser: "{deed.name} {name}")
+      tab.click("Remove")
+      for chamber in ["Wheel at A3", "Sand bath at E4"] { tab.press_in(chamber, "enter") }
+      tab.click("Undo")
+
+      // The other tab has the same home for Biscuit, and then plays her night or Pip's.
+      other = open_tab("/", browser: "other {deed.name} {name}")
+      other.store(:local, "floor-plan", tab.stored(:local, "floor-plan") else "")
+      call_on(other, name)
+      skip_a_night(other)
+      miss_save(tab, other)
+
+      deed.perform(tab)
+      expect saved_homes(tab) == saved_homes(other)
+      expect tab.is_visible("Lights out") and tab.is_disabled("Undo") and tab.is_disabled("Redo")
+    }
+  }
+}

@@ -32,10 +32,7 @@ pub fn run(order: Order) {
     :put_down => workshop.put_down()
     :undo => game.undo_change()
     :redo => game.redo_change()
-    :lights_out => {
-      game.lights_out()
-      playback.start()
-    }
+    :lights_out => if game.lights_out() { playback.start() }
     :pause => playback.toggle_pause()
     :skip => playback.stop()
   }

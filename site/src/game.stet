@@ -33,16 +33,28 @@ tested claim @current.hamster == @hamster
 
 fn kept_home(game: Saved) -> Home { game.homes.get(game.hamster) else Home(game.hamster) }
 
-// Every change to a home goes through here, and any of them may be the one that settles it.
-fn save(changed: Home) {
+// Every change to a home goes through here, and any of them may be the one that settles it. It
+// returns false, and keeps what's saved, if the home on show turns out to be out of date.
+fn save(changed: Home) -> ignorable Bool {
+  shown = copy @current
   is_settled = changed.replay() is some(last) and wishes.is_agreed(changed, last)
-  @saved.change(it => {
+  is_saved = @saved.change(it => {
+    if kept_home(it) != shown { return false }
     it.homes[changed.hamster] = changed
     if is_settled {
       edit record = it.records.get_or_insert(changed.hamster, changed.nights)
       record = min(record, changed.nights)
     }
+
+    true
   })
+
+  if not is_saved {
+    @history.clear()
+    toasts.show("The game had moved on in another tab. Take a look, and try again.", kind: :warning)
+  }
+
+  is_saved
 }
 
 pub fn visit(chosen: Hamster) {
@@ -55,7 +67,8 @@ pub fn start_over() {
   save(Home(@hamster))
 }
 
-pub fn lights_out() {
+// Returns false if no night was played.
+pub fn lights_out() -> Bool {
   var changed = copy @current
   changed.lights_out()
   @history.clear()
@@ -68,7 +81,7 @@ pub fn make(changes: [Change]) -> ignorable Bool {
   refusal = changed.apply_all(changes)
   if changed != @current {
     @history.record(@current)
-    save(changed)
+    if not save(changed) { return false }
   }
 
   if refusal is some(why) { toasts.show(explain(why), kind: :warning) }

@@ -271,3 +271,16 @@ test "nothing that's done in a tab that has fallen behind changes a saved home" 
     }
   }
 }
+
+test "play goes on while the storage is full, and is saved once there's room" {
+  tab = open_tab("/")
+  skip_a_night(tab)
+  tab.set_storage_full(true)
+  for _ in 0..2 { skip_a_night(tab) }
+  expect tab.is_visible("Golden Syrian · Day 4")
+  expect tab.has_text(css("[role=alert]"), "Your changes couldn't be saved on this device.")
+  tab.set_storage_full(false)
+  skip_a_night(tab)
+  tab.reload()
+  expect tab.is_visible("Golden Syrian · Day 5")
+}

@@ -118,3 +118,33 @@ test "Undo doesn't reach back past a night, or over another tab's work" {
   other.click("Glass tower at B1")
   expect tab.is_disabled("Undo") and tab.count(css(".chamber")) == 2
 }
+
+test "a rub that stops short of the next peg doesn't remove the chamber that it began on" {
+  tab = open_tab("/")
+  tab.click("Remove")
+  press_on(tab, "A3")
+  tab.point_at("A3–B3, wide tube", 18.0, 20.0)
+  tab.pointer_up()
+  expect tab.is_visible("Wheel at A3")
+}
+
+test "a quick drag from a gap leaves no holes" {
+  tab = open_tab("/")
+  pick_tube(tab, "Narrow")
+  tab.hover("F1–F2, no tube")
+  tab.pointer_down()
+  move_over(tab, "F4")
+  tab.pointer_up()
+  expect ["F1–F2", "F2–F3", "F3–F4"].all(gap => shows_tube(tab, gap, "narrow"))
+}
+
+test "a second finger doesn't lose the tubes that the first is laying" {
+  tab = open_tab("/")
+  pick_tube(tab, "Narrow")
+  tab.finger_down(css("#peg-F1"), 40.0, 40.0)
+  tab.finger_move(css("#peg-F3"), 40.0, 40.0)
+  tab.finger_down(css("#peg-A4"), 40.0, 40.0, finger: 2)
+  tab.finger_up(finger: 2)
+  tab.finger_up()
+  expect tubes_left(tab) == ["3", "4"]
+}

@@ -148,3 +148,39 @@ test "a second finger doesn't lose the tubes that the first is laying" {
   tab.finger_up()
   expect tubes_left(tab) == ["3", "4"]
 }
+
+test "wherever a rub begins and ends, it takes just the tubes on its way, whatever else is touched" {
+  set_time_limit(3m)
+  (tab, board) = (open_tab("/"), css(".board > svg"))
+  tab.click("Remove")
+
+  // Row 3 has the wheel at x = 195, and then three wide tubes, each 150 long.
+  rubs = [
+    (195.0, 20.0, 0), (195.0, 270.0, 0), (195.0, 495.0, 2), (270.0, 195.0, 1), (270.0, 645.0, 3),
+    (570.0, 195.0, 3), (420.0, 645.0, 2),
+  ]
+  for (from, to, tubes) in rubs {
+    tab.point_at(board, from, 425.0)
+    tab.pointer_down()
+    tab.point_at(board, to, 425.0)
+    tab.pointer_up()
+    check_and_undo_rub(tab, tubes)
+
+    // Halfway there, another finger brushes the tower at B1, or the tube below it.
+    for brushed in [125.0, 200.0] {
+      tab.finger_down(board, from, 425.0)
+      tab.finger_move(board, (from + to) / 2.0, 425.0)
+      tab.finger_down(board, 345.0, brushed, finger: 2)
+      tab.finger_up(finger: 2)
+      tab.finger_move(board, to, 425.0)
+      tab.finger_up()
+      check_and_undo_rub(tab, tubes)
+    }
+  }
+}
+
+fn check_and_undo_rub(tab: BrowserTab, tubes: Int) {
+  expect tubes_left(tab) == ["{3 + tubes}", "6"] and tab.count(css(".chamber")) == 5
+  if tubes > 0 { tab.press("ctrl+z") }
+  expect tab.is_disabled("Undo")
+}

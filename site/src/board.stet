@@ -38,9 +38,7 @@ pub view Board() {
 // The event gives pixels on the screen, and the picture may be drawn at any size.
 fn follow(event: PointerEvent) {
   scale = F64(layout.width) / event.width
-  if layout.peg_near(event.x * scale, event.y * scale) is some(peg) {
-    workshop.drag_to(peg, event.id)
-  }
+  workshop.drag_to(layout.peg_near(event.x * scale, event.y * scale), event.id)
 }
 
 view ByDay(shown: Home) {

@@ -20,9 +20,17 @@ pub fn Tool.hint(self) -> Text {
 
 pub fn Tool.works_on_gaps(self) -> Bool { self is :tube(_) | :remover }
 
-// A drag changes nothing until it's let go. It has no peg while it's still in the gap where it
-// began.
-data Drag { pointer: Int, at: Peg?, carried: Chamber? = none, changes: List<Change> = [] }
+type Spot = peg(Peg) | gap(Gap)
+
+// A drag changes nothing until it's let go. `at` is the last peg that it reached, or else the gap
+// where it began. It's only a click for as long as it stays on the peg that was pressed.
+data Drag {
+  pointer: Int,
+  at: Spot,
+  is_click: Bool,
+  carried: Chamber? = none,
+  changes: List<Change> = [],
+}
 
 pub var tool = Tool.hand
 var picked: Chamber? = none
@@ -102,31 +110,53 @@ fn changes_along(gaps: [Gap]) -> List<Change> {
 
 pub fn press_peg(peg: Peg, pointer: Int) {
   carried = if @tool == :hand { game.current.plan.chamber_at(peg) } else { none }
-  @has_just_dragged = false
-  @drag = Drag { pointer, at: peg, carried }
+  begin(Drag { pointer, at: :peg(peg), is_click: true, carried })
 }
 
 pub fn press_gap(gap: Gap, pointer: Int) {
-  @drag = Drag { pointer, at: none, changes: changes_along([gap]) }
+  begin(Drag { pointer, at: :gap(gap), is_click: false, changes: changes_along([gap]) })
 }
 
-pub fn drag_to(peg: Peg, pointer: Int) {
+// A second finger is ignored while the first is down.
+fn begin(take begun: Drag) {
+  if @drag is some(drag) and drag.pointer != begun.pointer { return }
+  @has_just_dragged = false
+  @drag = begun
+}
+
+// `near` is none while the pointer is between pegs, or off the board.
+pub fn drag_to(near: Peg?, pointer: Int) {
   var moved = copy (@drag else return)
-  if moved.pointer != pointer or moved.at == peg { return }
-  if moved.carried is some(chamber) {
-    moved.changes = [:hang(chamber, peg)]
-  } else if moved.at is some(last) {
-    moved.changes += changes_along(last.gaps_to(peg))
+  if moved.pointer != pointer or (moved.at is :peg(last) and last == near) { return }
+  moved.is_click = false
+  if near is some(peg) {
+    if moved.carried is some(chamber) {
+      moved.changes = [:hang(chamber, peg)]
+    } else {
+      moved.changes += changes_along(moved.at.gaps_to(peg))
+    }
+
+    moved.at = :peg(peg)
   }
 
-  moved.at = peg
   @drag = moved
+}
+
+// A gap is left by the end that's nearer the goal.
+fn Spot.gaps_to(self, goal: Peg) -> List<Gap> {
+  match self {
+    :peg(peg) => peg.gaps_to(goal)
+    :gap(gap) => {
+      (one_way, other_way) = (gap.from.gaps_to(goal), gap.to.gaps_to(goal))
+      if one_way.size < other_way.size { one_way } else { other_way }
+    }
+  }
 }
 
 pub fn release(pointer: Int) {
   if @drag?.pointer != pointer { return }
   ended = @drag.take() else return
-  @has_just_dragged = not ended.changes.is_empty()
+  @has_just_dragged = not ended.is_click
   game.make(ended.changes)
 }
 

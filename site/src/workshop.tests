@@ -184,3 +184,16 @@ fn check_and_undo_rub(tab: BrowserTab, tubes: Int) {
   if tubes > 0 { tab.press("ctrl+z") }
   expect tab.is_disabled("Undo")
 }
+
+test "a click that wobbles on its peg is still a click, and so is a tap after a drag" {
+  tab = open_tab("/")
+  tab.click("Remove")
+  press_on(tab, "A3")
+  tab.point_at(css("#peg-A3"), 55.0, 50.0)
+  tab.pointer_up()
+  tab.finger_down(css("#peg-F1"), 40.0, 40.0)
+  tab.finger_move(css("#peg-F3"), 40.0, 40.0)
+  tab.finger_up()
+  tab.tap("Glass tower at B1")
+  expect tab.is_visible("Hang the wheel") and tab.is_visible("Hang the glass tower")
+}

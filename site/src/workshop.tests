@@ -197,3 +197,16 @@ test "a click that wobbles on its peg is still a click, and so is a tap after a 
   tab.tap("Glass tower at B1")
   expect tab.is_visible("Hang the wheel") and tab.is_visible("Hang the glass tower")
 }
+
+test "a right click changes nothing, whichever tool is in hand" {
+  set_time_limit(2m)
+  tab = open_tab("/")
+  for tool in ["Move", "Wide tubes, 3 left", "Remove", "Hang the cardboard box"] {
+    tab.click(tool)
+    for target in ["Peg at F2", "Wheel at A3", "D1–D2, narrow tube"] {
+      if tab.is_visible(target) { tab.right_click(target) }
+    }
+
+    expect tab.is_disabled("Undo")
+  }
+}

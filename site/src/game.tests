@@ -284,3 +284,10 @@ test "play goes on while the storage is full, and is saved once there's room" {
   tab.reload()
   expect tab.is_visible("Golden Syrian · Day 5")
 }
+
+test "a save that has one hamster's home under another's name starts a new game" {
+  tab = open_tab("/")
+  tab.store(:local, "floor-plan", `{"homes":[["biscuit",` + json.encode(Home(:pip)) + "]]}")
+  skip_a_night(tab)
+  expect tab.is_visible("Golden Syrian · Day 2") and tab.is_visible("Cage at C3")
+}

@@ -31,7 +31,11 @@ pub live records = @saved.value.records
 // The home on show belongs to the hamster who is being visited.
 tested claim @current.hamster == @hamster
 
-fn kept_home(game: Saved) -> Home { game.homes.get(game.hamster) else Home(game.hamster) }
+fn kept_home(game: Saved) -> Home {
+  claim result.hamster == game.hamster
+
+  game.homes.get(game.hamster) else Home(game.hamster)
+}
 
 // Every change to a home goes through here, and any of them may be the one that settles it. It
 // returns false, and keeps what's saved, if the home on show turns out to be out of date.

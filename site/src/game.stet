@@ -31,10 +31,12 @@ pub live records = @saved.value.records
 // The home on show belongs to the hamster who is being visited.
 tested claim @current.hamster == @hamster
 
+// In a save that was edited by hand, a home may be under the wrong name.
 fn kept_home(game: Saved) -> Home {
   claim result.hamster == game.hamster
 
-  game.homes.get(game.hamster) else Home(game.hamster)
+  if game.homes.get(game.hamster) is some(kept) and kept.hamster == game.hamster { return kept }
+  Home(game.hamster)
 }
 
 // Every change to a home goes through here, and any of them may be the one that settles it. It

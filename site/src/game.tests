@@ -285,7 +285,7 @@ test "play goes on while the storage is full, and is saved once there's room" {
   expect tab.is_visible("Golden Syrian · Day 5")
 }
 
-test "a save that has one hamster's home under another's name starts a new game" {
+test "a home that's saved under another hamster's name isn't taken for hers" {
   tab = open_tab("/")
   tab.store(:local, "floor-plan", `{"homes":[["biscuit",` + json.encode(Home(:pip)) + "]]}")
   skip_a_night(tab)

@@ -20,8 +20,8 @@ import ./rules/home { Home }
 import ./toolbar { Toolbar }
 import ./workshop
 
-// A home's own claims cover what's done to it by day. These stop any handler from getting round
-// them, by slipping in a night or swapping in a new home.
+// A home's own claims cover what's done to it by day. These keep a night, and a new home, to the
+// functions that are meant for them. They don't limit who calls those.
 claim never uses Home.lights_out except [game.lights_out]
 claim never uses Home.built except [game.start_over, game.kept_home]
 

@@ -18,7 +18,7 @@ const supper = 3
 const midnight_snack = 4
 const most_droppings = 9
 
-// She tires of carrying one thing from one place after this many trips.
+// She tires of carrying seeds from one place after this many trips.
 const most_trips = 4
 
 pub data Evening is Json { outlook: Outlook, seeds: Stock, bedding: Stock }
@@ -38,7 +38,7 @@ pub type Night {
   claim @trail.now().act == :sleep
   claim @trail.bed == @evening.outlook.plan.chambers.get(@choice.bed)
   claim @trail.toilet == @evening.outlook.plan.chambers.get(@choice.toilet)
-  // If any route leads from the cage to another chamber, she never sleeps where she has fouled.
+  // If any route leads from the cage to another chamber, tonight's bed isn't tonight's toilet.
   claim every route: List<Peg> {
     if choice.leads_to_another_room(@evening.outlook.plan, route) { @trail.bed != @trail.toilet }
   }
@@ -124,7 +124,7 @@ fn explore(edit steps: Trail) {
   }
 }
 
-// She takes what she can from her old nest, and then makes one trip to the hay rack for the rest.
+// She makes one trip to her old nest, and then one to the hay rack for what's still missing.
 fn make_bed(edit steps: Trail, bed: Chamber, old_nest: Peg?) {
   proved require can_reach(steps.plan, bed)
   proved require if old_nest is some(peg) { is_joined_to_cage(steps.plan, peg) }

@@ -43,6 +43,10 @@ pub type Trail {
   claim is_joined_to_cage(@plan, @bed) and is_joined_to_cage(@plan, @toilet)
   // She only ever moves through a tube that she fits, with the load that she has.
   claim every i in 1..@beats.size { is_fair_move(@plan, @hamster, @beats[i - 1], @beats[i]) }
+  // She's only ever stuck at a narrow tube, with more in her cheeks than fits through it.
+  claim every beat in @beats {
+    if beat.act is :stuck(next) { is_too_tight(@plan, @hamster, beat, next) }
+  }
   // Things move only where she stands, so nothing gets past a tube except in her cheeks.
   claim every i in 1..@beats.size { is_within_reach(@plan, @beats[i - 1], @beats[i]) }
   // Each act does what it says and no more, so the diary and the picture can go by it.
@@ -52,7 +56,7 @@ pub type Trail {
   claim every beat in @beats { beat.bedding.served == @beats[0].bedding.served }
   // She sleeps only in her bed, and relieves herself only in her toilet.
   claim every beat in @beats { is_in_its_place(beat.act, beat.at, @bed, @toilet) }
-  // A night only grows at its end.
+  // A night keeps its hamster, its plan, its rooms and its first beat.
   claim every method {
     identical(self, Trail { ..old self, beats: @beats }) and identical(@beats[0], old @beats[0])
   }
@@ -70,6 +74,11 @@ spec fn is_fair_move(home: Plan, hamster: Hamster, before: Beat, after: Beat) ->
   }
 
   before.at == after.at or (fits and after.seeds.cheeks + after.bedding.cheeks == load)
+}
+
+spec fn is_too_tight(home: Plan, hamster: Hamster, beat: Beat, next: Peg) -> Bool {
+  home.tube_between(beat.at, next) == :narrow
+    and beat.seeds.cheeks + beat.bedding.cheeks > hamster.narrow_load
 }
 
 spec fn is_within_reach(home: Plan, before: Beat, after: Beat) -> Bool {
@@ -142,6 +151,7 @@ pub fn Trail.crawl(edit self, to: Peg) -> Bool {
 pub fn Trail.note(edit self, act: Act) {
   proved require act is :sniff | :stuck(_) | :detour | :run | :relieve | :sleep
   proved require is_in_its_place(act, @now().at, @bed, @toilet)
+  proved require if act is :stuck(next) { is_too_tight(@plan, @hamster, @now(), next) }
 
   @beats.push(Beat { ..@now(), act })
 }

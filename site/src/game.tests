@@ -291,3 +291,23 @@ test "a home that's saved under another hamster's name isn't taken for hers" {
   skip_a_night(tab)
   expect tab.is_visible("Golden Syrian · Day 2") and tab.is_visible("Cage at C3")
 }
+
+test "the page says when a save can't be read, before anything is saved over it" {
+  tab = open_tab("/")
+  skip_a_night(tab)
+  expect tab.count(css(".unreadable")) == 0
+  text = tab.stored(:local, "floor-plan") else panic("nothing was saved")
+  for damaged in [
+    text.replace(`"eaten":7`, `"eaten":6`),
+    text.replace("]}", ""),
+    text.replace("hut", "shed"),
+  ] {
+    tab.store(:local, "floor-plan", damaged)
+    tab.reload()
+    expect tab.texts(css(".unreadable"))
+      == ["Your saved homes and records couldn't be read, so this is a new game."]
+    expect tab.stored(:local, "floor-plan") == damaged
+    skip_a_night(tab)
+    expect tab.count(css(".unreadable")) == 0
+  }
+}

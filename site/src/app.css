@@ -16,6 +16,8 @@ h1 { font-size: 1.75rem; }
   font: italic 1.05rem var(--font-heading);
 }
 
+.unreadable { margin-bottom: 10px; }
+
 main {
   display: grid;
   grid-template-columns: minmax(0, 1fr) var(--side);

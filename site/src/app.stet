@@ -41,6 +41,11 @@ view Page() {
     }
   >
     <Masthead/>
+    if game.is_save_unreadable {
+      <p class="alert warning unreadable" role="alert">
+        "Your saved homes and records couldn't be read, so this is a new game."
+      </p>
+    }
     <main>
       <Stage/>
       <aside>

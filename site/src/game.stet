@@ -27,6 +27,7 @@ pub live current = kept_home(@saved.value)
 pub live last_night = @current.replay()
 pub live is_agreed = @last_night is some(last) and wishes.is_agreed(@current, last)
 pub live records = @saved.value.records
+pub live is_save_unreadable = @saved.is_unreadable
 
 // The home on show belongs to the hamster who is being visited.
 tested claim @current.hamster == @hamster

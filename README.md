@@ -19,6 +19,19 @@ It's written in Stet, whose pages are experimental, and has only been tried in C
     stet prove
     stet release        # writes the site to site/dist
 
+## Questions for the owner
+
+- **Should she finish moving house, however much she owns?** She moves at most 24 seeds and six
+  tufts, so a spotless home with wide tubes can miss "No abandoned piles" for a night. The page says
+  why. Without the limit, a night would grow longer with her hoard.
+- **Is "reachable" from the cage, or from where she is?** It's from the cage. Cut the cage off, and
+  she's lifted into it and has it for both bed and toilet, even if she could have walked from her
+  bed to another room. Left where she was, she'd have no dish.
+- **Should she turn back once she has dropped her whole load?** She walks on to where she was taking
+  it. Only Duchess can do this, and it changes no pile.
+- **Should one damaged home cost all six, and the records?** It does. The page says so, and the old
+  text is kept under `floor-plan.unread`. Reading each home separately would rescue the rest.
+
 ## The rules, and what's proved
 
 These are proved for every floor plan and every hamster.
@@ -33,16 +46,19 @@ These are proved for every floor plan and every hamster.
    where she stands, so nothing gets through a tube except in her cheeks.
 3. **She never chooses one room for both bed and toilet when another is reachable** (`choice.stet`).
    That covers any route of tubes from the cage to another chamber, and her pantry isn't in her
-   toilet then either. She sleeps only in the bed that she chose, and relieves herself only in the
-   toilet that she chose. The morning's scents and new droppings are in those rooms (`night.stet`,
-   `trail.stet`).
+   toilet then either. At night she sleeps only in the bed that she chose, and relieves herself only
+   in the toilet that she chose. The morning's scents and new droppings are in those rooms
+   (`night.stet`, `trail.stet`). If her bed is cleared out by day, she doesn't nap in her toilet
+   while another room is reachable (`home.stet`).
 
 So are these:
 
 - **A night is the home's own.** It's played by that home's hamster, in its plan, with everything
-  where it lay at dusk. The morning is what it left, and a replay is the same night (`home.stet`).
+  where it lay at dusk. She wakes where she lay, or in the cage if she's cut off from it. The
+  morning is what the night left, and a replay is the same night (`home.stet`).
 - **Every night plays to its end,** with her asleep. The one exception is a save that was edited by
-  hand to overflow the load in her cheeks (`night.stet`).
+  hand to overflow the load in her cheeks (`night.stet`). Such a save can also overflow the count of
+  seeds or nights, and then the lights won't go out.
 - **By day, a pile stays where it is,** or moves with its chamber, or goes back in the dish or the
   rack because it was swept up, scrubbed out or left with no floor (`home_spec.stet`).
 - **A change is refused only for the reasons in `is_allowed`,** and then it alters nothing. A run of
@@ -55,12 +71,14 @@ So are these:
 
 - They cover `site/src/rules/`, and not the page's state or what it draws. Of the page, the compiler
   checks that it plays a night only in `game.lights_out`, and builds a new home only on starting
-  over or where none is saved (`app.stet`). That it saves, undoes and shows the right home is only
-  tested.
+  over or where none is saved (`app.stet`). The home that it takes from a save is proved to be the
+  visited hamster's (`game.stet`). That it saves, undoes and shows that home is only tested, and so
+  is that it asks before starting over.
 - Apart from working out a night, they say nothing of a call that panics or never ends.
 - They take the tables as given: each hamster's limit, her weights and her kit.
 - A save is checked at run time, as it's read: its seeds and tufts must add up, and no two chambers
-  may share a peg. If not, a new game starts. The rest of a save is trusted.
+  may share a peg. If not, the page says so and a new game starts. A home under the wrong hamster's
+  name is passed over. The rest of a save is trusted.
 
 ## What's only tested
 
@@ -68,29 +86,31 @@ So are these:
 - She takes the best room that's left, carries her things to the right ones, and ends the night with
   empty cheeks. With wide tubes, the morning's piles match plain sums, for heaps of up to 40.
 - Each hamster's limit, and the measures and scores, match sums worked out by hand. The reasons that
-  she gives are true.
+  she gives are true, and so are the causes given for abandoned piles.
 - What each change does to the plan, the signs and her scent matches a plain model, and the chores
   clear all but her nest and her hoard.
 - Each hamster's first home is within its kit, and each of the six can be agreed on.
 - All that the page draws and says. Page tests read back the picture, the seed count, the wishes, the
   chores, the diary and the ratings. They also cover dragging, Undo, the keys, the records, starting
-  over, a second tab, a damaged save and a phone's screen.
+  over, a second tab, a missed or damaged save, a full storage and a phone's screen.
 
 ## What I decided where the brief is silent
 
 - The cage is a room too, and is bolted in place. It has the dish, which is filled to 12 seeds each
   evening, and the hay rack. A room is reachable if tubes join it to the cage, since any hamster fits
   any tube with empty cheeks. If her bed has been cut off, she's lifted into the cage at dusk.
+- With no bed, she naps in the cage. If that's her toilet, she takes the first other room in reach.
 - She picks her bedroom, then her toilet, then her pantry. With two rooms, she hoards in her bedroom.
   Nothing is random, and a tie goes to the chamber that's listed first in `parts.stet`.
-- She carries six things at a time, and tires after four trips from one place. So she moves at most
-  24 seeds of an old hoard, and the rest count as an abandoned pile. She takes at most 24 from the
-  dish, after eating three there.
+- She carries six things at a time. She makes up to four trips from an old hoard and one from an old
+  nest, and what's left counts as an abandoned pile. She takes at most 24 seeds from the dish, after
+  eating three there.
 - Seeds that are swept up, scrubbed out or left in a part that's removed go back in the dish.
 - A sign can be moved to suit her after a night, but a changed plan needs another night, unless it's
   put back as it was.
 - A night is saved as soon as the lights go out, so skipping it or reloading changes nothing. Undo
-  reaches back only to that morning.
+  reaches back only to that morning, or to the last change of hamster or save by another tab.
+- If a tab has missed another's save, it drops its next change, catches up and says so.
 
 ## The code
 

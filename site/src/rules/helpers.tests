@@ -2,6 +2,7 @@ import random
 import ./grid { Gap, Peg }
 import ./parts { Bore, Chamber }
 import ./plan { Plan }
+import ./stock { Stock }
 
 // The peg with a name such as "B3".
 pub fn peg(name: Str) -> Peg {
@@ -10,6 +11,11 @@ pub fn peg(name: Str) -> Peg {
 
 pub fn gap(from: Str, to: Str) -> Gap {
   Gap.between(peg(from), peg(to)) else panic("those pegs aren't neighbors")
+}
+
+// Each pile's peg and size, such as "B3 6".
+pub fn piles(stock: Stock) -> List<Text> {
+  stock.piles.map((where_at, count) => "{where_at.name()} {count}").sorted()
 }
 
 // A random plan. They range from a few loose tubes to a full mesh, with any mix of the two bores.

@@ -1,5 +1,5 @@
 import random
-import ./helpers { peg }
+import ./helpers { peg, piles }
 import ./parts { Bore }
 import ./plan { Plan }
 import ./sketch
@@ -15,10 +15,6 @@ fn first_evening(home: Plan, hamster: Hamster = :biscuit) -> Evening {
 
 fn places_of(night: Night, act: Act) -> List<Text> {
   night.trail.beats.filter(beat => beat.act == act).map(beat => beat.at.name())
-}
-
-fn piles(stock: Stock) -> List<Text> {
-  stock.piles.map((where_at, count) => "{where_at.name()} {count}").sorted()
 }
 
 test "through wide tubes, everything gets to where she wants it" {

@@ -1,7 +1,8 @@
 import random
 import ./chores
-import ./helpers { gap, peg }
+import ./helpers { gap, peg, piles }
 import ./home { Change }
+import ./parts { Bore }
 import ./sketch
 
 fn last_night(current: Home) -> Night { current.replay() else panic("no night has passed") }
@@ -70,6 +71,51 @@ test "a nest that was cut off isn't blamed on the sweeping" {
   built.apply(:lift(gap("C1", "D1")))
   expect after_a_spotless_night(edit built)
     == "6 tufts of bedding lay about. She couldn't get to her old nest."
+}
+
+// Clover has 30 seeds in her bare cage, and is given three rooms to move to.
+fn ready_to_move(bore: Bore) -> Home {
+  var built = Home(:clover)
+  for _ in 0..6 { built.lights_out() }
+  expect built.seeds.at(:pile(peg("C3"))) == 30
+  expect built.apply_all([
+    :hang(:sand, peg("B3")), :hang(:hut, peg("D3")), :hang(:coconut, peg("E3")),
+  ]) is none
+  for each in peg("B3").gaps_to(peg("E3")) { built.apply(:lay(each, bore)) }
+  built
+}
+
+test "through wide tubes she moves all 30 seeds, and leaves no pile" {
+  var built = ready_to_move(:wide)
+  expect after_a_spotless_night(edit built) == ""
+  expect piles(built.seeds) == ["D3 35"] and piles(built.bedding) == ["E3 6"]
+}
+
+test "through narrow tubes she goes back for what she drops in her old room" {
+  var built = ready_to_move(:narrow)
+  expect after_a_spotless_night(edit built)
+    == "3 seeds lay about. With full cheeks, she needs wide tubes all the way."
+  expect piles(built.seeds) == ["C3 3", "D3 32"] and piles(built.bedding) == ["E3 6"]
+}
+
+test "she gives up on a nest and a hoard that she can't get out, and blames the tubes" {
+  var built = Home(:duchess)
+  for other in ["E2", "F3", "E4"] { built.apply(:lift(gap("E3", other))) }
+  for _ in 0..6 { built.lights_out() }
+  built.apply(:lay(gap("E2", "E3"), :narrow))
+  expect after_a_spotless_night(edit built)
+    == "39 seeds and 12 tufts of bedding lay about. With full cheeks, she needs wide tubes all the way."
+  expect piles(built.seeds) == ["E3 39"] and piles(built.bedding) == ["E3 12"]
+
+  told = diary.entries(last_night(built)).map(entry => entry.text)
+  expect told.count(text => text == "Gets stuck at the narrow tube E2–E3.") == 5
+  expect told.filter_map(text => text.strip_prefix("Stuffs her cheeks with ")) == [
+    "6 tufts of bedding from her old nest.",
+    "6 tufts of bedding from the hay rack.",
+    "6 seeds from her old hoard.",
+    "6 seeds from the dish.",
+    "3 seeds from the dish.",
+  ]
 }
 
 test "a hoard that's too big to move isn't blamed on the sweeping" {

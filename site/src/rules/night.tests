@@ -70,12 +70,12 @@ fn left_in_old_pantry(hoard: Size) -> Int {
   Night(evening).trail.now().seeds.at(:pile(peg("C2")))
 }
 
-// She makes up to four trips, with six seeds each.
 test left_in_old_pantry {
-  13  => 0
-  24  => 0
-  25  => 1
-  100 => 76
+  13   => 0
+  24   => 0
+  25   => 0
+  100  => 0
+  1000 => 0
 }
 
 fn left_in_dish(dish: Size) -> Int {
@@ -125,7 +125,7 @@ test "in any home, she uses the rooms that she chose, and ends with empty cheeks
   }
 }
 
-// A dish, an old hoard or an old nest, from empty to more than she can move in a night.
+// A dish, an old hoard or an old nest, from empty to more than four trips' worth.
 type Heap = Int where 0 <= it <= 40
 data Heaps { dish: Heap, hoard: Heap, rack: Heap, nest: Heap }
 
@@ -159,14 +159,7 @@ test "through wide tubes, the morning's piles are as plain sums say" (
   old_pantry = home.chambers[evening.outlook.traces.scents[:pantry]]
   pantry = home.chambers[night.choice.pantry]
   can_reach_hoard = tubes_between(home, home.cage(), old_pantry) is not none
-  hoarded = if old_pantry == pantry {
-    heaps.hoard
-  } else if can_reach_hoard {
-    min(heaps.hoard, 24)
-  } else {
-    0
-  }
-
+  hoarded = if can_reach_hoard { heaps.hoard } else { 0 }
   at_dish = min(heaps.dish, 3)
   fetched = min(heaps.dish - at_dish, 24)
   in_pantry = min(hoarded + fetched, 4)
@@ -180,12 +173,93 @@ test "through wide tubes, the morning's piles are as plain sums say" (
   old_bed = home.chambers[evening.outlook.traces.scents[:bed]]
   bed = home.chambers[night.choice.bed]
   can_reach_nest = tubes_between(home, home.cage(), old_bed) is not none
-  kept = if old_bed == bed { heaps.nest } else if can_reach_nest { min(heaps.nest, 6) } else { 0 }
+  kept = if can_reach_nest { heaps.nest } else { 0 }
   from_rack = min(max(6 - kept, 0), heaps.rack)
   expect (dawn.bedding.at(:pile(bed)), dawn.bedding.dish)
     == (kept + from_rack, heaps.rack - from_rack)
   if old_bed != bed { expect dawn.bedding.at(:pile(old_bed)) == heaps.nest - kept }
   expect night.trail.beats[0].at == if can_reach_nest { old_bed } else { home.cage() }
+}
+
+// What lay at her old place each time that she set out from it, and then once she had finished.
+fn sizes_by_trip(night: Night, cargo: Cargo, old_place: Peg) -> List<Int> {
+  beats = night.trail.beats
+  var sizes = List<Int>()
+  for i, beat in beats {
+    if beat.act is not (:pouch(_, _) | :eat(_)) { continue }
+    (before, after) = (beats[i - 1].stock(cargo), beat.stock(cargo))
+    size = before.at(:pile(old_place))
+    if after.at(:pile(old_place)) < size {
+      expect beat.act == :pouch(cargo, min(size, 6))
+      sizes.push(size)
+    } else if not sizes.is_empty() {
+      sizes.push(size)
+      break
+    }
+  }
+
+  sizes
+}
+
+test "in any home, she goes back to an old place until it's empty, or a trip leaves it no smaller" (
+  seed: u32,
+  hamster: Hamster,
+  heaps: Heaps,
+) {
+  home = helpers.tangle(seed)
+  night = Night(later_evening(home, hamster, seed, heaps))
+  for (role, cargo, heap) in [
+    (Role.bed, Cargo.bedding, heaps.nest),
+    (Role.pantry, Cargo.seeds, heaps.hoard),
+  ] {
+    old_place = home.chambers[night.evening.outlook.traces.scents[role]]
+    new_place = home.chambers[night.choice.of(role)]
+    if old_place == new_place { continue }
+    sizes = sizes_by_trip(night, cargo, old_place)
+    if heap == 0 or tubes_between(home, home.cage(), old_place) is none {
+      expect sizes.is_empty()
+      continue
+    }
+
+    expect sizes.first() == heap
+    for trip in 1..sizes.size {
+      expect (0 < sizes[trip] < sizes[trip - 1]) == (trip < sizes.size - 1)
+    }
+
+    if tubes_between(home, old_place, new_place, needed: :wide) is not none {
+      dawn = night.trail.now().stock(cargo)
+      expect dawn.at(:pile(old_place)) == 0
+      expect dawn.at(:pile(new_place)) >= heap - (if cargo == :seeds { 4 } else { 0 })
+    }
+  }
+}
+
+type Errand = old_nest | hay | old_hoard | supper | dish | snack
+
+test "in any home, her errands keep their order, with one trip to the rack and four to the dish" (
+  seed: u32,
+  hamster: Hamster,
+  heaps: Heaps,
+) {
+  beats = Night(later_evening(helpers.tangle(seed), hamster, seed, heaps)).trail.beats
+  var errands = List<Errand>()
+  for i, beat in beats {
+    if beat.act is :eat(_) {
+      errands.push(if errands.has(:supper) { :snack } else { :supper })
+    }
+
+    :pouch(cargo, _) = beat.act else continue
+    errands.push(match (cargo, beat.stock(cargo).dish < beats[i - 1].stock(cargo).dish) {
+      (:bedding, false) => :old_nest
+      (:bedding, true) => :hay
+      (:seeds, false) => :old_hoard
+      (:seeds, true) => :dish
+    })
+  }
+
+  expect errands == errands.sorted_by(errand => Int(errand))
+  expect errands.count(errand => errand == :hay) <= 1
+  expect errands.count(errand => errand == :dish) == min(max(heaps.dish - 3, 0).ceil_div(6), 4)
 }
 
 test "on a later night in any home, she sticks, goes round and drops only when she must" (

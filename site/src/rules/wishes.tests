@@ -118,17 +118,16 @@ test "she gives up on a nest and a hoard that she can't get out, and blames the 
   ]
 }
 
-test "a hoard that's too big to move isn't blamed on the sweeping" {
+test "a hoard of more than four cheekfuls is moved whole" {
   // She hoards five seeds a night, and then swaps her bedroom and her pantry.
   var built = after_a_night("S=C=H=B")
   for _ in 0..4 { expect after_a_spotless_night(edit built) == "" }
   built.apply(:cover(:hut, true))
   built.apply(:hang(:hut, peg("D1")))
-  expect after_a_spotless_night(edit built)
-    == "1 seed lay about. Her old hoard was too big to move, so sweep up the rest."
+  expect after_a_spotless_night(edit built) == "" and own_pile(built, :pantry) == 30
 }
 
-test "a nest that's too big to move isn't blamed on the sweeping" {
+test "a nest of more than six tufts is moved whole" {
   // The hut, with her four tufts in it, is hung over the six that she has dropped.
   var built = after_a_night("C=+-H")
   built.lights_out()
@@ -136,8 +135,7 @@ test "a nest that's too big to move isn't blamed on the sweeping" {
   built.apply(:hang(:carton, peg("C1")))
   built.apply(:cover(:carton, true))
   built.apply(:lay(gap("B1", "C1"), :wide))
-  expect after_a_spotless_night(edit built)
-    == "4 tufts of bedding lay about. Her old nest was too big to move, so sweep up the rest."
+  expect after_a_spotless_night(edit built) == "" and own_pile(built, :bed) == 10
 }
 
 // A random home, after up to eight nights with no cleaning, and then a little remodeling.
@@ -200,11 +198,14 @@ fn check_advice(seed: u32, is_swept: Bool) {
     beat.act is :drop(cargo, _) and sweepings(dawn).has(:sweep(cargo, beat.at))
   })
 
-  for (role, name, most) in [(Role.bed, "nest", 6), (Role.pantry, "hoard", 24)] {
+  for (role, name) in [(Role.bed, "nest"), (Role.pantry, "hoard")] {
     was_at = dusk.plan.chambers[dusk.traces.scents[role]]
     can_reach = helpers.count_by_rounds(dusk.plan, dusk.plan.cage(), was_at, :narrow) is not none
     to_move = if dawn.peg_used_as(role) == was_at { 0 } else { own_pile(dusk, role) }
     expect advice.contains("couldn't get to her old {name}") == (not can_reach and to_move > 0)
-    expect advice.contains("old {name} was too big") == (can_reach and to_move > most)
   }
+
+  // There's one sentence for each of those causes, and no other.
+  causes = ["Sweep up before", "wide tubes", "get to her old nest", "get to her old hoard"]
+  expect advice.bytes.count(byte => byte == '.') == causes.count(cause => advice.contains(cause))
 }

@@ -21,16 +21,28 @@ It's written in Stet, whose pages are experimental, and has only been tried in C
 
 ## Questions for the owner
 
-- **Should she finish moving house, however much she owns?** She moves at most 24 seeds and six
-  tufts, so a spotless home with wide tubes can miss "No abandoned piles" for a night. The page says
-  why. Without the limit, a night would grow longer with her hoard.
-- **Is "reachable" from the cage, or from where she is?** It's from the cage. Cut the cage off, and
-  she's lifted into it and has it for both bed and toilet, even if she could have walked from her
-  bed to another room. Left where she was, she'd have no dish.
 - **Should she turn back once she has dropped her whole load?** She walks on to where she was taking
   it. Only Duchess can do this, and it changes no pile.
 - **Should one damaged home cost all six, and the records?** It does. The page says so, and the old
   text is kept under `floor-plan.unread`. Reading each home separately would rescue the rest.
+
+## Her night
+
+1. She wakes, and sniffs every room that she can reach. A room is reachable if tubes join it to the
+   cage, where her dish is.
+2. She moves her old nest to her new bed. Then she makes one trip to the hay rack, if the nest has
+   fewer than six tufts. It may have more.
+3. She moves her old hoard to her new pantry. Then she eats three seeds at the dish, and makes up to
+   four trips from it.
+4. She runs in the wheel if she can reach it, eats up to four seeds from her hoard, uses her toilet
+   and goes to bed.
+
+She carries up to six things at a time. If she sticks in a narrow tube, she goes round by wide ones,
+or else drops what won't fit.
+
+She moves all of an old nest or hoard that she can reach, making trips until the old place is empty,
+or until a trip leaves it no smaller. What she drops in the old place itself is still there to fetch.
+Whatever a narrow tube made her leave is an abandoned pile, and is blamed on the tubes.
 
 ## The rules, and what's proved
 
@@ -97,14 +109,11 @@ So are these:
 ## What I decided where the brief is silent
 
 - The cage is a room too, and is bolted in place. It has the dish, which is filled to 12 seeds each
-  evening, and the hay rack. A room is reachable if tubes join it to the cage, since any hamster fits
-  any tube with empty cheeks. If her bed has been cut off, she's lifted into the cage at dusk.
+  evening, and the hay rack. Any hamster fits any tube with empty cheeks. If her bed has been cut
+  off, she's lifted into the cage at dusk.
 - With no bed, she naps in the cage. If that's her toilet, she takes the first other room in reach.
 - She picks her bedroom, then her toilet, then her pantry. With two rooms, she hoards in her bedroom.
   Nothing is random, and a tie goes to the chamber that's listed first in `parts.stet`.
-- She carries six things at a time. She makes up to four trips from an old hoard and one from an old
-  nest, and what's left counts as an abandoned pile. She takes at most 24 seeds from the dish, after
-  eating three there.
 - Seeds that are swept up, scrubbed out or left in a part that's removed go back in the dish.
 - A sign can be moved to suit her after a night, but a changed plan needs another night, unless it's
   put back as it was.

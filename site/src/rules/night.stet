@@ -18,7 +18,7 @@ const supper = 3
 const midnight_snack = 4
 const most_droppings = 9
 
-// She tires of carrying seeds from one place after this many trips.
+// She tires of carrying seeds from the dish after this many trips.
 const most_trips = 4
 
 pub data Evening is Json { outlook: Outlook, seeds: Stock, bedding: Stock }
@@ -124,17 +124,14 @@ fn explore(edit steps: Trail) {
   }
 }
 
-// She makes one trip to her old nest, and then one to the hay rack for what's still missing.
+// She moves her old nest, and then makes one trip to the hay rack for what's still missing.
 fn make_bed(edit steps: Trail, bed: Chamber, old_nest: Peg?) {
   proved require can_reach(steps.plan, bed)
   proved require if old_nest is some(peg) { is_joined_to_cage(steps.plan, peg) }
   claim never panics except [Beat.load]
 
   nest = steps.plan.chambers[bed]
-  if old_nest is some(peg) and peg != nest {
-    carry(edit steps, :bedding, cheekful, :pile(peg), nest)
-  }
-
+  if old_nest is some(peg) and peg != nest { move_house(edit steps, :bedding, peg, nest) }
   carry(edit steps, :bedding, full_nest - steps.now().bedding.at(:pile(nest)), :dish, nest)
 }
 
@@ -144,10 +141,7 @@ fn fill_pantry(edit steps: Trail, pantry: Chamber, old_hoard: Peg?) {
   claim never panics except [Beat.load]
 
   hoard = steps.plan.chambers[pantry]
-  if old_hoard is some(peg) and peg != hoard {
-    for _ in 0..most_trips { carry(edit steps, :seeds, cheekful, :pile(peg), hoard) }
-  }
-
+  if old_hoard is some(peg) and peg != hoard { move_house(edit steps, :seeds, peg, hoard) }
   walk(edit steps, steps.plan.cage())
   steps.eat(supper, :dish)
   for _ in 0..most_trips { carry(edit steps, :seeds, cheekful, :dish, hoard) }
@@ -173,6 +167,22 @@ fn wind_down(edit steps: Trail, pantry: Chamber) {
   steps.note(:relieve)
   walk(edit steps, steps.bed)
   steps.note(:sleep)
+}
+
+// She makes trips until the old place is empty, or a trip leaves it no smaller. What she drops
+// there is still there to fetch.
+fn move_house(edit steps: Trail, cargo: Cargo, from: Peg, goal: Peg) {
+  proved require is_joined_to_cage(steps.plan, from) and is_joined_to_cage(steps.plan, goal)
+  claim never panics except [Beat.load]
+  claim terminates
+
+  loop {
+    decreases steps.now().stock(cargo).at(:pile(from))
+
+    before = steps.now().stock(cargo).at(:pile(from))
+    carry(edit steps, cargo, cheekful, :pile(from), goal)
+    if steps.now().stock(cargo).at(:pile(from)) >= before { return }
+  }
 }
 
 // Makes one trip, unless there's nothing to fetch.

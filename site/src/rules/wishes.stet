@@ -111,17 +111,15 @@ table Cause     | advice: Str {
   unswept       | "Sweep up before lights out."
   hoard_cut_off | "She couldn't get to her old hoard."
   nest_cut_off  | "She couldn't get to her old nest."
-  hoard_too_big | "Her old hoard was too big to move, so sweep up the rest."
-  nest_too_big  | "Her old nest was too big to move, so sweep up the rest."
 }
 
-// Why she left things lying where they were at dusk. What's hers couldn't have been swept up.
+// Why she left things lying where they were at dusk. What's hers couldn't have been swept up,
+// and if she could get to it, only a narrow tube can have made her leave it.
 table why_left(cargo: Cargo, is_hers: Bool, can_reach: Bool) -> Cause {
   _        | false | _     => :unswept
   :seeds   | true  | false => :hoard_cut_off
   :bedding | true  | false => :nest_cut_off
-  :seeds   | true  | true  => :hoard_too_big
-  :bedding | true  | true  => :nest_too_big
+  _        | true  | true  => :dropped
 }
 
 fn causes_of_piles(last: Night, cargo: Cargo) -> List<Cause> {

@@ -3,6 +3,7 @@ import ./helpers { peg, piles }
 import ./parts { Bore }
 import ./plan { Plan }
 import ./sketch
+import ./stories
 import ./tastes { Hamster }
 import ./trail { Act }
 
@@ -46,6 +47,22 @@ test "she goes the long way round rather than drop anything" {
   night = Night(first_evening(sketch.read("C-H\n# #\n+=+")))
   expect places_of(night, :detour) == ["A1", "A1", "A1"]
   expect piles(night.trail.now().seeds) == ["B1 5"] and piles(night.trail.now().bedding) == ["B1 6"]
+}
+
+test "Duchess stays in the cage after each load that she drops there" {
+  night = Night(first_evening(sketch.read(stories.of(:duchess).sketch), :duchess))
+  beats = night.trail.beats
+  first_trip = beats.find_where(beat => beat.act is :pouch(_, _)) else panic("she fetched nothing")
+  stuck = Act.stuck(peg("E2"))
+  expect beats[first_trip].at == peg("E3")
+  expect beats[first_trip..first_trip + 10].map(beat => beat.act) == [
+    :pouch(:bedding, 6), stuck, :drop(:bedding, 6), :eat(3),
+    :pouch(:seeds, 6), stuck, :drop(:seeds, 6),
+    :pouch(:seeds, 3), stuck, :drop(:seeds, 3),
+  ]
+  expect beats[first_trip..].filter(beat => beat.act == :crawl).map(beat => beat.at.name())
+    == ["F3", "F2", "F3", "F4", "E4", "E3", "E2", "D2", "D1"]
+  expect piles(night.trail.now().seeds) == ["E3 9"] and piles(night.trail.now().bedding) == ["E3 6"]
 }
 
 test "when she changes rooms, she takes her nest and her hoard along" {

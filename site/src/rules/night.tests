@@ -325,16 +325,7 @@ test "between one act and the next, she crawls by a shortest way" (
     if beat.act == :crawl { continue }
     from = beats[last]
     needed: Bore = if from.act == :detour { :wide } else { :narrow }
-
-    // If she has dropped her whole load, she still goes to where she was taking it.
-    via = if from.act is :drop(cargo, _) and from.load() == 0 {
-      home.chambers[if cargo == :seeds { night.choice.pantry } else { night.choice.bed }]
-    } else {
-      from.at
-    }
-
-    first = tubes_between(home, from.at, via) else panic("there's no way there")
-    expect tubes_between(home, via, beat.at, needed: needed) == max(i - last - 1, 0) - first
+    expect tubes_between(home, from.at, beat.at, needed: needed) == max(i - last - 1, 0)
     last = i
   }
 }

@@ -21,8 +21,6 @@ It's written in Stet, whose pages are experimental, and has only been tried in C
 
 ## Questions for the owner
 
-- **Should she turn back once she has dropped her whole load?** She walks on to where she was taking
-  it. Only Duchess can do this, and it changes no pile.
 - **Should one damaged home cost all six, and the records?** It does. The page says so, and the old
   text is kept under `floor-plan.unread`. Reading each home separately would rescue the rest.
 
@@ -38,7 +36,8 @@ It's written in Stet, whose pages are experimental, and has only been tried in C
    and goes to bed.
 
 She carries up to six things at a time. If she sticks in a narrow tube, she goes round by wide ones,
-or else drops what won't fit.
+or else drops what won't fit. If that's her whole load, the trip ends there, and whatever she does
+next starts from there.
 
 She moves all of an old nest or hoard that she can reach, making trips until the old place is empty,
 or until a trip leaves it no smaller. What she drops in the old place itself is still there to fetch.

@@ -45,6 +45,8 @@ fn sentence(told: Night, i: Int) -> Text? {
       "Stuffs her cheeks with {amount(cargo, count)} from {source(told, i, cargo)}."
     :stuck(next) => "Gets stuck at the narrow tube {(try Gap.between(beat.at, next)).name()}."
     :detour => "Backs out, and goes round by the wide tubes."
+    :drop(cargo, count) if beat.load() == 0 =>
+      "Leaves {amount(cargo, count)} in {here}, and gives up."
     :drop(cargo, count) => "Leaves {amount(cargo, count)} in {here}, to squeeze through."
     :stash(:seeds, count) => "Hoards {amount(:seeds, count)} in {here}."
     :stash(:bedding, count) => "Lines {here} with {amount(:bedding, count)}."

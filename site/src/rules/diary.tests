@@ -39,6 +39,15 @@ test "it says when she goes round, and marks that as trouble" {
     == ["Gets stuck at the narrow tube A1–B1.", "Backs out, and goes round by the wide tubes."]
 }
 
+test "it doesn't say that she squeezes through when she has dropped her whole load" {
+  var current = Home.built(:duchess, sketch.read("C=+-H"))
+  expect next_night(edit current).map(entry => entry.text)[4..7] == [
+    "Gets stuck at the narrow tube B1–C1.",
+    "Leaves 6 tufts of bedding in the tubes at B1, and gives up.",
+    "Eats 3 seeds in the cage.",
+  ]
+}
+
 test "it says when she fetches from her old nest and her old hoard" {
   var current = Home.built(:biscuit, sketch.read("T=C"))
   _ = next_night(edit current)

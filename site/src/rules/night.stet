@@ -194,7 +194,7 @@ fn carry(edit steps: Trail, cargo: Cargo, wanted: Int, from: Place, goal: Peg) {
   if wanted <= 0 or steps.now().stock(cargo).at(from) == 0 { return }
   walk(edit steps, if from is :pile(peg) { peg } else { steps.plan.cage() })
   steps.pouch(cargo, wanted, from)
-  walk(edit steps, goal)
+  walk(edit steps, goal, is_delivery: true)
   if steps.now().stock(cargo).cheeks > 0 { steps.stash(cargo) }
 }
 
@@ -206,11 +206,12 @@ fn visit(edit steps: Trail, chamber: Chamber) {
 }
 
 // She always tries the shortest way. If her cheeks stick, she goes round by wide tubes, and if
-// there's no way round, she drops just enough to squeeze through.
-fn walk(edit steps: Trail, goal: Peg) {
+// there's no way round, she drops just enough to squeeze through. A delivery ends there if that was
+// her whole load.
+fn walk(edit steps: Trail, goal: Peg, is_delivery: Bool = false) {
   proved require is_joined_to_cage(steps.plan, goal)
   claim never panics except [Beat.load]
-  claim steps.now().at == goal
+  claim steps.now().at == goal or (is_delivery and steps.now().load() == 0)
 
   route = routes.shortest(steps.plan, steps.now().at, goal)
     else panic("she only wants what she can reach")
@@ -228,6 +229,7 @@ fn walk(edit steps: Trail, goal: Peg) {
     }
 
     lighten(edit steps)
+    if is_delivery and steps.now().load() == 0 { return }
     squeeze_through(edit steps, next)
   }
 }

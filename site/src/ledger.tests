@@ -1,7 +1,7 @@
-import json
-import test_tabs { BrowserTab, css, open_tab }
+import test_tabs { BrowserTab, css }
 import ./rules/home { Home }
 import ./rules/sketch
+import ./steps { open_home }
 
 with test_tabs
 
@@ -9,13 +9,7 @@ with test_tabs
 fn after_six_nights() -> BrowserTab {
   var neglected = Home.built(:pip, sketch.read("C=+-H"))
   for _ in 0..6 { neglected.lights_out() }
-  tab = open_tab("/")
-  tab.store(
-    :local,
-    "floor-plan",
-    `{"hamster":"pip","homes":[["pip",` + json.encode(neglected) + "]]}",
-  )
-  tab
+  open_home(neglected)
 }
 
 fn ledger(tab: BrowserTab) -> List<Text> { tab.texts(css(".ledger b")) }

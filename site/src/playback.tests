@@ -1,5 +1,7 @@
 import test_tabs { BrowserTab, css, open_tab, wait }
-import ./steps { shows_tube }
+import ./rules/home { Home }
+import ./rules/sketch
+import ./steps { open_home, shows_tube }
 
 with test_tabs
 
@@ -59,6 +61,22 @@ test "a night that's skipped ends as one that's watched does" {
   tab = at_night()
   tab.click("Skip to morning")
   expect ledger(tab) == ["12", "0", "0", "5", "7"]
+}
+
+test "a night that moves 1,000 seeds starts, and can be skipped" {
+  var hoarder = Home.built(:clover, sketch.read("C"))
+  for _ in 0..200 { hoarder.lights_out() }
+  roomy = sketch.read("C=S=H=N")
+  for chamber, peg in roomy.chambers { hoarder.apply(:hang(chamber, peg)) }
+  for gap, bore in roomy.tubes { hoarder.apply(:lay(gap, bore)) }
+
+  tab = open_home(hoarder)
+  expect tab.texts(css(".pile[data-peg=A1]")) == ["1000"]
+  tab.click("Lights out")
+  expect tab.texts(css(".caption")) == ["Wakes up in the cage."]
+  tab.click("Skip to morning")
+  expect tab.texts(css(".pile")) == ["1005"] and tab.count(css(".pile[data-peg=C1]")) == 1
+  expect tab.texts(css(".met .title")).has("No abandoned piles")
 }
 
 test "the picture shows the seeds where they are at that moment" {

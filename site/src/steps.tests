@@ -1,5 +1,15 @@
 // Steps and questions that several files of page tests share.
-import test_tabs { BrowserTab, css }
+import json
+import test_tabs { BrowserTab, css, open_tab }
+import ./rules/home { Home }
+
+// Opens a game that has just this home.
+pub fn open_home(kept: Home) -> BrowserTab {
+  tab = open_tab("/")
+  name = kept.hamster.name
+  tab.store(:local, "floor-plan", json.fill(`{"hamster":?,"homes":[[?,?]]}`, name, name, kept))
+  tab
+}
 
 pub fn skip_a_night(tab: BrowserTab) {
   tab.click("Lights out")

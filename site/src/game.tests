@@ -194,7 +194,7 @@ test "a night that's being watched gives way when another tab plays the next one
 test "a save that can't be read starts a new game" {
   tab = open_tab("/")
   skip_a_night(tab)
-  text = tab.stored(:local, "floor-plan") else panic("nothing was saved")
+  text = saved_text(tab)
   tab.store(:local, "floor-plan", text.replace(`"eaten":7`, `"eaten":6`))
   tab.reload()
   expect tab.is_visible("Golden Syrian · Day 1")
@@ -214,8 +214,7 @@ test "agreeing again on a later night doesn't spoil the record" {
 
 // Gives a tab another's save without telling it, as happens while a tab is frozen.
 fn miss_save(tab: BrowserTab, other: BrowserTab) {
-  text = other.stored(:local, "floor-plan") else panic("nothing was saved")
-  tab.store(:local, "floor-plan", text, is_heard: false)
+  tab.store(:local, "floor-plan", saved_text(other), is_heard: false)
 }
 
 test "a tab that missed another's nights doesn't save over them" {
@@ -245,7 +244,7 @@ fn Deed.perform(self, tab: BrowserTab) {
 }
 
 fn saved_homes(tab: BrowserTab) -> Map<Hamster, Home> {
-  text = tab.stored(:local, "floor-plan") else panic("nothing was saved")
+  text = saved_text(tab)
   json.try_decode<Saved>(text)?.homes else panic("the save can't be read")
 }
 
@@ -296,7 +295,7 @@ test "the page says when a save can't be read, before anything is saved over it"
   tab = open_tab("/")
   skip_a_night(tab)
   expect tab.count(css(".unreadable")) == 0
-  text = tab.stored(:local, "floor-plan") else panic("nothing was saved")
+  text = saved_text(tab)
   for damaged in [
     text.replace(`"eaten":7`, `"eaten":6`),
     text.replace("]}", ""),
@@ -310,4 +309,38 @@ test "the page says when a save can't be read, before anything is saved over it"
     skip_a_night(tab)
     expect tab.count(css(".unreadable")) == 0
   }
+}
+
+fn saved_text(tab: BrowserTab) -> Text {
+  tab.stored(:local, "floor-plan") else panic("nothing was saved")
+}
+
+// Biscuit has agreed in one night, and Pip, who's being visited, has had one. Then Pip's home is
+// damaged, and this returns the text that's left.
+fn damage_pips_home(tab: BrowserTab) -> Text {
+  please_biscuit(tab)
+  skip_a_night(tab)
+  call_on(tab, "Pip")
+  skip_a_night(tab)
+  damaged = saved_text(tab).replace("teapot", "kettle")
+  tab.store(:local, "floor-plan", damaged)
+  tab.reload()
+  damaged
+}
+
+test "a damaged home costs only that home, and its text is kept aside" {
+  set_time_limit(2m)
+  tab = open_tab("/")
+  damaged = damage_pips_home(tab)
+  expect tab.texts(css(".unreadable")) == ["Pip's home couldn't be read, so she's starting afresh."]
+  expect tab.is_visible("Roborovski dwarf · Day 1") and saved_text(tab) == damaged
+
+  skip_a_night(tab)
+  tab.reload()
+  expect tab.is_visible("Roborovski dwarf · Day 2") and tab.count(css(".unreadable")) == 0
+  call_on(tab, "Biscuit")
+  expect tab.is_visible("Golden Syrian · Day 2") and tab.is_visible("Home, sweet home")
+  tab.click("Hamsters")
+  expect tab.texts(css(".hamster .badge")) == ["Agreed in 1 night"]
+  expect tab.stored(:local, "floor-plan.unread") == damaged
 }

@@ -1,20 +1,13 @@
 // The game as it's kept in this browser: a home for each hamster, and whose is open.
-import json { Json }
 import storage
 import extra/undo
 import widgets/toasts
 import ./rules/home { Change, Home, Refusal }
 import ./rules/tastes { Hamster }
 import ./rules/wishes
+import ./saved { Saved, read_save }
 
-// `records` has the fewest nights that it has taken to agree with each hamster.
-data Saved is Json {
-  hamster: Hamster = :biscuit,
-  homes: Map<Hamster, Home> = Map(),
-  records: Map<Hamster, Size> = Map(),
-}
-
-live saved = storage.slot("floor-plan", Saved {}, on.outside_change: @history.clear())
+live saved = storage.slot("floor-plan", Saved {}, from_text: read_save, on.outside_change: @history.clear())
 
 // Only today's changes can be undone.
 var history = undo.History<Home>.new(max_steps: 200)

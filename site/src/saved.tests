@@ -1,0 +1,83 @@
+import random
+
+// Every hamster has had a night, and has a record of her own.
+fn full_game() -> Saved {
+  var game = Saved { hamster: :pepper }
+  for i, hamster in Hamster.all {
+    var played = Home(hamster)
+    played.lights_out()
+    game.homes[hamster] = played
+    game.records[hamster] = i + 1
+  }
+
+  game
+}
+
+const junk: List<Text> = [
+  "null",
+  "true",
+  "-1",
+  "7",
+  "0.5",
+  "1e999",
+  "99999999999999999999",
+  `"kettle"`,
+  `"\ud800"`,
+  `"cage"`,
+  "[]",
+  "[[]]",
+  `{}`,
+  `{"twice":1,"twice":2}`,
+  "[".repeat(200) + "]".repeat(200),
+]
+
+// The same JSON, with junk in place of one value. That may be any of them, at any depth.
+fn spoiled(value: json.Node, edit dice: random.Rng) -> Text {
+  if dice.below(8) > 0 {
+    if value.as_list()?.list() is some(items) and not items.is_empty() {
+      var parts = items.map(item => item.json())
+      at = dice.below(parts.size)
+      parts[at] = spoiled(items[at], edit dice)
+      return "[{parts.join(",")}]"
+    }
+
+    if value.as_object()?.list() is some(members) and not members.is_empty() {
+      var parts = members.map(member => "{json.quote(member.name)}:{member.value.json()}")
+      at = dice.below(parts.size)
+      parts[at] = "{json.quote(members[at].name)}:{spoiled(members[at].value, edit dice)}"
+      return "\{{parts.join(",")}}"
+    }
+  }
+
+  junk[dice.below(junk.size)]
+}
+
+fn read_with_damage(game: Saved, part: Str, seed: u32) -> Saved {
+  var dice = random.new(seed)
+  (text, doc) = (json.encode(game), json.parse(part))
+  expect text.contains(part)
+  read_save(text.replace(part, spoiled(doc.root(), edit dice)))
+    else panic("the whole save was lost")
+}
+
+test "whatever is damaged in one home, the others and the records are read as they were saved" (
+  victim: Hamster,
+  seed: u32,
+) {
+  game = full_game()
+  found = read_with_damage(game, json.encode((victim, game.homes[victim])), seed)
+  expect found.hamster == game.hamster and found.records == game.records
+  expect game.homes.all((hamster, kept) => hamster == victim or found.homes.get(hamster) == kept)
+}
+
+test "whatever is damaged in one record, the others and the homes are read as they were saved" (
+  victim: Hamster,
+  seed: u32,
+) {
+  game = full_game()
+  found = read_with_damage(game, json.encode((victim, game.records[victim])), seed)
+  expect found.hamster == game.hamster and found.homes == game.homes
+  expect game.records.all(
+    (hamster, nights) => hamster == victim or found.records.get(hamster) == nights
+  )
+}

@@ -19,11 +19,6 @@ It's written in Stet, whose pages are experimental, and has only been tried in C
     stet prove
     stet release        # writes the site to site/dist
 
-## Questions for the owner
-
-- **Should one damaged home cost all six, and the records?** It does. The page says so, and the old
-  text is kept under `floor-plan.unread`. Reading each home separately would rescue the rest.
-
 ## Her night
 
 1. She wakes, and sniffs every room that she can reach. A room is reachable if tubes join it to the
@@ -42,6 +37,16 @@ next starts from there.
 She moves all of an old nest or hoard that she can reach, making trips until the old place is empty,
 or until a trip leaves it no smaller. What she drops in the old place itself is still there to fetch.
 Whatever a narrow tube made her leave is an abandoned pile, and is blamed on the tubes.
+
+## Saved games
+
+- **Damage to one saved home costs only that home.** That hamster starts afresh, and the page says
+  whose home couldn't be read, until the game is next saved. The other homes and every readable
+  record stay. A home is damaged if it isn't in the right shape, its seeds or tufts don't add up, two
+  of its chambers share a peg, or it's under the wrong hamster's name.
+- If a save isn't a JSON object at all, the page says so and a new game starts.
+- Either way, the next save keeps the damaged text aside, under `floor-plan.unread`, or if that's
+  taken, `floor-plan.unread.2` and so on.
 
 ## The rules, and what's proved
 
@@ -87,9 +92,7 @@ So are these:
   is that it asks before starting over.
 - Apart from working out a night, they say nothing of a call that panics or never ends.
 - They take the tables as given: each hamster's limit, her weights and her kit.
-- A save is checked at run time, as it's read: its seeds and tufts must add up, and no two chambers
-  may share a peg. If not, the page says so and a new game starts. A home under the wrong hamster's
-  name is passed over. The rest of a save is trusted.
+- A save is checked for damage at run time, as it's read. The rest of a save is trusted.
 
 ## What's only tested
 
@@ -101,6 +104,7 @@ So are these:
 - What each change does to the plan, the signs and her scent matches a plain model, and the chores
   clear all but her nest and her hoard.
 - Each hamster's first home is within its kit, and each of the six can be agreed on.
+- Junk anywhere in one saved home or record leaves the others as they were.
 - All that the page draws and says. Page tests read back the picture, the seed count, the wishes, the
   chores, the diary and the ratings. They also cover dragging, Undo, the keys, the records, starting
   over, a second tab, a missed or damaged save, a full storage and a phone's screen.
@@ -125,7 +129,8 @@ So are these:
 - `site/src/rules/` has the rules, with no vars or views. `night.stet` is a good place to start.
   `home_spec.stet` spells out what the claims in `home.stet` mean.
 - `site/src/picture/` draws the board in SVG, and `site/src/panels/` has what's beside and below it.
-- `game.stet`, `workshop.stet` and `playback.stet` hold the page's state.
+- `game.stet`, `workshop.stet` and `playback.stet` hold the page's state, and `saved.stet` reads it
+  back from the browser.
 - `proofs/found/` keeps the proofs that took a long search.
 
 The page uses Stet's look, icons, dialogs, toasts, tabs, tooltips, shortcuts, data table and undo. It

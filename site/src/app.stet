@@ -46,6 +46,9 @@ view Page() {
         "Your saved homes and records couldn't be read, so this is a new game."
       </p>
     }
+    for loss in game.losses key loss {
+      <p class="alert warning unreadable" role="alert">{loss.explain()}</p>
+    }
     <main>
       <Stage/>
       <aside>

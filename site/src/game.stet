@@ -7,7 +7,10 @@ import ./rules/tastes { Hamster }
 import ./rules/wishes
 import ./saved { Saved, read_save }
 
-live saved = storage.slot("floor-plan", Saved {}, from_text: read_save, on.outside_change: @history.clear())
+const save_key = "floor-plan"
+
+live saved =
+  storage.slot(save_key, Saved {}, from_text: read_save, on.outside_change: @history.clear())
 
 // Only today's changes can be undone.
 var history = undo.History<Home>.new(max_steps: 200)
@@ -21,6 +24,7 @@ pub live last_night = @current.replay()
 pub live is_agreed = @last_night is some(last) and wishes.is_agreed(@current, last)
 pub live records = @saved.value.records
 pub live is_save_unreadable = @saved.is_unreadable
+pub live losses = @saved.value.losses
 
 // The home on show belongs to the hamster who is being visited.
 tested claim @current.hamster == @hamster
@@ -38,7 +42,7 @@ fn kept_home(game: Saved) -> Home {
 fn save(changed: Home) -> ignorable Bool {
   shown = copy @current
   is_settled = changed.replay() is some(last) and wishes.is_agreed(changed, last)
-  is_saved = @saved.change(it => {
+  is_saved = change_save(it => {
     if kept_home(it) != shown { return false }
     it.homes[changed.hamster] = changed
     if is_settled {
@@ -57,9 +61,38 @@ fn save(changed: Home) -> ignorable Bool {
   is_saved
 }
 
+fn change_save<R: Owned>(make_change: pure fn(edit Saved) -> R) -> R {
+  keep_damaged_text()
+  @saved.change(it => {
+    it.losses = Set()
+    make_change(edit it)
+  })
+}
+
+// The slot keeps a text aside if none of it could be read, and never in place of an earlier one.
+// This does the same if only a part couldn't.
+fn keep_damaged_text() {
+  text = Storage.get(:local, save_key) else return
+  found = read_save(text) else return
+  if found.losses.is_empty() { return }
+
+  var aside = "{save_key}.unread", number = 1
+  while Storage.get(:local, aside) is some(earlier) and earlier != text {
+    number += 1
+    aside = "{save_key}.unread.{number}"
+  }
+
+  _ = Storage.set(:local, aside, text)
+
+  // A tab that missed the damage hasn't said so yet.
+  for loss in found.losses {
+    if not @losses.has(loss) { toasts.show(loss.explain(), kind: :warning) }
+  }
+}
+
 pub fn visit(chosen: Hamster) {
   @history.clear()
-  @saved.change(it => it.hamster = chosen)
+  change_save(it => it.hamster = chosen)
 }
 
 pub fn start_over() {

@@ -192,7 +192,7 @@ test "a night that's being watched gives way when another tab plays the next one
   expect tab.is_visible("Golden Syrian · Day 3")
 }
 
-test "a save that can't be read starts a new game" {
+test "a home whose seeds don't add up starts afresh" {
   tab = open_tab("/")
   skip_a_night(tab)
   text = saved_text(tab)
@@ -293,32 +293,45 @@ test "a home that's saved under another hamster's name isn't taken for hers" {
 }
 
 test "the page says when a save can't be read, before anything is saved over it" {
+  set_time_limit(2m)
   tab = open_tab("/")
   skip_a_night(tab)
   expect tab.count(css(".unreadable")) == 0
   text = saved_text(tab)
-  for damaged in [
-    text.replace(`"eaten":7`, `"eaten":6`),
-    text.replace("]}", ""),
-    text.replace("hut", "shed"),
-  ] {
+  one_home = "Biscuit's home couldn't be read, so she's starting afresh."
+  cases = [
+    (text.replace(`"eaten":7`, `"eaten":6`), one_home),
+    (
+      text.replace("]}", ""),
+      "Your saved homes and records couldn't be read, so this is a new game.",
+    ),
+    (text.replace("hut", "shed"), one_home),
+    (
+      text.replace("biscuit", "cookie"),
+      "Part of your saved game couldn't be read. The rest has been kept.",
+    ),
+  ]
+  for (damaged, notice) in cases {
     tab.store(:local, "floor-plan", damaged)
     tab.reload()
-    expect tab.texts(css(".unreadable"))
-      == ["Your saved homes and records couldn't be read, so this is a new game."]
+    expect tab.texts(css(".unreadable")) == [notice]
     expect tab.stored(:local, "floor-plan") == damaged
     skip_a_night(tab)
     expect tab.count(css(".unreadable")) == 0
   }
+
+  // No text that's kept aside takes the place of another.
+  expect ["", ".2", ".3", ".4"].filter_map(end => tab.stored(:local, "floor-plan.unread{end}"))
+    == cases.map(each => each.0)
 }
 
 fn saved_text(tab: BrowserTab) -> Text {
   tab.stored(:local, "floor-plan") else panic("nothing was saved")
 }
 
-// Biscuit has agreed in one night, and Pip, who's being visited, has had one. Then Pip's home is
-// damaged, and this returns the text that's left.
-fn damage_pips_home(tab: BrowserTab) -> Text {
+test "a damaged home costs only that home, and its text is kept aside" {
+  set_time_limit(2m)
+  tab = open_tab("/")
   please_biscuit(tab)
   skip_a_night(tab)
   call_on(tab, "Pip")
@@ -326,13 +339,6 @@ fn damage_pips_home(tab: BrowserTab) -> Text {
   damaged = saved_text(tab).replace("teapot", "kettle")
   tab.store(:local, "floor-plan", damaged)
   tab.reload()
-  damaged
-}
-
-test "a damaged home costs only that home, and its text is kept aside" {
-  set_time_limit(2m)
-  tab = open_tab("/")
-  damaged = damage_pips_home(tab)
   expect tab.texts(css(".unreadable")) == ["Pip's home couldn't be read, so she's starting afresh."]
   expect tab.is_visible("Roborovski dwarf · Day 1") and saved_text(tab) == damaged
 
@@ -344,4 +350,31 @@ test "a damaged home costs only that home, and its text is kept aside" {
   tab.click("Hamsters")
   expect tab.texts(css(".hamster .badge")) == ["Agreed in 1 night"]
   expect tab.stored(:local, "floor-plan.unread") == damaged
+}
+
+// Biscuit's home is as new, and Pip's is damaged.
+fn save_with_damage() -> Text {
+  json.fill(`{"homes":[["biscuit",?],["pip",?]]}`, Home(:biscuit), Home(:pip))
+    .replace("teapot", "kettle")
+}
+
+test "damage is told of and kept aside, even if the tab missed it, and its next save is a visit" {
+  tab = open_tab("/")
+  tab.store(:local, "floor-plan", save_with_damage(), is_heard: false)
+  call_on(tab, "Duchess")
+  expect tab.is_visible("Pip's home couldn't be read, so she's starting afresh.")
+  expect tab.stored(:local, "floor-plan.unread") == save_with_damage()
+  expect saved_homes(tab).keys() == [Hamster.biscuit]
+}
+
+test "if the storage is full, damaged text is kept aside once there's room" {
+  tab = open_tab("/")
+  tab.store(:local, "floor-plan", save_with_damage())
+  tab.set_storage_full(true)
+  call_on(tab, "Duchess")
+  expect saved_text(tab) == save_with_damage()
+  tab.set_storage_full(false)
+  skip_a_night(tab)
+  expect tab.stored(:local, "floor-plan.unread") == save_with_damage()
+  expect saved_homes(tab).keys() == [Hamster.biscuit, :duchess]
 }

@@ -68,6 +68,12 @@ test "whatever is damaged in one home, the others and the records are read as th
   found = read_with_damage(game, json.encode((victim, game.homes[victim])), seed)
   expect found.hamster == game.hamster and found.records == game.records
   expect game.homes.all((hamster, kept) => hamster == victim or found.homes.get(hamster) == kept)
+
+  // The junk may be a fair value, and if it stands for the whole entry, nothing says whose that
+  // was.
+  expect found.losses.size == if found.homes.has(victim) { 0 } else { 1 }
+  expect found.losses.all(loss => loss == :home(victim) or loss == :other)
+  expect read_save(json.encode(found)) == Saved { ..found, losses: Set() }
 }
 
 test "whatever is damaged in one record, the others and the homes are read as they were saved" (
@@ -81,3 +87,32 @@ test "whatever is damaged in one record, the others and the homes are read as th
     (hamster, nights) => hamster == victim or found.records.get(hamster) == nights
   )
 }
+
+// What's missing from a full game after one edit, and what the page is told.
+fn lost_by(part: Str, damage: Str) -> Text {
+  text = json.encode(full_game())
+  expect text.contains(part)
+  found = read_save(text.replace(part, damage)) else return "everything"
+  homes = Hamster.all.count(hamster => not found.homes.has(hamster))
+  records = Hamster.all.count(hamster => not found.records.has(hamster))
+  told = found.losses.map(loss => if loss is :home(hamster) { hamster.name } else { "other" })
+  "homes {homes}, records {records}: {told.join(" ")}"
+}
+
+test lost_by {
+  `"records"`, `"later":1,"records"`                       => "homes 0, records 0: "
+  `"carton"`, `"box"`                                      => "homes 2, records 0: duchess waffles"
+  `["pip",{`, `["pop",{`                                   => "homes 1, records 0: pip"
+  `["pip",{`, `["duchess",{`                               => "homes 1, records 0: pip"
+  `["pip",{"hamster":"pip"`, `["pip",{"hamster":"duchess"` => "homes 1, records 0: pip"
+  `["pip",{"hamster":"pip"`, `["pip",{"hamster":"pip","nights":3` => "homes 1, records 0: pip"
+  `"pip"`, `"pop"`                                         => "homes 1, records 1: other"
+  `"pip"`, `"biscuit"`                                     => "homes 1, records 1: other"
+  `["pip",2]`, `["pip",-2]`                                => "homes 0, records 1: other"
+  `{"hamster":"pepper","homes"`, `{"hamster":7,"homes"`    => "homes 0, records 0: other"
+  `"homes":`, `"homes":7,"later":`                         => "homes 6, records 0: other"
+  `"records":`, `"records":7,"later":`                     => "homes 0, records 6: other"
+  `"records":`, `"records"`                                => "everything"
+}
+
+expect read_save(`{}`) == Saved {} and read_save("[]") is none and read_save("") is none

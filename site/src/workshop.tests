@@ -44,6 +44,23 @@ test "a chamber can be dragged straight from the kit" {
   expect tab.is_visible("Cardboard box at F2") and tab.is_visible("Not joined to the cage yet.")
 }
 
+test "a finger can drag a chamber from the tray, and is refused as a mouse is" {
+  tab = open_tab("/")
+  for peg in ["A3", "F2"] {
+    expect tab.is_disabled("Undo")
+    tab.finger_down("Hang the cardboard box", 20.0, 20.0)
+    tab.finger_move(css("#peg-{peg}"), 40.0, 40.0)
+    tab.finger_up()
+    if peg == "A3" {
+      expect tab.is_visible("There's already a chamber on that peg.")
+    }
+  }
+
+  expect tab.is_visible("Cardboard box at F2") and tab.is_visible("Wheel at A3")
+  tab.click("Undo")
+  expect tab.is_visible("Hang the cardboard box") and tab.is_disabled("Undo")
+}
+
 test "a drag lays a run of tubes, which one Undo takes back" {
   tab = open_tab("/")
   pick_tube(tab, "Narrow")

@@ -61,6 +61,64 @@ test "a finger can drag a chamber from the tray, and is refused as a mouse is" {
   expect tab.is_visible("Hang the cardboard box") and tab.is_disabled("Undo")
 }
 
+test "wherever a drag from the tray ends, a finger does just what a mouse does" {
+  set_time_limit(3m)
+  board = css(".board > svg")
+
+  // The first four are on free pegs. Then come the cage, a gap, the wall and the bar above the
+  // board.
+  drops: List<(F64, F64, Text?)> = [
+    (195.0, 125.0, "A1"), (945.0, 575.0, "F4"), (595.0, 425.0, "D3"), (345.0, 625.0, "B4"),
+    (495.0, 425.0, none), (870.0, 275.0, none), (345.0, 700.0, none), (495.0, -30.0, none),
+  ]
+  for width in [1280, 360] {
+    tab = open_tab("/", browser: "{width}")
+    tab.resize(width, 740)
+    for (x, y, peg) in drops {
+      tab.hover("Hang the cardboard box")
+      tab.pointer_down()
+      tab.point_at(board, x, y)
+      tab.pointer_up()
+      check_and_undo_drop(tab, peg)
+
+      tab.finger_down("Hang the cardboard box", 20.0, 20.0)
+      tab.finger_move(board, x, y)
+      tab.finger_up()
+      check_and_undo_drop(tab, peg)
+    }
+  }
+}
+
+fn check_and_undo_drop(tab: BrowserTab, peg: Text?) {
+  if peg is some(name) {
+    expect tab.is_visible("Cardboard box at {name}")
+    tab.press("ctrl+z")
+  }
+
+  expect tab.is_visible("Hang the cardboard box") and tab.is_disabled("Undo")
+}
+
+test "two taps hang a chamber, and a finger's drag that's called off doesn't" {
+  set_time_limit(2m)
+  tab = open_tab("/")
+  for is_interrupted in [true, false] {
+    tab.finger_down("Hang the cardboard box", 20.0, 20.0)
+    tab.finger_move(css("#peg-F2"), 40.0, 40.0)
+    if is_interrupted {
+      tab.cancel_touch()
+    } else {
+      tab.press("escape")
+      tab.finger_up()
+    }
+
+    check_and_undo_drop(tab, none)
+  }
+
+  tab.tap("Hang the cardboard box")
+  tab.tap("Peg at F2")
+  check_and_undo_drop(tab, "F2")
+}
+
 test "a drag lays a run of tubes, which one Undo takes back" {
   tab = open_tab("/")
   pick_tube(tab, "Narrow")

@@ -3,7 +3,9 @@
 Connect tubes and chambers for a hamster that decides for herself which is the bedroom, the pantry
 and the toilet. You put up the signs, but she can't read.
 
-- **By day,** hang chambers on the pegboard, and drag wide or narrow tubes between the pegs.
+- **By day,** hang chambers on the pegboard, and drag wide or narrow tubes between the pegs. To hang
+  one, drag it from the tray by mouse or finger, or tap it and then a peg. Let go anywhere but over
+  a peg, and nothing changes.
 - **At night,** watch her rate each room by darkness, draft, traffic and distance, and then move her
   bedding and seeds. With stuffed cheeks she sticks in narrow tubes, and goes round or drops a pile.
 - **In the morning,** read her reasons, clean carefully and remodel, until your three signs and her

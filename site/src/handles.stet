@@ -1,4 +1,5 @@
 // The parts of the board that can be pressed. They lie over the picture, and are mostly invisible.
+import page
 import ./game
 import ./picture/layout
 import ./rules/grid { Gap, Peg }
@@ -51,6 +52,12 @@ view PegHandle(peg: Peg, is_tab_stop: Bool, on.focus) {
     on.click={workshop.click_peg(peg)}
     on.keydown={press_key(peg, event)}
   />
+}
+
+// The peg that a pointer is over, whichever element its event went to.
+pub fn peg_under(event: PointerEvent) -> Peg? {
+  tip = page.Rect { x: event.client_x, y: event.client_y, width: 1.0, height: 1.0 }
+  grid.pegs.first_where(peg => page.rect("#peg-{peg.name()}")?.overlaps(tip) == true)
 }
 
 view GapHandle(gap: Gap) {

@@ -1,6 +1,7 @@
 // The tools, the parts that are left in the kit, and Undo.
 import icons { Icon }
 import ./game
+import ./handles
 import ./picture/chambers
 import ./rules/parts { Bore }
 import ./workshop { Tool }
@@ -47,9 +48,16 @@ view ToolButton(tool: Tool, label: Str, tip: Str, children: view()) {
     aria-pressed={workshop.tool == tool}
     on.click={workshop.choose(tool)}
     on.pointerdown={if tool is :hanger(_) and event.button == 0 { workshop.choose(tool) }}
+    on.pointerup={if tool is :hanger(_) and workshop.tool == tool { lift_finger(event) }}
   >
     children()
   </button>
+}
+
+// A peg hears a mouse's release itself, but a finger's or a pen's goes to where it was pressed.
+fn lift_finger(event: PointerEvent) {
+  if not (event.touch or event.pen) or event.button != 0 { return }
+  workshop.use_on_peg(handles.peg_under(event) else return)
 }
 
 view TubeButton(bore: Bore, title: Str) {

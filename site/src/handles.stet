@@ -48,7 +48,7 @@ view PegHandle(peg: Peg, is_tab_stop: Bool, on.focus) {
     on.focus={on.focus()}
     on.pointerdown={if event.button == 0 { workshop.press_peg(peg, event.id) }}
     on.pointermove={}
-    on.pointerup={if event.button == 0 { workshop.drop_from_tray(peg) }}
+    on.pointerup={if event.button == 0 and not event.touch { workshop.drop_from_tray(peg) }}
     on.click={workshop.click_peg(peg)}
     on.keydown={press_key(peg, event)}
   />

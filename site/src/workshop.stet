@@ -160,8 +160,8 @@ pub fn release(pointer: Int) {
   game.make(ended.changes)
 }
 
-// A press that ends on a peg, without having begun on the board, has brought a chamber from the
-// tray.
+// A mouse's press that ends on a peg, without having begun on the board, has brought a chamber from
+// the tray.
 pub fn drop_from_tray(peg: Peg) {
   if @drag is none and @tool is :hanger(_) { use_on_peg(peg) }
 }

@@ -1,6 +1,6 @@
 import json
 import test_tabs { BrowserTab, css, open_tab }
-import ./steps { pick_tube, skip_a_night }
+import ./steps { begin_again, call_on, pick_tube, skip_a_night }
 
 with test_tabs
 
@@ -16,17 +16,6 @@ fn please_biscuit(tab: BrowserTab) {
   pick_tube(tab, "Wide")
   tab.click("D1–D2, narrow tube")
   tab.click("D1–E1, narrow tube")
-}
-
-fn call_on(tab: BrowserTab, name: Str) {
-  tab.click("Hamsters")
-  tab.click("Visit {name}")
-}
-
-fn begin_again(tab: BrowserTab, name: Str) {
-  tab.click("Hamsters")
-  tab.click("Start {name}'s home over")
-  tab.click("Yes, start over")
 }
 
 test "a home is agreed on, and the record outlasts starting over" {

@@ -1,7 +1,7 @@
 import test_tabs { BrowserTab, css, open_tab, wait }
 import ./rules/home { Home }
 import ./rules/sketch
-import ./steps { open_home, shows_tube }
+import ./steps { call_on, open_home, shows_tube }
 
 with test_tabs
 
@@ -111,4 +111,12 @@ test "she's squeezed only in a narrow tube, and faces the way that she last went
   tab.type("Time of night", "44")
   expect tab.attribute(css(".runner"), "transform") == "translate(345 200)"
   expect tab.count(css(".turn.squeezed")) == 0 and tab.count(css(".turn.left")) == 1
+}
+
+test "a night that's left for another hamster is over when she's visited again" {
+  tab = at_night()
+  tab.type("Time of night", "40")
+  call_on(tab, "Pip")
+  call_on(tab, "Biscuit")
+  expect tab.is_visible("Golden Syrian · Day 2") and tab.is_visible("Last night met 3 of 7 wishes.")
 }

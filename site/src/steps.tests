@@ -16,6 +16,17 @@ pub fn skip_a_night(tab: BrowserTab) {
   tab.click("Skip to morning")
 }
 
+pub fn call_on(tab: BrowserTab, name: Str) {
+  tab.click("Hamsters")
+  tab.click("Visit {name}")
+}
+
+pub fn begin_again(tab: BrowserTab, name: Str) {
+  tab.click("Hamsters")
+  tab.click("Start {name}'s home over")
+  tab.click("Yes, start over")
+}
+
 pub fn pick_tube(tab: BrowserTab, title: Str) { tab.click(css("[aria-label^='{title} tubes']")) }
 
 // How many wide and narrow tubes the toolbar says are left.

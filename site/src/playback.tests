@@ -1,7 +1,7 @@
 import test_tabs { BrowserTab, css, open_tab, wait }
 import ./rules/home { Home }
 import ./rules/sketch
-import ./steps { call_on, open_home, shows_tube }
+import ./steps { begin_again, call_on, open_home, shows_tube, skip_a_night }
 
 with test_tabs
 
@@ -119,4 +119,41 @@ test "a night that's left for another hamster is over when she's visited again" 
   call_on(tab, "Pip")
   call_on(tab, "Biscuit")
   expect tab.is_visible("Golden Syrian · Day 2") and tab.is_visible("Last night met 3 of 7 wishes.")
+}
+
+type Viewing = playing | paused | from_diary
+
+// Ways for the same night to stop being the last one, and then be so again.
+type Absence = own_visit | other_tabs_visit | other_tabs_fresh_start
+
+test "however a night is being watched, and however it's left, it doesn't come back by itself" {
+  set_time_limit(4m)
+  for viewing in Viewing.all {
+    for absence in Absence.all {
+      browser = "{viewing.name} {absence.name}"
+      (other, tab) = (open_tab("/", browser: browser), open_tab("/", browser: browser))
+      tab.set_frame_rate(2)
+      tab.click("Lights out")
+      match viewing {
+        :playing => {}
+        :paused => tab.click("Pause")
+        :from_diary => for step in ["Skip to morning", "Diary", "Watch it again"] {
+          tab.click(step)
+        }
+      }
+
+      expect tab.is_visible("Golden Syrian · Night 1")
+      match absence {
+        :own_visit => for name in ["Pip", "Biscuit"] { call_on(tab, name) }
+        :other_tabs_visit => for name in ["Pip", "Biscuit"] { call_on(other, name) }
+        :other_tabs_fresh_start => {
+          begin_again(other, "Biscuit")
+          skip_a_night(other)
+        }
+      }
+
+      expect tab.is_visible("Golden Syrian · Day 2")
+      for each in [tab, other] { each.close() }
+    }
+  }
 }

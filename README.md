@@ -122,8 +122,9 @@ So are these:
 - Seeds that are swept up, scrubbed out or left in a part that's removed go back in the dish.
 - A sign can be moved to suit her after a night, but a changed plan needs another night, unless it's
   put back as it was.
-- A night is saved as soon as the lights go out, so skipping it or reloading changes nothing. Undo
-  reaches back only to that morning, or to the last change of hamster or save by another tab.
+- A night is saved as soon as the lights go out, so skipping it or reloading changes nothing. Visit
+  another hamster partway through, and you come back to her morning. Undo reaches back only to that
+  morning, or to the last change of hamster or save by another tab.
 - If a tab has missed another's save, it drops its next change, catches up and says so.
 
 ## The code

@@ -7,7 +7,7 @@ import ./rules/night { Evening, Night }
 
 const fast_speed = 3.0
 
-// The night that was asked for. It stops being shown if it's no longer the last one, as when
+// The night that was asked for. It's over as soon as it's no longer the last one, as when
 // another hamster is visited, or another tab plays on.
 var opened: Evening? = none
 
@@ -36,6 +36,12 @@ pub fn toggle_speed() { @is_fast = not @is_fast }
 // Stops halfway through the beat, where its act is plainest.
 pub fn seek(beat: Int) {
   (@opened, @is_paused, @index, @part) = (game.last_night?.evening, true, beat, 0.5)
+}
+
+task forget_left_night {
+  run while @opened is not none and not @is_open
+
+  stop()
 }
 
 task play {

@@ -367,3 +367,26 @@ test "if the storage is full, damaged text is kept aside once there's room" {
   expect tab.stored(:local, "floor-plan.unread") == save_with_damage()
   expect saved_homes(tab).keys() == [Hamster.biscuit, :duchess]
 }
+
+test "with the night count at its largest, lights out is refused, and changes nothing" {
+  set_time_limit(2m)
+  tab = open_tab("/")
+  skip_a_night(tab)
+  tab.store(
+    :local,
+    "floor-plan",
+    saved_text(tab).replace(`"nights":1`, `"nights":72057594037927936`),
+  )
+  tab.reload()
+  tab.click("Remove")
+  tab.press_in("Wheel at A3", "enter")
+  before = saved_text(tab)
+  tab.click("Lights out")
+  expect tab.is_visible("The calendar has run out of nights. Start this home over to play on.")
+  expect tab.is_visible("Golden Syrian · Day 72057594037927937") and saved_text(tab) == before
+  expect tab.is_enabled("Undo")
+
+  begin_again(tab, "Biscuit")
+  skip_a_night(tab)
+  expect tab.is_visible("Golden Syrian · Day 2")
+}

@@ -12,7 +12,7 @@ import ./sketch
 import ./stock { Stock }
 import ./stories { Story }
 import ./tastes { Hamster, Role }
-import ./trail { Cargo }
+import ./trail { Beat, Cargo }
 
 pub const full_dish = 12
 
@@ -113,6 +113,8 @@ pub fn Home.is_precious(self, chamber: Chamber) -> Bool {
 }
 
 pub fn Home.lights_out(edit self) {
+  claim never panics except [Beat.load]
+
   // The only seeds that a night adds are those that fill the dish.
   claim @seeds.served == old @seeds.served + max(full_dish - old @seeds.dish, 0)
 

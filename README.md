@@ -49,6 +49,9 @@ Whatever a narrow tube made her leave is an abandoned pile, and is blamed on the
 - If a save isn't a JSON object at all, the page says so and a new game starts.
 - Either way, the next save keeps the damaged text aside, under `floor-plan.unread`, or if that's
   taken, `floor-plan.unread.2` and so on.
+- **A home can have at most 72,057,594,037,927,936 nights** (2^56). After that, Lights out is refused
+  with a message, and changes nothing. So it is once the seeds and tufts ever served add up to more
+  than 2^63 − 19. Only a save that's edited by hand gets near either, and starting over still works.
 
 ## The rules, and what's proved
 
@@ -74,9 +77,10 @@ So are these:
 - **A night is the home's own.** It's played by that home's hamster, in its plan, with everything
   where it lay at dusk. She wakes where she lay, or in the cage if she's cut off from it. The
   morning is what the night left, and a replay is the same night (`home.stet`).
-- **Every night plays to its end,** with her asleep. The one exception is a save that was edited by
-  hand to overflow the load in her cheeks (`night.stet`). Such a save can also overflow the count of
-  seeds or nights, and then the lights won't go out.
+- **Every night plays to its end,** with her asleep (`night.stet`). Lights out is refused just at
+  the two limits above, and doesn't crash (`home.stet`). Both proofs leave out an overflow of the
+  load in her cheeks, which takes a save that was edited by hand. That the second limit keeps it
+  from Lights out is only tested.
 - **By day, a pile stays where it is,** or moves with its chamber, or goes back in the dish or the
   rack because it was swept up, scrubbed out or left with no floor (`home_spec.stet`).
 - **A change is refused only for the reasons in `is_allowed`,** and then it alters nothing. A run of
@@ -92,7 +96,7 @@ So are these:
   over or where none is saved (`app.stet`). The home that it takes from a save is proved to be the
   visited hamster's (`game.stet`). That it saves, undoes and shows that home is only tested, and so
   is that it asks before starting over.
-- Apart from working out a night, they say nothing of a call that panics or never ends.
+- Apart from Lights out and working out a night, they say nothing of a call that panics or never ends.
 - They take the tables as given: each hamster's limit, her weights and her kit.
 - A save is checked for damage at run time, as it's read. The rest of a save is trusted.
 

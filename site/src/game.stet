@@ -103,7 +103,11 @@ pub fn start_over() {
 // Returns false if no night was played.
 pub fn lights_out() -> Bool {
   var changed = copy @current
-  changed.lights_out()
+  changed.lights_out() catch why {
+    toasts.show(explain(why), kind: :warning)
+    return false
+  }
+
   @history.clear()
   save(changed)
 }
@@ -129,6 +133,8 @@ table explain(refusal: Refusal) -> Str {
   :cage_stays            => "The cage is bolted to the board."
   :heart_set             => "That sign stays where it is. Your heart is set on it."
   :no_such_chamber       => "That chamber isn't on the board."
+  :out_of_nights         => "The calendar has run out of nights. Start this home over to play on."
+  :too_much_to_count     => "There are too many seeds and tufts to count. Start this home over to play on."
 }
 
 pub fn undo_change() {

@@ -3,7 +3,8 @@ import json { Json }
 import ./choice { Choice, Outlook, Traces }
 import ./grid { Gap, Peg }
 import ./home_spec {
-  begins_from, fits_kit, in_turn, is_allowed, is_rearranged, leads_to, pile, pile_after,
+  begins_from, can_count_another_night, fits_kit, in_turn, is_allowed, is_rearranged, leads_to,
+  pile, pile_after,
 }
 import ./night { Evening, Night }
 import ./parts { Bore, Chamber }
@@ -34,6 +35,8 @@ pub type Refusal =
   | cage_stays
   | heart_set
   | no_such_chamber
+  | out_of_nights
+  | too_much_to_count
 
 // A night can be worked out again from its evening, so that's all that is kept of it.
 pub data LastNight is Json { evening: Evening, was_upset: Bool }
@@ -112,24 +115,43 @@ pub fn Home.is_precious(self, chamber: Chamber) -> Bool {
   @traces.scents.get(:bed) == chamber or @traces.scents.get(:pantry) == chamber
 }
 
-pub fn Home.lights_out(edit self) {
+pub fn Home.lights_out(edit self) fails Refusal {
   claim never panics except [Beat.load]
+  claim succeeds == can_count_another_night(old self)
+  claim if fails { identical(self, old self) }
 
   // The only seeds that a night adds are those that fill the dish.
-  claim @seeds.served == old @seeds.served + max(full_dish - old @seeds.dish, 0)
+  claim if succeeds {
+    @seeds.served == old @seeds.served + max(full_dish - old @seeds.dish, 0)
+  }
 
   // The night is played by this home's own hamster, in this home as it stood at dusk, and the
   // morning is what that night left.
-  claim @last_night is some(last) and begins_from(Night(last.evening), old self)
-  claim @last_night is some(last) and leads_to(Night(last.evening), self)
-  claim identical(@plan, old @plan) and @signs == old @signs and @nights == old @nights + 1
-  claim @last_night?.was_upset == old @is_upset and not @is_upset
+  claim if succeeds {
+    @last_night is some(last) and begins_from(Night(last.evening), old self)
+  }
+
+  claim if succeeds {
+    @last_night is some(last) and leads_to(Night(last.evening), self)
+  }
+
+  claim if succeeds {
+    identical(@plan, old @plan) and @signs == old @signs and @nights == old @nights + 1
+  }
+
+  claim if succeeds { @last_night?.was_upset == old @is_upset and not @is_upset }
 
   // If any route leads from the cage to another chamber, she isn't found asleep in her toilet.
   claim every route: List<Peg> {
-    if choice.leads_to_another_room(@plan, route) {
+    if succeeds and choice.leads_to_another_room(@plan, route) {
       @peg_used_as(:toilet) is some(fouled) and fouled != @sleeping_at()
     }
+  }
+
+  // Only a save that was edited by hand gets near these. Her load counts seeds and tufts together.
+  if @nights == Size.largest() { fail Refusal.out_of_nights }
+  if @seeds.served > Int.max_value() - @bedding.served - full_dish - night.full_nest {
+    fail Refusal.too_much_to_count
   }
 
   @restock()

@@ -23,6 +23,31 @@ test "droppings build up for nine nights, and no further" {
   }
 }
 
+// Lights out in a save that was edited to have these counts, with nothing in the dish or the rack.
+// All her seeds and tufts are in her cheeks, where they're added together.
+fn refusal_with(nights: Size, seeds: Int, tufts: Int) -> Refusal? {
+  fresh = Home.built(:biscuit, sketch.read("C=+-H"))
+  edited = json.encode(fresh)
+    .replace(`"nights":0`, `"nights":` + "{nights}")
+    .replace(json.encode(fresh.seeds), json.fill(`{"served":?,"cheeks":?}`, seeds, seeds))
+    .replace(json.encode(fresh.bedding), json.fill(`{"served":?,"cheeks":?}`, tufts, tufts))
+  var home = json.decode<Home>(edited)
+  home.lights_out() catch why { return why }
+  none
+}
+
+const most = Int.max_value()
+
+test refusal_with {
+  (1 << 56) - 1, 0, 0           => none
+  1 << 56, 0, 0                 => some(:out_of_nights)
+  0, most - 18, 0               => none
+  0, most - 17, 0               => some(:too_much_to_count)
+  0, 0, most                    => some(:too_much_to_count)
+  0, most / 2 + 1, most / 2 + 1 => some(:too_much_to_count)
+  0, most, most                 => some(:too_much_to_count)
+}
+
 // How many of her six tufts she gets through a narrow tube on her first night.
 fn tufts_squeezed_through(hamster: Hamster) -> Int {
   var home = Home.built(hamster, sketch.read("C=+-H"))

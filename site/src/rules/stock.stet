@@ -33,6 +33,7 @@ pub fn Stock.in_piles(self) -> Int { @piles.values().sum() }
 
 // Fills the dish up to a level. It's the only way that anything new comes in.
 pub fn Stock.top_up(edit self, level: Size) {
+  require @served <= Int.max_value() - level
   claim @dish == max(old @dish, level) and @served == old @served + @dish - old @dish
   claim identical(self, Stock { ..old self, dish: @dish, served: @served })
 

@@ -111,6 +111,39 @@ test "declining to start over changes nothing" {
   expect tab.is_visible("Golden Syrian · Day 2")
 }
 
+type Dismissal = cancel | escape | back | reload
+
+test "however the question is dismissed, on day 1 or later, the home isn't started over" {
+  set_time_limit(4m)
+  for dismissal in Dismissal.all {
+    for nights in 0..=1 {
+      tab = open_tab("/", browser: "{dismissal.name} {nights}")
+      if dismissal == :back { tab.visit("/#later") }
+      if nights > 0 { skip_a_night(tab) }
+      tab.click("Hang the cardboard box")
+      tab.press_in("Peg at F2", "enter")
+      before = saved_text(tab)
+      tab.click("Hamsters")
+      tab.click("Start Biscuit's home over")
+      expect tab.is_visible("Yes, start over")
+      match dismissal {
+        :cancel => tab.click("Cancel")
+        :escape => tab.press("escape")
+        :back => tab.back()
+        :reload => tab.reload()
+      }
+
+      expect not tab.is_visible("Yes, start over") and saved_text(tab) == before
+      if tab.is_visible("Close") { tab.click("Close") }
+      expect tab.is_visible("Cardboard box at F2")
+      if dismissal is :cancel | :escape {
+        tab.click("Undo")
+        expect tab.is_visible("Hang the cardboard box")
+      }
+    }
+  }
+}
+
 test "starting over resets only this hamster's home, and can't be undone" {
   tab = open_tab("/")
   skip_a_night(tab)

@@ -88,14 +88,15 @@ So are these:
   within its kit stays so.
 - **A home is agreed on just when** last night met all seven wishes, and every chamber, tube and
   blanket is as it was that night (`wishes.stet`).
+- **The page starts a home over only after a yes** to the question that it has just asked (`app.stet`).
+  That Cancel, Escape and Back don't count as a yes is only tested.
 
 ### Where the proofs stop
 
-- They cover `site/src/rules/`, and not the page's state or what it draws. Of the page, the compiler
+- Apart from that last one, they cover `site/src/rules/`, and not the page's state or what it draws. Of the page, the compiler
   checks that it plays a night only in `game.lights_out`, and builds a new home only on starting
   over or where none is saved (`app.stet`). The home that it takes from a save is proved to be the
-  visited hamster's (`game.stet`). That it saves, undoes and shows that home is only tested, and so
-  is that it asks before starting over.
+  visited hamster's (`game.stet`). That it saves, undoes and shows that home is only tested.
 - Apart from Lights out and working out a night, they say nothing of a call that panics or never ends.
 - They take the tables as given: each hamster's limit, her weights and her kit.
 - A save is checked for damage at run time, as it's read. The rest of a save is trusted.

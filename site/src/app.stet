@@ -21,9 +21,12 @@ import ./toolbar { Toolbar }
 import ./workshop
 
 // A home's own claims cover what's done to it by day. These keep a night, and a new home, to the
-// functions that are meant for them. They don't limit who calls those.
+// functions that are meant for them.
 claim never uses Home.lights_out except [game.lights_out]
 claim never uses Home.built except [game.start_over, game.kept_home]
+
+// A home is started over only after a yes.
+claim before game.start_over() { dialog.confirm returned true }
 
 type Popup = hamsters | help
 

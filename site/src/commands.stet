@@ -6,7 +6,8 @@ import ./workshop { Tool }
 
 pub type Order = pick(Tool) | put_down | undo | redo | lights_out | pause | skip
 
-const by_day: List<Command<Order>> = [
+// As constants, these lists would stop the proof of the claim in app.stet.
+live by_day: List<Command<Order>> = [
   Command { id: Order.pick(:hand), label: "Move", keys: "1" },
   Command { id: Order.pick(:tube(:wide)), label: "Wide tubes", keys: "2" },
   Command { id: Order.pick(:tube(:narrow)), label: "Narrow tubes", keys: "3" },
@@ -17,14 +18,14 @@ const by_day: List<Command<Order>> = [
   Command { id: Order.lights_out, label: "Lights out", keys: "n" },
 ]
 
-const by_night: List<Command<Order>> = [
+live by_night: List<Command<Order>> = [
   Command { id: Order.pause, label: "Pause the night", keys: "p" },
   Command { id: Order.skip, label: "Skip to morning", keys: "m" },
 ]
 
-pub const all: List<Command<Order>> = by_day + by_night
+pub live all: List<Command<Order>> = @by_day + @by_night
 
-pub live available = if playback.watched is none { by_day } else { by_night }
+pub live available = if playback.watched is none { @by_day } else { @by_night }
 
 pub fn run(order: Order) {
   match order {

@@ -77,6 +77,10 @@ So are these:
 - **A night is the home's own.** It's played by that home's hamster, in its plan, with everything
   where it lay at dusk. She wakes where she lay, or in the cage if she's cut off from it. The
   morning is what the night left, and a replay is the same night (`home.stet`).
+- **If wide tubes join her old nest or hoard to her new one, she moves all of it that night,** however
+  large it is. At dawn the old place is empty, and the new one has it all, but for the four seeds of
+  her snack. Her cheeks are empty at dawn too. Both take it that they were empty at dusk, as they are
+  in any save that wasn't edited by hand (`night_spec.stet`).
 - **Every night plays to its end,** with her asleep (`night.stet`). Lights out is refused just at
   the two limits above, and doesn't crash (`home.stet`). Both proofs leave out an overflow of the
   load in her cheeks, which takes a save that was edited by hand. That the second limit keeps it
@@ -104,8 +108,10 @@ So are these:
 ## What's only tested
 
 - Her routes are the shortest, she goes round when she can, and she drops no more than she must.
-- She takes the best room that's left, carries her things to the right ones, and ends the night with
-  empty cheeks. With wide tubes, the morning's piles match plain sums, for heaps of up to 40.
+- She takes the best room that's left, carries her things to the right ones, and keeps to the order
+  of her night. With wide tubes, the morning's piles match plain sums, for heaps of up to 40.
+- Through narrow tubes, she goes back to an old place just as often as the rule says, and a trip ends
+  where she drops her whole load.
 - Each hamster's limit, and the measures and scores, match sums worked out by hand. The reasons that
   she gives are true, and so are the causes given for abandoned piles.
 - What each change does to the plan, the signs and her scent matches a plain model, and the chores
@@ -135,7 +141,7 @@ So are these:
 ## The code
 
 - `site/src/rules/` has the rules, with no vars or views. `night.stet` is a good place to start.
-  `home_spec.stet` spells out what the claims in `home.stet` mean.
+  `home_spec.stet` and `night_spec.stet` spell out what the claims in `home.stet` and `night.stet` mean.
 - `site/src/picture/` draws the board in SVG, and `site/src/panels/` has what's beside and below it.
 - `game.stet`, `workshop.stet` and `playback.stet` hold the page's state, and `saved.stet` reads it
   back from the browser.

@@ -83,7 +83,8 @@ fn attempt(take current: Home, change: Change) -> (Home, Refusal?) {
   (current, none)
 }
 
-// The lights go out if this holds, and stay on if it doesn't. A night adds at most 12 seeds and 6 tufts.
+// The lights go out if this holds, and stay on if it doesn't. A night adds at most 12 seeds and 6
+// tufts.
 pub spec fn can_count_another_night(dusk: Home) -> Bool {
   dusk.nights < 72_057_594_037_927_936
     and dusk.seeds.served + dusk.bedding.served + 18 <= Int.max_value()

@@ -3,13 +3,16 @@
 import json { Json }
 import ./choice { Choice, Outlook, Traces }
 import ./grid { Peg }
+import ./night_spec {
+  drops_only_if_she_must, has_delivered, has_moved, has_moved_house, is_errand, scented,
+}
 import ./parts { Chamber }
 import ./plan { Plan }
-import ./routes { is_joined_to_cage }
+import ./routes { are_joined, is_joined_to_cage }
 import ./stock { Place, Stock }
 import ./survey
 import ./tastes { Role }
-import ./trail { Beat, Cargo, Trail }
+import ./trail { Beat, Cargo, Trail, is_all_untouched }
 
 pub const cheekful = 6
 pub const full_nest = 6
@@ -51,6 +54,11 @@ pub fn Night.new(take evening: Evening) -> Night {
   claim identical(result.evening, evening)
   claim result.trail.now().seeds.served == evening.seeds.served
 
+  // Only in a save that was edited by hand does she wake with something in her cheeks.
+  claim if result.trail.beats[0].load() == 0 {
+    result.trail.now().load() == 0 and has_moved_house(result)
+  }
+
   chosen = evening.outlook.choose()
   var steps = wake(evening, chosen)
   explore(edit steps)
@@ -88,6 +96,9 @@ spec fn waking_place(outlook: Outlook) -> Peg {
 // Where she last had the room for a role, if it still smells of her and she can get there.
 fn former_place(outlook: Outlook, role: Role) -> Peg? {
   claim if result is some(peg) { is_joined_to_cage(outlook.plan, peg) }
+  claim if scented(outlook, role) is some(peg) and is_joined_to_cage(outlook.plan, peg) {
+    result == peg
+  }
 
   chamber = try outlook.traces.scents.get(role)
   if survey.reachable(outlook.plan).has(chamber) { outlook.plan.chambers[chamber] } else { none }
@@ -97,6 +108,8 @@ fn former_place(outlook: Outlook, role: Role) -> Peg? {
 fn wake(evening: Evening, chosen: Choice) -> Trail {
   proved require can_reach(evening.outlook.plan, chosen.bed)
   proved require can_reach(evening.outlook.plan, chosen.toilet)
+  claim identical(result.now().seeds, evening.seeds)
+    and identical(result.now().bedding, evening.bedding)
 
   outlook = evening.outlook
   (lay_at, cage) = (choice.resting_place(outlook.plan, outlook.traces), outlook.plan.cage())
@@ -110,10 +123,12 @@ fn wake(evening: Evening, chosen: Choice) -> Trail {
 fn explore(edit steps: Trail) {
   claim never panics except [Beat.load]
   claim terminates
+  claim if old steps.now().load() == 0 { is_all_untouched(old steps.now(), steps.now()) }
 
   var left = survey.reachable(steps.plan).map(chamber => steps.plan.chambers[chamber])
   loop {
     invariant every peg in left { is_joined_to_cage(steps.plan, peg) }
+    invariant if old steps.now().load() == 0 { is_all_untouched(old steps.now(), steps.now()) }
     decreases left.size
 
     from_here = routes.distances(steps.plan, steps.now().at)
@@ -129,6 +144,17 @@ fn make_bed(edit steps: Trail, bed: Chamber, old_nest: Peg?) {
   proved require can_reach(steps.plan, bed)
   proved require if old_nest is some(peg) { is_joined_to_cage(steps.plan, peg) }
   claim never panics except [Beat.load]
+  claim is_errand(old steps.now(), steps.now(), :bedding)
+  claim if old steps.now().load() == 0 {
+    has_moved(
+      steps.plan,
+      old steps.now().bedding,
+      steps.now().bedding,
+      old_nest,
+      steps.plan.chambers[bed],
+      0,
+    )
+  }
 
   nest = steps.plan.chambers[bed]
   if old_nest is some(peg) and peg != nest { move_house(edit steps, :bedding, peg, nest) }
@@ -139,34 +165,64 @@ fn fill_pantry(edit steps: Trail, pantry: Chamber, old_hoard: Peg?) {
   proved require can_reach(steps.plan, pantry)
   proved require if old_hoard is some(peg) { is_joined_to_cage(steps.plan, peg) }
   claim never panics except [Beat.load]
+  claim is_errand(old steps.now(), steps.now(), :seeds)
+  claim if old steps.now().load() == 0 {
+    has_moved(
+      steps.plan,
+      old steps.now().seeds,
+      steps.now().seeds,
+      old_hoard,
+      steps.plan.chambers[pantry],
+      0,
+    )
+  }
 
   hoard = steps.plan.chambers[pantry]
   if old_hoard is some(peg) and peg != hoard { move_house(edit steps, :seeds, peg, hoard) }
   walk(edit steps, steps.plan.cage())
   steps.eat(supper, :dish)
-  for _ in 0..most_trips { carry(edit steps, :seeds, cheekful, :dish, hoard) }
+  for _ in 0..most_trips {
+    invariant is_errand(old steps.now(), steps.now(), :seeds)
+    invariant if old steps.now().load() == 0 {
+      has_moved(steps.plan, old steps.now().seeds, steps.now().seeds, old_hoard, hoard, 0)
+    }
+
+    carry(edit steps, :seeds, cheekful, :dish, hoard)
+  }
 }
 
 fn wind_down(edit steps: Trail, pantry: Chamber) {
   proved require can_reach(steps.plan, pantry)
   claim never panics except [Beat.load]
   claim steps.now().act == :sleep
+  claim is_errand(old steps.now(), steps.now(), :seeds)
+  claim if old steps.now().load() == 0 {
+    every peg: Peg {
+      eaten = old steps.now().seeds.at(:pile(peg)) - steps.now().seeds.at(:pile(peg))
+      0 <= eaten <= if peg == steps.plan.chambers[pantry] { midnight_snack } else { 0 }
+    }
+  }
 
   if survey.reachable(steps.plan).has(:wheel) {
     visit(edit steps, :wheel)
     steps.note(:run)
   }
 
+  prove if old steps.now().load() == 0 { is_all_untouched(old steps.now(), steps.now()) }
   hoard: Place = :pile(steps.plan.chambers[pantry])
   if steps.now().seeds.at(hoard) > 0 {
     visit(edit steps, pantry)
     steps.eat(midnight_snack, hoard)
   }
 
+  spec fed = steps.now()
+  prove is_errand(old steps.now(), fed, :seeds)
   walk(edit steps, steps.toilet)
   steps.note(:relieve)
+  prove if fed.load() == 0 { is_all_untouched(fed, steps.now()) }
   walk(edit steps, steps.bed)
   steps.note(:sleep)
+  prove if fed.load() == 0 { is_all_untouched(fed, steps.now()) }
 }
 
 // She makes trips until the old place is empty, or a trip leaves it no smaller. What she drops
@@ -175,8 +231,19 @@ fn move_house(edit steps: Trail, cargo: Cargo, from: Peg, goal: Peg) {
   proved require is_joined_to_cage(steps.plan, from) and is_joined_to_cage(steps.plan, goal)
   claim never panics except [Beat.load]
   claim terminates
+  spec start = old steps.now()
+  claim is_errand(start, steps.now(), cargo)
+  claim if start.load() == 0 {
+    has_moved(steps.plan, start.stock(cargo), steps.now().stock(cargo), from, goal, 0)
+  }
 
   loop {
+    invariant is_errand(start, steps.now(), cargo)
+    invariant if start.load() == 0 and from != goal and are_joined(steps.plan, from, goal, :wide) {
+      (was, now) = (start.stock(cargo), steps.now().stock(cargo))
+      now.at(:pile(from)) + now.at(:pile(goal)) == was.at(:pile(from)) + was.at(:pile(goal))
+    }
+
     decreases steps.now().stock(cargo).at(:pile(from))
 
     before = steps.now().stock(cargo).at(:pile(from))
@@ -190,17 +257,36 @@ fn carry(edit steps: Trail, cargo: Cargo, wanted: Int, from: Place, goal: Peg) {
   proved require from == :dish or (from is :pile(peg) and is_joined_to_cage(steps.plan, peg))
   proved require is_joined_to_cage(steps.plan, goal)
   claim never panics except [Beat.load]
+  claim is_errand(old steps.now(), steps.now(), cargo)
+  claim if old steps.now().load() == 0 and from != :pile(goal) {
+    has_delivered(
+      steps.plan,
+      old steps.now().stock(cargo),
+      steps.now().stock(cargo),
+      wanted,
+      from,
+      goal,
+    )
+  }
 
   if wanted <= 0 or steps.now().stock(cargo).at(from) == 0 { return }
   walk(edit steps, if from is :pile(peg) { peg } else { steps.plan.cage() })
+  prove if old steps.now().load() == 0 { is_all_untouched(old steps.now(), steps.now()) }
   steps.pouch(cargo, wanted, from)
+  spec loaded = steps.now()
   walk(edit steps, goal, is_delivery: true)
+  spec other: Cargo = if cargo == :seeds { :bedding } else { :seeds }
+  prove if old steps.now().load() == 0 { loaded.stock(other).cheeks == 0 }
+  prove if old steps.now().load() == 0 { identical(steps.now().stock(other), loaded.stock(other)) }
+  prove steps.now().seeds.cheeks >= 0 and steps.now().bedding.cheeks >= 0
+  prove steps.now().stock(cargo).at(:pile(goal)) == loaded.stock(cargo).at(:pile(goal))
   if steps.now().stock(cargo).cheeks > 0 { steps.stash(cargo) }
 }
 
 fn visit(edit steps: Trail, chamber: Chamber) {
   proved require can_reach(steps.plan, chamber)
   claim steps.now().at == steps.plan.chambers.get(chamber)
+  claim if old steps.now().load() == 0 { is_all_untouched(old steps.now(), steps.now()) }
 
   walk(edit steps, steps.plan.chambers[chamber])
 }
@@ -212,12 +298,18 @@ fn walk(edit steps: Trail, goal: Peg, is_delivery: Bool = false) {
   proved require is_joined_to_cage(steps.plan, goal)
   claim never panics except [Beat.load]
   claim steps.now().at == goal or (is_delivery and steps.now().load() == 0)
+  claim drops_only_if_she_must(steps.plan, old steps.now(), steps.now(), goal)
 
   route = routes.shortest(steps.plan, steps.now().at, goal)
     else panic("she only wants what she can reach")
   spec start = steps.now().at
   for i, next in route {
     invariant steps.now().at == if i == 0 { start } else { route[i - 1] }
+    invariant drops_only_if_she_must(steps.plan, old steps.now(), steps.now(), goal)
+    invariant if old steps.now().load() > steps.hamster.narrow_load
+        and are_joined(steps.plan, start, goal, :wide) {
+      are_joined(steps.plan, steps.now().at, goal, :wide)
+    }
 
     prove routes.is_open(steps.plan, steps.now().at, next, :narrow)
     if steps.crawl(next) { continue }
@@ -238,8 +330,10 @@ fn go_round(edit steps: Trail, route: [Peg]) {
   proved require routes.is_open_all_along(steps.plan, steps.now().at, route, :wide)
   claim never panics except [Beat.load]
   claim steps.now().at == (route.last() else old steps.now().at)
+  claim is_all_untouched(old steps.now(), steps.now())
 
   for i, peg in route {
+    invariant is_all_untouched(old steps.now(), steps.now())
     invariant steps.now().at == if i == 0 { old steps.now().at } else { route[i - 1] }
 
     squeeze_through(edit steps, peg)
@@ -252,6 +346,12 @@ fn lighten(edit steps: Trail) {
 
   // She drops just enough to fit.
   claim steps.now().load() == min(old steps.now().load(), steps.hamster.narrow_load)
+  claim every cargo: Cargo {
+    (was, now) = (old steps.now().stock(cargo), steps.now().stock(cargo))
+    (was.cheeks > 0 or identical(now, was)) and every peg: Peg {
+      peg == steps.now().at or now.at(:pile(peg)) == was.at(:pile(peg))
+    }
+  }
 
   for cargo in Cargo.all {
     excess = steps.now().load() - steps.hamster.narrow_load

@@ -17,19 +17,23 @@ pub spec fn is_route(home: Plan, route: [Peg]) -> Bool {
     and every i in 1..route.size { home.tube_between(route[i - 1], route[i]) is not none }
 }
 
-// No tube leads out of the pegs that have been reached.
-pub spec fn is_complete(home: Plan, reached: Distances) -> Bool {
-  every gap, _ in home.tubes { reached.has(gap.from) == reached.has(gap.to) }
-}
-
-// Tubes join two pegs if whatever takes in one of them, and is complete, takes in the other.
-pub spec fn are_joined(home: Plan, a: Peg, b: Peg) -> Bool {
-  every reached: Distances {
-    if is_complete(home, reached) { reached.has(a) == reached.has(b) }
+// No tube that's as wide as `needed` leads out of the pegs that have been reached.
+pub spec fn is_complete(home: Plan, reached: Distances, needed: Bore) -> Bool {
+  every gap, bore in home.tubes {
+    if bore == :wide or needed == :narrow { reached.has(gap.from) == reached.has(gap.to) }
   }
 }
 
-pub spec fn is_joined_to_cage(home: Plan, peg: Peg) -> Bool { are_joined(home, peg, home.cage()) }
+// Tubes join two pegs if whatever takes in one of them, and is complete, takes in the other.
+pub spec fn are_joined(home: Plan, a: Peg, b: Peg, needed: Bore) -> Bool {
+  every reached: Distances {
+    if is_complete(home, reached, needed) { reached.has(a) == reached.has(b) }
+  }
+}
+
+pub spec fn is_joined_to_cage(home: Plan, peg: Peg) -> Bool {
+  are_joined(home, peg, home.cage(), :narrow)
+}
 
 // From each peg but the goal, a tube leads to one that's a step nearer.
 pub spec fn leads_down(home: Plan, steps: Distances, needed: Bore) -> Bool {
@@ -47,8 +51,8 @@ pub fn distances(home: Plan, goal: Peg, needed: Bore = :narrow) -> Distances {
   }
 
   claim leads_down(home, result, needed)
-  claim every peg, _ in result { are_joined(home, peg, goal) }
-  claim if needed == :narrow { is_complete(home, result) }
+  claim every peg, _ in result { are_joined(home, peg, goal, :narrow) }
+  claim is_complete(home, result, needed)
 
   var steps = Map<Peg, Size>()
   steps[goal] = 0
@@ -56,7 +60,7 @@ pub fn distances(home: Plan, goal: Peg, needed: Bore = :narrow) -> Distances {
     invariant every _, counted in steps { 0 <= counted < steps.size }
     invariant steps.size <= grid.pegs.size
     invariant leads_down(home, steps, needed)
-    invariant every reached, _ in steps { are_joined(home, reached, goal) }
+    invariant every reached, _ in steps { are_joined(home, reached, goal, :narrow) }
     decreases grid.pegs.size - steps.size
 
     steps[peg] = count
@@ -70,7 +74,7 @@ pub fn distances(home: Plan, goal: Peg, needed: Bore = :narrow) -> Distances {
 fn nearest_unreached(home: Plan, steps: Distances, needed: Bore) -> (Peg, Int)? {
   proved require every _, count in steps { count < grid.pegs.size }
   claim never panics
-  claim if result is none and needed == :narrow { is_complete(home, steps) }
+  claim if result is none { is_complete(home, steps, needed) }
   claim if result is some((peg, count)) {
     not steps.has(peg)
       and any next, left in steps { left + 1 == count and is_open(home, peg, next, needed) }
@@ -102,7 +106,11 @@ pub spec fn is_open_all_along(home: Plan, start: Peg, route: [Peg], needed: Bore
 pub fn shortest(home: Plan, start: Peg, goal: Peg, needed: Bore = :narrow) -> List<Peg>? {
   claim never panics
   claim terminates
-  claim if needed == :narrow { (result is not none) == are_joined(home, start, goal) }
+  claim if needed == :narrow {
+    (result is not none) == are_joined(home, start, goal, :narrow)
+  }
+
+  claim if are_joined(home, start, goal, needed) { result is not none }
   claim if result is some(route) { (route.last() else start) == goal }
   claim if result is some(route) { is_open_all_along(home, start, route, needed) }
 
@@ -131,7 +139,7 @@ fn step_toward(home: Plan, steps: Distances, at: Peg, needed: Bore) -> Peg {
 
 // Wherever a route leads from a peg that was reached, its end was reached too.
 pub proof fn reaches_end(home: Plan, reached: Distances, route: [Peg]) {
-  require is_complete(home, reached) and is_route(home, route) and reached.has(route[0])
+  require is_complete(home, reached, :narrow) and is_route(home, route) and reached.has(route[0])
   claim reached.has(route[route.size - 1])
 
   if route.size > 1 { reaches_end(home, reached, route[..route.size - 1]) }

@@ -92,7 +92,7 @@ spec fn is_untouched_elsewhere(home: Plan, here: Peg, before: Stock, after: Stoc
     and every peg: Peg { peg == here or after.piles.get(peg) == before.piles.get(peg) }
 }
 
-spec fn is_all_untouched(before: Beat, after: Beat) -> Bool {
+pub spec fn is_all_untouched(before: Beat, after: Beat) -> Bool {
   identical(after.seeds, before.seeds) and identical(after.bedding, before.bedding)
 }
 
@@ -117,6 +117,13 @@ spec fn changes_cheeks(before: Beat, after: Beat, cargo: Cargo, change: Int) -> 
   after.stock(cargo).cheeks == before.stock(cargo).cheeks + change
     and after.stock(cargo).eaten == before.stock(cargo).eaten
     and identical(after.stock(other), before.stock(other))
+}
+
+// Only the pile at `place` changes, and none does if that's the dish.
+spec fn changes_piles(before: Stock, after: Stock, place: Place, change: Int) -> Bool {
+  every peg: Peg {
+    after.at(:pile(peg)) == before.at(:pile(peg)) + if place == :pile(peg) { change } else { 0 }
+  }
 }
 
 pub fn Trail.new(
@@ -152,6 +159,7 @@ pub fn Trail.note(edit self, act: Act) {
   proved require act is :sniff | :stuck(_) | :detour | :run | :relieve | :sleep
   proved require is_in_its_place(act, @now().at, @bed, @toilet)
   proved require if act is :stuck(next) { is_too_tight(@plan, @hamster, @now(), next) }
+  claim identical(@now(), Beat { ..old @now(), act })
 
   @beats.push(Beat { ..@now(), act })
 }
@@ -159,6 +167,9 @@ pub fn Trail.note(edit self, act: Act) {
 // Fills her cheeks from the pile at her feet, or from the dish.
 pub fn Trail.pouch(edit self, cargo: Cargo, wanted: Int, from: Place) {
   proved require @is_in_reach(from)
+  spec count = min(max(wanted, 0), old @now().stock(cargo).at(from))
+  claim @now().at == old @now().at and changes_cheeks(old @now(), @now(), cargo, count)
+  claim changes_piles(old @now().stock(cargo), @now().stock(cargo), from, -count)
 
   var next = copy @now()
   next.act = :pouch(cargo, next.stock(cargo).move(wanted, from, :cheeks))
@@ -178,6 +189,10 @@ pub fn Trail.drop(edit self, cargo: Cargo, wanted: Int) {
 
 // Empties her cheeks where she meant to.
 pub fn Trail.stash(edit self, cargo: Cargo) {
+  spec count = old @now().stock(cargo).cheeks
+  claim changes_cheeks(old @now(), @now(), cargo, -count)
+  claim changes_piles(old @now().stock(cargo), @now().stock(cargo), :pile(old @now().at), count)
+
   var next = copy @now()
   next.act = :stash(cargo, next.stock(cargo).move_all(:cheeks, :pile(@now().at)))
   @beats.push(next)
@@ -185,6 +200,9 @@ pub fn Trail.stash(edit self, cargo: Cargo) {
 
 pub fn Trail.eat(edit self, wanted: Int, from: Place) {
   proved require @is_in_reach(from)
+  spec count = min(max(wanted, 0), old @now().seeds.at(from))
+  claim @now().seeds.cheeks == 0 and identical(@now().bedding, old @now().bedding)
+  claim changes_piles(old @now().seeds, @now().seeds, from, -count)
 
   var next = copy @now()
   next.seeds.move(wanted, from, :cheeks)

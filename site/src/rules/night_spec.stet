@@ -1,0 +1,80 @@
+// What the claims in night.stet about moving house mean. None of this runs, and it mustn't be
+// merged with the code that it checks.
+import ./choice { Outlook }
+import ./grid { Peg }
+import ./night { Night }
+import ./plan { Plan }
+import ./routes { are_joined }
+import ./stock { Place, Stock }
+import ./tastes { Role }
+import ./trail { Beat, Cargo }
+
+// If wide tubes join her old nest or hoard to her new one, all of it is there at dawn, but for the
+// four seeds of her midnight snack.
+pub spec fn has_moved_house(played: Night) -> Bool {
+  (dusk, dawn, home) = (played.evening, played.trail.now(), played.evening.outlook.plan)
+  (nest, hoard) = (home.chambers[played.choice.bed], home.chambers[played.choice.pantry])
+  has_moved(home, dusk.bedding, dawn.bedding, scented(dusk.outlook, :bed), nest, 0)
+    and has_moved(home, dusk.seeds, dawn.seeds, scented(dusk.outlook, :pantry), hoard, 4)
+}
+
+pub spec fn scented(outlook: Outlook, role: Role) -> Peg? {
+  outlook.plan.chambers.get(try outlook.traces.scents.get(role))
+}
+
+// If wide tubes join two places, nothing is left at the one, and all of it is at the other.
+pub spec fn has_moved(
+  home: Plan,
+  before: Stock,
+  after: Stock,
+  from: Peg?,
+  to: Peg,
+  eaten: Int,
+) -> Bool {
+  peg = from else return true
+  if peg == to or not are_joined(home, peg, to, :wide) { return true }
+  after.at(:pile(peg)) == 0
+    and after.at(:pile(to)) >= before.at(:pile(to)) + before.at(:pile(peg)) - eaten
+}
+
+// If she sets out with empty cheeks she ends with them, and has touched only this kind of cargo.
+pub spec fn is_errand(before: Beat, after: Beat, cargo: Cargo) -> Bool {
+  other: Cargo = if cargo == :seeds { :bedding } else { :seeds }
+  if before.load() == 0 {
+    after.load() == 0 and identical(after.stock(other), before.stock(other))
+  }
+}
+
+// She drops nothing where wide tubes lead to the goal, and what she takes from such a place
+// arrives.
+pub spec fn has_delivered(
+  home: Plan,
+  was: Stock,
+  now: Stock,
+  wanted: Int,
+  from: Place,
+  goal: Peg,
+) -> Bool {
+  now.at(:pile(goal)) >= was.at(:pile(goal)) and every peg: Peg {
+    if peg != goal and are_joined(home, peg, goal, :wide) {
+      taken = if from == :pile(peg) { min(max(wanted, 0), was.at(from)) } else { 0 }
+      now.at(:pile(peg)) == was.at(:pile(peg)) - taken
+        and (from != :pile(peg) or now.at(:pile(goal)) == was.at(:pile(goal)) + taken)
+    }
+  }
+}
+
+// She drops nothing that she isn't carrying, and nothing where wide tubes lead to her goal. If they
+// do from where she set out, she drops nothing at all.
+pub spec fn drops_only_if_she_must(home: Plan, before: Beat, after: Beat, goal: Peg) -> Bool {
+  every cargo: Cargo {
+    (was, now) = (before.stock(cargo), after.stock(cargo))
+    if was.cheeks == 0 or are_joined(home, before.at, goal, :wide) {
+      identical(now, was)
+    } else {
+      every peg: Peg {
+        if are_joined(home, peg, goal, :wide) { now.at(:pile(peg)) == was.at(:pile(peg)) }
+      }
+    }
+  }
+}

@@ -1,4 +1,5 @@
 import random
+import ./rules/wishes
 
 // Every hamster has had a night, and has a record of her own.
 fn full_game() -> Saved {
@@ -74,6 +75,11 @@ test "whatever is damaged in one home, the others and the records are read as th
   expect found.losses.size == if found.homes.has(victim) { 0 } else { 1 }
   expect found.losses.all(loss => loss == :home(victim) or loss == :other)
   expect read_save(json.encode(found)) == Saved { ..found, losses: Set() }
+
+  // A home that's still read mustn't crash the page, which would shut the others away too.
+  var kept = copy (found.homes.get(victim) else return)
+  if kept.replay() is some(last) { _ = wishes.count_met(kept, last) }
+  kept.lights_out()
 }
 
 test "whatever is damaged in one record, the others and the homes are read as they were saved" (

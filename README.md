@@ -38,7 +38,9 @@ next starts from there.
 
 She moves all of an old nest or hoard that she can reach, making trips until the old place is empty,
 or until a trip leaves it no smaller. What she drops in the old place itself is still there to fetch.
-Whatever a narrow tube made her leave is an abandoned pile, and is blamed on the tubes.
+Whatever a narrow tube made her leave is an abandoned pile, and is blamed on the tubes. A night
+grows with what she moves. One that moves 1,000 seeds starts in under a second, and can be skipped,
+but a save that was edited to hold millions would stall the page.
 
 ## Saved games
 
@@ -49,9 +51,12 @@ Whatever a narrow tube made her leave is an abandoned pile, and is blamed on the
 - If a save isn't a JSON object at all, the page says so and a new game starts.
 - Either way, the next save keeps the damaged text aside, under `floor-plan.unread`, or if that's
   taken, `floor-plan.unread.2` and so on.
-- **A home can have at most 72,057,594,037,927,936 nights** (2^56). After that, Lights out is refused
-  with a message, and changes nothing. So it is once the seeds and tufts ever served add up to more
-  than 2^63 − 19. Only a save that's edited by hand gets near either, and starting over still works.
+- A last night is saved as its evening, and worked out again by today's rules. So if an older version
+  of the page played it, its replay and wishes may not match the piles until she has had another.
+- **A home can have at most 72,057,594,037,927,936 nights** (2^56). After that, Lights out is
+  refused with a message, and changes nothing. The same goes once the seeds and tufts ever served
+  add up to more than 2^63 − 19. Only a save that's edited by hand gets near either, and starting
+  over still works.
 
 ## The rules, and what's proved
 
@@ -77,10 +82,10 @@ So are these:
 - **A night is the home's own.** It's played by that home's hamster, in its plan, with everything
   where it lay at dusk. She wakes where she lay, or in the cage if she's cut off from it. The
   morning is what the night left, and a replay is the same night (`home.stet`).
-- **If wide tubes join her old nest or hoard to her new one, she moves all of it that night,** however
-  large it is. At dawn the old place is empty, and the new one has it all, but for the four seeds of
-  her snack. Her cheeks are empty at dawn too. Both take it that they were empty at dusk, as they are
-  in any save that wasn't edited by hand (`night_spec.stet`).
+- **If wide tubes join her old nest or hoard to her new one, she moves all of it that night,**
+  however large it is. At dawn the old place is empty, and the new one has it all, but for the four
+  seeds of her snack. Her cheeks are empty at dawn too. All this assumes that they were empty at
+  dusk, as they are in any save that wasn't edited by hand (`night_spec.stet`).
 - **Every night plays to its end,** with her asleep (`night.stet`). Lights out is refused just at
   the two limits above, and doesn't crash (`home.stet`). Both proofs leave out an overflow of the
   load in her cheeks, which takes a save that was edited by hand. That the second limit keeps it
@@ -92,16 +97,19 @@ So are these:
   within its kit stays so.
 - **A home is agreed on just when** last night met all seven wishes, and every chamber, tube and
   blanket is as it was that night (`wishes.stet`).
-- **The page starts a home over only after a yes** to the question that it has just asked (`app.stet`).
-  That Cancel, Escape and Back don't count as a yes is only tested.
+- **The page starts a home over only after a yes** to the question that it has just asked
+  (`app.stet`). That Cancel, Escape and Back don't count as a yes is only tested, and so is that no
+  other kind of save erases a home.
 
 ### Where the proofs stop
 
-- Apart from that last one, they cover `site/src/rules/`, and not the page's state or what it draws. Of the page, the compiler
-  checks that it plays a night only in `game.lights_out`, and builds a new home only on starting
-  over or where none is saved (`app.stet`). The home that it takes from a save is proved to be the
-  visited hamster's (`game.stet`). That it saves, undoes and shows that home is only tested.
-- Apart from Lights out and working out a night, they say nothing of a call that panics or never ends.
+- Apart from the last, they cover `site/src/rules/`, and not the page's state or what it draws. Of
+  the page, the compiler checks that it plays a night only in `game.lights_out`, and builds a new
+  home only on starting over or where none is saved (`app.stet`). The home that it takes from a save
+  is proved to be the visited hamster's (`game.stet`). That it saves, undoes and shows that home is
+  only tested.
+- Apart from Lights out and working out a night, they say nothing of a call that panics or never
+  ends.
 - They take the tables as given: each hamster's limit, her weights and her kit.
 - A save is checked for damage at run time, as it's read. The rest of a save is trusted.
 
@@ -141,7 +149,8 @@ So are these:
 ## The code
 
 - `site/src/rules/` has the rules, with no vars or views. `night.stet` is a good place to start.
-  `home_spec.stet` and `night_spec.stet` spell out what the claims in `home.stet` and `night.stet` mean.
+  `home_spec.stet` and `night_spec.stet` spell out what the claims in `home.stet` and `night.stet`
+  mean.
 - `site/src/picture/` draws the board in SVG, and `site/src/panels/` has what's beside and below it.
 - `game.stet`, `workshop.stet` and `playback.stet` hold the page's state, and `saved.stet` reads it
   back from the browser.

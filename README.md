@@ -42,6 +42,39 @@ Whatever a narrow tube made her leave is an abandoned pile, and is blamed on the
 grows with what she moves. One that moves 1,000 seeds starts in under a second, and can be skipped,
 but a save that was edited to hold millions would stall the page.
 
+## A week of weather
+
+While you agree, and no week is running, you can start one. The notebook's Week tab has its calendar.
+
+| Night | Weather | Dish |
+|-|-|-|
+| Monday | Full moon: darkness −5 in rows 1–2 | filled |
+| Tuesday | Door ajar: draft +5 in columns D–F | not filled |
+| Wednesday | Calm | not filled |
+| Thursday | Visitors: traffic +5 in rows 3–4 | filled |
+| Friday | Window open: draft +5 in columns A–C | filled |
+| Saturday | Hall light: darkness −5 in columns D–F | filled |
+| Sunday | Storm: draft +5 in rows 1–2 | not filled |
+
+- **Weather** is added before a measure is kept within 0 to 10. An unfilled dish keeps what's in it,
+  and the hay rack is always filled.
+- **She needs seven seeds a night.** Her snack is whatever supper left her short of seven. If her
+  hoard runs out, she goes on to the nearest pile that she can reach, until she's fed or none is
+  left. Nearest is by tubes from where she stands, and a tie goes to the upper row and then the left.
+  She doesn't visit an empty pantry first. An eighth wish, "Enough to eat", says how many she went
+  short.
+- **The plan may differ from last night's in three places at most.** Each gap whose tube differs is
+  one, and so is each chamber whose peg or blanket differs, or both. A fourth is refused, and a drag
+  keeps the tubes that it laid before that. Cleaning is free, and the signs can't be moved.
+- **By day, Measure, the room cards and the ratings' "Tonight" view go by tonight's weather.** Last
+  night's ratings, reasons and replay keep last night's, even once the week is over.
+- **A night that meets all eight wishes earns a star.** Agreement still goes by the seven. The week
+  ends after Sunday night, and its calendar stays until the next night or week. Moving a sign that
+  morning changes no star. Each hamster's best finished week is a record, even with no stars.
+- **A week can be given up by day,** after a question, for no record. The home stays as it is.
+  Starting over gives it up too. Undo never crosses a week's start or end. A week is saved with its
+  home, so it survives a reload and a visit to another hamster.
+
 ## Saved games
 
 - **Damage to one saved home costs only that home.** That hamster starts afresh, and the page says

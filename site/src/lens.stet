@@ -36,7 +36,7 @@ pub view Readings(built: Plan) {
           if built.chamber_at(peg) is some(chamber) {
             <circle cy="-14" r="24"/>
             <text class="level" y="-4">
-              {level(chosen, survey.room(built, chamber), built.cage())}
+              {level(chosen, survey.room(built, chamber, :calm), built.cage())}
             </text>
           } else if from_place(chosen, peg) > 0 {
             <text class="bonus" y="-16">"+{from_place(chosen, peg)}"</text>

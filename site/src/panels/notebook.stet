@@ -55,7 +55,7 @@ view Sections() {
       :wishes => <WishList/>
       :chores => <ChoreList due={@due}/>
       :room => if workshop.selected is some(chamber) {
-        <RoomCard room={survey.room(game.current.plan, chamber)}/>
+        <RoomCard room={survey.room(game.current.plan, chamber, :calm)}/>
       } else {
         <RoomPicker/>
       }

@@ -6,6 +6,7 @@ import ./plan { Plan }
 import ./routes
 import ./survey { Room }
 import ./tastes { Factor, Hamster, Role }
+import ./weather { Weekday, weather_on }
 
 // Beyond this many tubes, everywhere seems equally far to her.
 pub const far = 6
@@ -28,8 +29,17 @@ pub fn Choice.roles_of(self, chamber: Chamber) -> List<Role> {
   Role.all.filter(role => @of(role) == chamber)
 }
 
-// All that a decision depends on.
-pub data Outlook is Json { hamster: Hamster, plan: Plan, traces: Traces = Traces {} }
+// All that a decision depends on. Only a night of a week has a weekday.
+pub data Outlook is Json {
+  hamster: Hamster,
+  plan: Plan,
+  traces: Traces = Traces {},
+  weekday: Weekday? = none,
+}
+
+pub fn Outlook.room(self, chamber: Chamber) -> Room {
+  survey.room(@plan, chamber, weather_on(@weekday))
+}
 
 // She picks her bedroom first, then her toilet, and then her pantry. With only two rooms, the
 // pantry is in the bedroom.
@@ -96,7 +106,7 @@ fn Outlook.favorite(self, rooms: [Chamber], role: Role, bed: Chamber) -> Chamber
   claim never panics
   claim if result is some(best) { rooms.has(best) } else { rooms.is_empty() }
 
-  rooms.min_by(chamber => -@score(role, survey.room(@plan, chamber), bed))
+  rooms.min_by(chamber => -@score(role, @room(chamber), bed))
 }
 
 pub fn Outlook.score(self, role: Role, room: Room, bed: Chamber) -> Int {

@@ -6,7 +6,7 @@ fn outlook(drawing: Str, hamster: Hamster = :biscuit) -> Outlook {
 }
 
 fn score_of(seen: Outlook, role: Role, chamber: Chamber) -> Int {
-  seen.score(role, survey.room(seen.plan, chamber), seen.choose().bed)
+  seen.score(role, seen.room(chamber), seen.choose().bed)
 }
 
 const street = """
@@ -52,8 +52,9 @@ test "she takes the best room that's left, of those she can reach" (
   seed: u32,
   hamster: Hamster,
   traces: Traces,
+  weekday: Weekday?,
 ) {
-  seen = Outlook { hamster, plan: helpers.tangle(seed), traces }
+  seen = Outlook { hamster, plan: helpers.tangle(seed), traces, weekday }
   chosen = seen.choose()
   var left = Chamber.all.filter(chamber => {
     peg = seen.plan.chambers.get(chamber) else return false

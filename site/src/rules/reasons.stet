@@ -44,8 +44,8 @@ pub fn taken_as(last: Night, role: Role, room: Chamber) -> Role? {
 
 fn comparison(last: Night, role: Role, intended: Chamber) -> Text {
   (outlook, bed) = (last.evening.outlook, last.choice.bed)
-  winner = survey.room(outlook.plan, last.choice.of(role))
-  loser = survey.room(outlook.plan, intended)
+  winner = outlook.room(last.choice.of(role))
+  loser = outlook.room(intended)
   (high, low) = (outlook.score(role, winner, bed), outlook.score(role, loser, bed))
   if high == low { return "though it was a tie at {signed(high)} each." }
 

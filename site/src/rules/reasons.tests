@@ -3,6 +3,7 @@ import ./helpers
 import ./night { Evening }
 import ./stock { Stock }
 import ./tastes { Hamster }
+import ./weather { Weekday }
 
 // Each reason, with the factor that it's about, and whether it says that the winner has more.
 const meanings: List<(Text, Factor, Bool)> = [
@@ -25,13 +26,14 @@ test "every reason that she gives for passing over a room is true" (
   hamster: Hamster,
   traces: Traces,
   role: Role,
+  weekday: Weekday?,
 ) {
-  outlook = Outlook { hamster, plan: helpers.tangle(seed), traces }
+  outlook = Outlook { hamster, plan: helpers.tangle(seed), traces, weekday }
   last = Night(Evening { outlook, seeds: Stock(), bedding: Stock() })
-  (winner, bed) = (survey.room(outlook.plan, last.choice.of(role)), last.choice.bed)
+  (winner, bed) = (outlook.room(last.choice.of(role)), last.choice.bed)
   for chamber in survey.reachable(outlook.plan) {
     if chamber == winner.chamber or taken_as(last, role, chamber) is not none { continue }
-    (loser, text) = (survey.room(outlook.plan, chamber), why_not(last, role, chamber))
+    (loser, text) = (outlook.room(chamber), why_not(last, role, chamber))
     is_tie = outlook.score(role, winner, bed) == outlook.score(role, loser, bed)
     given = meanings.filter(((words, _, _)) => text.contains(words))
     expect text.contains("it was a tie") == is_tie and given.is_empty() == is_tie

@@ -27,7 +27,7 @@ pub Rating is fields.Fields
 pub fn ratings(last: Night, role: Role) -> List<Rating> {
   rooms = survey.reachable(last.trail.plan)
   rooms
-    .map(chamber => rate(last, role, survey.room(last.trail.plan, chamber)))
+    .map(chamber => rate(last, role, last.evening.outlook.room(chamber)))
     .sorted_by(rating => -rating.total)
 }
 

@@ -4,6 +4,7 @@ import ./night { Evening }
 import ./parts { Chamber }
 import ./stock { Stock }
 import ./tastes { Hamster }
+import ./weather { Weekday }
 
 // What a unit of darkness, draft, traffic, distance from the dish, distance from her bed, scent,
 // droppings and sand is worth.
@@ -25,8 +26,8 @@ table doubled(hamster: Hamster) -> Int? {
 }
 
 fn plain_points(last: Night, role: Role, chamber: Chamber) -> List<Int> {
-  Outlook { hamster, plan, traces } = last.evening.outlook
-  room = survey.room(plan, chamber)
+  Outlook { hamster, plan, traces, weekday } = last.evening.outlook
+  room = survey.room(plan, chamber, weekday?.weather else :calm)
   felt = [Chamber.cage, last.choice.bed].map(other => {
     tubes = helpers.count_by_rounds(plan, room.peg, plan.chambers[other], :narrow)
     min(tubes else panic("both rooms can be reached"), 6)
@@ -53,8 +54,9 @@ test "each column of a rating is as plain sums say, for every hamster and role" 
   hamster: Hamster,
   traces: Traces,
   role: Role,
+  weekday: Weekday?,
 ) {
-  outlook = Outlook { hamster, plan: helpers.tangle(seed), traces }
+  outlook = Outlook { hamster, plan: helpers.tangle(seed), traces, weekday }
   last = Night(Evening { outlook, seeds: Stock(), bedding: Stock() })
   for rating in ratings(last, role) {
     chamber = Chamber.all.first_where(each => each.title == rating.room) else panic("no such room")

@@ -4,6 +4,7 @@ import ./grid { Peg }
 import ./parts { Chamber }
 import ./plan { Plan }
 import ./routes { Distances }
+import ./weather { Weather }
 
 pub const top_level = 10
 
@@ -40,7 +41,7 @@ pub fn reachable(home: Plan) -> List<Chamber> {
   Chamber.all.filter(chamber => home.chambers.get(chamber) is some(peg) and from_cage.has(peg))
 }
 
-pub fn room(home: Plan, chamber: Chamber) -> Room {
+pub fn room(home: Plan, chamber: Chamber, sky: Weather) -> Room {
   require home.chambers.has(chamber)
   claim never panics
 
@@ -49,12 +50,14 @@ pub fn room(home: Plan, chamber: Chamber) -> Room {
   Room {
     chamber,
     peg,
-    darkness: min(darkness(home, chamber, peg), top_level),
-    draft: min(draft(home, chamber, peg), top_level),
-    traffic: min(traffic(home, chamber, peg, distances), top_level),
+    darkness: on_scale(darkness(home, chamber, peg) + sky.adds(:darkness, peg)),
+    draft: on_scale(draft(home, chamber, peg) + sky.adds(:draft, peg)),
+    traffic: on_scale(traffic(home, chamber, peg, distances) + sky.adds(:traffic, peg)),
     distances,
   }
 }
+
+fn on_scale(measure: Int) -> Level { measure.clamp(0, top_level) }
 
 // How far the window's light has faded at a peg, from 0 to 4.
 pub fn gloom(peg: Peg) -> Int { (peg.column + peg.row) / 2 }

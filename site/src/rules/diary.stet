@@ -13,7 +13,8 @@ pub fn entries(told: Night) -> List<Entry> {
   var found = List<Entry>()
   for i, beat in told.trail.beats {
     text = sentence(told, i) else continue
-    is_trouble = beat.act is :stuck(_) | :detour | :drop(_, _)
+    is_trouble = beat.act is :stuck(_) | :detour | :drop(_, _) | :eat(0)
+      or (beat.act == :sleep and went_short(told) is not none)
     found.push(Entry { beat: i, time: time_of(told, i), text, is_trouble })
   }
 
@@ -50,11 +51,28 @@ fn sentence(told: Night, i: Int) -> Text? {
     :drop(cargo, count) => "Leaves {amount(cargo, count)} in {here}, to squeeze through."
     :stash(:seeds, count) => "Hoards {amount(:seeds, count)} in {here}."
     :stash(:bedding, count) => "Lines {here} with {amount(:bedding, count)}."
+    :eat(0) => "Finds the dish empty."
+    :eat(count) if is_foraging(told, i) =>
+      "Still hungry, she eats {amount(:seeds, count)} from a pile in {here}."
     :eat(count) => "Eats {amount(:seeds, count)} in {here}."
     :run => "Runs for miles, and gets nowhere."
     :relieve => "Uses {here} as her toilet."
+    :sleep if went_short(told) is some(count) =>
+      "Curls up hungry in {here}, {amount(:seeds, count)} short."
     :sleep => "Curls up in {here}."
   }
+}
+
+fn went_short(told: Night) -> Int? {
+  count = try told.shortfall()
+  if count > 0 { count } else { none }
+}
+
+// Whether she's eating from a pile that isn't her hoard.
+fn is_foraging(told: Night, i: Int) -> Bool {
+  (before, after) = (told.trail.beats[i - 1], told.trail.beats[i])
+  after.seeds.dish == before.seeds.dish
+    and told.trail.plan.chamber_at(after.at) != told.choice.pantry
 }
 
 fn was_lifted(told: Night) -> Bool {

@@ -1,6 +1,9 @@
+import ./choice { Outlook }
 import ./helpers { gap }
 import ./home { Home }
+import ./night { Evening }
 import ./sketch
+import ./stock { Stock }
 
 fn next_night(edit current: Home) -> List<Entry> {
   current.lights_out()
@@ -70,4 +73,20 @@ test "it says when she had to be lifted out of a bed that was cut off" {
   expect next_night(edit current)[0].text == "Wakes up in the wooden hut."
   current.apply(:lift(gap("A1", "B1")))
   expect next_night(edit current)[0].text == "Her bed is cut off, so you lift her into the cage."
+}
+
+test "it tells of an empty dish, the piles that she eats from, and going to bed hungry" {
+  var seeds = Stock()
+  seeds.top_up(3)
+  seeds.move(2, :dish, :pile(helpers.peg("D1")))
+  seeds.move(1, :dish, :pile(helpers.peg("B1")))
+  outlook = Outlook { hamster: :biscuit, plan: sketch.read("S=C=+=H=B"), weekday: :wednesday }
+  told = entries(Night(Evening { outlook, seeds, bedding: Stock() }))
+  expect told[5..].map(entry => (entry.text, entry.is_trouble)) == [
+    ("Finds the dish empty.", true),
+    ("Eats 2 seeds in the wooden hut.", false),
+    ("Still hungry, she eats 1 seed from a pile in the cage.", false),
+    ("Uses the sand bath as her toilet.", false),
+    ("Curls up hungry in the cardboard box, 4 seeds short.", true),
+  ]
 }

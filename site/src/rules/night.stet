@@ -17,6 +17,9 @@ import ./trail { Beat, Cargo, Trail, is_all_untouched }
 pub const cheekful = 6
 pub const full_nest = 6
 
+// The seeds that she needs on each night of a week.
+pub const ration = 7
+
 const supper = 3
 const midnight_snack = 4
 const most_droppings = 9
@@ -64,8 +67,18 @@ pub fn Night.new(take evening: Evening) -> Night {
   explore(edit steps)
   make_bed(edit steps, chosen.bed, former_place(evening.outlook, :bed))
   fill_pantry(edit steps, chosen.pantry, former_place(evening.outlook, :pantry))
-  wind_down(edit steps, chosen.pantry)
+  wind_down(edit steps, chosen.pantry, evening.outlook.weekday is not none)
   Night { evening, choice: chosen, trail: steps }
+}
+
+// How many seeds she went short. It's none outside a week, where she doesn't go hungry.
+pub fn Night.shortfall(self) -> Int? {
+  if @evening.outlook.weekday is none { none } else { hunger(@trail) }
+}
+
+fn hunger(steps: Trail) -> Int {
+  eaten = steps.now().seeds.eaten - steps.beats[0].seeds.eaten
+  if eaten < ration { ration - eaten } else { 0 }
 }
 
 pub fn Night.traces_at_dawn(self) -> Traces {
@@ -191,7 +204,7 @@ fn fill_pantry(edit steps: Trail, pantry: Chamber, old_hoard: Peg?) {
   }
 }
 
-fn wind_down(edit steps: Trail, pantry: Chamber) {
+fn wind_down(edit steps: Trail, pantry: Chamber, is_in_week: Bool) {
   proved require can_reach(steps.plan, pantry)
   claim never panics except [Beat.load]
   claim steps.now().act == :sleep
@@ -212,9 +225,10 @@ fn wind_down(edit steps: Trail, pantry: Chamber) {
   hoard: Place = :pile(steps.plan.chambers[pantry])
   if steps.now().seeds.at(hoard) > 0 {
     visit(edit steps, pantry)
-    steps.eat(midnight_snack, hoard)
+    steps.eat(if is_in_week { hunger(steps) } else { midnight_snack }, hoard)
   }
 
+  if is_in_week { forage(edit steps) }
   spec fed = steps.now()
   prove is_errand(old steps.now(), fed, :seeds)
   walk(edit steps, steps.toilet)
@@ -223,6 +237,22 @@ fn wind_down(edit steps: Trail, pantry: Chamber) {
   walk(edit steps, steps.bed)
   steps.note(:sleep)
   prove if fed.load() == 0 { is_all_untouched(fed, steps.now()) }
+}
+
+// She goes from pile to pile until she's fed, or there's none left that she can reach.
+fn forage(edit steps: Trail) {
+  while hunger(steps) > 0 {
+    peg = nearest_pile(steps) else return
+    walk(edit steps, peg)
+    steps.eat(hunger(steps), :pile(peg))
+  }
+}
+
+// A tie goes to the upper row, and then the left.
+fn nearest_pile(steps: Trail) -> Peg? {
+  from_here = routes.distances(steps.plan, steps.now().at)
+  in_reach = steps.now().seeds.piles.keys().filter(peg => from_here.has(peg))
+  in_reach.min_by(peg => (from_here[peg], peg.row, peg.column))
 }
 
 // She makes trips until the old place is empty, or a trip leaves it no smaller. What she drops

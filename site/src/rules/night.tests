@@ -6,6 +6,7 @@ import ./sketch
 import ./stories
 import ./tastes { Hamster }
 import ./trail { Act }
+import ./weather { Weekday }
 
 fn first_evening(home: Plan, hamster: Hamster = :biscuit) -> Evening {
   var seeds = Stock(), bedding = Stock()
@@ -327,5 +328,94 @@ test "between one act and the next, she crawls by a shortest way" (
     needed: Bore = if from.act == :detour { :wide } else { :narrow }
     expect tubes_between(home, from.at, beat.at, needed: needed) == max(i - last - 1, 0)
     last = i
+  }
+}
+
+// A calm night of a week, with these seeds in the dish and lying about.
+fn lean_evening(drawing: Str, dish: Size, lying: [(Str, Size)]) -> Evening {
+  var evening = first_evening(sketch.read(drawing))
+  evening.outlook.weekday = :wednesday
+  evening.seeds = Stock()
+  evening.seeds.top_up(dish + lying.sum(pile => pile.1))
+  for (name, count) in lying { evening.seeds.move(count, :dish, :pile(peg(name))) }
+  evening
+}
+
+// Where she ate and how many, such as "B1 3".
+fn meals(night: Night) -> List<Text> {
+  night.trail.beats.filter_map(beat => {
+    :eat(count) = beat.act else return none
+    "{beat.at.name()} {count}"
+  })
+}
+
+fn meals_with_hoard(dish: Size, hoard: Size) -> (Text, Int?) {
+  night = Night(lean_evening("S=C=H=B", dish, [("C1", hoard)]))
+  (meals(night).join(", "), night.shortfall())
+}
+
+test meals_with_hoard {
+  12, 0 => ("B1 3, C1 4", some(0))
+  2, 20 => ("B1 2, C1 5", some(0))
+  0, 20 => ("B1 0, C1 7", some(0))
+  5, 1  => ("B1 3, C1 3", some(1))
+  0, 0  => ("B1 0", some(7))
+}
+
+test "she goes on to the nearest pile by tubes, and a tie goes to the upper row, then the left" {
+  // She sets out from the cage at B2. C1 looks near, but it's three tubes away, and F4 is cut off.
+  drawing = ". + +\n  | |\n+-C-+\n  |\n. +"
+  for (lying, eaten) in [
+    ("B3 C2 A2 B1", "B2 0, B1 1, A2 1, C2 1, B3 1"),
+    ("C1 B3 F4", "B2 0, B3 1, C1 1"),
+    ("B3 C2 C1", "B2 0, C2 1, C1 1, B3 1"),
+  ] {
+    night = Night(lean_evening(drawing, 0, lying.words().list().map(name => (name, 1))))
+    expect meals(night).join(", ") == eaten
+  }
+}
+
+test "outside a week she has no more than her snack, and leaves other piles alone" {
+  var evening = lean_evening("S=C=H=B", 1, [("C1", 5), ("A1", 9)])
+  evening.outlook.weekday = none
+  expect meals(Night(evening)) == ["B1 1", "C1 4"] and Night(evening).shortfall() is none
+}
+
+type Few = Int where 0 <= it <= 4
+
+test "in any home in a week, she eats her hoard and then the nearest piles, until she's fed" (
+  seed: u32,
+  hamster: Hamster,
+  weekday: Weekday,
+  dish: Heap,
+  hoard: Few,
+  lying: List<(Peg, Few)>,
+) {
+  home = helpers.tangle(seed)
+  var evening = later_evening(home, hamster, seed, Heaps { dish, hoard, rack: 6, nest: 0 })
+  evening.outlook.weekday = weekday
+  for (at, count) in lying {
+    evening.seeds.top_up(dish + count)
+    evening.seeds.move(count, :dish, :pile(at))
+  }
+
+  night = Night(evening)
+  in_reach = grid.pegs.filter(each => tubes_between(home, home.cage(), each) is not none)
+  to_hand = dish + in_reach.sum(each => evening.seeds.at(:pile(each)))
+  expect night.trail.now().seeds.eaten == min(to_hand, 7)
+  expect night.shortfall() == 7 - min(to_hand, 7)
+
+  // After supper, each meal is at the best pile from where she last did anything.
+  pantry = home.chambers[night.choice.pantry]
+  acts = night.trail.beats.filter(beat => beat.act != :crawl)
+  supper_at = acts.find_where(beat => beat.act is :eat(_)) else panic("she didn't go to the dish")
+  expect acts[supper_at].act == :eat(min(dish, 3))
+  for i in supper_at + 1..acts.size {
+    :eat(count) = acts[i].act else continue
+    before = acts[i - 1]
+    best = in_reach
+      .filter(each => before.seeds.at(:pile(each)) > 0)
+      .sorted_by(each => (each != pantry, tubes_between(home, before.at, each) else 0))[0]
+    expect acts[i].at == best and count == min(7 - before.seeds.eaten, before.seeds.at(:pile(best)))
   }
 }

@@ -135,6 +135,8 @@ table explain(refusal: Refusal) -> Str {
   :no_such_chamber       => "That chamber isn't on the board."
   :out_of_nights         => "The calendar has run out of nights. Start this home over to play on."
   :too_much_to_count     => "There are too many seeds and tufts to count. Start this home over to play on."
+  :not_agreed            => "A week can only start while you both agree on the home."
+  :week_is_running       => "A week is already running."
 }
 
 pub fn undo_change() {

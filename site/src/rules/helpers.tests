@@ -1,5 +1,6 @@
 import random
 import ./grid { Gap, Peg }
+import ./home { Home }
 import ./parts { Bore, Chamber }
 import ./plan { Plan }
 import ./stock { Stock }
@@ -16,6 +17,32 @@ pub fn gap(from: Str, to: Str) -> Gap {
 // Each pile's peg and size, such as "B3 6".
 pub fn piles(stock: Stock) -> List<Text> {
   stock.piles.map((where_at, count) => "{where_at.name()} {count}").sorted()
+}
+
+// The tower gets the blanket and the dark peg at E1, with wide tubes all the way there. After one
+// night we agree, and she has five seeds in the hut at B1.
+pub fn pleased_biscuit() -> Home {
+  var built = Home(:biscuit)
+  expect built.apply_all([
+    :hang(:tower, peg("E1")),
+    :cover(:tower, true),
+    :hang(:carton, peg("B3")),
+    :lay(gap("D1", "D2"), :wide),
+    :lay(gap("D1", "E1"), :wide),
+  ]) is none
+  built.lights_out()
+  built
+}
+
+pub fn monday_morning() -> Home {
+  var built = pleased_biscuit()
+  built.start_week()
+  built
+}
+
+pub fn scoop_and_play(edit built: Home) {
+  for chamber in built.traces.droppings.keys() { built.apply(:scoop(chamber)) }
+  built.lights_out()
 }
 
 // A random plan. They range from a few loose tubes to a full mesh, with any mix of the two bores.

@@ -14,6 +14,9 @@ import ./stock { Stock }
 import ./stories { Story }
 import ./tastes { Hamster, Role }
 import ./trail { Beat, Cargo }
+import ./weather { Weekday }
+import ./week { Week }
+import ./wishes
 
 pub const full_dish = 12
 
@@ -37,6 +40,8 @@ pub type Refusal =
   | no_such_chamber
   | out_of_nights
   | too_much_to_count
+  | not_agreed
+  | week_is_running
 
 // A night can be worked out again from its evening, so that's all that is kept of it.
 pub data LastNight is Json { evening: Evening, was_upset: Bool }
@@ -51,6 +56,8 @@ pub type Home {
   pub readonly is_upset: Bool = false,
   pub readonly nights: Size = 0,
   pub readonly last_night: LastNight? = none,
+  // A week that's over is kept until the next night, so that its stars can be read.
+  pub readonly week: Week? = none,
 }
   // No cleaning or remodeling makes, loses or eats a seed or a tuft, or puts one in her cheeks.
   claim every method except [lights_out, restock] {
@@ -115,6 +122,26 @@ pub fn Home.is_precious(self, chamber: Chamber) -> Bool {
   @traces.scents.get(:bed) == chamber or @traces.scents.get(:pantry) == chamber
 }
 
+// Which night of a week tonight is. It's none unless a week is running.
+pub fn Home.weekday(self) -> Weekday? { (try @week).tonight() }
+
+pub fn Home.is_in_week(self) -> Bool { @weekday() is not none }
+
+// What she would go by, if the lights went out now.
+pub fn Home.tonight(self) -> Outlook {
+  Outlook { hamster: @hamster, plan: @plan, traces: @traces, weekday: @weekday() }
+}
+
+pub fn Home.start_week(edit self) fails Refusal {
+  if @is_in_week() { fail Refusal.week_is_running }
+  if not (@replay() is some(last) and wishes.is_agreed(self, last)) { fail Refusal.not_agreed }
+  @week = Week {}
+}
+
+pub fn Home.give_up_week(edit self) {
+  if @is_in_week() { @week = none }
+}
+
 pub fn Home.lights_out(edit self) fails Refusal {
   claim never panics except [Beat.load]
   claim succeeds == can_count_another_night(old self)
@@ -155,14 +182,19 @@ pub fn Home.lights_out(edit self) fails Refusal {
   }
 
   @restock()
-  outlook = Outlook { hamster: @hamster, plan: @plan, traces: @traces }
-  played = Night(Evening { outlook, seeds: @seeds, bedding: @bedding })
+  played = Night(Evening { outlook: @tonight(), seeds: @seeds, bedding: @bedding })
   @seeds = played.trail.now().seeds
   @bedding = played.trail.now().bedding
   @traces = played.traces_at_dawn()
   @last_night = LastNight { evening: played.evening, was_upset: @is_upset }
   @is_upset = false
   @nights += 1
+  @week = week_after(self, played)
+}
+
+fn week_after(dawn: Home, played: Night) -> Week? {
+  if not dawn.is_in_week() { return none }
+  Week { missed: (try dawn.week).missed + [wishes.missed(dawn, played)] }
 }
 
 pub fn Home.replay(self) -> Night? {
@@ -172,7 +204,7 @@ pub fn Home.replay(self) -> Night? {
 }
 
 fn Home.restock(edit self) {
-  @seeds.top_up(full_dish)
+  if @weekday()?.is_dish_filled != false { @seeds.top_up(full_dish) }
   @bedding.top_up(night.full_nest)
 }
 

@@ -1,4 +1,5 @@
 // Whether the owner and the hamster agree on a home, going by its last night.
+import json { Json }
 import ./diary
 import ./grid { Peg }
 import ./home { Home }
@@ -17,6 +18,23 @@ pub table Need | title: Str {
   tidy         | "No abandoned piles"
   fresh        | "No old droppings"
   calm         | "Her nest and hoard left alone"
+}
+
+pub Need is Json
+
+// In a week there's an eighth wish, which counts toward a star but not toward agreement.
+pub type Wish = sign(Role, Chamber) | need(Need) | food(short: Int)
+
+pub Wish is Json
+
+pub const food_title = "Enough to eat"
+
+pub fn Wish.title(self) -> Text {
+  match self {
+    :sign(role, chamber) => "{role.title} in {chamber.phrase()}"
+    :need(need) => need.title
+    :food(short) => "{food_title} ({short} short)"
+  }
 }
 
 // There's a wish for each of the owner's signs, and one for each of the hamster's needs.
@@ -81,6 +99,29 @@ pub fn judge_need(current: Home, last: Night, need: Need) -> Verdict {
   }
 
   Verdict { is_met: complaint is none, detail: complaint else "" }
+}
+
+// It's none unless that was a night of a week.
+pub fn judge_food(last: Night) -> Verdict? {
+  short = try last.shortfall()
+  if short == 0 { return Verdict { is_met: true } }
+  Verdict { is_met: false, detail: "She went {diary.amount(:seeds, short)} short." }
+}
+
+pub fn missed(current: Home, last: Night) -> List<Wish> {
+  var found = List<Wish>()
+  for role in Role.all {
+    if not judge_sign(current, last, role).is_met {
+      found.push(:sign(role, current.signs.of(role)))
+    }
+  }
+
+  for need in Need.all {
+    if not judge_need(current, last, need).is_met { found.push(:need(need)) }
+  }
+
+  if last.shortfall() is some(short) and short > 0 { found.push(:food(short)) }
+  found
 }
 
 fn missed_chambers(current: Home, last: Night) -> Text? {

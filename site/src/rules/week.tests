@@ -1,0 +1,152 @@
+import ./diary
+import ./helpers { gap, monday_morning, peg, piles, pleased_biscuit, scoop_and_play }
+import ./home { Home, Refusal }
+import ./night { Night }
+
+fn last_night(current: Home) -> Night { current.replay() else panic("no night has passed") }
+
+fn week_of(current: Home) -> Week { current.week else panic("there's no week") }
+
+fn missed_titles(current: Home) -> List<Text> {
+  week_of(current).missed.map(night => night.map(wish => wish.title()).join(", "))
+}
+
+fn hoard(current: Home) -> Int {
+  current.seeds.at(:pile(current.peg_used_as(:pantry) else panic("she has had a night")))
+}
+
+fn meals(current: Home) -> List<Text> {
+  diary.entries(last_night(current)).map(entry => entry.text).filter(text => text.contains("ats "))
+}
+
+test "a week in which nothing is changed earns two stars" {
+  var built = monday_morning(), dawns = List<Text>()
+  for _ in 0..7 {
+    expect built.is_in_week()
+    scoop_and_play(edit built)
+    chosen = last_night(built).choice
+    dawns.push("{chosen.bed.name} {chosen.pantry.name} {hoard(built)}")
+  }
+
+  expect dawns == [
+    "tower carton 10", "hut carton 3", "tower hut 0", "tower hut 5", "tower hut 10",
+    "hut carton 15", "tower carton 8",
+  ]
+  (bed, pantry) = ("Bedroom in the glass tower", "Pantry in the wooden hut")
+  expect missed_titles(built)
+    == [pantry, "{bed}, {pantry}", "Enough to eat (4 short)", "", "", "{bed}, {pantry}", pantry]
+  expect week_of(built).stars() == 2 and not built.is_in_week()
+  expect (built.seeds.served, built.seeds.eaten) == (60, 52)
+}
+
+test "a well-kept week earns seven stars, and the night after it is an ordinary one" {
+  var built = pleased_biscuit()
+  scoop_and_play(edit built)
+  built.start_week()
+  built.apply(:lay(gap("B2", "B3"), :wide))
+  scoop_and_play(edit built)
+  built.apply(:lay(gap("D1", "E1"), :narrow))
+  seen = built.tonight()
+  expect [seen.room(:tower), seen.room(:hut)].all(room => seen.score(:bed, room, :tower) == 9)
+  for _ in 1..7 { scoop_and_play(edit built) }
+  expect week_of(built).stars() == 7 and piles(built.seeds) == ["B1 9"]
+
+  scoop_and_play(edit built)
+  evening = last_night(built).evening
+  expect built.week is none and evening.outlook.weekday is none and evening.seeds.dish == 12
+  expect wishes.judge_food(last_night(built)) is none and piles(built.seeds) == ["B1 14"]
+}
+
+test "when her hoard runs out she eats the nearest pile, and no more than she needs" {
+  var built = monday_morning()
+  built.apply_all([:lay(gap("B3", "C3"), :narrow), :lay(gap("B2", "C2"), :narrow)])
+  scoop_and_play(edit built)
+  expect piles(built.seeds) == ["B2 3", "B3 2", "C3 5"]
+
+  scoop_and_play(edit built)
+  expect meals(built) == [
+    "Eats 2 seeds in the cardboard box.",
+    "Still hungry, she eats 5 seeds from a pile in the cage.",
+  ]
+  expect wishes.judge_food(last_night(built))?.is_met == true and piles(built.seeds) == ["B2 3"]
+
+  scoop_and_play(edit built)
+  expect meals(built) == ["Still hungry, she eats 3 seeds from a pile in the tubes at B2."]
+  expect wishes.judge_food(last_night(built))?.detail == "She went 4 seeds short."
+}
+
+test "a dish that isn't filled keeps what was swept into it" {
+  var built = monday_morning()
+  built.apply(:lay(gap("B3", "C3"), :narrow))
+  scoop_and_play(edit built)
+  expect piles(built.seeds) == ["B3 2", "C3 8"]
+
+  built.apply(:sweep(:seeds, peg("C3")))
+  scoop_and_play(edit built)
+  expect meals(built) == ["Eats 3 seeds in the cage.", "Eats 4 seeds in the cardboard box."]
+  expect piles(built.seeds) == ["C3 3"] and built.seeds.served == 24
+  expect last_night(built).shortfall() == 0
+}
+
+test "she goes short if her hoard is cut off" {
+  var built = monday_morning()
+  scoop_and_play(edit built)
+  built.apply(:lift(gap("B3", "C3")))
+  scoop_and_play(edit built)
+  expect meals(built).is_empty() and last_night(built).shortfall() == 7
+  expect piles(built.seeds) == ["B3 10"]
+}
+
+test "the hay rack is filled even when the dish isn't" {
+  var built = monday_morning()
+  scoop_and_play(edit built)
+  built.apply(:lay(gap("C2", "D2"), :narrow))
+  built.apply(:lift(gap("D1", "D2")))
+  scoop_and_play(edit built)
+  expect built.bedding.dish == 0
+  scoop_and_play(edit built)
+  evening = last_night(built).evening
+  expect (evening.seeds.dish, evening.bedding.dish) == (0, 6)
+}
+
+test "a week starts only while we agree, and no other is running" {
+  var first = Home(:biscuit), built = pleased_biscuit()
+  expect first.start_week() fails Refusal.not_agreed
+  first.lights_out()
+  expect first.start_week() fails Refusal.not_agreed
+
+  built.apply(:cover(:tower, false))
+  expect built.start_week() fails Refusal.not_agreed
+  built.apply(:cover(:tower, true))
+  built.start_week()
+  expect built.start_week() fails Refusal.week_is_running
+}
+
+test "going hungry costs the star, but not the agreement" {
+  var built = monday_morning()
+  for _ in 0..3 { scoop_and_play(edit built) }
+  expect wishes.is_agreed(built, last_night(built)) and week_of(built).stars() == 0
+}
+
+test "a week that's given up leaves the home as it is, and the next night is an ordinary one" {
+  var built = monday_morning()
+  scoop_and_play(edit built)
+  before = copy built
+  built.give_up_week()
+  expect built.week is none and (built.plan, built.seeds) == (before.plan, before.seeds)
+  expect last_night(built).evening.outlook.weekday == :monday
+
+  scoop_and_play(edit built)
+  expect piles(built.seeds) == ["B1 15"] and wishes.is_agreed(built, last_night(built))
+}
+
+test "after Sunday, moving a sign changes no star, and a new week starts with none" {
+  var built = monday_morning()
+  for _ in 0..7 { scoop_and_play(edit built) }
+  before = missed_titles(built)
+  built.apply(:sign(:pantry, :carton))
+  built.give_up_week()
+  expect missed_titles(built) == before
+  built.start_week()
+  expect built.weekday() == :monday and week_of(built).stars() == 0
+}

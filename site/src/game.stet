@@ -137,6 +137,8 @@ table explain(refusal: Refusal) -> Str {
   :too_much_to_count     => "There are too many seeds and tufts to count. Start this home over to play on."
   :not_agreed            => "A week can only start while you both agree on the home."
   :week_is_running       => "A week is already running."
+  :out_of_changes        => "A week allows only three changes a day. Put something back to get one again."
+  :signs_stay            => "The signs can't be moved during a week."
 }
 
 pub fn undo_change() {

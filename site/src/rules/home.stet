@@ -15,7 +15,7 @@ import ./stories { Story }
 import ./tastes { Hamster, Role }
 import ./trail { Beat, Cargo }
 import ./weather { Weekday }
-import ./week { Week }
+import ./week { Week, most_changes }
 import ./wishes
 
 pub const full_dish = 12
@@ -42,6 +42,8 @@ pub type Refusal =
   | too_much_to_count
   | not_agreed
   | week_is_running
+  | out_of_changes
+  | signs_stay
 
 // A night can be worked out again from its evening, so that's all that is kept of it.
 pub data LastNight is Json { evening: Evening, was_upset: Bool }
@@ -127,6 +129,14 @@ pub fn Home.weekday(self) -> Weekday? { (try @week).tonight() }
 
 pub fn Home.is_in_week(self) -> Bool { @weekday() is not none }
 
+// In how many more places the plan may differ from last night's. Outside a week there's no limit.
+pub fn Home.changes_left(self) -> Int? {
+  if not @is_in_week() { return none }
+  most_changes - @plan.count_differences((try @last_night).evening.outlook.plan)
+}
+
+fn Home.is_overchanged(self) -> Bool { @changes_left() is some(left) and left < 0 }
+
 // What she would go by, if the lights went out now.
 pub fn Home.tonight(self) -> Outlook {
   Outlook { hamster: @hamster, plan: @plan, traces: @traces, weekday: @weekday() }
@@ -181,6 +191,8 @@ pub fn Home.lights_out(edit self) fails Refusal {
     fail Refusal.too_much_to_count
   }
 
+  if @is_overchanged() { fail Refusal.out_of_changes }
+
   @restock()
   played = Night(Evening { outlook: @tonight(), seeds: @seeds, bedding: @bedding })
   @seeds = played.trail.now().seeds
@@ -209,6 +221,14 @@ fn Home.restock(edit self) {
 }
 
 pub fn Home.apply(edit self, change: Change) fails Refusal {
+  var changed = copy self
+  changed.make(change)
+  if changed.is_overchanged() { fail Refusal.out_of_changes }
+  self = changed
+}
+
+// Makes a change, however many there have been today.
+fn Home.make(edit self, change: Change) fails Refusal {
   claim succeeds == is_allowed(old self, change)
   claim if fails { identical(self, old self) }
 
@@ -334,6 +354,7 @@ fn Home.cover(edit self, chamber: Chamber, is_covered: Bool) {
 
 fn Home.move_sign(edit self, role: Role, chamber: Chamber) {
   if @signs.of(role) == chamber { return }
+  if @is_in_week() { fail Refusal.signs_stay }
   if @story().fixed.has(role) { fail Refusal.heart_set }
   if not @plan.chambers.has(chamber) { fail Refusal.no_such_chamber }
   @signs.of(role) = chamber

@@ -4,6 +4,7 @@ import ./weather { Weekday }
 import ./wishes { Wish }
 
 pub const length = 7
+pub const most_changes = 3
 
 pub type Stars = Int where 0 <= it <= length
 

@@ -1,7 +1,11 @@
+import json
 import ./diary
 import ./helpers { gap, monday_morning, peg, piles, pleased_biscuit, scoop_and_play }
-import ./home { Home, Refusal }
+import ./home { Change, Home, Refusal }
 import ./night { Night }
+import ./parts { Chamber }
+import ./plan { Plan }
+import ./grid
 
 fn last_night(current: Home) -> Night { current.replay() else panic("no night has passed") }
 
@@ -149,4 +153,91 @@ test "after Sunday, moving a sign changes no star, and a new week starts with no
   expect missed_titles(built) == before
   built.start_week()
   expect built.weekday() == :monday and week_of(built).stars() == 0
+}
+
+test "a swap is two changes, a fourth is refused, and putting something back returns one" {
+  expect pleased_biscuit().changes_left() is none
+  var built = monday_morning()
+  expect built.changes_left() == 3
+  built.apply(:hang(:hut, peg("B3")))
+  expect built.changes_left() == 1
+  built.apply(:lay(gap("A1", "A2"), :narrow))
+  expect built.changes_left() == 0
+  expect built.apply(:cover(:tower, false)) fails Refusal.out_of_changes
+
+  // Cleaning is free, and so is another change to a place that already differs.
+  expect built.apply_all([
+    :scoop(:sand), :scrub(:wheel), :sweep(:seeds, peg("C3")),
+    :lay(gap("A1", "A2"), :wide), :hang(:hut, peg("F2")), :take_down(:carton),
+  ]) is none
+  built.apply(:lift(gap("A1", "A2")))
+  built.apply(:cover(:tower, false))
+  built.lights_out()
+  expect built.changes_left() == 3
+}
+
+test "taking down her pantry as a fourth change doesn't empty it, or upset her" {
+  var built = monday_morning()
+  drag = peg("F1").gaps_to(peg("F4")) + [gap("E4", "F4")]
+  expect built.apply_all(drag.map(each => Change.lay(each, :narrow))) == Refusal.out_of_changes
+  expect drag.map(each => built.plan.tubes.has(each)) == [true, true, true, false]
+  before = copy built
+  expect built.apply(:take_down(:hut)) fails Refusal.out_of_changes
+  expect built == before
+}
+
+test "the signs can't be moved until the week is over" {
+  var built = monday_morning()
+  expect built.apply(:sign(:pantry, :carton)) fails Refusal.signs_stay
+  built.give_up_week()
+  expect built.apply(:sign(:pantry, :carton)) succeeds
+}
+
+// The plain way to count: describe each place in both plans, and compare the words.
+fn places(built: Plan) -> List<Text> {
+  tubes = grid.gaps.map(each => "{built.tubes.get(each)?.name else "none"}")
+  tubes + Chamber.all.map(chamber => {
+    "{built.chambers.get(chamber)?.name() else "kit"} {built.covered.has(chamber)}"
+  })
+}
+
+fn places_changed(before: Plan, after: Plan) -> Int {
+  (was, now) = (places(before), places(after))
+  var count = 0
+  for i in 0..was.size {
+    if was[i] != now[i] { count += 1 }
+  }
+
+  count
+}
+
+test "a week refuses just the changes that would make a fourth, or move a sign" (
+  days: List<List<Change>>,
+) {
+  var built = monday_morning()
+  for changes in days[..min(days.size, 7)] {
+    tried = copy built.plan
+    for change in changes {
+      var free = copy built
+      free.give_up_week()
+      free.apply(change) catch _ { continue }
+      is_fair = places_changed(tried, free.plan) <= 3 and free.signs == built.signs
+      expect (built.apply_all([change]) is none) == is_fair
+      expect built.changes_left() == 3 - places_changed(tried, built.plan)
+      if is_fair { expect (built.plan, built.seeds) == (free.plan, free.seeds) }
+    }
+
+    built.lights_out()
+    expect json.try_decode<Home>(json.encode(built)) == built
+  }
+}
+
+test "a save that was edited to have four changes can't be played until the week is given up" {
+  var built = pleased_biscuit()
+  built.apply_all(peg("A1").gaps_to(peg("A4")).map(each => Change.lay(each, :narrow)))
+  built.apply(:cover(:tower, false))
+  var edited = json.decode<Home>(json.encode(built).replace(`"nights":`, `"week":{},"nights":`))
+  expect edited.lights_out() fails Refusal.out_of_changes
+  edited.give_up_week()
+  expect edited.lights_out() succeeds
 }

@@ -10,9 +10,10 @@ pub view Adoption(on.close) {
     skip if running
 
     asked_about = game.hamster
+    week = if game.current.is_in_week() { ", and this week is given up" } else { "" }
     is_sure = await dialog.confirm(
       "Start {asked_about.title}'s home over?",
-      detail: "It goes back to how it was on the first day. Your record is kept.",
+      detail: "It goes back to how it was on the first day{week}. Your record is kept.",
       accept: "Yes, start over",
       is_destructive: true,
     )

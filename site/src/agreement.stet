@@ -1,6 +1,7 @@
 // The happy ending.
 import icons { Icon }
 import ./game
+import ./panels/notebook
 import ./rules/tastes { Hamster }
 
 pub view Agreement() {
@@ -12,6 +13,11 @@ pub view Agreement() {
       "You and {game.hamster.title} agree, after {game.current.nights.with_noun("night", "nights")}."
       if @next is none { " That's every hamster housed." }
     </p>
+    if not game.current.is_in_week() {
+      <button on.click={notebook.turn_to_week()}>
+        <Icon name={icons.calendar_days}/>"Try a week of weather"
+      </button>
+    }
     if @next is some(other) {
       <button on.click={game.visit(other)}>
         "Meet {other.title}"<Icon name={icons.arrow_right}/>

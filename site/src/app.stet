@@ -7,6 +7,7 @@ import ./adoption { Adoption }
 import ./agreement { Agreement }
 import ./board { Board }
 import ./commands
+import ./forecast { Forecast }
 import ./game
 import ./help { Help }
 import ./ledger { Ledger }
@@ -85,6 +86,7 @@ view Masthead() {
 view Stage() {
   <section class="stage" aria-label="The home">
     if playback.watched is some(shown) { <NightBar shown={shown}/> } else { <Toolbar/> }
+    <Forecast/>
     <Board/>
     if playback.watched is some(shown) {
       <p class="caption">{playback.entries_so_far.last()?.text else ""}</p>

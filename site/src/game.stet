@@ -112,6 +112,20 @@ pub fn lights_out() -> Bool {
   save(changed)
 }
 
+pub fn start_week() {
+  var changed = copy @current
+  changed.start_week() catch why { return toasts.show(explain(why), kind: :warning) }
+  @history.clear()
+  save(changed)
+}
+
+pub fn give_up_week() {
+  var changed = copy @current
+  changed.give_up_week()
+  @history.clear()
+  save(changed)
+}
+
 // Makes the changes as one step, and returns false if one of them was refused.
 pub fn make(changes: [Change]) -> ignorable Bool {
   var changed = copy @current

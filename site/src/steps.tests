@@ -16,6 +16,24 @@ pub fn skip_a_night(tab: BrowserTab) {
   tab.click("Skip to morning")
 }
 
+pub fn start_a_week(tab: BrowserTab) {
+  tab.click("Week")
+  tab.click("Start a week")
+}
+
+pub fn give_the_week_up(tab: BrowserTab) {
+  tab.click("Week")
+  tab.click("Give the week up")
+  tab.click("Yes, give it up")
+}
+
+// In Biscuit's home, once she has been pleased and has had a night.
+pub fn scoop_and_skip(tab: BrowserTab) {
+  tab.click("Clean 1")
+  tab.click("Scoop: Droppings in the sand bath")
+  skip_a_night(tab)
+}
+
 pub fn call_on(tab: BrowserTab, name: Str) {
   tab.click("Hamsters")
   tab.click("Visit {name}")

@@ -5,6 +5,7 @@ import ../playback
 import ../rules/chores
 import ../rules/survey
 import ../workshop
+import ./calendar { Calendar }
 import ./chore_list { ChoreList }
 import ./diary_page { DiaryPage }
 import ./room_card { RoomCard, RoomPicker }
@@ -15,28 +16,38 @@ table Section | title: Str {
   chores      | "Clean"
   room        | "Rooms"
   diary       | "Diary"
+  week        | "Week"
 }
+
+var chosen = Section.wishes
+
+// Each morning opens at the wishes, or after Sunday night, at the week's stars.
+task open_for_the_day {
+  restart on game.hamster, playback.watched is none
+
+  @chosen = if game.current.week?.is_over() == true { :week } else { :wishes }
+}
+
+fn turn_to(section: Section) {
+  @chosen = section
+  workshop.select(none)
+}
+
+pub fn turn_to_week() { turn_to(:week) }
 
 // At night there's only the diary, since the rest would give the morning away.
 pub view Notebook() {
   if playback.watched is none {
-    <Sections key={game.hamster}/>
+    <Sections/>
   } else {
     <div class="leaf"><DiaryPage/></div>
   }
 }
 
 view Sections() {
-  var chosen = Section.wishes
-
   // Picking a chamber on the board turns to its page, for as long as it's picked.
   live open = if workshop.selected is none { @chosen } else { Section.room }
   live due = chores.due(game.current)
-
-  fn turn_to(section: Section) {
-    @chosen = section
-    workshop.select(none)
-  }
 
   <tabs.Tabs
     id="notebook"
@@ -60,6 +71,7 @@ view Sections() {
         <RoomPicker/>
       }
       :diary => <DiaryPage/>
+      :week => <Calendar/>
     }
   </tabs.Panel>
 }

@@ -64,7 +64,7 @@ fn columns(hamster: Hamster, role: Role) -> List<data_table.Column> {
   for factor in Factor.all {
     weight = hamster.weight(role, factor)
     if weight == 0 { continue }
-    label = "{factor.title} ({if weight > 0 { "+" } else { "" }}{reasons.signed(weight)})"
+    label = "{factor.title} ({reasons.with_sign(weight)})"
     found.push(data_table.column(factor.name, label, sortable: false, numeric: true))
   }
 

@@ -6,6 +6,8 @@ import ../rules/tastes { Role }
 import ../rules/wishes { Need, Verdict }
 
 pub view WishList() {
+  live food = if game.last_night is some(last) { wishes.judge_food(last) } else { none }
+
   if game.last_night is some(last) {
     <Standing last={last}/>
   } else {
@@ -24,6 +26,9 @@ pub view WishList() {
         verdict={game.last_night.map(last => wishes.judge_need(game.current, last, need))}
       />
     }
+    if game.current.is_in_week() or @food is not none {
+      <Wish title={wishes.food_title} verdict={@food}/>
+    }
   </ul>
 }
 
@@ -31,7 +36,9 @@ view Standing(last: Night) {
   live met = wishes.count_met(game.current, last)
 
   <p class="standing" role="status">
-    if game.is_agreed {
+    if wishes.judge_food(last) is some(food) {
+      "Last night met {@met + if food.is_met { 1 } else { 0 }} of {wishes.total + 1} wishes."
+    } else if game.is_agreed {
       "You both agree on this home."
     } else if @met == wishes.total {
       "You've remodeled since she agreed. Give her another night."
@@ -50,7 +57,10 @@ view SignWish(role: Role) {
     verdict={@verdict}
     is_fixed={@is_fixed}
   >
-    if game.last_night is some(last) and @verdict?.is_met == false and not @is_fixed {
+    if game.last_night is some(last)
+        and @verdict?.is_met == false
+        and not @is_fixed
+        and not game.current.is_in_week() {
       <button
         class="link"
         aria-label="Let her have her way about the {role.word()}"

@@ -66,6 +66,10 @@ pub fn signed(number: Int) -> Text {
   if number < 0 { "−{-number}" } else { "{number}" }
 }
 
+pub fn with_sign(number: Int) -> Text {
+  if number > 0 { "+{number}" } else { signed(number) }
+}
+
 pub fn listed(items: [Text]) -> Text {
   if items.size < 2 { return items.join("") }
   "{items[..items.size - 1].join(", ")} and {items[items.size - 1]}"

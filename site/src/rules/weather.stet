@@ -1,6 +1,7 @@
 // The seven nights of a week, and the weather that each one brings.
 import json { Json }
 import ./grid { Peg }
+import ./reasons
 import ./tastes { Factor }
 
 // Half of the board.
@@ -44,6 +45,16 @@ pub fn Weather.effect(self) -> Effect? {
   }
 }
 
+// Such as "darkness −5".
+pub fn Effect.describe(self) -> Text {
+  "{@factor.title.lower_ascii()} {reasons.with_sign(@change)}"
+}
+
+pub fn Weather.describe(self) -> Text {
+  found = @effect() else return @title
+  "{@title}: {found.describe()} in {found.region.title}"
+}
+
 // What the weather adds to one measure at a peg.
 pub fn Weather.adds(self, factor: Factor, peg: Peg) -> Int {
   found = @effect() else return 0
@@ -61,6 +72,10 @@ pub table Weekday | title: Str  | weather: Weather | is_dish_filled: Bool {
 }
 
 pub Weekday is Json
+
+pub fn Weekday.describe_dish(self) -> Str {
+  if @is_dish_filled { "Dish filled" } else { "Dish not filled" }
+}
 
 // Outside a week there's no weekday, and it's always calm.
 pub fn weather_on(weekday: Weekday?) -> Weather { weekday?.weather else :calm }

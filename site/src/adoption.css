@@ -23,5 +23,7 @@
 .hamster:hover, .hamster[aria-current="true"] { border-color: var(--primary); }
 .hamster b { font-size: 1.15rem; }
 .hamster small { color: var(--muted-foreground); }
+.records { display: flex; flex-wrap: wrap; justify-content: center; gap: 4px; }
+.records:empty { display: none; }
 .face { width: 96px; margin-block: -8px -14px; }
 footer { display: flex; flex-wrap: wrap; justify-content: space-between; gap: 8px; }

@@ -13,7 +13,7 @@ pub view Adoption(on.close) {
     week = if game.current.is_in_week() { ", and this week is given up" } else { "" }
     is_sure = await dialog.confirm(
       "Start {asked_about.title}'s home over?",
-      detail: "It goes back to how it was on the first day{week}. Your record is kept.",
+      detail: "It goes back to how it was on the first day{week}. Your records are kept.",
       accept: "Yes, start over",
       is_destructive: true,
     )
@@ -56,8 +56,13 @@ view Card(hamster: Hamster, on.choose) {
     <b>{hamster.title}</b>
     <span>{stories.of(hamster).blurb}</span>
     <small>{hamster.quirk()}</small>
-    if game.records.get(hamster) is some(nights) {
-      <span class="badge success">"Agreed in {nights.with_noun("night", "nights")}"</span>
-    }
+    <span class="records">
+      if game.records.get(hamster) is some(nights) {
+        <span class="badge success">"Agreed in {nights.with_noun("night", "nights")}"</span>
+      }
+      if game.best_weeks.get(hamster) is some(stars) {
+        <span class="badge warning">"Best week: {stars.with_noun("star", "stars")}"</span>
+      }
+    </span>
   </button>
 }

@@ -23,6 +23,7 @@ pub live current = kept_home(@saved.value)
 pub live last_night = @current.replay()
 pub live is_agreed = @last_night is some(last) and wishes.is_agreed(@current, last)
 pub live records = @saved.value.records
+pub live best_weeks = @saved.value.best_weeks
 pub live is_save_unreadable = @saved.is_unreadable
 pub live losses = @saved.value.losses
 
@@ -48,6 +49,11 @@ fn save(changed: Home) -> ignorable Bool {
     if is_settled {
       edit record = it.records.get_or_insert(changed.hamster, changed.nights)
       record = min(record, changed.nights)
+    }
+
+    if changed.week is some(week) and week.is_over() {
+      edit best = it.best_weeks.get_or_insert(changed.hamster, week.stars())
+      best = max(best, week.stars())
     }
 
     true

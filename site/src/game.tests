@@ -1,6 +1,10 @@
 import json
 import test_tabs { BrowserTab, css, open_tab }
-import ./steps { begin_again, call_on, pick_tube, skip_a_night }
+import ./rules/helpers
+import ./steps {
+  begin_again, call_on, give_the_week_up, open_home, pick_tube, scoop_and_skip, skip_a_night,
+  start_a_week,
+}
 
 with test_tabs
 
@@ -422,4 +426,91 @@ test "with the night count at its largest, lights out is refused, and changes no
   begin_again(tab, "Biscuit")
   skip_a_night(tab)
   expect tab.is_visible("Golden Syrian · Day 2")
+}
+
+fn badges(tab: BrowserTab) -> List<Text> {
+  tab.click("Hamsters")
+  found = tab.texts(css(".hamster .badge"))
+  tab.click("Close")
+  found
+}
+
+test "the best finished week is a record, which outlasts starting over and a worse week" {
+  set_time_limit(4m)
+  tab = open_home(helpers.pleased_biscuit())
+  scoop_and_skip(tab)
+  start_a_week(tab)
+  pick_tube(tab, "Wide")
+  tab.click("B2–B3, no tube")
+  scoop_and_skip(tab)
+  pick_tube(tab, "Narrow")
+  tab.click("D1–E1, wide tube")
+  for _ in 0..5 { scoop_and_skip(tab) }
+  expect badges(tab) == ["Agreed in 1 night"]
+  scoop_and_skip(tab)
+  expect badges(tab) == ["Agreed in 1 night", "Best week: 7 stars"]
+
+  begin_again(tab, "Biscuit")
+  tab.click("Move")
+  please_biscuit(tab)
+  skip_a_night(tab)
+  start_a_week(tab)
+  for _ in 0..7 { scoop_and_skip(tab) }
+  expect tab.is_visible("The week is over, with 2 stars.")
+  tab.reload()
+  expect badges(tab) == ["Agreed in 1 night", "Best week: 7 stars"]
+}
+
+// She has had six nights of a week, and has two stars.
+fn open_sunday() -> BrowserTab {
+  var built = helpers.monday_morning()
+  for _ in 0..6 { helpers.scoop_and_play(edit built) }
+  open_home(built)
+}
+
+test "a better week betters the record, and Undo doesn't reach back into it" {
+  tab = open_sunday()
+  tab.store(
+    :local,
+    "floor-plan",
+    saved_text(tab).replace(`"homes":`, `"best_weeks":[["biscuit",1]],"homes":`),
+  )
+  expect badges(tab) == ["Best week: 1 star"]
+  scoop_and_skip(tab)
+  expect badges(tab) == ["Best week: 2 stars"] and tab.is_disabled("Undo")
+}
+
+test "a week that's given up or started over sets no record" {
+  tab = open_sunday()
+  give_the_week_up(tab)
+  scoop_and_skip(tab)
+  expect badges(tab) == ["Agreed in 8 nights"]
+
+  other = open_sunday()
+  begin_again(other, "Biscuit")
+  skip_a_night(other)
+  expect badges(other) == []
+}
+
+test "a tab that missed the start of a week can't change the home behind its back" {
+  (tab, other) = (open_home(helpers.pleased_biscuit()), open_tab("/", browser: "other"))
+  miss_save(other, tab)
+  other.reload()
+  start_a_week(other)
+  miss_save(tab, other)
+  tab.click("Cardboard box at B3")
+  tab.click("Pantry")
+  expect saved_homes(tab) == saved_homes(other) and tab.is_visible("3 changes left")
+}
+
+const save_before_weeks: [u8] = embed "samples/before_weeks.json"
+
+test "a save from before there were weeks opens with its record, and can start one" {
+  tab = open_tab("/")
+  tab.store(:local, "floor-plan", save_before_weeks.utf8_lossy())
+  tab.reload()
+  expect tab.count(css(".unreadable")) == 0 and badges(tab) == ["Agreed in 1 night"]
+  expect saved_homes(tab)[:biscuit] == helpers.pleased_biscuit()
+  start_a_week(tab)
+  expect tab.is_visible("3 changes left")
 }

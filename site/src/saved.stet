@@ -2,6 +2,7 @@
 import json { Json }
 import ./rules/home { Home }
 import ./rules/tastes { Hamster }
+import ./rules/week { Stars }
 
 // A part of a save that couldn't be read.
 pub type Loss = home(Hamster) | other
@@ -11,6 +12,8 @@ pub data Saved {
   homes: Map<Hamster, Home> = Map(),
   // The fewest nights that it has taken to agree with each hamster.
   records: Map<Hamster, Size> = Map(),
+  // The most stars that each has earned in a finished week.
+  best_weeks: Map<Hamster, Stars> = Map(),
   losses: Set<Loss> = Set(),
 }
 
@@ -42,7 +45,8 @@ fn rescue(text: Str) -> Saved? {
   }
 
   found.read_homes(doc.at("homes"))
-  found.read_records(doc.at("records"))
+  found.records = found.read_records<Size>(doc.at("records"))
+  found.best_weeks = found.read_records<Stars>(doc.at("best_weeks"))
   found
 }
 
@@ -63,13 +67,16 @@ fn Saved.read_homes(edit self, list: json.Node) {
   }
 }
 
-fn Saved.read_records(edit self, list: json.Node) {
+fn Saved.read_records<T: Json + Owned + Copy>(edit self, list: json.Node) -> Map<Hamster, T> {
+  var found = Map<Hamster, T>()
   for entry in @entries(list) {
-    match decoded<(Hamster, Size)>(entry) {
-      some((name, nights)) if not @records.has(name) => @records[name] = nights
+    match decoded<(Hamster, T)>(entry) {
+      some((name, record)) if not found.has(name) => found[name] = record
       else => @losses.add(:other)
     }
   }
+
+  found
 }
 
 // A Map is saved as a list of pairs.

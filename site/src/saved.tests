@@ -1,7 +1,8 @@
 import random
+import ./rules/helpers
 import ./rules/wishes
 
-// Every hamster has had a night, and has a record of her own.
+// Every hamster has had a night, and has records of her own.
 fn full_game() -> Saved {
   var game = Saved { hamster: :pepper }
   for i, hamster in Hamster.all {
@@ -9,9 +10,16 @@ fn full_game() -> Saved {
     played.lights_out()
     game.homes[hamster] = played
     game.records[hamster] = i + 1
+    game.best_weeks[hamster] = i + 2
   }
 
   game
+}
+
+fn wednesday_morning() -> Home {
+  var built = helpers.monday_morning()
+  for _ in 0..2 { built.lights_out() }
+  built
 }
 
 const junk: List<Text> = [
@@ -65,9 +73,11 @@ test "whatever is damaged in one home, the others and the records are read as th
   victim: Hamster,
   seed: u32,
 ) {
-  game = full_game()
+  var game = full_game()
+  if victim == :biscuit { game.homes[victim] = wednesday_morning() }
   found = read_with_damage(game, json.encode((victim, game.homes[victim])), seed)
   expect found.hamster == game.hamster and found.records == game.records
+  expect found.best_weeks == game.best_weeks
   expect game.homes.all((hamster, kept) => hamster == victim or found.homes.get(hamster) == kept)
 
   // The junk may be a fair value, and if it stands for the whole entry, nothing says whose that
@@ -94,6 +104,18 @@ test "whatever is damaged in one record, the others and the homes are read as th
   )
 }
 
+test "whatever is damaged in one best week, all the rest is read as it was saved" (
+  victim: Hamster,
+  seed: u32,
+) {
+  game = full_game()
+  found = read_with_damage(game, json.encode((victim, game.best_weeks[victim])), seed)
+  expect found.homes == game.homes and found.records == game.records
+  expect game.best_weeks.all(
+    (hamster, stars) => hamster == victim or found.best_weeks.get(hamster) == stars
+  )
+}
+
 // What's missing from a full game after one edit, and what the page is told.
 fn lost_by(part: Str, damage: Str) -> Text {
   text = json.encode(full_game())
@@ -115,6 +137,7 @@ test lost_by {
   `"pip"`, `"pop"`                                         => "homes 1, records 1: other"
   `"pip"`, `"biscuit"`                                     => "homes 1, records 1: other"
   `["pip",2]`, `["pip",-2]`                                => "homes 0, records 1: other"
+  `["pip",3]`, `["pip",8]`                                 => "homes 0, records 0: other"
   `{"hamster":"pepper","homes"`, `{"hamster":7,"homes"`    => "homes 0, records 0: other"
   `"homes":`, `"homes":7,"later":`                         => "homes 6, records 0: other"
   `"records":`, `"records":7,"later":`                     => "homes 0, records 6: other"

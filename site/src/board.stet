@@ -52,7 +52,7 @@ view ByDay(shown: Home) {
   if game.is_agreed { <Bunting/> }
   <Handles/>
   <Labels built={shown.plan} signs={shown.signs} uses={shown.traces.scents}/>
-  <Readings built={shown.plan}/>
+  <Readings built={shown.plan} sky={shown.weather()}/>
 }
 
 // In the cage she lies to one side, to leave room for the dish.

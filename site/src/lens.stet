@@ -2,7 +2,9 @@
 import ./picture/layout
 import ./rules/grid { Peg }
 import ./rules/plan { Plan }
+import ./rules/reasons
 import ./rules/survey { Room }
+import ./rules/weather { Weather }
 
 table Lens | title: Str {
   darkness | "Darkness"
@@ -28,7 +30,7 @@ pub view LensPicker() {
   </div>
 }
 
-pub view Readings(built: Plan) {
+pub view Readings(built: Plan, sky: Weather) {
   if @lens is some(chosen) {
     <g class="readings {chosen.name}" aria-hidden="true">
       for peg in grid.pegs key peg.name() {
@@ -36,10 +38,10 @@ pub view Readings(built: Plan) {
           if built.chamber_at(peg) is some(chamber) {
             <circle cy="-14" r="24"/>
             <text class="level" y="-4">
-              {level(chosen, survey.room(built, chamber, :calm), built.cage())}
+              {level(chosen, survey.room(built, chamber, sky), built.cage())}
             </text>
-          } else if from_place(chosen, peg) > 0 {
-            <text class="bonus" y="-16">"+{from_place(chosen, peg)}"</text>
+          } else if from_place(chosen, peg, sky) != 0 {
+            <text class="bonus" y="-16">{reasons.with_sign(from_place(chosen, peg, sky))}</text>
           }
         </g>
       }
@@ -57,10 +59,11 @@ fn level(chosen: Lens, room: Room, cage: Peg) -> Text {
 }
 
 // What a bare peg would add to any chamber that was hung there.
-fn from_place(chosen: Lens, peg: Peg) -> Int {
+fn from_place(chosen: Lens, peg: Peg, sky: Weather) -> Int {
   match chosen {
-    :darkness => survey.gloom(peg)
-    :draft => survey.breeze(peg)
-    :traffic | :distance => 0
+    :darkness => survey.gloom(peg) + sky.adds(:darkness, peg)
+    :draft => survey.breeze(peg) + sky.adds(:draft, peg)
+    :traffic => sky.adds(:traffic, peg)
+    :distance => 0
   }
 }

@@ -3,7 +3,6 @@ import widgets/tabs
 import ../game
 import ../playback
 import ../rules/chores
-import ../rules/survey
 import ../workshop
 import ./calendar { Calendar }
 import ./chore_list { ChoreList }
@@ -66,7 +65,7 @@ view Sections() {
       :wishes => <WishList/>
       :chores => <ChoreList due={@due}/>
       :room => if workshop.selected is some(chamber) {
-        <RoomCard room={survey.room(game.current.plan, chamber, :calm)}/>
+        <RoomCard room={game.current.tonight().room(chamber)}/>
       } else {
         <RoomPicker/>
       }

@@ -1,5 +1,6 @@
 small { display: block; font-size: 0.82rem; line-height: 1.35; }
-small:not(.warning) { color: var(--muted-foreground); }
+small:not(.warning, .tonight) { color: var(--muted-foreground); }
+.tonight { font-weight: 700; }
 
 .picker { display: grid; grid-template-columns: repeat(3, 1fr); gap: 4px; }
 

@@ -50,6 +50,11 @@ pub view RoomCard(room: Room) {
     level={room.traffic}
     cause="Being on the way to other rooms, or the wheel one tube away."
   />
+  if game.current.weather().effect() is some(effect) and effect.region.has(room.peg) {
+    <small class="tonight">
+      "{game.current.weather().title} tonight, so these include {effect.describe()}."
+    </small>
+  }
   <Signs chamber={room.chamber}/>
   <Actions chamber={room.chamber}/>
 }

@@ -14,12 +14,12 @@ header {
   display: flex;
   flex-wrap: wrap;
   align-items: center;
-  justify-content: space-between;
   gap: 8px;
 }
 
-h2 { font-size: 1.1rem; }
+h2 { margin-inline-end: auto; font-size: 1.1rem; }
 p { color: var(--muted-foreground); font-size: 0.85rem; }
+.choices { color: inherit; font-size: 0.95rem; }
 
 .scorecard :global(th) { white-space: normal; font-size: 0.8rem; }
 

@@ -1,6 +1,7 @@
 // The table of the hamster's ratings, under the board.
 import extra/data_table
-import ../rules/choice
+import ../game
+import ../rules/choice { Outlook }
 import ../rules/night { Night }
 import ../rules/reasons
 import ../rules/scores
@@ -8,10 +9,25 @@ import ../rules/tastes { Factor, Hamster, Role }
 
 pub view Scorecard(last: Night) {
   var role = Role.bed
+  var wants_tonight = false
+
+  live is_tonight = @wants_tonight and game.current.is_in_week()
+  live outlook = if @is_tonight { game.current.tonight() } else { last.evening.outlook }
 
   <section class="scorecard">
     <header>
-      <h2>"How {last.trail.hamster.title} rated the rooms last night"</h2>
+      <h2>
+        "How {@outlook.hamster.title} "
+        if @is_tonight { "will rate the rooms tonight" } else { "rated the rooms last night" }
+      </h2>
+      if game.current.is_in_week() {
+        <div class="segmented" role="group" aria-label="Night">
+          <button aria-pressed={not @is_tonight} on.click={@wants_tonight = false}>
+            "Last night"
+          </button>
+          <button aria-pressed={@is_tonight} on.click={@wants_tonight = true}>"Tonight"</button>
+        </div>
+      }
       <div class="segmented" role="group" aria-label="Ratings">
         for each in Role.all {
           <button
@@ -24,7 +40,8 @@ pub view Scorecard(last: Night) {
         }
       </div>
     </header>
-    <Ratings key={@role} last={last} role={@role}/>
+    if @is_tonight { <Choices outlook={@outlook}/> }
+    <Ratings key={@role} outlook={@outlook} role={@role}/>
     <p>
       "Each heading says what one unit is worth to her. She picks her bedroom first, then her toilet, then her pantry, "
       "and beyond {choice.far} tubes everywhere seems equally far."
@@ -32,11 +49,20 @@ pub view Scorecard(last: Night) {
   </section>
 }
 
-view Ratings(last: Night, role: Role) {
+view Choices(outlook: Outlook) {
+  live chosen = outlook.choose()
+
+  <p class="choices">
+    "As the home stands, her bedroom will be {@chosen.bed.phrase()}, her pantry {@chosen.pantry.phrase()}, "
+    "and her toilet {@chosen.toilet.phrase()}."
+  </p>
+}
+
+view Ratings(outlook: Outlook, role: Role) {
   live table = data_table.table(
-    scores.ratings(last, role),
+    scores.ratings(outlook, role),
     rating => rating.room,
-    columns(last.trail.hamster, role),
+    columns(outlook.hamster, role),
   )
 
   <data_table.Table table={@table} label="Ratings as a {role.word()}" cards={false}>

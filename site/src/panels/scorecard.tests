@@ -1,5 +1,6 @@
-import test_tabs { css, open_tab }
-import ../steps { skip_a_night }
+import test_tabs { BrowserTab, css, open_tab }
+import ../rules/helpers
+import ../steps { give_the_week_up, open_home, skip_a_night, start_a_week }
 
 with test_tabs
 
@@ -40,4 +41,40 @@ test "the headings give this hamster's weights" {
   skip_a_night(tab)
   expect tab.texts(css("thead th"))[2..6]
     == ["Darkness (+2)", "Draft (−4)", "Traffic (−2)", "Tubes from the dish (+1)"]
+}
+
+fn totals(tab: BrowserTab) -> List<Text> {
+  (rooms, points) = (tab.texts(css("td .room")), tab.texts(css("td .total")))
+  List.filled_by(rooms.size, i => "{rooms[i]} {points[i]}")
+}
+
+test "in a week, Tonight has her scores and choices, and last night keeps its own weather" {
+  tab = open_home(helpers.pleased_biscuit())
+  expect not tab.is_visible("Tonight")
+  start_a_week(tab)
+  tab.click("Wishes")
+  expect totals(tab)[0] == "Glass tower 14"
+  tab.click("Tonight")
+  expect totals(tab)[0] == "Glass tower 7" and tab.texts(css("td .note"))[0] == "Her choice"
+  expect tab.texts(css(".choices")) == [
+    "As the home stands, her bedroom will be the glass tower, her pantry the cardboard box, and her toilet the sand bath.",
+  ]
+  tab.click("As a pantry")
+  expect totals(tab).has("Cardboard box −10") and totals(tab).has("Wooden hut −12")
+  expect tab.texts(css("tr:has(.chosen) .room")) == ["Cardboard box"]
+
+  tab.click("As a bedroom")
+  tab.click("Glass tower at E1")
+  tab.click("Take the blanket off")
+  expect totals(tab)[0] == "Glass tower 5"
+  promised = tab.texts(css("td"))
+  tab.click("Last night")
+  expect totals(tab)[0] == "Glass tower 14"
+
+  skip_a_night(tab)
+  expect tab.texts(css("td")) == promised
+  tab.click("Tonight")
+  give_the_week_up(tab)
+  expect tab.texts(css("td")) == promised
+  expect tab.is_visible("How Biscuit rated the rooms last night")
 }

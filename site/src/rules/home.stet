@@ -14,7 +14,7 @@ import ./stock { Stock }
 import ./stories { Story }
 import ./tastes { Hamster, Role }
 import ./trail { Beat, Cargo }
-import ./weather { Weekday }
+import ./weather { Weather, Weekday, weather_on }
 import ./week { Week, most_changes }
 import ./wishes
 
@@ -128,6 +128,8 @@ pub fn Home.is_precious(self, chamber: Chamber) -> Bool {
 pub fn Home.weekday(self) -> Weekday? { (try @week).tonight() }
 
 pub fn Home.is_in_week(self) -> Bool { @weekday() is not none }
+
+pub fn Home.weather(self) -> Weather { weather_on(@weekday()) }
 
 // In how many more places the plan may differ from last night's. Outside a week there's no limit.
 pub fn Home.changes_left(self) -> Int? {

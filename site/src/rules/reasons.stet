@@ -1,4 +1,5 @@
 // Why the hamster passed over the room that its owner had in mind.
+import ./choice { Choice }
 import ./night { Night }
 import ./parts { Chamber }
 import ./survey
@@ -27,7 +28,7 @@ pub fn why_not(last: Night, role: Role, intended: Chamber) -> Text {
     return "{chosen}. She couldn't get to {intended.phrase()}."
   }
 
-  if taken_as(last, role, intended) is some(earlier) {
+  if taken_as(last.choice, role, intended) is some(earlier) {
     return "{chosen}. She had already made {intended.phrase()} her {earlier.word()}."
   }
 
@@ -35,10 +36,10 @@ pub fn why_not(last: Night, role: Role, intended: Chamber) -> Text {
 }
 
 // The role that she had given a room before she came to think about this one.
-pub fn taken_as(last: Night, role: Role, room: Chamber) -> Role? {
-  if room == last.choice.of(role) { return none }
-  if role != :bed and room == last.choice.bed { return :bed }
-  if role == :pantry and room == last.choice.toilet { return :toilet }
+pub fn taken_as(chosen: Choice, role: Role, room: Chamber) -> Role? {
+  if room == chosen.of(role) { return none }
+  if role != :bed and room == chosen.bed { return :bed }
+  if role == :pantry and room == chosen.toilet { return :toilet }
   none
 }
 

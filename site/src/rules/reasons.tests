@@ -32,7 +32,7 @@ test "every reason that she gives for passing over a room is true" (
   last = Night(Evening { outlook, seeds: Stock(), bedding: Stock() })
   (winner, bed) = (outlook.room(last.choice.of(role)), last.choice.bed)
   for chamber in survey.reachable(outlook.plan) {
-    if chamber == winner.chamber or taken_as(last, role, chamber) is not none { continue }
+    if chamber == winner.chamber or taken_as(last.choice, role, chamber) is not none { continue }
     (loser, text) = (outlook.room(chamber), why_not(last, role, chamber))
     is_tie = outlook.score(role, winner, bed) == outlook.score(role, loser, bed)
     given = meanings.filter(((words, _, _)) => text.contains(words))

@@ -1,6 +1,6 @@
-// How the hamster rated each room last night, factor by factor.
+// How the hamster rates each room on a night, factor by factor.
 import fields
-import ./night { Night }
+import ./choice { Choice, Outlook }
 import ./reasons
 import ./survey
 import ./tastes { Factor, Role }
@@ -24,18 +24,18 @@ pub data Rating {
 pub Rating is fields.Fields
 
 // The best room comes first.
-pub fn ratings(last: Night, role: Role) -> List<Rating> {
-  rooms = survey.reachable(last.trail.plan)
+pub fn ratings(outlook: Outlook, role: Role) -> List<Rating> {
+  (rooms, chosen) = (survey.reachable(outlook.plan), outlook.choose())
   rooms
-    .map(chamber => rate(last, role, last.evening.outlook.room(chamber)))
+    .map(chamber => rate(outlook, chosen, role, outlook.room(chamber)))
     .sorted_by(rating => -rating.total)
 }
 
-fn rate(last: Night, role: Role, room: survey.Room) -> Rating {
-  (outlook, bed) = (last.evening.outlook, last.choice.bed)
+fn rate(outlook: Outlook, chosen: Choice, role: Role, room: survey.Room) -> Rating {
+  bed = chosen.bed
   points = Map.of(Factor.all, factor => (factor, outlook.points(role, factor, room, bed)))
-  is_chosen = last.choice.of(role) == room.chamber
-  taken = reasons.taken_as(last, role, room.chamber)
+  is_chosen = chosen.of(role) == room.chamber
+  taken = reasons.taken_as(chosen, role, room.chamber)
   Rating {
     room: room.chamber.title,
     darkness: points[:darkness],

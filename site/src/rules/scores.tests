@@ -1,6 +1,6 @@
 import ./choice { Outlook, Traces }
 import ./helpers
-import ./night { Evening }
+import ./night { Evening, Night }
 import ./parts { Chamber }
 import ./stock { Stock }
 import ./tastes { Hamster }
@@ -58,7 +58,7 @@ test "each column of a rating is as plain sums say, for every hamster and role" 
 ) {
   outlook = Outlook { hamster, plan: helpers.tangle(seed), traces, weekday }
   last = Night(Evening { outlook, seeds: Stock(), bedding: Stock() })
-  for rating in ratings(last, role) {
+  for rating in ratings(outlook, role) {
     chamber = Chamber.all.first_where(each => each.title == rating.room) else panic("no such room")
     columns: List<Int> = [
       rating.darkness,

@@ -13,9 +13,16 @@ import ./playback
 import ./rules/home { Home }
 import ./rules/night { Night }
 import ./rules/trail { Trail }
+import ./rules/weather { weather_on }
 import ./workshop
 
 pub view Board() {
+  live weekday = if playback.watched is some(shown) {
+    shown.evening.outlook.weekday
+  } else {
+    game.current.weekday()
+  }
+
   <div class="board" class.at-night={playback.watched is not none}>
     <svg
       viewBox="0 0 {layout.width} {layout.height}"
@@ -25,7 +32,7 @@ pub view Board() {
       on.pointerup={workshop.release(event.id)}
       on.pointercancel={workshop.cancel_drag()}
     >
-      <Scenery/>
+      <Scenery sky={weather_on(@weekday)}/>
       if playback.watched is some(shown) {
         <ByNight shown={shown}/>
       } else {

@@ -1,8 +1,10 @@
 // The wall that the home hangs on, with the window and the door that make its corners differ.
 import ../rules/grid
+import ../rules/weather { Weather }
 import ./layout
+import ./sky { Overcast }
 
-pub view Scenery() {
+pub view Scenery(sky: Weather) {
   <g aria-hidden="true">
     <Patterns/>
     <rect class="wall" width={layout.width} height={layout.height}/>
@@ -16,6 +18,7 @@ pub view Scenery() {
     <rect class="nightfall" width={layout.width} height={layout.height}/>
     <path class="beam" fill="url(#beam)" d="M 70 52 L 760 150 L 420 520 L 70 262 Z"/>
     <WindowFrame/>
+    <Overcast sky={sky}/>
     <Coordinates/>
     <g class="breeze">
       <path d="M 1100 668 C 1020 672 960 650 890 655 c -34 3 -36 -30 -10 -28"/>

@@ -14,4 +14,5 @@
 
 @media (max-width: 40rem) {
   .forecast { font-size: 0.82rem; line-height: 1.3; }
+  .changes { width: 5.5rem; padding-inline: 2px; text-align: center; white-space: normal; }
 }

@@ -3,7 +3,7 @@ ol { display: grid; gap: 2px; margin: 0; padding: 0; list-style: none; }
 
 li {
   display: grid;
-  grid-template-columns: 18px 1fr auto;
+  grid-template-columns: 18px 1fr;
   align-items: start;
   column-gap: 8px;
   margin: 0 -6px;
@@ -14,12 +14,10 @@ li {
 li[aria-current="date"] { background: color-mix(in srgb, #efa548 20%, var(--panel)); }
 li > :global(svg) { margin-top: 3px; }
 
-/* Only the first line gives way to the star or the badge. */
-li > div { grid-area: 1 / 2 / 2 / 4; }
-li > span { grid-area: 1 / 3; }
+.day { display: flex; flex-wrap: wrap; align-items: center; column-gap: 8px; }
 
 small { display: block; line-height: 1.35; }
 small, .dish { color: var(--muted-foreground); font-size: 0.82rem; }
-.dish { margin-inline-start: 4px; }
+.dish { margin-inline-end: auto; }
 .missed { color: light-dark(#a8386b, #ff9fc7); }
 .star :global(svg) { display: block; width: 20px; height: 20px; fill: #ffcd4a; stroke: #a9772a; }

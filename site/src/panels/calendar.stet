@@ -42,16 +42,19 @@ view Day(weekday: Weekday, missed: [Wish]?) {
   <li data-day={weekday.name} aria-current={if @is_tonight { "date" } else { "false" }}>
     <WeatherIcon sky={weekday.weather}/>
     <div>
-      <b>{weekday.title}</b>" "<span class="dish">{weekday.describe_dish()}</span>
+      <div class="day">
+        <b>{weekday.title}</b>
+        <span class="dish">{weekday.describe_dish()}</span>
+        if @is_tonight { <span class="badge primary">"Tonight"</span> }
+        if missed?.is_empty() == true {
+          <span class="star" role="img" aria-label="Star"><Icon name={icons.star}/></span>
+        }
+      </div>
       <small class="weather">{weekday.weather.describe()}</small>
       if missed is some(wishes) and not wishes.is_empty() {
         <small class="missed">"Missed: {wishes.map(wish => wish.title()).join("; ")}"</small>
       }
     </div>
-    if @is_tonight { <span class="badge primary">"Tonight"</span> }
-    if missed?.is_empty() == true {
-      <span class="star" role="img" aria-label="Star"><Icon name={icons.star}/></span>
-    }
   </li>
 }
 

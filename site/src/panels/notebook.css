@@ -1,3 +1,5 @@
+.sections { justify-content: space-between; gap: 0 4px; }
+
 .leaf { display: grid; grid-template-columns: minmax(0, 1fr); gap: 8px; margin: 0; padding: 0; }
 
 .leaf :global(h3) {

@@ -50,6 +50,7 @@ view Sections() {
 
   <tabs.Tabs
     id="notebook"
+    class="sections"
     aria-label="Notebook"
     items={Section.all}
     selected={@open}

@@ -65,7 +65,7 @@ view Ratings(outlook: Outlook, role: Role) {
     columns(outlook.hamster, role),
   )
 
-  <data_table.Table table={@table} label="Ratings as a {role.word()}" cards={false}>
+  <data_table.Table table={@table} label="Ratings as a {role.word()}" class="in-pane">
     view cell(rating, field) {
       match field {
         "room" => <span class="room">{rating.room}</span>

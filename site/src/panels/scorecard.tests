@@ -78,3 +78,19 @@ test "in a week, Tonight has her scores and choices, and last night keeps its ow
   expect tab.texts(css("td")) == promised
   expect tab.is_visible("How Biscuit rated the rooms last night")
 }
+
+test "on a phone, upright or on its side, all of a room's ratings show without scrolling sideways" {
+  set_time_limit(2m)
+  tab = open_home(helpers.monday_morning())
+  tab.click("As a pantry")
+  for width in [320, 360, 568, 740, 842, 844, 932] {
+    tab.resize(width, 700)
+    card = tab.bounding_box(css(".scorecard"))
+    for column in 1..=11 {
+      cell = tab.bounding_box(css("tbody tr:has(.chosen) > :nth-child({column})"))
+      expect cell.width > 0.0 and card.x <= cell.x and cell.x + cell.width <= card.x + card.width
+    }
+
+    expect not tab.overflows_horizontally(css("html"))
+  }
+}

@@ -60,3 +60,7 @@
 @keyframes fall {
   to { translate: 40px 780px; rotate: 620deg; }
 }
+
+@media (max-width: 40rem) {
+  .coordinate { font-size: 24px; }
+}

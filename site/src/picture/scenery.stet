@@ -100,17 +100,18 @@ view Coordinates() {
   }
 }
 
-// Flags along the top of the board and falling confetti, for a home that's agreed on.
+// Flags along the top of the board and falling confetti, for a home that's agreed on. Each swag
+// hangs between two column letters.
 pub view Bunting() {
   <g class="bunting" aria-hidden="true">
-    for swag in 0..3 {
-      <g transform="translate({380 * swag} 0)">
-        <path class="string" d="M 0 4 Q 190 72 380 4"/>
-        for i in 1..10 {
+    for swag in 0..=grid.columns {
+      <g transform="translate({layout.x(grid.pegs[0]) + layout.pitch * swag - layout.pitch / 2} 0)">
+        <path class="string" d="M -62 -2 Q 0 34 62 -2"/>
+        for i in -1..=1 {
           <path
-            class="color-{i % 4}"
-            d="M -14 0 H 14 L 0 30 Z"
-            transform="translate({38 * i} {4 + 136 * i * (10 - i) / 100}) rotate({4 * (5 - i)})"
+            class="flag color-{(3 * swag + i + 1) % 4}"
+            d="M -14 0 H 14 L 0 28 Z"
+            transform="translate({32 * i} {16 - 5 * i * i}) rotate({-16 * i})"
           />
         }
       </g>

@@ -24,9 +24,17 @@ pub view Overcast(sky: Weather) {
   reach = layout.pitch / 2
 
   // On the left it takes in the row numbers, so that its edge doesn't cross them.
-  (left, top) = (layout.x(first) - reach - (if first.column == 0 { 14 } else { 0 }), layout.y(first) - reach)
+  (left, top) =
+    (layout.x(first) - reach - (if first.column == 0 { 14 } else { 0 }), layout.y(first) - reach)
+
   <g class="weather {sky.name}" data-weather={sky.title}>
-    <rect x={left} y={top} width={layout.x(last) + reach - left} height={layout.y(last) + reach - top} rx="22"/>
+    <rect
+      x={left}
+      y={top}
+      width={layout.x(last) + reach - left}
+      height={layout.y(last) + reach - top}
+      rx="22"
+    />
     for peg in touched key peg.name() {
       <g data-touched={peg.name()} transform="{layout.place(peg)} translate(36 -71) scale(1.4)">
         <Icon name={symbol(sky)} width="24" height="24"/>

@@ -71,11 +71,10 @@ pub fn Plan.has_floor(self, peg: Peg) -> Bool {
 
 // In how many places two plans differ. A chamber is one place, with its peg and its blanket.
 pub fn Plan.count_differences(self, other: Plan) -> Int {
-  grid.gaps.count(gap => @tubes.get(gap) != other.tubes.get(gap))
-    + Chamber.all.count(chamber => {
-      @chambers.get(chamber) != other.chambers.get(chamber)
-        or @covered.has(chamber) != other.covered.has(chamber)
-    })
+  grid.gaps.count(gap => @tubes.get(gap) != other.tubes.get(gap)) + Chamber.all.count(chamber => {
+    @chambers.get(chamber) != other.chambers.get(chamber)
+      or @covered.has(chamber) != other.covered.has(chamber)
+  })
 }
 
 // Hangs a new chamber or moves one, and returns false if the peg is taken.

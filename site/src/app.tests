@@ -1,4 +1,5 @@
 import test_tabs { css, open_blank_tab, open_tab }
+import ./rules/helpers
 import ./steps
 
 with test_tabs
@@ -53,6 +54,20 @@ test "it fits a phone, where a finger can lay tubes" {
 test "clicking at random breaks nothing" {
   set_time_limit(2m)
   tab = open_tab("/")
+  tab.set_frame_rate(4)
+  tab.run_random_steps(60)
+}
+
+test "How to play explains the week" {
+  tab = open_tab("/")
+  tab.click("How to play")
+  expect tab.is_visible("A week of weather")
+  expect tab.has_text(css(".help"), "She needs 7 seeds a night")
+}
+
+test "clicking at random in a week breaks nothing" {
+  set_time_limit(2m)
+  tab = steps.open_home(helpers.monday_morning())
   tab.set_frame_rate(4)
   tab.run_random_steps(60)
 }

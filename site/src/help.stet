@@ -32,6 +32,28 @@ pub view Help(on.close) {
         "Her paw marks show what she chose, and the table under the board shows why. You can give in about any sign, unless your heart is set on it."
       </li>
     </ol>
+    <h3>"A week of weather"</h3>
+    <p>
+      "Once you agree, start a week from the Week tab, and see whether the home holds. Its calendar gives each night's weather, which is drawn on the pegs that it touches."
+    </p>
+    <ul>
+      <li>
+        <b>"Keep her fed. "</b>
+        "She needs {night.ration} seeds a night, and on some nights the dish isn't filled. She eats from her hoard, and then from the nearest piles that she can reach."
+      </li>
+      <li>
+        <b>"Make three changes a day at most. "</b>
+        "Each tube that differs from last night is one, and so is each chamber whose peg or blanket differs. Put something back, and you get its change again. Cleaning is free, and the signs stay put."
+      </li>
+      <li>
+        <b>"Look ahead. "</b>
+        "Measure and the room cards show tonight's figures. Choose Tonight in the ratings to see what she'll score and choose."
+      </li>
+      <li>
+        <b>"Earn stars. "</b>
+        "A night earns one if it meets all seven wishes, and she has enough to eat. Her best finished week is a record. You can give a week up by day, for no record."
+      </li>
+    </ul>
     <h3>"Keys"</h3>
     <p>
       "On the board, the arrows go from peg to peg, Enter clicks, and Shift with an arrow drags."

@@ -3,8 +3,9 @@ import json { Json }
 import ./choice { Choice, Outlook, Traces }
 import ./grid { Gap, Peg }
 import ./home_spec {
-  begins_from, can_count_another_night, fits_kit, in_turn, is_allowed, is_rearranged, leads_to,
-  pile, pile_after,
+  begins_from, can_count_another_night, dish_level, fits_kit, has_piles_after, in_turn, is_allowed,
+  is_changed_by, is_entered, is_possible, is_rearranged, is_within_three_changes, leads_to, pile,
+  pile_after,
 }
 import ./night { Evening, Night }
 import ./parts { Bore, Chamber }
@@ -69,6 +70,9 @@ pub type Home {
   claim every method except [lights_out] {
     @nights == old @nights and identical(@last_night, old @last_night)
   }
+  // Nor does it start or end a week, or change a star. In a week, the signs stay where they are.
+  claim every method except [lights_out, start_week, give_up_week] { identical(@week, old @week) }
+  claim every method { home_spec.weekday(old self) is none or @signs == old @signs }
   // It stays the same hamster's, and never outgrows her kit.
   claim every method { @hamster == old @hamster }
   claim every method {
@@ -125,7 +129,11 @@ pub fn Home.is_precious(self, chamber: Chamber) -> Bool {
 }
 
 // Which night of a week tonight is. It's none unless a week is running.
-pub fn Home.weekday(self) -> Weekday? { (try @week).tonight() }
+pub fn Home.weekday(self) -> Weekday? {
+  claim result == home_spec.weekday(self)
+
+  (try @week).tonight()
+}
 
 pub fn Home.is_in_week(self) -> Bool { @weekday() is not none }
 
@@ -137,7 +145,12 @@ pub fn Home.changes_left(self) -> Int? {
   most_changes - @plan.count_differences((try @last_night).evening.outlook.plan)
 }
 
-fn Home.is_overchanged(self) -> Bool { @changes_left() is some(left) and left < 0 }
+fn Home.is_overchanged(self) -> Bool {
+  claim never panics
+  claim result == not is_within_three_changes(self)
+
+  @changes_left() is some(left) and left < 0
+}
 
 // What she would go by, if the lights went out now.
 pub fn Home.tonight(self) -> Outlook {
@@ -145,23 +158,29 @@ pub fn Home.tonight(self) -> Outlook {
 }
 
 pub fn Home.start_week(edit self) fails Refusal {
+  spec is_agreed = old @replay() is some(last) and wishes.is_agreed(old self, last)
+  claim succeeds == (is_agreed and home_spec.weekday(old self) is none)
+  claim identical(self, Home { ..old self, week: if succeeds { Week {} } else { old @week } })
+
   if @is_in_week() { fail Refusal.week_is_running }
   if not (@replay() is some(last) and wishes.is_agreed(self, last)) { fail Refusal.not_agreed }
   @week = Week {}
 }
 
 pub fn Home.give_up_week(edit self) {
+  claim identical(self, Home { ..old self, week: @week }) and home_spec.weekday(self) is none
+
   if @is_in_week() { @week = none }
 }
 
 pub fn Home.lights_out(edit self) fails Refusal {
   claim never panics except [Beat.load]
-  claim succeeds == can_count_another_night(old self)
+  claim succeeds == (can_count_another_night(old self) and is_within_three_changes(old self))
   claim if fails { identical(self, old self) }
 
   // The only seeds that a night adds are those that fill the dish.
   claim if succeeds {
-    @seeds.served == old @seeds.served + max(full_dish - old @seeds.dish, 0)
+    @seeds.served == old @seeds.served + max(dish_level(old self) - old @seeds.dish, 0)
   }
 
   // The night is played by this home's own hamster, in this home as it stood at dusk, and the
@@ -172,6 +191,17 @@ pub fn Home.lights_out(edit self) fails Refusal {
 
   claim if succeeds {
     @last_night is some(last) and leads_to(Night(last.evening), self)
+  }
+
+  claim if succeeds {
+    @last_night is some(last) and is_entered(Night(last.evening), old self, self)
+  }
+
+  // She scores and chooses just as `tonight` said that she would.
+  claim if succeeds {
+    @last_night is some(last)
+      and identical(last.evening.outlook, old @tonight())
+      and Night(last.evening).choice == old @tonight().choose()
   }
 
   claim if succeeds {
@@ -223,26 +253,29 @@ fn Home.restock(edit self) {
 }
 
 pub fn Home.apply(edit self, change: Change) fails Refusal {
+  claim succeeds == is_allowed(old self, change)
+  claim if fails { identical(self, old self) } else { is_within_three_changes(self) }
+  claim if succeeds {
+    is_changed_by(old @plan, change, @plan) and has_piles_after(old self, change, self)
+  }
+
   var changed = copy self
   changed.make(change)
+  prove every tried: Plan {
+    home_spec.differences(changed.plan, tried) == home_spec.differences_after(@plan, change, tried)
+  } by {
+    home_spec.differs_as_foreseen(@plan, change, changed.plan, tried)
+  }
+
   if changed.is_overchanged() { fail Refusal.out_of_changes }
   self = changed
 }
 
 // Makes a change, however many there have been today.
 fn Home.make(edit self, change: Change) fails Refusal {
-  claim succeeds == is_allowed(old self, change)
-  claim if fails { identical(self, old self) }
-
-  // Since the total is kept, whatever leaves a pile here has gone back in the dish or the rack.
-  claim if succeeds {
-    every peg: Peg {
-      every cargo: Cargo {
-        kept = pile_after(old self, change, cargo, peg)
-        pile(self, cargo, peg) == if @plan.has_floor(peg) { kept } else { 0 }
-      }
-    }
-  }
+  claim succeeds == is_possible(old self, change)
+  claim if succeeds { is_changed_by(old @plan, change, @plan) }
+  claim if succeeds { has_piles_after(old self, change, self) }
 
   match change {
     :lay(gap, bore) => @lay(gap, bore)

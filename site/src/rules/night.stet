@@ -4,7 +4,8 @@ import json { Json }
 import ./choice { Choice, Outlook, Traces }
 import ./grid { Peg }
 import ./night_spec {
-  drops_only_if_she_must, has_delivered, has_moved, has_moved_house, is_errand, scented,
+  drops_only_if_she_must, has_delivered, has_eaten_all_she_can, has_moved, has_moved_house,
+  has_no_pile_in_reach, is_errand, scented, has_not_dined, has_snacked, is_fed_or_out_of_piles,
 }
 import ./parts { Chamber }
 import ./plan { Plan }
@@ -42,6 +43,7 @@ pub type Night {
   claim identical(@trail.beats[0].bedding, @evening.bedding)
   claim @trail.beats[0].at == waking_place(@evening.outlook)
   claim @trail.now().act == :sleep
+  claim @evening.outlook.plan.chambers.has(@choice.pantry)
   claim @trail.bed == @evening.outlook.plan.chambers.get(@choice.bed)
   claim @trail.toilet == @evening.outlook.plan.chambers.get(@choice.toilet)
   // If any route leads from the cage to another chamber, tonight's bed isn't tonight's toilet.
@@ -62,21 +64,92 @@ pub fn Night.new(take evening: Evening) -> Night {
     result.trail.now().load() == 0 and has_moved_house(result)
   }
 
+  // In a week, she never goes short while there's a seed that she can reach.
+  claim if result.trail.beats[0].load() == 0 and evening.outlook.weekday is not none {
+    has_eaten_all_she_can(result)
+  }
+
   chosen = evening.outlook.choose()
   var steps = wake(evening, chosen)
   explore(edit steps)
+  spec dusk = steps.beats[0]
+  prove if dusk.load() == 0 { is_all_untouched(dusk, steps.now()) }
   make_bed(edit steps, chosen.bed, former_place(evening.outlook, :bed))
+  prove if dusk.load() == 0 {
+    steps.now().load() == 0 and identical(steps.now().seeds, evening.seeds)
+  }
+
+  spec home = evening.outlook.plan
+  prove if dusk.load() == 0 {
+    has_moved(
+      home,
+      evening.bedding,
+      steps.now().bedding,
+      scented(evening.outlook, :bed),
+      home.chambers[chosen.bed],
+      0,
+    )
+  }
+
+  spec nested = steps.now()
   fill_pantry(edit steps, chosen.pantry, former_place(evening.outlook, :pantry))
+  prove if dusk.load() == 0 {
+    steps.now().load() == 0 and identical(steps.now().bedding, nested.bedding)
+  }
+
+  prove if dusk.load() == 0 {
+    has_moved(
+      home,
+      evening.seeds,
+      steps.now().seeds,
+      scented(evening.outlook, :pantry),
+      home.chambers[chosen.pantry],
+      0,
+    )
+  }
+
   wind_down(edit steps, chosen.pantry, evening.outlook.weekday is not none)
+  prove if dusk.load() == 0 {
+    steps.now().load() == 0 and identical(steps.now().bedding, nested.bedding)
+  }
+
+  prove if dusk.load() == 0 {
+    has_moved(
+      home,
+      evening.seeds,
+      steps.now().seeds,
+      scented(evening.outlook, :pantry),
+      home.chambers[chosen.pantry],
+      if evening.outlook.weekday is none { 4 } else { 7 },
+    )
+  }
+
+  prove if dusk.load() == 0 {
+    steps.now().seeds.cheeks == 0 and steps.now().seeds.dish <= max(evening.seeds.dish - 24, 0)
+  }
+
+  prove if dusk.load() == 0 and has_no_pile_in_reach(steps.plan, steps.now().seeds) {
+    steps.now().seeds.dish == 0 or steps.now().seeds.eaten - dusk.seeds.eaten >= ration
+  } by {
+    night_spec.is_fed_or_out_of_seeds(steps)
+  }
+
   Night { evening, choice: chosen, trail: steps }
 }
 
 // How many seeds she went short. It's none outside a week, where she doesn't go hungry.
 pub fn Night.shortfall(self) -> Int? {
+  spec eaten = @trail.now().seeds.eaten - @evening.seeds.eaten
+  claim if @evening.outlook.weekday is none { result is none } else { result == max(7 - eaten, 0) }
+
   if @evening.outlook.weekday is none { none } else { hunger(@trail) }
 }
 
-fn hunger(steps: Trail) -> Int {
+fn hunger(steps: Trail) -> Size {
+  claim never panics
+  claim result == max(ration - (steps.now().seeds.eaten - steps.beats[0].seeds.eaten), 0)
+  claim result <= ration
+
   eaten = steps.now().seeds.eaten - steps.beats[0].seeds.eaten
   if eaten < ration { ration - eaten } else { 0 }
 }
@@ -190,11 +263,14 @@ fn fill_pantry(edit steps: Trail, pantry: Chamber, old_hoard: Peg?) {
     )
   }
 
+  claim steps.now().seeds.dish <= max(old steps.now().seeds.dish - most_trips * cheekful, 0)
+
   hoard = steps.plan.chambers[pantry]
   if old_hoard is some(peg) and peg != hoard { move_house(edit steps, :seeds, peg, hoard) }
   walk(edit steps, steps.plan.cage())
   steps.eat(supper, :dish)
-  for _ in 0..most_trips {
+  for trips in 0..most_trips {
+    invariant steps.now().seeds.dish <= max(old steps.now().seeds.dish - trips * cheekful, 0)
     invariant is_errand(old steps.now(), steps.now(), :seeds)
     invariant if old steps.now().load() == 0 {
       has_moved(steps.plan, old steps.now().seeds, steps.now().seeds, old_hoard, hoard, 0)
@@ -210,11 +286,10 @@ fn wind_down(edit steps: Trail, pantry: Chamber, is_in_week: Bool) {
   claim steps.now().act == :sleep
   claim is_errand(old steps.now(), steps.now(), :seeds)
   claim if old steps.now().load() == 0 {
-    every peg: Peg {
-      eaten = old steps.now().seeds.at(:pile(peg)) - steps.now().seeds.at(:pile(peg))
-      0 <= eaten <= if peg == steps.plan.chambers[pantry] { midnight_snack } else { 0 }
-    }
+    has_snacked(old steps.now().seeds, steps.now().seeds, steps.plan.chambers[pantry], is_in_week)
   }
+
+  claim if old steps.now().load() == 0 and is_in_week { is_fed_or_out_of_piles(steps) }
 
   if survey.reachable(steps.plan).has(:wheel) {
     visit(edit steps, :wheel)
@@ -222,13 +297,7 @@ fn wind_down(edit steps: Trail, pantry: Chamber, is_in_week: Bool) {
   }
 
   prove if old steps.now().load() == 0 { is_all_untouched(old steps.now(), steps.now()) }
-  hoard: Place = :pile(steps.plan.chambers[pantry])
-  if steps.now().seeds.at(hoard) > 0 {
-    visit(edit steps, pantry)
-    steps.eat(if is_in_week { hunger(steps) } else { midnight_snack }, hoard)
-  }
-
-  if is_in_week { forage(edit steps) }
+  snack(edit steps, steps.plan.chambers[pantry], is_in_week)
   spec fed = steps.now()
   prove is_errand(old steps.now(), fed, :seeds)
   walk(edit steps, steps.toilet)
@@ -239,17 +308,73 @@ fn wind_down(edit steps: Trail, pantry: Chamber, is_in_week: Bool) {
   prove if fed.load() == 0 { is_all_untouched(fed, steps.now()) }
 }
 
-// She goes from pile to pile until she's fed, or there's none left that she can reach.
-fn forage(edit steps: Trail) {
-  while hunger(steps) > 0 {
-    peg = nearest_pile(steps) else return
-    walk(edit steps, peg)
-    steps.eat(hunger(steps), :pile(peg))
+// In a week, she goes on from pile to pile until she's fed, or there's none that she can reach.
+fn snack(edit steps: Trail, hoard: Peg, is_in_week: Bool) {
+  proved require is_joined_to_cage(steps.plan, hoard)
+  claim never panics except [Beat.load]
+  claim terminates
+  spec start = old steps.now()
+  claim is_errand(start, steps.now(), :seeds)
+  claim if start.load() == 0 {
+    has_snacked(start.seeds, steps.now().seeds, hoard, is_in_week)
   }
+
+  claim if is_in_week { is_fed_or_out_of_piles(steps) }
+
+  if not is_in_week { return eat_at(edit steps, hoard, midnight_snack) }
+  eat_at(edit steps, hoard, hunger(steps))
+  while hunger(steps) > 0 {
+    invariant is_errand(start, steps.now(), :seeds)
+    invariant steps.now().seeds.dish == start.seeds.dish
+    invariant if start.load() == 0 {
+      every peg: Peg {
+        eaten = start.seeds.at(:pile(peg)) - steps.now().seeds.at(:pile(peg))
+        0 <= eaten <= ration - hunger(steps)
+      }
+    }
+
+    decreases hunger(steps)
+
+    peg = nearest_pile(steps) else return
+    eat_at(edit steps, peg, hunger(steps))
+  }
+}
+
+// She goes to a pile and eats from it, unless there's nothing there.
+fn eat_at(edit steps: Trail, peg: Peg, wanted: Size) {
+  proved require is_joined_to_cage(steps.plan, peg)
+  claim never panics except [Beat.load]
+  spec start = old steps.now()
+  spec count = min(wanted, start.seeds.at(:pile(peg)))
+  claim is_errand(start, steps.now(), :seeds)
+  claim steps.now().seeds.eaten >= start.seeds.eaten + count
+  claim steps.now().seeds.dish == start.seeds.dish
+  claim if start.load() == 0 {
+    every other: Peg {
+      steps.now().seeds.at(:pile(other))
+        == start.seeds.at(:pile(other)) - if other == peg { count } else { 0 }
+    }
+  }
+
+  if steps.now().seeds.at(:pile(peg)) == 0 { return }
+  walk(edit steps, peg)
+  prove if start.load() == 0 { is_all_untouched(start, steps.now()) }
+  prove steps.now().seeds.at(:pile(peg)) == start.seeds.at(:pile(peg))
+  prove steps.now().seeds.cheeks >= 0
+  steps.eat(wanted, :pile(peg))
+  prove steps.now().seeds.cheeks == 0
+  prove if start.load() == 0 { steps.now().bedding.cheeks == 0 }
 }
 
 // A tie goes to the upper row, and then the left.
 fn nearest_pile(steps: Trail) -> Peg? {
+  claim never panics
+  claim if result is some(peg) {
+    is_joined_to_cage(steps.plan, peg) and steps.now().seeds.at(:pile(peg)) > 0
+  } else {
+    has_no_pile_in_reach(steps.plan, steps.now().seeds)
+  }
+
   from_here = routes.distances(steps.plan, steps.now().at)
   in_reach = steps.now().seeds.piles.keys().filter(peg => from_here.has(peg))
   in_reach.min_by(peg => (from_here[peg], peg.row, peg.column))
@@ -262,13 +387,13 @@ fn move_house(edit steps: Trail, cargo: Cargo, from: Peg, goal: Peg) {
   claim never panics except [Beat.load]
   claim terminates
   spec start = old steps.now()
-  claim is_errand(start, steps.now(), cargo)
+  claim is_errand(start, steps.now(), cargo) and steps.now().seeds.dish == start.seeds.dish
   claim if start.load() == 0 {
     has_moved(steps.plan, start.stock(cargo), steps.now().stock(cargo), from, goal, 0)
   }
 
   loop {
-    invariant is_errand(start, steps.now(), cargo)
+    invariant is_errand(start, steps.now(), cargo) and steps.now().seeds.dish == start.seeds.dish
     invariant if start.load() == 0 and from != goal and are_joined(steps.plan, from, goal, :wide) {
       (was, now) = (start.stock(cargo), steps.now().stock(cargo))
       now.at(:pile(from)) + now.at(:pile(goal)) == was.at(:pile(from)) + was.at(:pile(goal))
@@ -288,6 +413,9 @@ fn carry(edit steps: Trail, cargo: Cargo, wanted: Int, from: Place, goal: Peg) {
   proved require is_joined_to_cage(steps.plan, goal)
   claim never panics except [Beat.load]
   claim is_errand(old steps.now(), steps.now(), cargo)
+  spec fetched = if cargo == :seeds and from == :dish { max(wanted, 0) } else { 0 }
+  claim steps.now().seeds.dish == max(old steps.now().seeds.dish - fetched, 0)
+
   claim if old steps.now().load() == 0 and from != :pile(goal) {
     has_delivered(
       steps.plan,
@@ -304,6 +432,7 @@ fn carry(edit steps: Trail, cargo: Cargo, wanted: Int, from: Place, goal: Peg) {
   prove if old steps.now().load() == 0 { is_all_untouched(old steps.now(), steps.now()) }
   steps.pouch(cargo, wanted, from)
   spec loaded = steps.now()
+  prove loaded.seeds.dish == max(old steps.now().seeds.dish - fetched, 0)
   walk(edit steps, goal, is_delivery: true)
   spec other: Cargo = if cargo == :seeds { :bedding } else { :seeds }
   prove if old steps.now().load() == 0 { loaded.stock(other).cheeks == 0 }
@@ -329,12 +458,14 @@ fn walk(edit steps: Trail, goal: Peg, is_delivery: Bool = false) {
   claim never panics except [Beat.load]
   claim steps.now().at == goal or (is_delivery and steps.now().load() == 0)
   claim drops_only_if_she_must(steps.plan, old steps.now(), steps.now(), goal)
+  claim has_not_dined(old steps.now(), steps.now())
 
   route = routes.shortest(steps.plan, steps.now().at, goal)
     else panic("she only wants what she can reach")
   spec start = steps.now().at
   for i, next in route {
     invariant steps.now().at == if i == 0 { start } else { route[i - 1] }
+    invariant has_not_dined(old steps.now(), steps.now())
     invariant drops_only_if_she_must(steps.plan, old steps.now(), steps.now(), goal)
     invariant if old steps.now().load() > steps.hamster.narrow_load
         and are_joined(steps.plan, start, goal, :wide) {
@@ -372,7 +503,7 @@ fn go_round(edit steps: Trail, route: [Peg]) {
 
 fn lighten(edit steps: Trail) {
   claim never panics except [Beat.load]
-  claim steps.now().at == old steps.now().at
+  claim steps.now().at == old steps.now().at and has_not_dined(old steps.now(), steps.now())
 
   // She drops just enough to fit.
   claim steps.now().load() == min(old steps.now().load(), steps.hamster.narrow_load)

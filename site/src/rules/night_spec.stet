@@ -1,21 +1,54 @@
-// What the claims in night.stet about moving house mean. None of this runs, and it mustn't be
-// merged with the code that it checks.
+// What the claims in night.stet about moving house and hunger mean. None of this runs, and it
+// mustn't be merged with the code that it checks.
 import ./choice { Outlook }
 import ./grid { Peg }
 import ./night { Night }
 import ./plan { Plan }
-import ./routes { are_joined }
+import ./routes { are_joined, is_joined_to_cage }
 import ./stock { Place, Stock }
 import ./tastes { Role }
-import ./trail { Beat, Cargo }
+import ./trail { Beat, Cargo, Trail }
 
 // If wide tubes join her old nest or hoard to her new one, all of it is there at dawn, but for the
-// four seeds of her midnight snack.
+// four seeds of her midnight snack, or up to seven in a week.
 pub spec fn has_moved_house(played: Night) -> Bool {
   (dusk, dawn, home) = (played.evening, played.trail.now(), played.evening.outlook.plan)
   (nest, hoard) = (home.chambers[played.choice.bed], home.chambers[played.choice.pantry])
+  snack = if dusk.outlook.weekday is none { 4 } else { 7 }
   has_moved(home, dusk.bedding, dawn.bedding, scented(dusk.outlook, :bed), nest, 0)
-    and has_moved(home, dusk.seeds, dawn.seeds, scented(dusk.outlook, :pantry), hoard, 4)
+    and has_moved(home, dusk.seeds, dawn.seeds, scented(dusk.outlook, :pantry), hoard, snack)
+}
+
+// She eats seven seeds, or else at dawn there's none left that she can reach.
+pub spec fn has_eaten_all_she_can(played: Night) -> Bool {
+  (dusk, dawn) = (played.evening, played.trail.now().seeds)
+  eaten = dawn.eaten - dusk.seeds.eaten
+  eaten >= 7
+    or (dawn.dish == 0 and dawn.cheeks == 0 and has_no_pile_in_reach(dusk.outlook.plan, dawn))
+}
+
+pub spec fn has_no_pile_in_reach(home: Plan, seeds: Stock) -> Bool {
+  every peg: Peg {
+    if is_joined_to_cage(home, peg) { seeds.at(:pile(peg)) == 0 }
+  }
+}
+
+pub spec fn has_not_dined(before: Beat, after: Beat) -> Bool {
+  after.seeds.dish == before.seeds.dish and after.seeds.eaten == before.seeds.eaten
+}
+
+pub spec fn is_fed_or_out_of_piles(steps: Trail) -> Bool {
+  steps.now().seeds.eaten - steps.beats[0].seeds.eaten >= 7
+    or has_no_pile_in_reach(steps.plan, steps.now().seeds)
+}
+
+// The dish is left alone, and no pile grows. Outside a week only her hoard shrinks, by up to four.
+// In a week, any pile may, by up to seven.
+pub spec fn has_snacked(before: Stock, after: Stock, hoard: Peg, is_in_week: Bool) -> Bool {
+  after.dish == before.dish and every peg: Peg {
+    most = if is_in_week { 7 } else if peg == hoard { 4 } else { 0 }
+    0 <= before.at(:pile(peg)) - after.at(:pile(peg)) <= most
+  }
 }
 
 pub spec fn scented(outlook: Outlook, role: Role) -> Peg? {
@@ -77,4 +110,23 @@ pub spec fn drops_only_if_she_must(home: Plan, before: Beat, after: Beat, goal: 
       }
     }
   }
+}
+
+// She takes at least seven seeds from the dish, or all of them. So if it isn't empty, and the piles
+// in reach are, she has eaten seven.
+pub proof fn is_fed_or_out_of_seeds(steps: Trail) {
+  spec dusk = steps.beats[0].seeds
+  spec now = steps.now().seeds
+
+  require now.cheeks == 0 and now.dish <= max(dusk.dish - 7, 0)
+  require has_no_pile_in_reach(steps.plan, now)
+
+  claim now.dish == 0 or now.eaten - dusk.eaten >= 7
+
+  prove every peg, count in now.piles {
+    not is_joined_to_cage(steps.plan, peg) and dusk.piles.get(peg) == count
+  }
+
+  stock.has_no_more_in_piles(now.piles, dusk.piles)
+  prove now.served == dusk.served
 }

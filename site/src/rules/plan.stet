@@ -1,6 +1,7 @@
 // The floor plan: where each chamber hangs, and which tubes join the pegs.
 import json { Json }
 import ./grid { Gap, Peg }
+import ./home_spec
 import ./parts { Bore, Chamber }
 
 // Tubes that meet at a peg with no chamber make a bend or a junction.
@@ -71,6 +72,9 @@ pub fn Plan.has_floor(self, peg: Peg) -> Bool {
 
 // In how many places two plans differ. A chamber is one place, with its peg and its blanket.
 pub fn Plan.count_differences(self, other: Plan) -> Int {
+  claim never panics
+  claim result == home_spec.differences(self, other) and 0 <= result <= 47
+
   grid.gaps.count(gap => @tubes.get(gap) != other.tubes.get(gap)) + Chamber.all.count(chamber => {
     @chambers.get(chamber) != other.chambers.get(chamber)
       or @covered.has(chamber) != other.covered.has(chamber)

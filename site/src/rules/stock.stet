@@ -29,7 +29,12 @@ pub fn Stock.at(self, place: Place) -> Int {
   }
 }
 
-pub fn Stock.in_piles(self) -> Int { @piles.values().sum() }
+pub fn Stock.in_piles(self) -> Int {
+  claim never panics
+  claim result == @piles.values().sum() and result >= 0
+
+  @piles.values().sum()
+}
 
 // Fills the dish up to a level. It's the only way that anything new comes in.
 pub fn Stock.top_up(edit self, level: Size) {
@@ -80,4 +85,22 @@ pub fn Stock.eat_from_cheeks(edit self) {
 fn add_to_pile(edit piles: Map<Peg, Int>, peg: Peg, change: Int) {
   count = (piles.get(peg) else 0) + change
   if count == 0 { _ = piles.swap_remove(peg) } else { piles[peg] = count }
+}
+
+// If no pile has grown, neither has their total.
+pub proof fn has_no_more_in_piles(now: Map<Peg, Int>, was: Map<Peg, Int>) {
+  require every _, count in was { count >= 0 }
+  require every peg, count in now { was.has(peg) and count <= was[peg] }
+  claim now.values().sum() <= was.values().sum()
+  decreases now.size
+
+  if now.size > 0 {
+    peg = now.keys()[0]
+    has_no_more_in_piles(without(now, peg), without(was, peg))
+  }
+}
+
+fn without(take piles: Map<Peg, Int>, peg: Peg) -> Map<Peg, Int> {
+  _ = piles.swap_remove(peg)
+  piles
 }

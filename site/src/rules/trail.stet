@@ -54,6 +54,10 @@ pub type Trail {
   // No seed or tuft appears or vanishes during the night.
   claim every beat in @beats { beat.seeds.served == @beats[0].seeds.served }
   claim every beat in @beats { beat.bedding.served == @beats[0].bedding.served }
+  // Seeds that she can't reach stay where they lay.
+  claim is_untouched_out_of_reach(@plan, @beats[0].seeds, @beats[@beats.size - 1].seeds)
+  // What she has eaten stays eaten.
+  claim @beats[@beats.size - 1].seeds.eaten >= @beats[0].seeds.eaten
   // She sleeps only in her bed, and relieves herself only in her toilet.
   claim every beat in @beats { is_in_its_place(beat.act, beat.at, @bed, @toilet) }
   // A night keeps its hamster, its plan, its rooms and its first beat.
@@ -90,6 +94,13 @@ spec fn is_within_reach(home: Plan, before: Beat, after: Beat) -> Bool {
 spec fn is_untouched_elsewhere(home: Plan, here: Peg, before: Stock, after: Stock) -> Bool {
   (home.chambers.get(:cage) == here or after.dish == before.dish)
     and every peg: Peg { peg == here or after.piles.get(peg) == before.piles.get(peg) }
+}
+
+pub spec fn is_untouched_out_of_reach(home: Plan, before: Stock, after: Stock) -> Bool {
+  opaque
+  every peg: Peg {
+    is_joined_to_cage(home, peg) or after.piles.get(peg) == before.piles.get(peg)
+  }
 }
 
 pub spec fn is_all_untouched(before: Beat, after: Beat) -> Bool {
@@ -170,6 +181,8 @@ pub fn Trail.pouch(edit self, cargo: Cargo, wanted: Int, from: Place) {
   spec count = min(max(wanted, 0), old @now().stock(cargo).at(from))
   claim @now().at == old @now().at and changes_cheeks(old @now(), @now(), cargo, count)
   claim changes_piles(old @now().stock(cargo), @now().stock(cargo), from, -count)
+  claim @now().seeds.dish
+    == old @now().seeds.dish - if cargo == :seeds and from == :dish { count } else { 0 }
 
   var next = copy @now()
   next.act = :pouch(cargo, next.stock(cargo).move(wanted, from, :cheeks))
@@ -192,6 +205,7 @@ pub fn Trail.stash(edit self, cargo: Cargo) {
   spec count = old @now().stock(cargo).cheeks
   claim changes_cheeks(old @now(), @now(), cargo, -count)
   claim changes_piles(old @now().stock(cargo), @now().stock(cargo), :pile(old @now().at), count)
+  claim @now().seeds.dish == old @now().seeds.dish
 
   var next = copy @now()
   next.act = :stash(cargo, next.stock(cargo).move_all(:cheeks, :pile(@now().at)))
@@ -203,6 +217,8 @@ pub fn Trail.eat(edit self, wanted: Int, from: Place) {
   spec count = min(max(wanted, 0), old @now().seeds.at(from))
   claim @now().seeds.cheeks == 0 and identical(@now().bedding, old @now().bedding)
   claim changes_piles(old @now().seeds, @now().seeds, from, -count)
+  claim @now().seeds.dish == old @now().seeds.dish - if from == :dish { count } else { 0 }
+  claim @now().seeds.eaten == old @now().seeds.eaten + old @now().seeds.cheeks + count
 
   var next = copy @now()
   next.seeds.move(wanted, from, :cheeks)

@@ -68,9 +68,12 @@ spec fn is_all_in(things: Stock, room: Peg?) -> Bool {
   every peg, _ in things.piles { peg == room }
 }
 
+pub spec fn meets_all_seven(current: Home, last: Night) -> Bool {
+  current.signs == last.choice and every need: Need { is_satisfied(current, last, need) }
+}
+
 pub fn are_all_met(current: Home, last: Night) -> Bool {
-  claim result
-    == (current.signs == last.choice and every need: Need { is_satisfied(current, last, need) })
+  claim result == meets_all_seven(current, last)
 
   count_met(current, last) == total
 }
@@ -89,6 +92,7 @@ pub fn judge_sign(current: Home, last: Night, role: Role) -> Verdict {
 }
 
 pub fn judge_need(current: Home, last: Night, need: Need) -> Verdict {
+  claim never panics
   claim result.is_met == is_satisfied(current, last, need)
 
   complaint = match need {
@@ -109,17 +113,13 @@ pub fn judge_food(last: Night) -> Verdict? {
 }
 
 pub fn missed(current: Home, last: Night) -> List<Wish> {
-  var found = List<Wish>()
-  for role in Role.all {
-    if not judge_sign(current, last, role).is_met {
-      found.push(:sign(role, current.signs.of(role)))
-    }
-  }
+  claim never panics
+  claim result.is_empty() == (meets_all_seven(current, last) and (last.shortfall() else 0) == 0)
 
-  for need in Need.all {
-    if not judge_need(current, last, need).is_met { found.push(:need(need)) }
-  }
-
+  signs = Role.all.filter(role => current.signs.of(role) != last.choice.of(role))
+  needs = Need.all.filter(need => not judge_need(current, last, need).is_met)
+  var found = signs.map(role => Wish.sign(role, current.signs.of(role)))
+  found.append(needs.map(need => Wish.need(need)))
   if last.shortfall() is some(short) and short > 0 { found.push(:food(short)) }
   found
 }
@@ -182,13 +182,17 @@ fn causes_of_piles(last: Night, cargo: Cargo) -> List<Cause> {
   found
 }
 
-fn dropped_at(last: Night, cargo: Cargo, peg: Peg) -> Int {
+fn dropped_at(last: Night, cargo: Cargo, peg: Peg) -> i128 {
   last.trail.beats.sum(beat => {
-    if beat.at == peg and beat.act is :drop(what, count) and what == cargo { count } else { 0 }
+    i128(
+      if beat.at == peg and beat.act is :drop(what, count) and what == cargo { count } else { 0 }
+    )
   })
 }
 
 fn lying_outside(piles: Stock, last: Night, room: Chamber) -> Int {
+  proved require last.evening.outlook.plan.chambers.has(room)
+  claim never panics
   claim (result <= 0) == is_all_in(piles, last.evening.outlook.plan.chambers.get(room))
 
   piles.in_piles() - piles.at(:pile(last.evening.outlook.plan.chambers[room]))

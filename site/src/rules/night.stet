@@ -219,7 +219,10 @@ fn explore(edit steps: Trail) {
 
     from_here = routes.distances(steps.plan, steps.now().at)
     nearest = left.min_by(peg => from_here[peg]) else return
+    spec before = steps.now()
+    prove if old steps.now().load() == 0 { before.seeds.cheeks == 0 and before.bedding.cheeks == 0 }
     walk(edit steps, nearest)
+    prove if old steps.now().load() == 0 { is_all_untouched(before, steps.now()) }
     steps.note(:sniff)
     left.retain(peg => peg != nearest)
   }
@@ -268,7 +271,9 @@ fn fill_pantry(edit steps: Trail, pantry: Chamber, old_hoard: Peg?) {
   hoard = steps.plan.chambers[pantry]
   if old_hoard is some(peg) and peg != hoard { move_house(edit steps, :seeds, peg, hoard) }
   walk(edit steps, steps.plan.cage())
+  prove is_errand(old steps.now(), steps.now(), :seeds)
   steps.eat(supper, :dish)
+  prove if old steps.now().load() == 0 { steps.now().bedding.cheeks == 0 }
   for trips in 0..most_trips {
     invariant steps.now().seeds.dish <= max(old steps.now().seeds.dish - trips * cheekful, 0)
     invariant is_errand(old steps.now(), steps.now(), :seeds)

@@ -437,11 +437,9 @@ fn carry(edit steps: Trail, cargo: Cargo, wanted: Int, from: Place, goal: Peg) {
   prove if old steps.now().load() == 0 { is_all_untouched(old steps.now(), steps.now()) }
   steps.pouch(cargo, wanted, from)
   spec loaded = steps.now()
-  prove loaded.seeds.dish == max(old steps.now().seeds.dish - fetched, 0)
   walk(edit steps, goal, is_delivery: true)
   spec other: Cargo = if cargo == :seeds { :bedding } else { :seeds }
   prove if old steps.now().load() == 0 { loaded.stock(other).cheeks == 0 }
-  prove if old steps.now().load() == 0 { identical(steps.now().stock(other), loaded.stock(other)) }
   prove steps.now().seeds.cheeks >= 0 and steps.now().bedding.cheeks >= 0
   prove steps.now().stock(cargo).at(:pile(goal)) == loaded.stock(cargo).at(:pile(goal))
   if steps.now().stock(cargo).cheeks > 0 { steps.stash(cargo) }

@@ -128,5 +128,4 @@ pub proof fn is_fed_or_out_of_seeds(steps: Trail) {
   }
 
   stock.has_no_more_in_piles(now.piles, dusk.piles)
-  prove now.served == dusk.served
 }

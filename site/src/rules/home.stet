@@ -223,6 +223,7 @@ pub fn Home.lights_out(edit self) fails Refusal {
     fail Refusal.too_much_to_count
   }
 
+  // A fourth change is refused as it's made, so this too takes a save that was edited by hand.
   if @is_overchanged() { fail Refusal.out_of_changes }
 
   @restock()

@@ -4,8 +4,9 @@ import json { Json }
 import ./choice { Choice, Outlook, Traces }
 import ./grid { Peg }
 import ./night_spec {
-  drops_only_if_she_must, has_delivered, has_eaten_all_she_can, has_moved, has_moved_house,
-  has_no_pile_in_reach, is_errand, scented, has_not_dined, has_snacked, is_fed_or_out_of_piles,
+  drops_only_if_she_must, has_delivered, has_eaten_all_she_can, has_moved, has_moved_hoard,
+  has_moved_house, has_moved_nest, has_no_pile_in_reach, has_not_dined, has_snacked, is_errand,
+  is_fed_or_out_of_piles, scented,
 }
 import ./parts { Chamber }
 import ./plan { Plan }
@@ -73,63 +74,38 @@ pub fn Night.new(take evening: Evening) -> Night {
   var steps = wake(evening, chosen)
   explore(edit steps)
   spec dusk = steps.beats[0]
-  prove if dusk.load() == 0 { is_all_untouched(dusk, steps.now()) }
+  spec is_unladen = dusk.load() == 0
+  prove if is_unladen { is_all_untouched(dusk, steps.now()) }
+
   make_bed(edit steps, chosen.bed, former_place(evening.outlook, :bed))
-  prove if dusk.load() == 0 {
-    steps.now().load() == 0 and identical(steps.now().seeds, evening.seeds)
-  }
-
-  spec home = evening.outlook.plan
-  prove if dusk.load() == 0 {
-    has_moved(
-      home,
-      evening.bedding,
-      steps.now().bedding,
-      scented(evening.outlook, :bed),
-      home.chambers[chosen.bed],
-      0,
-    )
-  }
-
   spec nested = steps.now()
+  prove if is_unladen {
+    nested.load() == 0 and identical(nested.seeds, evening.seeds)
+  }
+
+  prove if is_unladen { has_moved_nest(evening, chosen, nested) }
+
   fill_pantry(edit steps, chosen.pantry, former_place(evening.outlook, :pantry))
-  prove if dusk.load() == 0 {
-    steps.now().load() == 0 and identical(steps.now().bedding, nested.bedding)
+  spec stocked = steps.now()
+  prove if is_unladen { is_errand(nested, stocked, :seeds) }
+  prove if is_unladen { has_moved_hoard(evening, chosen, stocked, 0) }
+
+  is_in_week = evening.outlook.weekday is not none
+  wind_down(edit steps, chosen.pantry, is_in_week)
+  spec dawn = steps.now()
+  spec hoard = evening.outlook.plan.chambers[chosen.pantry]
+  prove if is_unladen { is_errand(nested, dawn, :seeds) }
+  prove if is_unladen { has_snacked(stocked.seeds, dawn.seeds, hoard, is_in_week) }
+  prove if is_unladen {
+    has_moved_hoard(evening, chosen, dawn, if is_in_week { 7 } else { 4 })
   }
 
-  prove if dusk.load() == 0 {
-    has_moved(
-      home,
-      evening.seeds,
-      steps.now().seeds,
-      scented(evening.outlook, :pantry),
-      home.chambers[chosen.pantry],
-      0,
-    )
+  prove if is_unladen {
+    dawn.seeds.cheeks == 0 and dawn.seeds.dish <= max(dusk.seeds.dish - 7, 0)
   }
 
-  wind_down(edit steps, chosen.pantry, evening.outlook.weekday is not none)
-  prove if dusk.load() == 0 {
-    steps.now().load() == 0 and identical(steps.now().bedding, nested.bedding)
-  }
-
-  prove if dusk.load() == 0 {
-    has_moved(
-      home,
-      evening.seeds,
-      steps.now().seeds,
-      scented(evening.outlook, :pantry),
-      home.chambers[chosen.pantry],
-      if evening.outlook.weekday is none { 4 } else { 7 },
-    )
-  }
-
-  prove if dusk.load() == 0 {
-    steps.now().seeds.cheeks == 0 and steps.now().seeds.dish <= max(evening.seeds.dish - 24, 0)
-  }
-
-  prove if dusk.load() == 0 and has_no_pile_in_reach(steps.plan, steps.now().seeds) {
-    steps.now().seeds.dish == 0 or steps.now().seeds.eaten - dusk.seeds.eaten >= ration
+  prove if is_unladen and has_no_pile_in_reach(steps.plan, dawn.seeds) {
+    dawn.seeds.dish == 0 or dawn.seeds.eaten - dusk.seeds.eaten >= ration
   } by {
     night_spec.is_fed_or_out_of_seeds(steps)
   }

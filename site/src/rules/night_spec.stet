@@ -1,8 +1,8 @@
 // What the claims in night.stet about moving house and hunger mean. None of this runs, and it
 // mustn't be merged with the code that it checks.
-import ./choice { Outlook }
+import ./choice { Choice, Outlook }
 import ./grid { Peg }
-import ./night { Night }
+import ./night { Evening, Night }
 import ./plan { Plan }
 import ./routes { are_joined, is_joined_to_cage }
 import ./stock { Place, Stock }
@@ -12,11 +12,19 @@ import ./trail { Beat, Cargo, Trail }
 // If wide tubes join her old nest or hoard to her new one, all of it is there at dawn, but for the
 // four seeds of her midnight snack, or up to seven in a week.
 pub spec fn has_moved_house(played: Night) -> Bool {
-  (dusk, dawn, home) = (played.evening, played.trail.now(), played.evening.outlook.plan)
-  (nest, hoard) = (home.chambers[played.choice.bed], home.chambers[played.choice.pantry])
+  (dusk, dawn) = (played.evening, played.trail.now())
   snack = if dusk.outlook.weekday is none { 4 } else { 7 }
-  has_moved(home, dusk.bedding, dawn.bedding, scented(dusk.outlook, :bed), nest, 0)
-    and has_moved(home, dusk.seeds, dawn.seeds, scented(dusk.outlook, :pantry), hoard, snack)
+  has_moved_nest(dusk, played.choice, dawn) and has_moved_hoard(dusk, played.choice, dawn, snack)
+}
+
+pub spec fn has_moved_nest(dusk: Evening, chosen: Choice, now: Beat) -> Bool {
+  (home, old_nest) = (dusk.outlook.plan, scented(dusk.outlook, :bed))
+  has_moved(home, dusk.bedding, now.bedding, old_nest, home.chambers[chosen.bed], 0)
+}
+
+pub spec fn has_moved_hoard(dusk: Evening, chosen: Choice, now: Beat, eaten: Int) -> Bool {
+  (home, old_hoard) = (dusk.outlook.plan, scented(dusk.outlook, :pantry))
+  has_moved(home, dusk.seeds, now.seeds, old_hoard, home.chambers[chosen.pantry], eaten)
 }
 
 // She eats seven seeds, or else at dawn there's none left that she can reach.

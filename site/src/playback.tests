@@ -1,4 +1,5 @@
 import test_tabs { BrowserTab, css, open_tab, wait }
+import ./rules/helpers
 import ./rules/home { Home }
 import ./rules/sketch
 import ./steps { begin_again, call_on, open_home, shows_tube, skip_a_night }
@@ -77,6 +78,18 @@ test "a night that moves 1,000 seeds starts, and can be skipped" {
   tab.click("Skip to morning")
   expect tab.texts(css(".pile")) == ["1005"] and tab.count(css(".pile[data-peg=C1]")) == 1
   expect tab.texts(css(".met .title")).has("No abandoned piles")
+}
+
+test "so does a night of a week that moves 1,000 seeds" {
+  var hoarder = helpers.pleased_biscuit()
+  for _ in 1..200 { helpers.scoop_and_play(edit hoarder) }
+  hoarder.start_week()
+
+  tab = open_home(hoarder)
+  expect tab.texts(css(".pile[data-peg=B1]")) == ["1000"]
+  skip_a_night(tab)
+  expect tab.texts(css(".pile")) == ["1005"] and tab.count(css(".pile[data-peg=B3]")) == 1
+  expect tab.texts(css(".met .title")).has("Enough to eat")
 }
 
 test "the picture shows the seeds where they are at that moment" {

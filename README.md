@@ -10,6 +10,8 @@ and the toilet. You put up the signs, but she can't read.
   bedding and seeds. With stuffed cheeks she sticks in narrow tubes, and goes round or drops a pile.
 - **In the morning,** read her reasons, clean carefully and remodel, until your three signs and her
   four wishes are all met.
+- **Once you agree,** put the home through a week of weather, and earn a star for each night that it
+  holds.
 
 There are six hamsters, each with her own kit and quirks. It works by mouse, touch or keyboard, and
 keeps your homes in the browser. "How to play", on the page, has the rest.
@@ -30,7 +32,7 @@ It's written in Stet, whose pages are experimental, and has only been tried in C
 3. She moves her old hoard to her new pantry. Then she eats three seeds at the dish, and makes up to
    four trips from it.
 4. She runs in the wheel if she can reach it, eats up to four seeds from her hoard, uses her toilet
-   and goes to bed.
+   and goes to bed. In a week she eats more, as the next section says.
 
 She carries up to six things at a time. If she sticks in a narrow tube, she goes round by wide ones,
 or else drops what won't fit. If that's her whole load, the trip ends there, and whatever she does
@@ -81,6 +83,7 @@ While you agree, and no week is running, you can start one. The notebook's Week 
   whose home couldn't be read, until the game is next saved. The other homes and every readable
   record stay. A home is damaged if it isn't in the right shape, its seeds or tufts don't add up, two
   of its chambers share a peg, or it's under the wrong hamster's name.
+- A save from before there were weeks opens as it did, with its records.
 - If a save isn't a JSON object at all, the page says so and a new game starts.
 - Either way, the next save keeps the damaged text aside, under `floor-plan.unread`, or if that's
   taken, `floor-plan.unread.2` and so on.
@@ -90,6 +93,8 @@ While you agree, and no week is running, you can start one. The notebook's Week 
   refused with a message, and changes nothing. The same goes once the seeds and tufts ever served
   add up to more than 2^63 − 19. Only a save that's edited by hand gets near either, and starting
   over still works.
+- If a save is edited to have four changes in a week, Lights out is refused, and so is any change
+  or cleaning that leaves more than three. Giving the week up still works.
 
 ## The rules, and what's proved
 
@@ -117,17 +122,30 @@ So are these:
   morning is what the night left, and a replay is the same night (`home.stet`).
 - **If wide tubes join her old nest or hoard to her new one, she moves all of it that night,**
   however large it is. At dawn the old place is empty, and the new one has it all, but for the four
-  seeds of her snack. Her cheeks are empty at dawn too. All this assumes that they were empty at
-  dusk, as they are in any save that wasn't edited by hand (`night_spec.stet`).
+  seeds of her snack, or up to seven in a week. Her cheeks are empty at dawn too. All this assumes
+  that they were empty at dusk, as they are in any save that wasn't edited by hand
+  (`night_spec.stet`).
+- **In a week, she never goes short while there's a seed that she can reach.** If she has eaten
+  fewer than seven by dawn, then the dish, her cheeks and every pile that tubes join to the cage are
+  empty. This too assumes empty cheeks at dusk (`night_spec.stet`).
+- **No night of a week is played more than three changes from the night before.** The changes are
+  counted as above, and one that's otherwise allowed is refused just if it would leave more than
+  three. The signs don't move in a week (`home_spec.stet`).
+- **She scores and chooses by just what "Tonight" is worked out from:** the same hamster, plan,
+  scents, droppings and weekday (`home.stet`). That the page shows those sums is only tested.
+- **A week starts just when you agree and none is running.** Its nights go from Monday to Sunday,
+  with the dish left unfilled on Tuesday, Wednesday and Sunday. Each earns a star just if it met all
+  eight wishes, and nothing by day changes a star, short of giving up, starting over or starting
+  another week. Starting a week or giving it up changes nothing else in the home (`home.stet`).
 - **Every night plays to its end,** with her asleep (`night.stet`). Lights out is refused just at
-  the two limits above, and doesn't crash (`home.stet`). Both proofs leave out an overflow of the
-  load in her cheeks, which takes a save that was edited by hand. That the second limit keeps it
-  from Lights out is only tested.
+  the two limits above, or after a fourth change, and doesn't crash (`home.stet`). Both proofs leave
+  out an overflow of the load in her cheeks, which takes a save that was edited by hand. That the
+  second limit keeps it from Lights out is only tested.
 - **By day, a pile stays where it is,** or moves with its chamber, or goes back in the dish or the
   rack because it was swept up, scrubbed out or left with no floor (`home_spec.stet`).
 - **A change is refused only for the reasons in `is_allowed`,** and then it alters nothing. A run of
-  changes stops there, and keeps those before it. No two chambers share a peg, and a home that's
-  within its kit stays so.
+  changes stops there, and keeps those before it. One that's made alters just the tube, chambers or
+  blanket that it's about. No two chambers share a peg, and a home that's within its kit stays so.
 - **A home is agreed on just when** last night met all seven wishes, and every chamber, tube and
   blanket is as it was that night (`wishes.stet`).
 - **The page starts a home over only after a yes** to the question that it has just asked
@@ -143,7 +161,8 @@ So are these:
   only tested.
 - Apart from Lights out and working out a night, they say nothing of a call that panics or never
   ends.
-- They take the tables as given: each hamster's limit, her weights and her kit.
+- They take the tables as given: each hamster's limit, her weights and her kit, and each night's
+  weather.
 - A save is checked for damage at run time, as it's read. The rest of a save is trusted.
 
 ## What's only tested
@@ -153,6 +172,10 @@ So are these:
   of her night. With wide tubes, the morning's piles match plain sums, for heaps of up to 40.
 - Through narrow tubes, she goes back to an old place just as often as the rule says, and a trip ends
   where she drops her whole load.
+- In a week she eats no more than seven, from her hoard first and then from the nearest piles. Each
+  weather changes just its own measure in its own half of the board. Which wishes a night missed,
+  the count of stars, and the best week are only tested too.
+- Outside a week, a night is as it was before there were weeks, and a save from then still opens.
 - Each hamster's limit, and the measures and scores, match sums worked out by hand. The reasons that
   she gives are true, and so are the causes given for abandoned piles.
 - What each change does to the plan, the signs and her scent matches a plain model, and the chores
@@ -160,14 +183,15 @@ So are these:
 - Each hamster's first home is within its kit, and each of the six can be agreed on.
 - Junk anywhere in one saved home or record leaves the others as they were.
 - All that the page draws and says. Page tests read back the picture, the seed count, the wishes, the
-  chores, the diary and the ratings. They also cover dragging, Undo, the keys, the records, starting
-  over, a second tab, a missed or damaged save, a full storage and a phone's screen.
+  chores, the diary, the ratings, the calendar and the weather. They also cover dragging, Undo, the
+  keys, the records, starting over, a second tab, a missed or damaged save, a full storage and a
+  phone's screen. In three crowded homes, they measure that paw marks cover no other mark or count.
 
 ## What I decided where the brief is silent
 
 - The cage is a room too, and is bolted in place. It has the dish, which is filled to 12 seeds each
-  evening, and the hay rack. Any hamster fits any tube with empty cheeks. If her bed has been cut
-  off, she's lifted into the cage at dusk.
+  evening unless a week says not, and the hay rack. Any hamster fits any tube with empty cheeks. If
+  her bed has been cut off, she's lifted into the cage at dusk.
 - With no bed, she naps in the cage. If that's her toilet, she takes the first other room in reach.
 - She picks her bedroom, then her toilet, then her pantry. With two rooms, she hoards in her bedroom.
   Nothing is random, and a tie goes to the chamber that's listed first in `parts.stet`.
@@ -176,17 +200,18 @@ So are these:
   put back as it was.
 - A night is saved as soon as the lights go out, so skipping it or reloading changes nothing. Visit
   another hamster partway through, and you come back to her morning. Undo reaches back only to that
-  morning, or to the last change of hamster or save by another tab.
+  morning, or to a week's start or end, or the last change of hamster or save by another tab.
 - If a tab has missed another's save, it drops its next change, catches up and says so.
 
 ## The code
 
 - `site/src/rules/` has the rules, with no vars or views. `night.stet` is a good place to start.
   `home_spec.stet` and `night_spec.stet` spell out what the claims in `home.stet` and `night.stet`
-  mean.
+  mean. `weather.stet` has the week's table.
 - `site/src/picture/` draws the board in SVG, and `site/src/panels/` has what's beside and below it.
 - `game.stet`, `workshop.stet` and `playback.stet` hold the page's state, and `saved.stet` reads it
   back from the browser.
+- `site/src/samples/` has a save from an earlier version, for the tests.
 - `proofs/found/` keeps the proofs that took a long search.
 
 The page uses Stet's look, icons, dialogs, toasts, tabs, tooltips, shortcuts, data table and undo. It

@@ -98,6 +98,8 @@ pub fn Night.new(take evening: Evening) -> Night {
   prove if is_unladen { has_snacked(stocked.seeds, dawn.seeds, hoard, is_in_week) }
   prove if is_unladen {
     has_moved_hoard(evening, chosen, dawn, if is_in_week { 7 } else { 4 })
+  } by {
+    night_spec.hoard_outlasts_snack(evening, chosen, stocked, dawn, is_in_week)
   }
 
   prove if is_unladen {

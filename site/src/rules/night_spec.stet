@@ -137,3 +137,20 @@ pub proof fn is_fed_or_out_of_seeds(steps: Trail) {
 
   stock.has_no_more_in_piles(now.piles, dusk.piles)
 }
+
+pub proof fn hoard_outlasts_snack(
+  dusk: Evening,
+  chosen: Choice,
+  before: Beat,
+  after: Beat,
+  is_in_week: Bool,
+) {
+  require dusk.outlook.plan.chambers.has(chosen.pantry) and has_moved_hoard(dusk, chosen, before, 0)
+  require has_snacked(
+    before.seeds,
+    after.seeds,
+    dusk.outlook.plan.chambers[chosen.pantry],
+    is_in_week,
+  )
+  claim has_moved_hoard(dusk, chosen, after, if is_in_week { 7 } else { 4 })
+}

@@ -44,6 +44,23 @@ Whatever a narrow tube made her leave is an abandoned pile, and is blamed on the
 grows with what she moves. One that moves 1,000 seeds starts in under a second, and can be skipped,
 but a save that was edited to hold millions would stall the page.
 
+## The potty
+
+Each hamster has one, which is spare at first.
+
+- **A button on a room's card** puts it in that room, moving it from any other, or takes it out. Any
+  room on the board will do, the cage included. It travels with its chamber, stays through a scrub,
+  and is spare again if that chamber is taken down. Undo covers it, and it's saved with the home.
+- **If she can reach it, its room is her toilet,** whatever that room scores. She then takes her
+  bedroom and her pantry from the other rooms, by the ratings. So a potty in her favorite bedroom
+  sends her to the next best, and she sleeps beside it only if the cage is all that she can reach.
+- **It changes no score,** though distances from her bed go by the bed that she takes. If it's spare
+  or out of reach, the night is as it would be with no potty.
+- **It's part of the plan.** Placing, moving or removing it needs another night before you agree,
+  unless it's put back.
+- **It's drawn in its room,** by day and by night. When it decided her toilet, the ratings and her
+  reasons say so. Last night's ratings, reasons and replay keep it where it was that night.
+
 ## A week of weather
 
 While you agree, and no week is running, you can start one. The notebook's Week tab has its calendar.
@@ -66,13 +83,16 @@ While you agree, and no week is running, you can start one. The notebook's Week 
   She doesn't visit an empty pantry first. An eighth wish, "Enough to eat", says how many she went
   short.
 - **The plan may differ from last night's in three places at most.** Each gap whose tube differs is
-  one, and so is each chamber whose peg or blanket differs, or both. A fourth is refused, and a drag
-  keeps the tubes that it laid before that. Cleaning is free, and the signs can't be moved.
+  one, and so is each chamber whose peg, blanket or potty differs, or several of them. So moving the
+  potty between rooms is two. A fourth is refused, and a drag keeps the tubes that it laid before
+  that. Cleaning is free, and the signs can't be moved.
 - **By day, Measure, the room cards and the ratings' "Tonight" view go by tonight's weather.** Last
   night's ratings, reasons and replay keep last night's, even once the week is over.
 - **A night that meets all eight wishes earns a star.** Agreement still goes by the seven. The week
   ends after Sunday night, and its calendar stays until the next night or week. Moving a sign that
   morning changes no star. Each hamster's best finished week is a record, even with no stars.
+- **While a week runs, there's no "Home, sweet home".** From Tuesday, by day, a line in its place
+  says whether last night earned a star.
 - **A week can be given up by day,** after a question, for no record. The home stays as it is.
   Starting over gives it up too. Undo never crosses a week's start or end. A week is saved with its
   home, so it survives a reload and a visit to another hamster.
@@ -82,8 +102,10 @@ While you agree, and no week is running, you can start one. The notebook's Week 
 - **Damage to one saved home costs only that home.** That hamster starts afresh, and the page says
   whose home couldn't be read, until the game is next saved. The other homes and every readable
   record stay. A home is damaged if it isn't in the right shape, its seeds or tufts don't add up, two
-  of its chambers share a peg, or it's under the wrong hamster's name.
-- A save from before there were weeks opens as it did, with its records.
+  of its chambers share a peg, its potty is in a chamber that isn't on the board, or it's under the
+  wrong hamster's name.
+- A save from before there were weeks or potties opens as it did, with its records, and with each
+  potty spare.
 - If a save isn't a JSON object at all, the page says so and a new game starts.
 - Either way, the next save keeps the damaged text aside, under `floor-plan.unread`, or if that's
   taken, `floor-plan.unread.2` and so on.
@@ -95,6 +117,12 @@ While you agree, and no week is running, you can start one. The notebook's Week 
   over still works.
 - If a save is edited to have four changes in a week, Lights out is refused, and so is any change
   or cleaning that leaves more than three. Giving the week up still works.
+
+## Two accepted limits
+
+- A tab that's still running an older version may drop what's newer when it saves, such as a potty,
+  a week or the best weeks.
+- Labels may overlap where four share a corner.
 
 ## The rules, and what's proved
 
@@ -193,8 +221,9 @@ So are these:
   evening unless a week says not, and the hay rack. Any hamster fits any tube with empty cheeks. If
   her bed has been cut off, she's lifted into the cage at dusk.
 - With no bed, she naps in the cage. If that's her toilet, she takes the first other room in reach.
-- She picks her bedroom, then her toilet, then her pantry. With two rooms, she hoards in her bedroom.
-  Nothing is random, and a tie goes to the chamber that's listed first in `parts.stet`.
+- She picks her bedroom, then her toilet, then her pantry, but a potty in reach settles her toilet
+  first. With two rooms, she hoards in her bedroom. Nothing is random, and a tie goes to the chamber
+  that's listed first in `parts.stet`.
 - Seeds that are swept up, scrubbed out or left in a part that's removed go back in the dish.
 - A sign can be moved to suit her after a night, but a changed plan needs another night, unless it's
   put back as it was.

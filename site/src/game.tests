@@ -514,3 +514,18 @@ test "a save from before there were weeks opens with its record, and can start o
   start_a_week(tab)
   expect tab.is_visible("3 changes left")
 }
+
+const save_before_potties: [u8] = embed "samples/before_potties.json"
+
+test "a save from before there were potties opens in the middle of its week, with the potty spare" {
+  tab = open_tab("/")
+  tab.store(:local, "floor-plan", save_before_potties.utf8_lossy())
+  tab.reload()
+  expect tab.count(css(".unreadable")) == 0 and tab.is_visible("2 changes left")
+
+  var expected = helpers.monday_morning()
+  for _ in 0..2 { helpers.scoop_and_play(edit expected) }
+  expected.apply(:lay(helpers.gap("A1", "A2"), :narrow))
+  expect saved_homes(tab)[:biscuit] == expected and expected.plan.potty is none
+  expect badges(tab) == ["Agreed in 1 night", "Best week: 2 stars"]
+}

@@ -18,6 +18,7 @@ fn full_game() -> Saved {
 
 fn wednesday_morning() -> Home {
   var built = helpers.monday_morning()
+  built.apply(:potty(:carton))
   for _ in 0..2 { built.lights_out() }
   built
 }
@@ -134,6 +135,7 @@ test lost_by {
   `["pip",{`, `["duchess",{`                               => "homes 1, records 0: pip"
   `["pip",{"hamster":"pip"`, `["pip",{"hamster":"duchess"` => "homes 1, records 0: pip"
   `["pip",{"hamster":"pip"`, `["pip",{"hamster":"pip","nights":3` => "homes 1, records 0: pip"
+  `{"hamster":"pip","plan":{`, `{"hamster":"pip","plan":{"potty":"loft",` => "homes 1, records 0: pip"
   `"pip"`, `"pop"`                                         => "homes 1, records 1: other"
   `"pip"`, `"biscuit"`                                     => "homes 1, records 1: other"
   `["pip",2]`, `["pip",-2]`                                => "homes 0, records 1: other"

@@ -27,6 +27,7 @@ pub type Change =
   | hang(Chamber, Peg)
   | take_down(Chamber)
   | cover(Chamber, Bool)
+  | potty(Chamber?)
   | sign(Role, Chamber)
   | scoop(Chamber)
   | sweep(Cargo, Peg)
@@ -284,6 +285,7 @@ fn Home.make(edit self, change: Change) fails Refusal {
     :hang(chamber, peg) => @hang(chamber, peg)
     :take_down(chamber) => @take_down(chamber)
     :cover(chamber, is_covered) => @cover(chamber, is_covered)
+    :potty(room) => @move_potty(room)
     :sign(role, chamber) => @move_sign(role, chamber)
     :scoop(chamber) => _ = @traces.droppings.swap_remove(chamber)
     :sweep(cargo, peg) => @sweep(cargo, peg)
@@ -386,6 +388,12 @@ fn Home.cover(edit self, chamber: Chamber, is_covered: Bool) {
   needs_one = is_covered and not @plan.covered.has(chamber)
   if needs_one and @spare_blankets() <= 0 { fail Refusal.out_of_blankets }
   @plan.set_covered(chamber, is_covered)
+}
+
+// With no room, it's taken out.
+fn Home.move_potty(edit self, room: Chamber?) {
+  if room is some(chamber) and not @plan.chambers.has(chamber) { fail Refusal.no_such_chamber }
+  @plan.set_potty(room)
 }
 
 fn Home.move_sign(edit self, role: Role, chamber: Chamber) {

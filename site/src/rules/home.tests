@@ -101,6 +101,17 @@ test "chambers that trade places take their contents along" {
   expect home.seeds.at(:pile(peg("D1"))) == 5 and home.bedding.at(:pile(peg("C1"))) == 6
 }
 
+test "the potty travels with its chamber, stays through a scrub, and is spare once that's down" {
+  var home = after_one_night()
+  expect home.plan.potty is none
+  expect home.apply_all([
+    :potty(:cage), :potty(:hut), :hang(:hut, peg("D1")), :scrub(:hut), :take_down(:sand),
+  ]) is none
+  expect home.plan.potty == :hut
+  expect home.apply_all([:take_down(:hut), :hang(:hut, peg("D1"))]) is none
+  expect home.plan.potty is none
+}
+
 test "seeds in a tube that's taken away go back in the dish" {
   var home = Home.built(:biscuit, sketch.read("C=+-H"))
   home.lights_out()
@@ -144,6 +155,7 @@ test "some changes are refused" {
   expect home.apply(:take_down(:cage)) fails Refusal.cage_stays
   expect home.apply(:hang(:tower, peg("C1"))) fails Refusal.peg_taken
   expect home.apply(:hang(:teapot, peg("F4"))) fails Refusal.no_such_chamber
+  expect home.apply(:potty(:tower)) fails Refusal.no_such_chamber
   expect home.apply(:sign(:bed, :hut)) fails Refusal.heart_set
 }
 
@@ -170,6 +182,7 @@ data Fittings {
   chambers: Map<Chamber, Peg>,
   tubes: Map<Gap, Bore>,
   covered: Set<Chamber>,
+  potty: Chamber?,
   signs: Choice,
   traces: Traces,
   is_upset: Bool,
@@ -180,6 +193,7 @@ fn fittings(home: Home) -> Fittings {
     chambers: home.plan.chambers,
     tubes: home.plan.tubes,
     covered: home.plan.covered,
+    potty: home.plan.potty,
     signs: home.signs,
     traces: home.traces,
     is_upset: home.is_upset,
@@ -201,10 +215,12 @@ fn Fittings.apply(edit self, change: Change) {
     :take_down(chamber) => {
       @apply(:scrub(chamber))
       @apply(:cover(chamber, false))
+      if @potty == chamber { @apply(:potty(none)) }
       @chambers.retain((each, _) => each != chamber)
     }
     :cover(chamber, true) => @covered.add(chamber)
     :cover(chamber, false) => @covered.swap_remove(chamber)
+    :potty(room) => @potty = room
     :sign(:bed, chamber) => @signs.bed = chamber
     :sign(:pantry, chamber) => @signs.pantry = chamber
     :sign(:toilet, chamber) => @signs.toilet = chamber

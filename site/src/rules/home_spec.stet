@@ -49,8 +49,8 @@ pub spec fn is_possible(current: Home, change: Change) -> Bool {
       and (not is_covered or current.plan.covered.has(chamber) or current.spare_blankets() > 0)
     :sign(role, chamber) => current.signs.of(role) == chamber
       or (hung.has(chamber) and not current.story().fixed.has(role) and weekday(current) is none)
-    :scrub(chamber) => hung.has(chamber)
-    :lift(_) | :scoop(_) | :sweep(_, _) => true
+    :scrub(chamber) | :potty(some(chamber)) => hung.has(chamber)
+    :potty(none) | :lift(_) | :scoop(_) | :sweep(_, _) => true
   }
 }
 
@@ -76,13 +76,14 @@ pub spec fn is_within_three_changes(current: Home) -> Bool {
   if plan_to_keep(current) is some(tried) { differences(current.plan, tried) <= 3 }
 }
 
-// Each gap whose tube differs, and each chamber whose peg or blanket differs.
+// Each gap whose tube differs, and each chamber whose peg, blanket or potty differs.
 pub spec fn differences(today: Plan, tried: Plan) -> Int {
   opaque
   grid.gaps.count(gap => today.tubes.get(gap) != tried.tubes.get(gap))
     + Chamber.all.count(chamber => {
       today.chambers.get(chamber) != tried.chambers.get(chamber)
         or today.covered.has(chamber) != tried.covered.has(chamber)
+        or (today.potty == chamber) != (tried.potty == chamber)
     })
 }
 
@@ -92,6 +93,7 @@ pub spec fn differences_after(today: Plan, change: Change, tried: Plan) -> Int {
     + Chamber.all.count(chamber => {
       peg_after(today, change, chamber) != tried.chambers.get(chamber)
         or is_covered_after(today, change, chamber) != tried.covered.has(chamber)
+        or (potty_after(today, change) == chamber) != (tried.potty == chamber)
     })
 }
 
@@ -107,14 +109,17 @@ pub proof fn differs_as_foreseen(before: Plan, change: Change, after: Plan, trie
   count_same(
     Chamber.all,
     chamber => after.chambers.get(chamber) != tried.chambers.get(chamber)
-      or after.covered.has(chamber) != tried.covered.has(chamber),
+      or after.covered.has(chamber) != tried.covered.has(chamber)
+      or (after.potty == chamber) != (tried.potty == chamber),
     chamber => peg_after(before, change, chamber) != tried.chambers.get(chamber)
-      or is_covered_after(before, change, chamber) != tried.covered.has(chamber),
+      or is_covered_after(before, change, chamber) != tried.covered.has(chamber)
+      or (potty_after(before, change) == chamber) != (tried.potty == chamber),
   )
 }
 
 pub spec fn is_changed_by(before: Plan, change: Change, after: Plan) -> Bool {
   (every gap: Gap { after.tubes.get(gap) == tube_after(before, change, gap) })
+    and after.potty == potty_after(before, change)
     and every chamber: Chamber {
       after.chambers.get(chamber) == peg_after(before, change, chamber)
         and after.covered.has(chamber) == is_covered_after(before, change, chamber)
@@ -143,6 +148,14 @@ spec fn is_covered_after(before: Plan, change: Change, chamber: Chamber) -> Bool
     :cover(covered, is_covered) if covered == chamber => is_covered
     :take_down(taken) if taken == chamber => false
     else => before.covered.has(chamber)
+  }
+}
+
+spec fn potty_after(before: Plan, change: Change) -> Chamber? {
+  match change {
+    :potty(room) => room
+    :take_down(taken) if before.potty == taken => none
+    else => before.potty
   }
 }
 

@@ -1,4 +1,4 @@
-// The floor plan: where each chamber hangs, and which tubes join the pegs.
+// The floor plan: where each chamber hangs, which tubes join the pegs, and where the potty is.
 import json { Json }
 import ./grid { Gap, Peg }
 import ./home_spec
@@ -9,8 +9,11 @@ pub type Plan {
   pub readonly chambers: Map<Chamber, Peg>,
   pub readonly tubes: Map<Gap, Bore> = Map(),
   pub readonly covered: Set<Chamber> = Set(),
+  // It's none while the potty is spare.
+  pub readonly potty: Chamber? = none,
 }
   claim @chambers.has(:cage)
+  claim if @potty is some(room) { @chambers.has(room) }
   // No two chambers hang on one peg.
   // allow(slow-guard): There are only nine chambers.
   claim every a, here in @chambers {
@@ -70,7 +73,7 @@ pub fn Plan.has_floor(self, peg: Peg) -> Bool {
   @chamber_at(peg) is not none or not @tubes_at(peg).is_empty()
 }
 
-// In how many places two plans differ. A chamber is one place, with its peg and its blanket.
+// In how many places two plans differ. A chamber is one place, with its peg, blanket and potty.
 pub fn Plan.count_differences(self, other: Plan) -> Int {
   claim never panics
   claim result == home_spec.differences(self, other) and 0 <= result <= 47
@@ -78,6 +81,7 @@ pub fn Plan.count_differences(self, other: Plan) -> Int {
   grid.gaps.count(gap => @tubes.get(gap) != other.tubes.get(gap)) + Chamber.all.count(chamber => {
     @chambers.get(chamber) != other.chambers.get(chamber)
       or @covered.has(chamber) != other.covered.has(chamber)
+      or (@potty == chamber) != (other.potty == chamber)
   })
 }
 
@@ -97,6 +101,7 @@ pub fn Plan.swap(edit self, a: Chamber, b: Chamber) {
 pub fn Plan.take_down(edit self, chamber: Chamber) {
   require chamber != :cage
 
+  if @potty == chamber { @potty = none }
   _ = @chambers.swap_remove(chamber)
   @covered.swap_remove(chamber)
 }
@@ -107,4 +112,10 @@ pub fn Plan.remove_tube(edit self, gap: Gap) { _ = @tubes.swap_remove(gap) }
 
 pub fn Plan.set_covered(edit self, chamber: Chamber, is_covered: Bool) {
   if is_covered { @covered.add(chamber) } else { @covered.swap_remove(chamber) }
+}
+
+pub fn Plan.set_potty(edit self, room: Chamber?) {
+  require if room is some(chamber) { @chambers.has(chamber) }
+
+  @potty = room
 }

@@ -176,6 +176,29 @@ test "a swap is two changes, a fourth is refused, and putting something back ret
   expect built.changes_left() == 3
 }
 
+test "moving the potty is two changes, but is free in a chamber that already differs" {
+  var built = monday_morning()
+  built.apply(:potty(:carton))
+  expect built.changes_left() == 2
+  scoop_and_play(edit built)
+
+  steps: List<(Change, Int)> = [
+    (:potty(none), 2),
+    (:potty(:wheel), 1),
+    (:hang(:wheel, peg("A2")), 1),
+    (:lay(gap("A1", "A2"), :narrow), 0),
+  ]
+  for (change, left) in steps {
+    built.apply(change)
+    expect built.changes_left() == left
+  }
+
+  expect built.apply(:potty(:sand)) fails Refusal.out_of_changes
+  expect built.plan.potty == :wheel
+  built.apply(:potty(:carton))
+  expect built.changes_left() == 1
+}
+
 test "taking down her pantry as a fourth change doesn't empty it, or upset her" {
   var built = monday_morning()
   drag = peg("F1").gaps_to(peg("F4")) + [gap("E4", "F4")]
@@ -197,7 +220,7 @@ test "the signs can't be moved until the week is over" {
 fn places(built: Plan) -> List<Text> {
   tubes = grid.gaps.map(each => "{built.tubes.get(each)?.name else "none"}")
   tubes + Chamber.all.map(chamber => {
-    "{built.chambers.get(chamber)?.name() else "kit"} {built.covered.has(chamber)}"
+    "{built.chambers.get(chamber)?.name() else "kit"} {built.covered.has(chamber)} {built.potty == chamber}"
   })
 }
 

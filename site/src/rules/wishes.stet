@@ -50,7 +50,10 @@ pub fn is_agreed(current: Home, last: Night) -> Bool {
 }
 
 spec fn is_same_plan(today: Plan, tried: Plan) -> Bool {
-  today.chambers == tried.chambers and today.tubes == tried.tubes and today.covered == tried.covered
+  today.chambers == tried.chambers
+    and today.tubes == tried.tubes
+    and today.covered == tried.covered
+    and today.potty == tried.potty
 }
 
 spec fn is_satisfied(current: Home, last: Night, need: Need) -> Bool {

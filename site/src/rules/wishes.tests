@@ -59,6 +59,18 @@ test "she minds old droppings, and a nest that was scrubbed" {
   expect not judge_need(built, last_night(built), :calm).is_met
 }
 
+test "placing the potty needs another night before we agree, unless it's put back" {
+  var built = helpers.pleased_biscuit()
+  built.apply(:potty(:sand))
+  expect not is_agreed(built, last_night(built))
+  helpers.scoop_and_play(edit built)
+  rooms: List<Chamber?> = [:sand, :wheel, none, :sand]
+  for room in rooms {
+    built.apply(:potty(room))
+    expect is_agreed(built, last_night(built)) == (room == :sand)
+  }
+}
+
 // Does every chore before the lights go out.
 fn after_a_spotless_night(edit built: Home) -> Text {
   expect built.apply_all(chores.due(built).map(chore => chore.change)) is none

@@ -41,8 +41,14 @@ pub fn Outlook.room(self, chamber: Chamber) -> Room {
   survey.room(@plan, chamber, weather_on(@weekday))
 }
 
-// She picks her bedroom first, then her toilet, and then her pantry. With only two rooms, the
-// pantry is in the bedroom.
+// The potty's room, unless it's spare or she can't get there.
+pub fn Outlook.potty_in_reach(self) -> Chamber? {
+  room = try @plan.potty
+  if survey.reachable(@plan).has(room) { room } else { none }
+}
+
+// She picks her bedroom first, then her toilet, and then her pantry, but a potty in reach settles
+// her toilet before either. With only two rooms, the pantry is in the bedroom.
 pub fn Outlook.choose(self) -> Choice {
   claim never panics
   claim terminates
@@ -65,8 +71,9 @@ pub fn Outlook.choose(self) -> Choice {
     routes.reaches_end(@plan, routes.distances(@plan, @plan.cage()), route)
   }
 
-  bed = @favorite(rooms, :bed, :cage) else :cage
-  toilet = @favorite(rooms.filter(room => room != bed), :toilet, bed) else bed
+  potty = @potty_in_reach()
+  bed = @favorite(rooms.filter(room => room != potty), :bed, :cage) else :cage
+  toilet = potty else @favorite(rooms.filter(room => room != bed), :toilet, bed) else bed
   pantry = @favorite(rooms.filter(room => room != bed and room != toilet), :pantry, bed) else bed
   Choice { bed, pantry, toilet }
 }

@@ -48,20 +48,42 @@ test "only a home of one room has the bed and the toilet together" {
   expect outlook("C-+-H").choose() == Choice { bed: :hut, pantry: :hut, toilet: :cage }
 }
 
-test "she takes the best room that's left, of those she can reach" (
+fn choice_with_potty(drawing: Str, room: Chamber) -> Choice {
+  var seen = outlook(drawing)
+  seen.plan.set_potty(room)
+  seen.choose()
+}
+
+test "a potty in her favorite bedroom sends her to the next best, if there's any other room" {
+  // With her bed in the box, the sand bath scores −9 as a pantry, and the tower −11.
+  expect choice_with_potty(street, :hut) == Choice { bed: :carton, pantry: :sand, toilet: :hut }
+  expect choice_with_potty("C-+-H", :hut) == Choice { bed: :cage, pantry: :cage, toilet: :hut }
+  expect choice_with_potty("C-+-H", :cage) == Choice { bed: :hut, pantry: :hut, toilet: :cage }
+  expect choice_with_potty("C . H", :cage) == Choice { bed: :cage, pantry: :cage, toilet: :cage }
+}
+
+test "she takes the potty's room, and then the best that's left, of those she can reach" (
   seed: u32,
   hamster: Hamster,
   traces: Traces,
   weekday: Weekday?,
+  potty: Chamber?,
 ) {
-  seen = Outlook { hamster, plan: helpers.tangle(seed), traces, weekday }
+  seen = Outlook { hamster, plan: helpers.tangle_with_potty(seed, potty), traces, weekday }
   chosen = seen.choose()
   var left = Chamber.all.filter(chamber => {
     peg = seen.plan.chambers.get(chamber) else return false
     routes.shortest(seen.plan, seen.plan.cage(), peg) is not none
   })
 
-  for role in [Role.bed, Role.toilet, Role.pantry] {
+  var roles: List<Role> = [:bed, :toilet, :pantry]
+  if potty is some(room) and left.has(room) {
+    expect chosen.toilet == room
+    left.retain(other => other != room)
+    roles = [:bed, :pantry]
+  }
+
+  for role in roles {
     pick = chosen.of(role)
     expect if left.is_empty() { pick == chosen.bed } else { left.has(pick) }
     expect left.all(other => score_of(seen, role, other) <= score_of(seen, role, pick))

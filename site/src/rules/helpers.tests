@@ -64,6 +64,13 @@ pub fn tangle(seed: u32) -> Plan {
   home
 }
 
+// A random plan, with the potty in that room if it's on the board.
+pub fn tangle_with_potty(seed: u32, room: Chamber?) -> Plan {
+  var home = tangle(seed)
+  if room is some(chamber) and home.chambers.has(chamber) { home.set_potty(chamber) }
+  home
+}
+
 // The plain way to count: spread one tube further from the goal in each round.
 pub fn count_by_rounds(home: Plan, start: Peg, goal: Peg, needed: Bore) -> Int? {
   var reached: List<Peg> = [goal]

@@ -43,7 +43,12 @@ pub view Scorecard(last: Night) {
     if @is_tonight { <Choices outlook={@outlook}/> }
     <Ratings key={@role} outlook={@outlook} role={@role}/>
     <p>
-      "Each heading says what one unit is worth to her. She picks her bedroom first, then her toilet, then her pantry, "
+      "Each heading says what one unit is worth to her. "
+      if @outlook.potty_in_reach() is some(room) {
+        "The potty makes {room.phrase()} her toilet, whatever it scores. She picks her bedroom next, then her pantry, "
+      } else {
+        "She picks her bedroom first, then her toilet, then her pantry, "
+      }
       "and beyond {choice.far} tubes everywhere seems equally far."
     </p>
   </section>

@@ -79,6 +79,28 @@ test "in a week, Tonight has her scores and choices, and last night keeps its ow
   expect tab.is_visible("How Biscuit rated the rooms last night")
 }
 
+test "the ratings say when the potty decided her toilet, and Tonight goes by it" {
+  var built = helpers.monday_morning()
+  expect built.apply_all([:scoop(:sand), :potty(:carton)]) is none
+  tab = open_home(built)
+  tab.click("As a toilet")
+  expect not tab.has_text(css(".scorecard"), "potty")
+
+  tab.click("Tonight")
+  expect tab.texts(css(".choices")) == [
+    "As the home stands, her bedroom will be the glass tower, her pantry the wooden hut, and her toilet the cardboard box.",
+  ]
+  expect totals(tab)[0] == "Sand bath 24"
+  expect tab.texts(css("tr:has(.chosen) :is(.room, .total, .note)"))
+    == ["Cardboard box", "9", "Her choice, for the potty"]
+  expect tab.has_text(css(".scorecard"), "The potty makes the cardboard box her toilet")
+
+  promised = tab.texts(css("td"))
+  skip_a_night(tab)
+  tab.click("As a toilet")
+  expect tab.texts(css("td")) == promised
+}
+
 test "on a phone, upright or on its side, all of a room's ratings show without scrolling sideways" {
   set_time_limit(2m)
   tab = open_home(helpers.monday_morning())

@@ -56,6 +56,27 @@ test "a potty in her bedroom makes her move her nest" {
   expect piles(built.bedding) == ["B1 6"] and built.traces.droppings.keys() == [:tower]
 }
 
+fn reason_with_potty(room: Chamber, role: Role) -> Text {
+  built = trained_in(room)
+  wishes.judge_sign(built, last_night(built), role).detail
+}
+
+test reason_with_potty {
+  :carton, :toilet => "She chose the cardboard box, because it had the potty."
+  :hut, :pantry    => "She chose the cardboard box. She had already made the wooden hut her toilet, because it had the potty."
+  :tower, :bed     => "She chose the wooden hut. She had already made the glass tower her toilet, because it had the potty."
+  :tower, :pantry  => "She chose the cardboard box. She had already made the wooden hut her bedroom."
+  :sand, :toilet   => ""
+}
+
+test "her reason names the potty even if she couldn't get to the room with the toilet sign" {
+  var built = pleased_biscuit()
+  expect built.apply_all([:potty(:carton), :lift(gap("D4", "E4"))]) is none
+  scoop_and_play(edit built)
+  expect wishes.judge_sign(built, last_night(built), :toilet).detail
+    == "She chose the cardboard box, because it had the potty."
+}
+
 test "she ignores a potty that she can't reach" {
   var built = pleased_biscuit()
   expect built.apply_all([:potty(:wheel), :lift(gap("A3", "B3"))]) is none

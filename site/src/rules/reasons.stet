@@ -1,5 +1,5 @@
 // Why the hamster passed over the room that its owner had in mind.
-import ./choice { Choice }
+import ./choice { Choice, Outlook }
 import ./night { Night }
 import ./parts { Chamber }
 import ./survey
@@ -24,20 +24,28 @@ table advantage(factor: Factor, wants_more: Bool) -> Str {
 
 pub fn why_not(last: Night, role: Role, intended: Chamber) -> Text {
   chosen = "She chose {last.choice.of(role).phrase()}"
+  potty = last.evening.outlook.potty_in_reach()
+  if role == :toilet and potty is not none { return "{chosen}, because it had the potty." }
   if not survey.reachable(last.evening.outlook.plan).has(intended) {
     return "{chosen}. She couldn't get to {intended.phrase()}."
   }
 
-  if taken_as(last.choice, role, intended) is some(earlier) {
-    return "{chosen}. She had already made {intended.phrase()} her {earlier.word()}."
+  if taken_as(last.evening.outlook, last.choice, role, intended) is some(earlier) {
+    cause = if intended == potty { ", because it had the potty" } else { "" }
+    return "{chosen}. She had already made {intended.phrase()} her {earlier.word()}{cause}."
   }
 
   "{chosen}, {comparison(last, role, intended)}"
 }
 
 // The role that she had given a room before she came to think about this one.
-pub fn taken_as(chosen: Choice, role: Role, room: Chamber) -> Role? {
+pub fn taken_as(outlook: Outlook, chosen: Choice, role: Role, room: Chamber) -> Role? {
   if room == chosen.of(role) { return none }
+  if outlook.potty_in_reach() is some(potty) {
+    if room == potty { return :toilet }
+    if role == :toilet { return none }
+  }
+
   if role != :bed and room == chosen.bed { return :bed }
   if role == :pantry and room == chosen.toilet { return :toilet }
   none

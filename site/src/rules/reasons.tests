@@ -27,13 +27,20 @@ test "every reason that she gives for passing over a room is true" (
   traces: Traces,
   role: Role,
   weekday: Weekday?,
+  potty: Chamber?,
 ) {
-  outlook = Outlook { hamster, plan: helpers.tangle(seed), traces, weekday }
+  outlook = Outlook { hamster, plan: helpers.tangle_with_potty(seed, potty), traces, weekday }
   last = Night(Evening { outlook, seeds: Stock(), bedding: Stock() })
   (winner, bed) = (outlook.room(last.choice.of(role)), last.choice.bed)
-  for chamber in survey.reachable(outlook.plan) {
-    if chamber == winner.chamber or taken_as(last.choice, role, chamber) is not none { continue }
+  rooms = survey.reachable(outlook.plan)
+  is_trained = rooms.any(room => room == potty)
+  for chamber in rooms {
+    if chamber == winner.chamber { continue }
     (loser, text) = (outlook.room(chamber), why_not(last, role, chamber))
+    is_for_potty = is_trained and (role == :toilet or chamber == potty)
+    expect text.contains("potty") == is_for_potty
+    if is_for_potty or taken_as(outlook, last.choice, role, chamber) is not none { continue }
+
     is_tie = outlook.score(role, winner, bed) == outlook.score(role, loser, bed)
     given = meanings.filter(((words, _, _)) => text.contains(words))
     expect text.contains("it was a tie") == is_tie and given.is_empty() == is_tie

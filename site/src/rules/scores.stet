@@ -35,7 +35,7 @@ fn rate(outlook: Outlook, chosen: Choice, role: Role, room: survey.Room) -> Rati
   bed = chosen.bed
   points = Map.of(Factor.all, factor => (factor, outlook.points(role, factor, room, bed)))
   is_chosen = chosen.of(role) == room.chamber
-  taken = reasons.taken_as(chosen, role, room.chamber)
+  taken = reasons.taken_as(outlook, chosen, role, room.chamber)
   Rating {
     room: room.chamber.title,
     darkness: points[:darkness],
@@ -48,7 +48,9 @@ fn rate(outlook: Outlook, chosen: Choice, role: Role, room: survey.Room) -> Rati
     sand: points[:sand],
     total: outlook.score(role, room, bed),
     is_chosen,
-    note: if is_chosen {
+    note: if role == :toilet and outlook.potty_in_reach() == room.chamber {
+      "Her choice, for the potty"
+    } else if is_chosen {
       "Her choice"
     } else if taken is some(earlier) {
       "Already her {earlier.word()}"

@@ -55,8 +55,10 @@ test "each column of a rating is as plain sums say, for every hamster and role" 
   traces: Traces,
   role: Role,
   weekday: Weekday?,
+  potty: Chamber?,
 ) {
-  outlook = Outlook { hamster, plan: helpers.tangle(seed), traces, weekday }
+  outlook = Outlook { hamster, plan: helpers.tangle_with_potty(seed, potty), traces, weekday }
+  is_trained = survey.reachable(outlook.plan).any(room => room == potty)
   last = Night(Evening { outlook, seeds: Stock(), bedding: Stock() })
   for rating in ratings(outlook, role) {
     chamber = Chamber.all.first_where(each => each.title == rating.room) else panic("no such room")
@@ -72,9 +74,13 @@ test "each column of a rating is as plain sums say, for every hamster and role" 
     ]
     expect columns == plain_points(last, role, chamber) and rating.total == columns.sum()
 
-    // She picks her bedroom, then her toilet, then her pantry.
-    note = if last.choice.of(role) == chamber {
+    // She picks her bedroom, then her toilet, then her pantry, but a potty comes before them all.
+    note = if is_trained and role == :toilet {
+      if chamber == potty { "Her choice, for the potty" } else { "" }
+    } else if last.choice.of(role) == chamber {
       "Her choice"
+    } else if is_trained and chamber == potty {
+      "Already her toilet"
     } else if role != :bed and chamber == last.choice.bed {
       "Already her bedroom"
     } else if role == :pantry and chamber == last.choice.toilet {

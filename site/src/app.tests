@@ -58,9 +58,10 @@ test "clicking at random breaks nothing" {
   tab.run_random_steps(60)
 }
 
-test "How to play explains the week" {
+test "How to play explains the potty and the week" {
   tab = open_tab("/")
   tab.click("How to play")
+  expect tab.has_text(css(".help"), "If she can reach it, that room is her toilet")
   expect tab.is_visible("A week of weather")
   expect tab.has_text(css(".help"), "She needs 7 seeds a night")
 }

@@ -2,7 +2,7 @@
 import ./game
 import ./handles { Handles }
 import ./lens { Readings }
-import ./picture/contents { Bedding, Droppings, Seeds }
+import ./picture/contents { Bedding, Droppings, Potty, Seeds }
 import ./picture/critter
 import ./picture/habitat { Habitat }
 import ./picture/labels { Labels }
@@ -53,6 +53,7 @@ view ByDay(shown: Home) {
   <g aria-hidden="true">
     <Bedding built={shown.plan} bedding={shown.bedding}/>
     <Sleeper shown={shown}/>
+    <Potty built={shown.plan}/>
     <Seeds built={shown.plan} seeds={shown.seeds}/>
     <Droppings built={shown.plan} droppings={shown.traces.droppings}/>
   </g>
@@ -80,6 +81,7 @@ view ByNight(shown: Night) {
   <g class="dimmed"><Habitat built={@built} is_wheel_spinning={@beat.act == :run}/></g>
   <g aria-hidden="true">
     <Bedding built={@built} bedding={@beat.bedding}/>
+    <Potty built={@built}/>
     <Seeds built={@built} seeds={@beat.seeds}/>
     <Droppings built={@built} droppings={@traces.droppings}/>
     <Runner steps={shown.trail}/>

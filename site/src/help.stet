@@ -32,6 +32,10 @@ pub view Help(on.close) {
         "Her paw marks show what she chose, and the table under the board shows why. You can give in about any sign, unless your heart is set on it."
       </li>
     </ol>
+    <h3>"The potty"</h3>
+    <p>
+      "Put it in a room from that room's card. If she can reach it, that room is her toilet, whatever it scores, and she picks her bedroom and pantry from the others. It's part of the plan, so moving it calls for another night."
+    </p>
     <h3>"A week of weather"</h3>
     <p>
       "Once you agree, start a week from the Week tab, and see whether the home holds. Its calendar gives each night's weather, which is drawn on the pegs that it touches."
@@ -43,7 +47,7 @@ pub view Help(on.close) {
       </li>
       <li>
         <b>"Make three changes a day at most. "</b>
-        "Each tube that differs from last night is one, and so is each chamber whose peg or blanket differs. Put something back, and you get its change again. Cleaning is free, and the signs stay put."
+        "Each tube that differs from last night is one, and so is each chamber whose peg, blanket or potty differs. Put something back, and you get its change again. Cleaning is free, and the signs stay put."
       </li>
       <li>
         <b>"Look ahead. "</b>

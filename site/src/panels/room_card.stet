@@ -67,6 +67,7 @@ fn whereabouts(current: Home, room: Room) -> Text {
 
 fn holdings(current: Home, room: Room) -> Text {
   var found = List<Text>()
+  if current.plan.potty == room.chamber { found.push("the potty") }
   if current.seeds.piles.get(room.peg) is some(count) { found.push(diary.amount(:seeds, count)) }
   if current.bedding.piles.get(room.peg) is some(count) {
     found.push(diary.amount(:bedding, count))
@@ -120,6 +121,7 @@ view Actions(chamber: Chamber) {
         }
       </button>
     }
+    <PottyButton chamber={chamber}/>
     <button on.click={game.make([:scrub(chamber)])}><Icon name={icons.spray_can}/>"Scrub"</button>
     if chamber != :cage {
       <button on.click={workshop.choose(:hanger(chamber))}>
@@ -134,4 +136,19 @@ view Actions(chamber: Chamber) {
   } else if game.current.is_upset {
     <small class="warning">"You've cleared out her things, so she'll sulk tonight."</small>
   }
+}
+
+view PottyButton(chamber: Chamber) {
+  live potty = game.current.plan.potty
+
+  <button on.click={game.make([:potty(if @potty == chamber { none } else { chamber })])}>
+    <Icon name={icons.toilet}/>
+    if @potty == chamber {
+      "Take the potty out"
+    } else if @potty is none {
+      "Put the potty here"
+    } else {
+      "Move the potty here"
+    }
+  </button>
 }

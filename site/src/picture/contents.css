@@ -1,6 +1,10 @@
 .tuft { fill: #fffdfa; stroke: #c3aee0; stroke-width: 1.6; }
 .seed { fill: #f4dd9c; stroke: #4a3520; stroke-width: 1.4; stroke-linejoin: round; }
 .bowl { fill: #ee6d5e; stroke: #a8392f; stroke-width: 2.5; stroke-linejoin: round; }
+.potty { stroke: #4b3a9e; stroke-width: 2.5; stroke-linejoin: round; }
+.potty .back { fill: #d9d0ff; }
+.potty .litter { fill: #fffaf0; stroke-width: 1.5; }
+.potty .front { fill: #a08ff2; }
 .droppings rect { fill: #3a2414; stroke: #d9b98a; stroke-width: 0.8; }
 .whiff { fill: none; stroke: #8aa13f; stroke-width: 2.5; stroke-linecap: round; }
 

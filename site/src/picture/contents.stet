@@ -1,4 +1,4 @@
-// What lies about in a home: seeds, bedding and droppings.
+// What lies about in a home: seeds, bedding, droppings and the potty.
 import ../rules/grid { Peg }
 import ../rules/parts { Chamber }
 import ../rules/plan { Plan }
@@ -65,6 +65,22 @@ view Heap(count: Int) {
 }
 
 view Count(count: Int) { <text class="count" y="24">"{count}"</text> }
+
+// It stands in the corner where droppings fall, except in the cage, where the dish is in the way.
+pub view Potty(built: Plan) {
+  if built.potty is some(room) {
+    peg = built.chambers[room]
+    <g
+      class="potty"
+      data-peg={peg.name()}
+      transform="{layout.place(peg)} {if room == :cage { "translate(33 36) scale(-1 1)" } else { "translate(-23 36)" }}"
+    >
+      <path class="back" d="M -22 0 V -20 Q -22 -31 -11 -28 Q 4 -22 20 -6 V 0 Z"/>
+      <ellipse class="litter" cy="-4" rx="19" ry="6"/>
+      <path class="front" d="M -23 -5 Q 0 5 23 -5 L 19 10 Q 0 16 -19 10 Z"/>
+    </g>
+  }
+}
 
 pub view Droppings(built: Plan, droppings: Map<Chamber, u8>) {
   for chamber, nights in droppings key chamber.name {

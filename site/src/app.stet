@@ -4,7 +4,7 @@ import widgets/shortcuts
 import widgets/toasts
 import widgets/tooltips
 import ./adoption { Adoption }
-import ./agreement { Agreement }
+import ./agreement { Agreement, LastStar }
 import ./board { Board }
 import ./commands
 import ./forecast { Forecast }
@@ -57,7 +57,9 @@ view Page() {
       <Stage/>
       <aside>
         <Resident/>
-        if game.is_agreed and not @is_night { <Agreement/> }
+        if not @is_night {
+          if game.current.is_in_week() { <LastStar/> } else if game.is_agreed { <Agreement/> }
+        }
         <Notebook/>
       </aside>
       if game.last_night is some(last) and not @is_night { <Scorecard last={last}/> }

@@ -46,7 +46,7 @@ test "a week shows tonight, the eighth wish and the stars, and ends with what ea
   expect tab.is_visible("0 stars so far.") and not tab.is_visible("Start a week")
 
   for _ in 0..3 { scoop_and_skip(tab) }
-  expect tab.is_visible("Last night met 7 of 8 wishes.") and tab.is_visible("Home, sweet home")
+  expect tab.is_visible("Last night met 7 of 8 wishes.") and tab.count(css(".bunting")) == 1
   expect tab.texts(css(".unmet .title")) == ["Enough to eat"]
   expect tab.texts(css(".unmet small")).map(text => text.trim()) == ["She went 4 seeds short."]
 
@@ -70,6 +70,31 @@ test "a week shows tonight, the eighth wish and the stars, and ends with what ea
 
   scoop_and_skip(tab)
   expect tab.count(css(".yours li, .hers li")) == 7
+}
+
+test "while a week runs, last night's star takes the place of Home, sweet home" {
+  set_time_limit(2m)
+  tab = open_home(pleased_biscuit())
+  start_a_week(tab)
+  var mornings = List<Text>()
+  for _ in 0..7 {
+    expect not tab.is_visible("Home, sweet home") and not tab.is_visible("Meet Pip")
+    mornings.push(tab.texts(css(".last-star")).join(""))
+    tab.click("Clean 1")
+    tab.click("Scoop: Droppings in the sand bath")
+    tab.click("Lights out")
+    expect tab.count(css(".last-star")) == 0
+    tab.click("Skip to morning")
+  }
+
+  expect mornings == [
+    "", "Monday earned no star.", "Tuesday earned no star.", "Wednesday earned no star.",
+    "Thursday earned a star.", "Friday earned a star.", "Saturday earned no star.",
+  ]
+  expect tab.count(css(".last-star")) == 0
+  tab.click("Wishes")
+  tab.click("Let her have her way about the pantry")
+  expect tab.is_visible("Home, sweet home") and tab.is_visible("Meet Pip")
 }
 
 test "a fourth change is refused, also after a reload, but cleaning is free" {

@@ -17,3 +17,11 @@
   stroke-linejoin: round;
   paint-order: stroke;
 }
+
+/* On a phone a count is as tall as a sign's word. It keeps between the labels above and below it,
+   and a long one is squeezed to clear the paw beside it. */
+@media (max-width: 40rem) {
+  .count { font-size: 30px; stroke-width: 9; scale: min(1, 2.3 / var(--digits)) 1; translate: 0 -4px; }
+  .in-tube .count { translate: 0 15px; }
+  .dish .count { translate: -5px 5px; }
+}

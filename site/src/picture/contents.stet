@@ -45,6 +45,7 @@ pub view Seeds(built: Plan, seeds: Stock) {
   for peg, count in seeds.piles key peg.name() {
     <g
       class="pile"
+      class.in-tube={built.chamber_at(peg) is none}
       data-peg={peg.name()}
       transform="{layout.place(peg)} translate({if built.chamber_at(peg) is none { 6 } else { 18 }} {floor(built, peg)})"
     >
@@ -64,7 +65,7 @@ view Heap(count: Int) {
   }
 }
 
-view Count(count: Int) { <text class="count" y="24">"{count}"</text> }
+view Count(count: Int) { <text class="count" style.--digits={"{count}".size} y="24">"{count}"</text> }
 
 // It stands in the corner where droppings fall, except in the cage, where the dish is in the way.
 pub view Potty(built: Plan) {

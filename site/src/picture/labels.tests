@@ -2,6 +2,7 @@ import json
 import test_tabs { BrowserTab, css }
 import ../rules/helpers { gap, peg }
 import ../rules/home { Home }
+import ../rules/parts { Bore }
 import ../rules/sketch
 import ../rules/stock { Stock }
 import ../steps { open_home }
@@ -19,11 +20,13 @@ fn Bounds.overlaps(self, other: Bounds) -> Bool {
   @left < other.right and other.left < @right and @top < other.bottom and other.top < @bottom
 }
 
-// Her one room has every paw mark, with a count of three digits in it and at each peg round it.
-fn crowded_cage() -> Home {
-  var built = Home.built(:clover, sketch.read("\n\n. . +=+\n    # #\n. +=C=+\n    # #\n. . +=+"))
+// Her one room has every paw mark, with a long count in it and at each peg round it.
+fn crowded_cage(bore: Bore, count: Size) -> Home {
+  var drawn = sketch.read("\n\n. . +=+\n    # #\n. +=C=+\n    # #\n. . +=+")
+  for each in drawn.tubes.keys() { drawn.lay_tube(each, bore) }
+  var built = Home.built(:clover, drawn)
   built.lights_out()
-  with_seeds_everywhere(built)
+  with_seeds_everywhere(built, count: count)
 }
 
 // Two marks share a corner with two signs, next to a third mark and the dish.
@@ -43,20 +46,22 @@ fn crowded_edge() -> Home {
   with_seeds_everywhere(built)
 }
 
-fn with_seeds_everywhere(built: Home) -> Home {
+fn with_seeds_everywhere(built: Home, count: Size = 888) -> Home {
   var seeds = Stock()
   for at in grid.pegs.filter(each => built.plan.has_floor(each)) {
-    seeds.top_up(888)
+    seeds.top_up(count)
     seeds.move_all(:dish, :pile(at))
   }
 
-  seeds.top_up(888)
+  seeds.top_up(count)
   json.decode<Home>(json.encode(built).replace(json.encode(built.seeds), json.encode(seeds)))
 }
 
-test "no paw mark overlaps another, a sign or a seed count, on a phone or a wide screen" {
+test "no paw mark or seed count overlaps another, or a sign, on a phone or a wide screen" {
   set_time_limit(2m)
-  for built in [crowded_cage(), crowded_corner(), crowded_edge()] {
+  for built in [
+    crowded_cage(:wide, 888), crowded_cage(:narrow, 8888), crowded_corner(), crowded_edge(),
+  ] {
     tab = open_home(built)
     for width in [360, 1280] {
       tab.resize(width, 800)
@@ -68,6 +73,12 @@ test "no paw mark overlaps another, a sign or a seed count, on a phone or a wide
         .map(role => bounds(tab, ".sign.{role.name} rect"))
       for mark in marks {
         expect (marks + signs + counts).count(other => mark.overlaps(other)) == 1
+      }
+
+      // A corner's fourth label may cover a count, and in the crowded corner that's the pantry's.
+      clear = if built == crowded_corner() { [bounds(tab, ".sign.bed rect")] } else { signs }
+      for count in counts {
+        expect (clear + counts).count(other => count.overlaps(other)) == 1
       }
 
       for room in built.traces.scents.values() {
@@ -94,6 +105,15 @@ test "on a phone, each sign's and paw mark's word is at least 11 pixels high, an
       expect word.bottom - word.top >= 11.0
       expect label.left <= word.left and word.right <= label.right
     }
+  }
+}
+
+test "on a phone, a seed count is about as tall as a sign's word" {
+  tab = open_home(with_seeds_everywhere(helpers.pleased_biscuit()))
+  tab.resize(360, 740)
+  word = tab.bounding_box(css(".sign.pantry text")).height
+  for place in [".dish", ".pile[data-peg=B1]", ".pile[data-peg=C2]"] {
+    expect 0.9 * word <= tab.bounding_box(css("{place} .count")).height <= 1.2 * word
   }
 }
 

@@ -65,7 +65,9 @@ view Heap(count: Int) {
   }
 }
 
-view Count(count: Int) { <text class="count" style.--digits={"{count}".size} y="24">"{count}"</text> }
+view Count(count: Int) {
+  <text class="count" style.--digits={"{count}".size} y="24">"{count}"</text>
+}
 
 // It stands in the corner where droppings fall, except in the cage, where the dish is in the way.
 pub view Potty(built: Plan) {

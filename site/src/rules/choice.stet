@@ -62,6 +62,22 @@ pub fn Outlook.choose(self) -> Choice {
     }
   }
 
+  // If tubes join the potty's room to the cage, that's her toilet.
+  spec trained = joined_potty(@plan)
+  claim if trained is some(room) { result.toilet == room }
+
+  // Every other choice goes by the ratings: no room that was still free scores more.
+  claim every room in survey.reachable(@plan) {
+    is_free = room != result.bed
+    (room == trained or @rates_no_higher(:bed, room, result.bed, :cage))
+      and (if is_free and trained is none {
+        @rates_no_higher(:toilet, room, result.toilet, result.bed)
+      })
+      and (if is_free and room != result.toilet {
+        @rates_no_higher(:pantry, room, result.pantry, result.bed)
+      })
+  }
+
   rooms = survey.reachable(@plan)
   prove every route: List<Peg> {
     if leads_to_another_room(@plan, route) {
@@ -76,6 +92,21 @@ pub fn Outlook.choose(self) -> Choice {
   toilet = potty else @favorite(rooms.filter(room => room != bed), :toilet, bed) else bed
   pantry = @favorite(rooms.filter(room => room != bed and room != toilet), :pantry, bed) else bed
   Choice { bed, pantry, toilet }
+}
+
+spec fn joined_potty(home: Plan) -> Chamber? {
+  room = try home.potty
+  if routes.is_joined_to_cage(home, home.chambers[room]) { room } else { none }
+}
+
+spec fn Outlook.rates_no_higher(
+  self,
+  role: Role,
+  room: Chamber,
+  best: Chamber,
+  bed: Chamber,
+) -> Bool {
+  @score(role, @room(room), bed) <= @score(role, @room(best), bed)
 }
 
 pub spec fn leads_to_another_room(home: Plan, route: [Peg]) -> Bool {
@@ -112,6 +143,9 @@ fn Outlook.favorite(self, rooms: [Chamber], role: Role, bed: Chamber) -> Chamber
   proved require @plan.chambers.has(bed) and rooms.all(room => @plan.chambers.has(room))
   claim never panics
   claim if result is some(best) { rooms.has(best) } else { rooms.is_empty() }
+  claim if result is some(best) {
+    every room in rooms { @rates_no_higher(role, room, best, bed) }
+  }
 
   rooms.min_by(chamber => -@score(role, @room(chamber), bed))
 }

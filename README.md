@@ -148,6 +148,10 @@ So are these:
 - **A night is the home's own.** It's played by that home's hamster, in its plan, with everything
   where it lay at dusk. She wakes where she lay, or in the cage if she's cut off from it. The
   morning is what the night left, and a replay is the same night (`home.stet`).
+- **If tubes join the potty's room to the cage, that's her toilet** (`choice.stet`). Each other
+  choice goes by the ratings: no room in reach that was still free scores more than the one she
+  takes. That holds for her toilet too, when the potty is spare or cut off. The scores themselves,
+  and who wins a tie, are only tested.
 - **If wide tubes join her old nest or hoard to her new one, she moves all of it that night,**
   however large it is. At dawn the old place is empty, and the new one has it all, but for the four
   seeds of her snack, or up to seven in a week. Her cheeks are empty at dawn too. All this assumes
@@ -160,7 +164,7 @@ So are these:
   counted as above, and one that's otherwise allowed is refused just if it would leave more than
   three. The signs don't move in a week (`home_spec.stet`).
 - **She scores and chooses by just what "Tonight" is worked out from:** the same hamster, plan,
-  scents, droppings and weekday (`home.stet`). That the page shows those sums is only tested.
+  potty, scents, droppings and weekday (`home.stet`). That the page shows those sums is only tested.
 - **A week starts just when you agree and none is running.** Its nights go from Monday to Sunday,
   with the dish left unfilled on Tuesday, Wednesday and Sunday. Each earns a star just if it met all
   eight wishes, and nothing by day changes a star, short of giving up, starting over or starting
@@ -172,10 +176,12 @@ So are these:
 - **By day, a pile stays where it is,** or moves with its chamber, or goes back in the dish or the
   rack because it was swept up, scrubbed out or left with no floor (`home_spec.stet`).
 - **A change is refused only for the reasons in `is_allowed`,** and then it alters nothing. A run of
-  changes stops there, and keeps those before it. One that's made alters just the tube, chambers or
-  blanket that it's about. No two chambers share a peg, and a home that's within its kit stays so.
-- **A home is agreed on just when** last night met all seven wishes, and every chamber, tube and
-  blanket is as it was that night (`wishes.stet`).
+  changes stops there, and keeps those before it. One that's made alters just the tube, chambers,
+  blanket or potty that it's about. No two chambers share a peg, and a home that's within its kit
+  stays so. The potty is spare or in a chamber on the board, and leaves that chamber only when it's
+  moved, taken out or the chamber is taken down.
+- **A home is agreed on just when** last night met all seven wishes, and the potty and every chamber,
+  tube and blanket are as they were that night (`wishes.stet`).
 - **The page starts a home over only after a yes** to the question that it has just asked
   (`app.stet`). That Cancel, Escape and Back don't count as a yes is only tested, and so is that no
   other kind of save erases a home.
@@ -196,8 +202,10 @@ So are these:
 ## What's only tested
 
 - Her routes are the shortest, she goes round when she can, and she drops no more than she must.
-- She takes the best room that's left, carries her things to the right ones, and keeps to the order
-  of her night. With wide tubes, the morning's piles match plain sums, for heaps of up to 40.
+- She breaks ties as she should, carries her things to the right rooms, and keeps to the order of her
+  night. With wide tubes, the morning's piles match plain sums, for heaps of up to 40.
+- The potty changes no score. Out of reach, it changes no beat of a night. A save from before there
+  were potties opens with the potty spare.
 - Through narrow tubes, she goes back to an old place just as often as the rule says, and a trip ends
   where she drops her whole load.
 - In a week she eats no more than seven, from her hoard first and then from the nearest piles. Each
@@ -211,9 +219,10 @@ So are these:
 - Each hamster's first home is within its kit, and each of the six can be agreed on.
 - Junk anywhere in one saved home or record leaves the others as they were.
 - All that the page draws and says. Page tests read back the picture, the seed count, the wishes, the
-  chores, the diary, the ratings, the calendar and the weather. They also cover dragging, Undo, the
-  keys, the records, starting over, a second tab, a missed or damaged save, a full storage and a
-  phone's screen. In three crowded homes, they measure that paw marks cover no other mark or count.
+  chores, the diary, the ratings, the calendar, the weather and the potty. They also cover dragging,
+  Undo, the keys, the records, starting over, a second tab, a missed or damaged save, a full storage
+  and a phone's screen. In four crowded homes, they measure that labels and seed counts keep clear
+  of each other, but for a corner's fourth label.
 
 ## What I decided where the brief is silent
 
@@ -240,7 +249,7 @@ So are these:
 - `site/src/picture/` draws the board in SVG, and `site/src/panels/` has what's beside and below it.
 - `game.stet`, `workshop.stet` and `playback.stet` hold the page's state, and `saved.stet` reads it
   back from the browser.
-- `site/src/samples/` has a save from an earlier version, for the tests.
+- `site/src/samples/` has saves from earlier versions, for the tests.
 - `proofs/found/` keeps the proofs that took a long search.
 
 The page uses Stet's look, icons, dialogs, toasts, tabs, tooltips, shortcuts, data table and undo. It

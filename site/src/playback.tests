@@ -92,6 +92,17 @@ test "so does a night of a week that moves 1,000 seeds" {
   expect tab.texts(css(".met .title")).has("Enough to eat")
 }
 
+test "and so does a night when the potty turns her out of a pantry of 1,000 seeds" {
+  var hoarder = helpers.pleased_biscuit()
+  for _ in 1..200 { helpers.scoop_and_play(edit hoarder) }
+  hoarder.apply(:potty(:hut))
+
+  tab = open_home(hoarder)
+  expect tab.texts(css(".pile[data-peg=B1]")) == ["1000"]
+  skip_a_night(tab)
+  expect tab.texts(css(".pile")) == ["1005"] and tab.count(css(".pile[data-peg=B3]")) == 1
+}
+
 test "the picture shows the seeds where they are at that moment" {
   tab = at_night()
 

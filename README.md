@@ -148,56 +148,61 @@ So are these:
 - **A night is the home's own.** It's played by that home's hamster, in its plan, with everything
   where it lay at dusk. She wakes where she lay, or in the cage if she's cut off from it. The
   morning is what the night left, and a replay is the same night (`home.stet`).
-- **If tubes join the potty's room to the cage, that's her toilet** (`choice.stet`). Each other
-  choice goes by the ratings: no room in reach that was still free scores more than the one she
-  takes. That holds for her toilet too, when the potty is spare or cut off. The scores themselves,
-  and who wins a tie, are only tested.
+- **If tubes join the potty's room to the cage, that's her toilet** (`choice.stet`). Every other
+  choice goes by the ratings: no free room in reach scores more than the one she takes. The scores
+  themselves are only tested. So are ties, and that her pantry gets its own room when one is free.
 - **If wide tubes join her old nest or hoard to her new one, she moves all of it that night,**
   however large it is. At dawn the old place is empty, and the new one has it all, but for the four
-  seeds of her snack, or up to seven in a week. Her cheeks are empty at dawn too. All this assumes
-  that they were empty at dusk, as they are in any save that wasn't edited by hand
+  seeds of her snack, or up to seven in a week. Her cheeks are empty at dawn too
   (`night_spec.stet`).
 - **In a week, she never goes short while there's a seed that she can reach.** If she has eaten
   fewer than seven by dawn, then the dish, her cheeks and every pile that tubes join to the cage are
-  empty. This too assumes empty cheeks at dusk (`night_spec.stet`).
-- **No night of a week is played more than three changes from the night before.** The changes are
-  counted as above, and one that's otherwise allowed is refused just if it would leave more than
-  three. The signs don't move in a week (`home_spec.stet`).
-- **She scores and chooses by just what "Tonight" is worked out from:** the same hamster, plan,
-  potty, scents, droppings and weekday (`home.stet`). That the page shows those sums is only tested.
-- **A week starts just when you agree and none is running.** Its nights go from Monday to Sunday,
-  with the dish left unfilled on Tuesday, Wednesday and Sunday. Each earns a star just if it met all
-  eight wishes, and nothing by day changes a star, short of giving up, starting over or starting
-  another week. Starting a week or giving it up changes nothing else in the home (`home.stet`).
-- **Every night plays to its end,** with her asleep (`night.stet`). Lights out is refused just at
-  the two limits above, or after a fourth change, and doesn't crash (`home.stet`). Both proofs leave
-  out an overflow of the load in her cheeks, which takes a save that was edited by hand. That the
-  second limit keeps it from Lights out is only tested.
+  empty (`night_spec.stet`).
+- **No night of a week is played more than three changes from the night before.** They're counted
+  as above, and the limit never refuses a change that keeps within three. The signs don't move in a
+  week (`home_spec.stet`).
+- **"Tonight" and the night itself go by the same facts:** the hamster, plan, potty, scents,
+  droppings and weekday (`home.stet`). That the page shows her sums correctly is only tested.
+- **You can start a week exactly when you agree and none is running.** Its nights go from Monday to
+  Sunday, with the dish left unfilled on Tuesday, Wednesday and Sunday. A night earns a star if it
+  met all eight wishes, and not otherwise. Nothing by day changes a star, short of giving up,
+  starting over or starting another week. Starting a week or giving it up changes nothing else in
+  the home (`home.stet`).
+- **Every night plays to its end,** with her asleep (`night.stet`). Lights out doesn't crash, and is
+  refused only at the limits on nights, seeds and changes under "Saved games" (`home.stet`).
 - **By day, a pile stays where it is,** or moves with its chamber, or goes back in the dish or the
   rack because it was swept up, scrubbed out or left with no floor (`home_spec.stet`).
-- **A change is refused only for the reasons in `is_allowed`,** and then it alters nothing. A run of
-  changes stops there, and keeps those before it. One that's made alters just the tube, chambers,
-  blanket or potty that it's about. No two chambers share a peg, and a home that's within its kit
-  stays so. The potty is spare or in a chamber on the board, and leaves that chamber only when it's
-  moved, taken out or the chamber is taken down.
-- **A home is agreed on just when** last night met all seven wishes, and the potty and every chamber,
-  tube and blanket are as they were that night (`wishes.stet`).
+- **A change that's refused alters nothing** (`home_spec.stet`). It's refused only for a part that
+  isn't spare, a chamber that isn't on the board, a peg that's taken, the bolted cage, a sign that
+  can't move, or a week's fourth change. A run of changes stops at the first that's refused, and
+  keeps those before it. The count of spare tubes and blankets is only tested.
+- **A change leaves the rest of the plan alone.** No other tube, chamber or blanket moves, except
+  that two chambers may trade places, and one that's taken down loses its blanket and potty. The
+  potty is always spare or in a chamber on the board, and stays there until you move it or take it
+  out. No two chambers share a peg, and a home that's within its kit stays so (`home_spec.stet`).
+- **You agree exactly when** last night met all seven wishes, going by where the signs are now, and
+  the potty and every chamber, tube and blanket are as they were that night (`wishes.stet`).
 - **The page starts a home over only after a yes** to the question that it has just asked
   (`app.stet`). That Cancel, Escape and Back don't count as a yes is only tested, and so is that no
   other kind of save erases a home.
 
 ### Where the proofs stop
 
-- Apart from the last, they cover `site/src/rules/`, and not the page's state or what it draws. Of
-  the page, the compiler checks that it plays a night only in `game.lights_out`, and builds a new
-  home only on starting over or where none is saved (`app.stet`). The home that it takes from a save
-  is proved to be the visited hamster's (`game.stet`). That it saves, undoes and shows that home is
-  only tested.
-- Apart from Lights out and working out a night, they say nothing of a call that panics or never
-  ends.
+- They cover the rules in `site/src/rules/`, and little of the page. Besides asking before it starts
+  over, the page plays a night only at Lights out, and makes a new home only on starting over or
+  when it has no readable one (`app.stet`). A home that it takes from a save is the visited
+  hamster's (`game.stet`). Saving, Undo and all that's shown are only tested.
+- What cleaning and remodeling do to her scents, her droppings and her mood is only tested, and so
+  is what they do to the signs outside a week. So it isn't proved that scrubbing her nest upsets
+  her, or that droppings stay until they're cleaned up. Agreement and stars depend on both.
+- The proofs about moving house and hunger assume that her cheeks are empty at dusk. They always
+  are, unless a save was edited by hand.
+- They rule out a crash only in Lights out and the night itself, and a hang only in the night. Even
+  there they leave out one case, which is only tested: a save that was edited to put more in her
+  cheeks than can be counted.
 - They take the tables as given: each hamster's limit, her weights and her kit, and each night's
   weather.
-- A save is checked for damage at run time, as it's read. The rest of a save is trusted.
+- A save is checked as it's read, for the damage that "Saved games" lists. The rest is trusted.
 
 ## What's only tested
 

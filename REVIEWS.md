@@ -63,3 +63,59 @@ In a scratch copy, I made four slips at once, and `stet prove` still passed. Mov
 her scents and droppings and moved a sign. Scrubbing her nest didn't upset her. One blanket too few
 was spare. She could hoard in her bedroom while another room was free. The program has none of these
 slips, but README.md read as if the proofs ruled them out.
+
+## 2027-01-09, second review, at ecc6708
+
+I drove the built page in Chromium, and looked where the first review didn't: zoom, display settings,
+a pen, open dialogs, drags that end badly, and saves that are well formed but wrong. I found two
+small bugs. Neither is in her rules, or loses anything. The code hasn't changed since the first
+review, so its two are still open.
+
+### Bugs
+
+**3. On an upright phone, zooming in on the board leaves the page stuck.** It's like bug 1, but
+doesn't need a small or sideways screen.
+
+- *Input.* Open a new game on an emulated touch screen of 390×664. Pinch on the hint under the board
+  to zoom in four times, and drag down until the board fills the screen.
+- *Right answer.* A finger can always pan away or zoom back out. README.md says that it works by
+  touch.
+- *What it did.* No swipe moved the page, and neither a pinch nor a double tap zoomed out. No button
+  was in view. A reload moved the view off the board. It sticks at 412×780 too.
+
+**4. In a high-contrast theme, the tool in hand can hardly be read.**
+
+- *Input.* Turn on forced colors, as Windows' contrast themes do (I emulated them), and pick Remove.
+- *Right answer.* Its name and icon are as plain as those of a chosen tab or Measure button.
+- *What it did.* They're white on pale pink in a light theme, and black on dark purple in a dark
+  one. That's a contrast of about 1.2 and 1.5 to 1.
+
+### For the owner to decide
+
+- **A chamber that's let go off the board lands on the last peg that it crossed.** Please Biscuit,
+  drag the tower straight down, and let go well below the board. It trades places with the sand
+  bath. On a phone, a swipe to scroll that starts on a chamber does the same, and a pinch to zoom
+  swapped the box and the wheel. Undo puts it back. README.md's "Let go anywhere but over a peg, and
+  nothing changes" holds only for a drag from the tray.
+- **A double click with Remove can take a tube that wasn't pointed at.** In Duchess's first home at
+  1024×768, double-click the box. The tray appears and pushes the board down, so F3–F4 goes too. At
+  1280×800 only the box goes.
+- **Holding N plays one night after another.** I held it through Monday, and Tuesday was played
+  unscooped, with no Undo.
+- **A field's damaged name isn't noticed in a save,** though README.md calls a home damaged if it
+  isn't in the right shape. With `homes` misspelled, the game is back on day 1, and with `week`, the
+  running week is gone. With `nights`, pleased Biscuit's record goes from 1 night to 0. The page says
+  nothing, but a text is kept under `floor-plan.replaced`. I only saw this by editing the save.
+
+### What held
+
+- 300 saves with one or two values swapped, repeated or dropped. None crashed the page or kept me
+  from another hamster.
+- With storage blocked, play goes on, and the page warns that it can't save. A tab that was frozen,
+  or left and reached again by Back, didn't undo another tab's night.
+- N does nothing behind a dialog. A double tap on "Give the week up" doesn't answer its question,
+  even where "Yes" appears under the finger.
+- A pen, Escape or the right button during a drag, dark mode, four other locales, sorting by score,
+  and the ratings' headings on going from one hamster to another.
+- A night that moves 1,000 seeds plays at 60 frames a second, and seeking, its diary and the next
+  day's changes are prompt. One that moves 100,000 through wide tubes starts in under a second.

@@ -16,7 +16,7 @@ fn scrolled(tab: BrowserTab) -> F64 { -tab.bounding_box(css("html")).y }
 
 // Swipes on the wall at the board's left, from the middle of the screen, until a button is in view.
 fn swipe_to(tab: BrowserTab, button: Str, height: F64) {
-  for _ in 0..6 {
+  for _ in 0..10 {
     box = tab.bounding_box(button)
     if 0.0 <= box.y and box.y + box.height <= height { return }
     from = scrolled(tab) + height / 2.0
@@ -82,4 +82,33 @@ fn drag_finger(tab: BrowserTab, from: Str, peg: Str) {
   tab.finger_move(css("#peg-{peg}"), 20.0, 20.0)
   tab.finger_up()
   expect scrolled(tab) == 0.0
+}
+
+test "a swipe scrolls from wherever the tool in hand has nothing to drag" {
+  set_time_limit(3m)
+  (tab, board) = (open_phone(390, 664), css(".board > svg"))
+  wall = (1050.0, 425.0)
+  corner = (870.0, 350.0)
+  cage = (495.0, 425.0)
+  bare_peg = (945.0, 425.0)
+  tower = (345.0, 125.0)
+  swipes: List<(Text, List<(F64, F64)>)> = [
+    ("Move", [wall, corner, cage, bare_peg]),
+    ("Wide tubes, 3 left", [wall]),
+    ("Remove", [wall]),
+    ("Hang the cardboard box", [wall, corner, cage, bare_peg, tower]),
+    ("Lights out", [wall, corner, cage, bare_peg, tower]),
+  ]
+  for (button, starts) in swipes {
+    tab.tap(button)
+    saved = tab.stored(:local, "floor-plan")
+    for (x, y) in starts {
+      tab.scroll_by(css(".caption"), 0.0, -1000.0)
+      expect scrolled(tab) == 0.0
+      tab.finger_down(board, x, y)
+      tab.finger_move(board, x, y - 150.0)
+      tab.finger_up()
+      expect scrolled(tab) > 30.0 and tab.stored(:local, "floor-plan") == saved
+    }
+  }
 }

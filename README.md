@@ -23,6 +23,15 @@ It's written in Stet, whose pages are experimental, and has only been tried in C
     stet prove
     stet release        # writes the site to site/dist
 
+## Touch
+
+- **One finger drags if it starts on something that the tool in hand can drag from:** any chamber but
+  the cage with Move, or a peg or a gap with Wide, Narrow or Remove. It drags from the tray too.
+  From anywhere else, such as the wall at either side, it scrolls. At night it always scrolls.
+- **Two fingers scroll and zoom from anywhere, and never remodel.** If a second finger lands during
+  a drag, and either one then moves, the drag is called off. A brush is ignored once the drag has
+  reached another peg.
+
 ## Her night
 
 1. She wakes, and sniffs every room that she can reach. A room is reachable if tubes join it to the

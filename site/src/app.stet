@@ -7,6 +7,7 @@ import ./adoption { Adoption }
 import ./agreement { Agreement, LastStar }
 import ./board { Board }
 import ./commands
+import ./fingers
 import ./forecast { Forecast }
 import ./game
 import ./help { Help }
@@ -43,6 +44,7 @@ view Page() {
     on.keydown={
       if @listener.press(event, commands.available) is some(order) { commands.run(order) }
     }
+    on.touchstart={if fingers.are_several(event.handle) { workshop.add_finger() }}
   >
     <Masthead/>
     if game.is_save_unreadable {

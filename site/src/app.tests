@@ -58,12 +58,13 @@ test "clicking at random breaks nothing" {
   tab.run_random_steps(60)
 }
 
-test "How to play explains the potty and the week" {
+test "How to play explains the potty, the week and touch" {
   tab = open_tab("/")
   tab.click("How to play")
   expect tab.has_text(css(".help"), "If she can reach it, that room is her toilet")
   expect tab.is_visible("A week of weather")
   expect tab.has_text(css(".help"), "She needs 7 seeds a night")
+  expect tab.has_text(css(".help"), "Two fingers scroll and zoom from anywhere, and never remodel.")
 }
 
 test "clicking at random in a week breaks nothing" {

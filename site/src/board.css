@@ -3,7 +3,7 @@
 .board > svg {
   display: block;
   width: 100%;
-  touch-action: none;
+  touch-action: manipulation;
   user-select: none;
   -webkit-user-select: none;
 }

@@ -1,4 +1,5 @@
 // The picture of the home.
+import ./fingers
 import ./game
 import ./handles { Handles }
 import ./lens { Readings }
@@ -31,6 +32,7 @@ pub view Board() {
       on.pointermove={follow(event)}
       on.pointerup={workshop.release(event.id)}
       on.pointercancel={workshop.cancel_drag()}
+      on.touchmove={if workshop.is_dragging { fingers.hold_if_alone(event.handle) }}
     >
       <Scenery sky={weather_on(@weekday)}/>
       if playback.watched is some(shown) {

@@ -58,6 +58,10 @@ pub view Help(on.close) {
         "A night earns one if it meets all seven wishes, and she has enough to eat. Her best finished week is a record. You can give a week up by day, for no record."
       </li>
     </ul>
+    <h3>"Touch"</h3>
+    <p>
+      "One finger drags if it starts on something that the tool in hand can drag from: any chamber but the cage with Move, or a peg or a gap with Wide, Narrow or Remove. From anywhere else, such as the wall at either side, it scrolls. Two fingers scroll and zoom from anywhere, and never remodel."
+    </p>
     <h3>"Keys"</h3>
     <p>
       "On the board, the arrows go from peg to peg, Enter clicks, and Shift with an arrow drags."

@@ -33,7 +33,7 @@
 
 .tray { display: flex; flex-wrap: wrap; align-items: center; gap: 4px; }
 .tray > span { margin-inline: 8px 4px; font-size: 0.85rem; }
-.tray .tool { padding: 1px 3px; border-style: dashed; touch-action: none; }
+.tray .tool { padding: 1px 3px; border-style: dashed; }
 .tray svg { width: 36px; height: 36px; }
 
 @media (max-width: 40rem) {

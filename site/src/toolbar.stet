@@ -1,5 +1,6 @@
 // The tools, the parts that are left in the kit, and Undo.
 import icons { Icon }
+import ./fingers
 import ./game
 import ./handles
 import ./picture/chambers
@@ -49,6 +50,7 @@ view ToolButton(tool: Tool, label: Str, tip: Str, children: view()) {
     on.click={workshop.choose(tool)}
     on.pointerdown={if tool is :hanger(_) and event.button == 0 { workshop.choose(tool) }}
     on.pointerup={if tool is :hanger(_) and workshop.tool == tool { lift_finger(event) }}
+    on.touchmove={if tool is :hanger(_) { fingers.hold_if_alone(event.handle) }}
   >
     children()
   </button>

@@ -28,6 +28,7 @@ data Drag {
   pointer: Int,
   at: Spot,
   is_click: Bool,
+  has_reached_peg: Bool = false,
   carried: Chamber? = none,
   changes: List<Change> = [],
 }
@@ -45,6 +46,10 @@ pub live selected: Chamber? = if @picked is some(chamber)
 } else {
   none
 }
+
+// Whether the press began on something that the tool in hand can drag from.
+pub live is_dragging = @drag is some(drag)
+  and (@tool.works_on_gaps() or (drag.carried is not none and drag.carried != :cage))
 
 // The home as it would be if the drag ended now.
 pub live preview = with_changes(game.current, @drag?.changes else [])
@@ -117,11 +122,16 @@ pub fn press_gap(gap: Gap, pointer: Int) {
   begin(Drag { pointer, at: :gap(gap), is_click: false, changes: changes_along([gap]) })
 }
 
-// A second finger is ignored while the first is down.
+// A second finger can't begin a drag of its own.
 fn begin(take begun: Drag) {
   if @drag is some(drag) and drag.pointer != begun.pointer { return }
   @has_just_dragged = false
   @drag = begun
+}
+
+// Two fingers that land together never remodel, even if they stay too still to scroll or zoom.
+pub fn add_finger() {
+  if @drag?.has_reached_peg == false { cancel_drag() }
 }
 
 // `near` is none while the pointer is between pegs, or off the board.
@@ -136,7 +146,7 @@ pub fn drag_to(near: Peg?, pointer: Int) {
       moved.changes += changes_along(moved.at.gaps_to(peg))
     }
 
-    moved.at = :peg(peg)
+    (moved.at, moved.has_reached_peg) = (:peg(peg), true)
   }
 
   @drag = moved

@@ -119,14 +119,24 @@ test "two taps hang a chamber, and a finger's drag that's called off doesn't" {
   check_and_undo_drop(tab, "F2")
 }
 
-test "a thumb that rests on a peg doesn't take the chamber that a finger is dragging" {
+test "a thumb that brushes a peg doesn't take the chamber that a finger is dragging" {
+  tab = open_tab("/")
+  tab.finger_down("Hang the cardboard box", 20.0, 20.0)
+  tab.finger_move(css("#peg-F2"), 40.0, 40.0)
+  tab.finger_down(css("#peg-A4"), 40.0, 40.0, finger: 2)
+  tab.finger_up(finger: 2)
+  tab.finger_up()
+  check_and_undo_drop(tab, "F2")
+}
+
+test "with a thumb resting on a peg, a finger that leaves the tray is pinching, and hangs nothing" {
   tab = open_tab("/")
   tab.finger_down(css("#peg-A4"), 40.0, 40.0, finger: 2)
   tab.finger_down("Hang the cardboard box", 20.0, 20.0)
   tab.finger_move(css("#peg-F2"), 40.0, 40.0)
   tab.finger_up(finger: 2)
   tab.finger_up()
-  check_and_undo_drop(tab, "F2")
+  check_and_undo_drop(tab, none)
 }
 
 test "a drag lays a run of tubes, which one Undo takes back" {

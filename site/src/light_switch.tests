@@ -66,3 +66,108 @@ test "holding N plays one night, and pressing it again plays the next" {
   tab.press("n")
   expect shows(tab, "Night 2")
 }
+
+type Ending = played_out | skipped | replayed | other_tabs_visit
+type Press = mouse | finger | enter | space | n
+
+// Starts a night, or its replay, and comes back once it has just ended in that way.
+fn see_night_end(ending: Ending, browser: Str) -> BrowserTab {
+  tab = open_tab("/", browser: browser)
+  tab.set_frame_rate(10)
+  tab.click("Lights out")
+  match ending {
+    :played_out => watch_to_the_end(tab)
+    :skipped => tab.press("m")
+    :replayed => {
+      tab.press("m")
+      wait(2s)
+      for step in ["Diary", "Watch it again", "Skip to morning"] { tab.click(step) }
+    }
+    :other_tabs_visit => {
+      other = open_tab("/", browser: browser)
+      for name in ["Pip", "Biscuit"] { steps.call_on(other, name) }
+      other.close()
+    }
+  }
+
+  tab
+}
+
+fn Press.key(self) -> Str? {
+  if self is :mouse | :finger { none } else { @name }
+}
+
+fn Press.begin(self, tab: BrowserTab) {
+  if @key() is some(key) {
+    tab.focus(switch())
+    tab.key_down(key)
+  } else if self == :mouse {
+    tab.point_at(switch(), 20.0, 20.0)
+    tab.pointer_down()
+  } else {
+    tab.finger_down(switch(), 20.0, 20.0)
+  }
+}
+
+fn Press.hold(self, tab: BrowserTab) {
+  if @key() is some(key) { keep_holding(tab, key, 2) } else { wait(2s) }
+}
+
+fn Press.end(self, tab: BrowserTab) {
+  if @key() is some(key) {
+    tab.key_up(key)
+  } else if self == :mouse {
+    tab.pointer_up()
+  } else {
+    tab.finger_up()
+  }
+}
+
+fn Press.make(self, tab: BrowserTab) {
+  @begin(tab)
+  @end(tab)
+}
+
+test "however a night ends, no press starts another within half a second, and any does by one" {
+  set_time_limit(4m)
+  for ending in Ending.all {
+    for press in Press.all {
+      tab = see_night_end(ending, "{ending.name} {press.name}")
+      for pause in [0ms, 250ms, 250ms] {
+        wait(pause)
+        press.make(tab)
+        expect shows(tab, "Day 2")
+      }
+
+      wait(400ms)
+      press.make(tab)
+      expect shows(tab, "Night 2")
+      tab.close()
+    }
+  }
+}
+
+type Start = at_night | just_after | in_time
+
+test "a press that's held starts a night only if Lights out was ready for it, and only one" {
+  set_time_limit(4m)
+  for start in Start.all {
+    for press in Press.all {
+      tab = open_tab("/", browser: "{start.name} {press.name}")
+      tab.set_frame_rate(4)
+      if start != :in_time { tab.click("Lights out") }
+      if start == :just_after { tab.press("m") }
+      press.begin(tab)
+
+      // Enter and N act as they go down, and the night that they start isn't skipped by itself.
+      press.hold(tab)
+      if start == :in_time and press is :enter | :n { expect shows(tab, "Night 1") }
+      tab.press("m")
+      press.hold(tab)
+      press.end(tab)
+      is_still_to_play = start == :in_time and press is :mouse | :finger | :space
+      expect shows(tab, if is_still_to_play { "Night 1" } else { "Day 2" })
+      tab.close()
+    }
+  }
+}

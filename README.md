@@ -32,6 +32,12 @@ It's written in Stet, whose pages are experimental, and has only been tried in C
   a drag, and either one then moves, the drag is called off. A brush is ignored once the drag has
   reached another peg.
 
+## Lights out
+
+**A night starts only on a fresh press of Lights out or N.** A press is fresh if it begins at least
+three quarters of a second after the last night or replay left the screen, and isn't a held key's
+repeat. Until then the button is dimmed, and an early press doesn't make the wait longer.
+
 ## Her night
 
 1. She wakes, and sniffs every room that she can reach. A room is reachable if tubes join it to the

@@ -1,6 +1,5 @@
 import icons { Icon }
 import widgets/dialog
-import widgets/shortcuts
 import widgets/toasts
 import widgets/tooltips
 import ./adoption { Adoption }
@@ -33,7 +32,6 @@ claim before game.start_over() { dialog.confirm returned true }
 type Popup = hamsters | help
 
 var popup: Popup? = none
-var listener = shortcuts.Listener()
 
 live is_night = playback.watched is not none
 
@@ -41,9 +39,7 @@ view Page() {
   <div
     class="page"
     class.dark={@is_night}
-    on.keydown={
-      if @listener.press(event, commands.available) is some(order) { commands.run(order) }
-    }
+    on.keydown={commands.press(event)}
     on.touchstart={if fingers.are_several(event.handle) { workshop.add_finger() }}
   >
     <Masthead/>
@@ -112,18 +108,42 @@ view Resident() {
         if @is_night { "Night {game.current.nights}" } else { "Day {game.current.nights + 1}" }
       </p>
     </hgroup>
-    <button class="primary" on.click={flip_switch(event)}>
-      if @is_night {
-        <Icon name={icons.sunrise}/>"Skip to morning"
-      } else {
-        <Icon name={icons.moon}/>"Lights out"
-      }
-    </button>
+    <LightSwitch/>
   </section>
 }
 
-// One button both starts a night and skips it, so the second half of a double click is ignored.
-fn flip_switch(event: PointerEvent) {
-  if event.click_count > 1 { return }
-  commands.run(if @is_night { :skip } else { :lights_out })
+// One button both starts a night and skips it, so a press counts for what it was when it began.
+view LightSwitch() {
+  var began_too_soon = false
+
+  fn press_key(event: KeyEvent) {
+    if event.key is not "Enter" | " " { return }
+
+    // A held Enter would click again at each repeat.
+    if event.repeat { event.prevent_default() } else { @began_too_soon = not playback.is_broad_day }
+  }
+
+  fn flip(event: PointerEvent) {
+    was_too_soon = replace(edit @began_too_soon, false)
+    if @is_night {
+      // The second half of a double click on Lights out doesn't skip the night.
+      if event.click_count <= 1 { commands.run(:skip) }
+    } else if not was_too_soon {
+      commands.run(:lights_out)
+    }
+  }
+
+  <button
+    class="primary"
+    aria-disabled={not @is_night and not playback.is_broad_day}
+    on.pointerdown={@began_too_soon = not playback.is_broad_day}
+    on.keydown={press_key(event)}
+    on.click={flip(event)}
+  >
+    if @is_night {
+      <Icon name={icons.sunrise}/>"Skip to morning"
+    } else {
+      <Icon name={icons.moon}/>"Lights out"
+    }
+  </button>
 }

@@ -30,7 +30,7 @@ test "each weather is drawn on the pegs that it touches, by day and by night" {
   tab = open_home(helpers.monday_morning())
   for expected in nights {
     expect weather(tab) == expected
-    tab.click("Lights out")
+    steps.turn_lights_out(tab)
     expect weather(tab) == expected
     tab.click("Skip to morning")
   }

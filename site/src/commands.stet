@@ -6,6 +6,8 @@ import ./workshop { Tool }
 
 pub type Order = pick(Tool) | put_down | undo | redo | lights_out | pause | skip
 
+var listener = shortcuts.Listener()
+
 // As constants, these lists would stop the proof of the claim in app.stet.
 live by_day: List<Command<Order>> = [
   Command { id: Order.pick(:hand), label: "Move", keys: "1" },
@@ -25,7 +27,12 @@ live by_night: List<Command<Order>> = [
 
 pub live all: List<Command<Order>> = @by_day + @by_night
 
-pub live available = if playback.watched is none { @by_day } else { @by_night }
+live available = if playback.watched is none { @by_day } else { @by_night }
+
+pub fn press(event: KeyEvent) {
+  order = @listener.press(event, @available) else return
+  if not (event.repeat and order == :lights_out) { run(order) }
+}
 
 pub fn run(order: Order) {
   match order {
@@ -33,7 +40,7 @@ pub fn run(order: Order) {
     :put_down => workshop.put_down()
     :undo => game.undo_change()
     :redo => game.redo_change()
-    :lights_out => if game.lights_out() { playback.start() }
+    :lights_out => if playback.is_broad_day and game.lights_out() { playback.start() }
     :pause => playback.toggle_pause()
     :skip => playback.stop()
   }

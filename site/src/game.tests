@@ -87,7 +87,7 @@ test "each hamster keeps her own home, and a change of hamster ends the playback
   call_on(tab, "Duchess")
   skip_a_night(tab)
   call_on(tab, "Biscuit")
-  tab.click("Lights out")
+  steps.turn_lights_out(tab)
   tab.type("Time of night", "80")
   call_on(tab, "Duchess")
   expect tab.is_visible("Long-haired Syrian · Day 2") and tab.is_visible("Cage at E3")

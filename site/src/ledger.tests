@@ -37,7 +37,7 @@ test "every pile is counted in full, even one that's too large to draw seed by s
 
 test "at every beat of a later night, the picture and the count agree, and add up" {
   tab = after_six_nights()
-  tab.click("Lights out")
+  steps.turn_lights_out(tab)
   last = tab.attribute(css("input[type=range]"), "max")?.to_int() else panic("there's no slider")
   for beat in 0..=last {
     tab.type("Time of night", "{beat}")

@@ -7,6 +7,9 @@ import ./rules/night { Evening, Night }
 
 const fast_speed = 3.0
 
+// A press that's meant for Skip may come half a second after the night has ended.
+const daybreak = 750ms
+
 // The night that was asked for. It's over as soon as it's no longer the last one, as when
 // another hamster is visited, or another tab plays on.
 var opened: Evening? = none
@@ -16,6 +19,9 @@ pub var index = 0
 pub var part = 0.0
 pub var is_paused = false
 pub var is_fast = false
+
+// It's false from the start of a night until a moment after its end, however that came.
+pub var is_broad_day = true
 
 live is_open = @opened is not none and @opened == game.last_night?.evening
 
@@ -42,6 +48,13 @@ task forget_left_night {
   run while @opened is not none and not @is_open
 
   stop()
+}
+
+task follow_daylight {
+  restart on @is_open
+
+  if not @is_open { await sleep(daybreak) }
+  @is_broad_day = not @is_open
 }
 
 task play {

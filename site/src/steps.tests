@@ -1,6 +1,6 @@
 // Steps and questions that several files of page tests share.
 import json
-import test_tabs { BrowserTab, css, open_tab }
+import test_tabs { BrowserTab, becomes_true, css, open_tab }
 import ./rules/home { Home }
 
 // Opens a game that has just this home.
@@ -11,8 +11,14 @@ pub fn open_home(kept: Home) -> BrowserTab {
   tab
 }
 
-pub fn skip_a_night(tab: BrowserTab) {
+// The button isn't ready for a moment after a night.
+pub fn turn_lights_out(tab: BrowserTab) {
+  expect becomes_true(1s, () => tab.is_enabled("Lights out"))
   tab.click("Lights out")
+}
+
+pub fn skip_a_night(tab: BrowserTab) {
+  turn_lights_out(tab)
   tab.click("Skip to morning")
 }
 

@@ -82,7 +82,7 @@ test "while a week runs, last night's star takes the place of Home, sweet home" 
     mornings.push(tab.texts(css(".last-star")).join(""))
     tab.click("Clean 1")
     tab.click("Scoop: Droppings in the sand bath")
-    tab.click("Lights out")
+    steps.turn_lights_out(tab)
     expect tab.count(css(".last-star")) == 0
     tab.click("Skip to morning")
   }

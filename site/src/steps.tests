@@ -6,9 +6,13 @@ import ./rules/home { Home }
 // Opens a game that has just this home.
 pub fn open_home(kept: Home) -> BrowserTab {
   tab = open_tab("/")
+  store_home(tab, kept)
+  tab
+}
+
+pub fn store_home(tab: BrowserTab, kept: Home) {
   name = kept.hamster.name
   tab.store(:local, "floor-plan", json.fill(`{"hamster":?,"homes":[[?,?]]}`, name, name, kept))
-  tab
 }
 
 // The button isn't ready for a moment after a night.

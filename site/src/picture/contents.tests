@@ -1,5 +1,7 @@
 import test_tabs { BoundingBox, BrowserTab, css, open_tab }
-import ../rules/helpers
+import ../rules/helpers { gap, peg }
+import ../rules/home { Home }
+import ../rules/sketch
 import ../steps { call_on, open_home, scoop_and_skip, skip_a_night }
 
 with test_tabs
@@ -31,7 +33,10 @@ fn are_droppings_in_potty(tab: BrowserTab) -> Bool {
 fn is_uncovered(tab: BrowserTab, group: Str, parts: Str) -> Bool {
   later = ":is(.board {group} ~ *, .board :has({group}) ~ *)"
   shapes = ":is(path, rect, circle, ellipse, polygon, text):not(.peg-handle, .snore)"
-  are_apart(tab.bounding_boxes(css(".board {group} {parts}")), boxes(tab, "{later} {shapes}"))
+  are_apart(
+    tab.bounding_boxes(css(".board {group} {parts}")),
+    boxes(tab, ":is({later}, {later} *){shapes}"),
+  )
 }
 
 fn does_face_show(tab: BrowserTab) -> Bool { is_uncovered(tab, ".asleep", ":is(.eyelid, .skin)") }
@@ -55,4 +60,57 @@ test "asleep beside the potty, Clover's face shows, and so does the count of her
   skip_a_night(tab)
   expect does_face_show(tab) and are_droppings_in_potty(tab)
   expect tab.texts(css(".pile")) == ["5"] and is_uncovered(tab, ".pile", ".count")
+}
+
+// The cage at B2, with this room to its right unless it's the cage. Six nights without cleaning
+// make every heap as large as it's drawn.
+fn lived_in(room: Chamber, toilet: Chamber) -> Home {
+  var drawn = Plan(peg("B2"))
+  if room != :cage {
+    expect drawn.hang(room, peg("C2"))
+    drawn.lay_tube(gap("B2", "C2"), :wide)
+  }
+
+  drawn.set_potty(toilet)
+  var built = Home.built(:clover, drawn)
+  for _ in 0..6 { built.lights_out() }
+  built
+}
+
+test "in any room, by day and night, droppings are in its potty and off the dish, and her face shows" {
+  set_time_limit(4m)
+  tab = open_tab("/")
+  for room in Chamber.all {
+    for toilet in Set.of([room, Chamber.cage]) {
+      for potty in Set.of([some(room), some(Chamber.cage), none]) {
+        var built = lived_in(room, toilet)
+        built.apply(:potty(potty))
+        steps.store_home(tab, built)
+        expect are_droppings_off_dish(tab) and does_face_show(tab)
+        if potty == toilet { expect are_droppings_in_potty(tab) }
+
+        // The dish is full at dusk, and she's asleep at dawn.
+        steps.turn_lights_out(tab)
+        expect are_droppings_off_dish(tab)
+        tab.type("Time of night", tab.attribute("Time of night", "max") else panic("it has an end"))
+        expect are_droppings_off_dish(tab) and does_face_show(tab)
+        if potty is not none { expect are_droppings_in_potty(tab) }
+      }
+    }
+  }
+}
+
+test "her face shows beside a stack of four labels, on a phone or a wide screen" {
+  var built = Home.built(:clover, sketch.read("S\n#\nC=H"))
+  built.lights_out()
+  expect built.apply_all([
+    :hang(:sand, peg("B1")), :hang(:coconut, peg("C2")), :sign(:bed, :coconut),
+    :sign(:pantry, :coconut), :sign(:toilet, :coconut),
+  ]) is none
+  expect built.sleeping_at() == peg("B2") and built.peg_used_as(:toilet) == peg("B1")
+  tab = open_home(built)
+  for width in [360, 1280] {
+    tab.resize(width, 800)
+    expect does_face_show(tab)
+  }
 }

@@ -73,8 +73,10 @@ Each hamster has one, which is spare at first.
   or out of reach, the night is as it would be with no potty.
 - **It's part of the plan.** Placing, moving or removing it needs another night before you agree,
   unless it's put back.
-- **It's drawn in its room,** by day and by night. When it decided her toilet, the ratings and her
-  reasons say so. Last night's ratings, reasons and replay keep it where it was that night.
+- **It's drawn in its room,** by day and by night, with that room's droppings in it. Potty or not,
+  droppings never touch the dish, and nothing covers her face while she sleeps.
+- **When it decided her toilet,** the ratings say so, and so do her wishes if the toilet sign was
+  missed. Last night's ratings, reasons and replay keep it where it was that night.
 
 ## A week of weather
 

@@ -8,6 +8,7 @@
   -webkit-user-select: none;
 }
 
+.sleeper { pointer-events: none; }
 .dimmed { filter: brightness(0.72) saturate(0.85); }
 
 .turn { --facing: 1; scale: calc(var(--facing) * 1.1) 1.1; transition: rotate 0.1s, scale 0.1s; }

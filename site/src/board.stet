@@ -54,7 +54,6 @@ view ByDay(shown: Home) {
   <Habitat built={shown.plan}/>
   <g aria-hidden="true">
     <Bedding built={shown.plan} bedding={shown.bedding}/>
-    <Sleeper shown={shown}/>
     <Potty built={shown.plan}/>
     <Seeds built={shown.plan} seeds={shown.seeds}/>
     <Droppings built={shown.plan} droppings={shown.traces.droppings}/>
@@ -62,14 +61,26 @@ view ByDay(shown: Home) {
   if game.is_agreed { <Bunting/> }
   <Handles/>
   <Labels built={shown.plan} signs={shown.signs} uses={shown.traces.scents}/>
+  <Sleeper shown={shown}/>
   <Readings built={shown.plan} sky={shown.weather()}/>
 }
 
-// In the cage she lies to one side, to leave room for the dish.
-view Sleeper(shown: Home) {
-  live aside = if shown.sleeping_at() == shown.plan.cage() { 18 } else { 0 }
+// How far she lies from the middle of her room, to leave the dish and the toilet corner in view.
+table aside(is_in_cage: Bool, is_corner_used: Bool) -> Int {
+  true  | true  => 0
+  true  | false => 18
+  false | true  => 18
+  false | false => 0
+}
 
-  <g class="sleeper" transform="{layout.place(shown.sleeping_at())} translate({@aside} 14)">
+// She's drawn over what's in her room, and the labels round it, so that nothing covers her face.
+view Sleeper(shown: Home) {
+  live peg = shown.sleeping_at()
+  live is_corner_used = shown.plan.chamber_at(@peg) is some(room)
+    and (shown.plan.potty == room or shown.traces.droppings.has(room))
+  live x = aside(@peg == shown.plan.cage(), @is_corner_used)
+
+  <g class="sleeper" aria-hidden="true" transform="{layout.place(@peg)} translate({@x} 14)">
     <critter.Asleep hamster={shown.hamster}/>
   </g>
 }

@@ -49,7 +49,10 @@ pub view Seeds(built: Plan, seeds: Stock) {
       data-peg={peg.name()}
       transform="{layout.place(peg)} translate({if built.chamber_at(peg) is none { 6 } else { 18 }} {floor(built, peg)})"
     >
-      <Heap count={count}/>
+      // In the cage, the heap keeps out of the toilet corner.
+      <g transform={if peg == built.cage() { "translate(-17 2)" } else { none }}>
+        <Heap count={count}/>
+      </g>
       <Count count={count}/>
     </g>
   }
@@ -69,15 +72,16 @@ view Count(count: Int) {
   <text class="count" style.--digits={"{count}".size} y="24">"{count}"</text>
 }
 
-// It stands in the corner where droppings fall, except in the cage, where the dish is in the way.
+// The corner where the potty stands and droppings fall. It's the left one, except in the cage,
+// where the dish is in the way.
+fn corner(room: Chamber, peg: Peg) -> Text {
+  "{layout.place(peg)} {if room == :cage { "translate(40 35) scale(-0.85 0.85)" } else { "translate(-23 36)" }}"
+}
+
 pub view Potty(built: Plan) {
   if built.potty is some(room) {
     peg = built.chambers[room]
-    <g
-      class="potty"
-      data-peg={peg.name()}
-      transform="{layout.place(peg)} {if room == :cage { "translate(33 36) scale(-1 1)" } else { "translate(-23 36)" }}"
-    >
+    <g class="potty" data-peg={peg.name()} transform={corner(room, peg)}>
       <path class="back" d="M -22 0 V -20 Q -22 -31 -11 -28 Q 4 -22 20 -6 V 0 Z"/>
       <ellipse class="litter" cy="-4" rx="19" ry="6"/>
       <path class="front" d="M -23 -5 Q 0 5 23 -5 L 19 10 Q 0 16 -19 10 Z"/>
@@ -88,7 +92,7 @@ pub view Potty(built: Plan) {
 pub view Droppings(built: Plan, droppings: Map<Chamber, u8>) {
   for chamber, nights in droppings key chamber.name {
     peg = built.chambers.get(chamber) else continue
-    <g class="droppings" data-peg={peg.name()} transform="{layout.place(peg)} translate(-18 33)">
+    <g class="droppings" data-peg={peg.name()} transform="{corner(chamber, peg)} translate(0 -4)">
       for i, (x, y) in heap[..min(3 * Int(nights), heap.size)] key i {
         <rect
           x="-4.5"
@@ -96,7 +100,7 @@ pub view Droppings(built: Plan, droppings: Map<Chamber, u8>) {
           width="9"
           height="4.4"
           rx="2.2"
-          transform="translate({x * 5 / 4} {y}) rotate({i * 41})"
+          transform="translate({x} {y * 2 / 3}) rotate({i * 41})"
         />
       }
       <path class="whiff" d="M -8 -12 q -5 -6 0 -11 t 0 -11 M 6 -14 q -5 -6 0 -11 t 0 -11"/>

@@ -1,5 +1,5 @@
 #!/usr/bin/env python3
-"""In a high-contrast theme, whatever is chosen can be read, and stands out. It goes by the pixels."""
+"""In a high-contrast theme, all that's chosen can be read, and the tool in hand stands out."""
 import collections
 import json
 import sys
@@ -8,14 +8,14 @@ sys.dont_write_bytecode = True
 import chromium
 
 TOOLS = ["Move", "Wide tubes", "Narrow tubes", "Remove"]
-CHOSEN = '[aria-pressed="true"]'
+CHOSEN = '[aria-pressed="true"], [aria-selected="true"]'
 
 
 def boxes(tab, selector):
     """The box of each match, and the boxes of the words and icons in it."""
     return tab.run(f"""[...document.querySelectorAll({json.dumps(selector)})].map(control => {{
         const place = r => ({{ x: r.x + scrollX, y: r.y + scrollY, width: r.width, height: r.height }})
-        const parts = [...control.querySelectorAll(':scope > svg')]
+        const parts = [...control.querySelectorAll(':scope > svg, .swatch')]
         const texts = document.createTreeWalker(control, NodeFilter.SHOW_TEXT)
         while (texts.nextNode()) {{
           if (!texts.currentNode.data.trim()) continue
@@ -54,26 +54,44 @@ def contrast(one, other):
     return (light + 0.05) / (dark + 0.05)
 
 
-def check(tab, theme, group):
+def check_words(tab, theme):
     tab.run("document.getAnimations().forEach(each => each.cancel())")
-    [chosen] = boxes(tab, f"{group} {CHOSEN}")
-    for part in chosen["parts"]:
-        paper, *inks = colors(tab, part)
-        ratio = max(contrast(paper, ink) for ink in inks)
-        assert ratio >= 4.5, f"{chosen['name']} has a contrast of {ratio:.1f} in a {theme} theme"
+    for chosen in boxes(tab, CHOSEN):
+        for part in chosen["parts"]:
+            paper, *inks = colors(tab, part)
+            ratio = max(contrast(paper, ink) for ink in inks)
+            assert ratio >= 4.5, f"{chosen['name']} has a contrast of {ratio:.1f} in a {theme} theme"
 
-    other = boxes(tab, f'{group} [aria-pressed="false"]')[0]
+
+def check_tool_stands_out(tab, theme):
+    [chosen] = boxes(tab, '.tool[aria-pressed="true"]')
+    other = boxes(tab, '.tool[aria-pressed="false"]')[0]
     ratio = contrast(colors(tab, chosen["whole"])[0], colors(tab, other["whole"])[0])
     assert ratio >= 3, f"{chosen['name']} stands out by only {ratio:.1f} in a {theme} theme"
 
 
+def point_at(tab, box):
+    tab.send("Input.dispatchMouseEvent", type="mouseMoved", x=box["x"] + 5, y=box["y"] + 20)
+    tab.settle()
+
+
 with chromium.open_tab() as tab:
     for theme in ["light", "dark"]:
-        tab.new_game(1280, 1600)
+        tab.new_game(1280, 1200)
         tab.send("Emulation.setEmulatedMedia", features=[
             {"name": "forced-colors", "value": "active"},
             {"name": "prefers-color-scheme", "value": theme},
         ])
         for tool in TOOLS:
             tab.click(tool)
-            check(tab, theme, ".toolbar")
+            check_words(tab, theme)
+            check_tool_stands_out(tab, theme)
+
+            # The mouse is still over a tool that it has just picked.
+            point_at(tab, boxes(tab, '.tool[aria-pressed="true"]')[0]["whole"])
+            check_words(tab, theme)
+
+        for steps in [["Lights out", "Fast forward"], ["Skip to morning", "Glass tower at B1"],
+                      ["Darkness"], ["Draft"], ["Traffic"], ["Distance"], ["Clean"]]:
+            tab.click(*steps)
+            check_words(tab, theme)

@@ -43,3 +43,10 @@
   .tray { flex: 1 1 60%; }
   .tray > span { margin-inline-start: 0; }
 }
+
+/* The look gives a chosen button the theme's text color, so the rest has to be the theme's too. */
+@media (forced-colors: active) {
+  .tool[aria-pressed="true"] { border-color: Highlight; background: Highlight; color: HighlightText; }
+  [aria-pressed="true"] .left { color: inherit; }
+  [aria-pressed="true"] .swatch { forced-color-adjust: none; border-color: currentcolor; background: none; }
+}

@@ -378,6 +378,31 @@ test "a damaged home costs only that home, and its text is kept aside" {
   expect tab.stored(:local, "floor-plan.unread") == damaged
 }
 
+test "a last night with more in her cheeks than can be counted costs only that home" {
+  set_time_limit(2m)
+  tab = open_tab("/")
+  please_biscuit(tab)
+  skip_a_night(tab)
+  call_on(tab, "Pip")
+  skip_a_night(tab)
+  evening = saved_homes(tab)[:pip].last_night?.evening else panic("she has had a night")
+  var stuffed = json.encode(evening)
+  for stock in [evening.seeds, evening.bedding] {
+    cheeks = 4611686018427387909
+    full = json.fill(`{"served":?,"dish":?,"cheeks":?}`, stock.served + cheeks, stock.dish, cheeks)
+    stuffed = stuffed.replace(json.encode(stock), full)
+  }
+
+  edited = saved_text(tab).replace(json.encode(evening), stuffed)
+  tab.store(:local, "floor-plan", edited)
+  tab.reload()
+  expect tab.texts(css(".unreadable")) == ["Pip's home couldn't be read, so she's starting afresh."]
+  expect tab.is_visible("Roborovski dwarf · Day 1")
+  call_on(tab, "Biscuit")
+  expect tab.is_visible("Home, sweet home") and badges(tab) == ["Agreed in 1 night"]
+  expect tab.stored(:local, "floor-plan.unread") == edited
+}
+
 // Biscuit's home is as new, and Pip's is damaged.
 fn save_with_damage() -> Text {
   json.fill(`{"homes":[["biscuit",?],["pip",?]]}`, Home(:biscuit), Home(:pip))

@@ -1,4 +1,5 @@
 import random
+import ./rules/diary
 import ./rules/helpers
 import ./rules/wishes
 
@@ -115,6 +116,38 @@ test "whatever is damaged in one best week, all the rest is read as it was saved
   expect game.best_weeks.all(
     (hamster, stars) => hamster == victim or found.best_weeks.get(hamster) == stars
   )
+}
+
+// Some of its seeds or tufts are at `place`, and there are no others.
+fn stock_text(place: Str, count: Int) -> Text {
+  held = if place == "piles" { json.encode([(helpers.peg("A3"), count)]) } else { "{count}" }
+  "\{\"served\":{count},\"{place}\":{held}}"
+}
+
+test "wherever a last night's seeds and tufts are, it's damaged just if they're too many to count" {
+  (game, most) = (full_game(), Int.max_value())
+  evening = game.homes[:pip].last_night?.evening else panic("she has had a night")
+  places: List<Text> = ["dish", "cheeks", "piles", "eaten"]
+  for (seeds, tufts, can_count) in [
+    (most - 1, 1, true), (1, most - 1, true), (most / 2, most / 2 + 1, true), (most, 1, false),
+    (1, most, false), (most / 2 + 1, most / 2 + 1, false), (most, most, false),
+  ] {
+    for seeds_at in places {
+      for tufts_at in places {
+        edited = json.encode(evening)
+          .replace(json.encode(evening.seeds), stock_text(seeds_at, seeds))
+          .replace(json.encode(evening.bedding), stock_text(tufts_at, tufts))
+        found = read_save(json.encode(game).replace(json.encode(evening), edited))
+          else panic("the whole save was lost")
+        expect found.losses == Set.of(if can_count { List<Loss>() } else { [Loss.home(:pip)] })
+        expect game.homes.all((name, kept) => name == :pip or found.homes.get(name) == kept)
+
+        kept = found.homes.get(:pip) else continue
+        last = kept.replay() else panic("it has a last night")
+        expect wishes.count_met(kept, last) <= 7 and not diary.entries(last).is_empty()
+      }
+    }
+  }
 }
 
 // What's missing from a full game after one edit, and what the page is told.

@@ -175,7 +175,7 @@ pub fn Home.give_up_week(edit self) {
 }
 
 pub fn Home.lights_out(edit self) fails Refusal {
-  claim never panics except [Beat.load]
+  claim never panics
   claim succeeds == (can_count_another_night(old self) and is_within_three_changes(old self))
   claim if fails { identical(self, old self) }
 
@@ -244,6 +244,8 @@ fn week_after(dawn: Home, played: Night) -> Week? {
 }
 
 pub fn Home.replay(self) -> Night? {
+  // The page replays whatever last night a save gave it, so a crash here would come at every reload.
+  claim never panics
   claim identical(result, @last_night.map(last => Night(last.evening)))
 
   Night(try @last_night?.evening)

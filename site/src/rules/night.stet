@@ -53,8 +53,8 @@ pub type Night {
   }
 
 pub fn Night.new(take evening: Evening) -> Night {
-  // A night always plays to its end. Only a save that was edited by hand could overflow her load.
-  claim never panics except [Beat.load]
+  // A night always plays to its end.
+  claim never panics
   claim terminates
 
   claim identical(result.evening, evening)
@@ -185,7 +185,7 @@ fn wake(evening: Evening, chosen: Choice) -> Trail {
 
 // She sniffs every room, always going on to the nearest that's left.
 fn explore(edit steps: Trail) {
-  claim never panics except [Beat.load]
+  claim never panics
   claim terminates
   claim if old steps.now().load() == 0 { is_all_untouched(old steps.now(), steps.now()) }
 
@@ -210,7 +210,7 @@ fn explore(edit steps: Trail) {
 fn make_bed(edit steps: Trail, bed: Chamber, old_nest: Peg?) {
   proved require can_reach(steps.plan, bed)
   proved require if old_nest is some(peg) { is_joined_to_cage(steps.plan, peg) }
-  claim never panics except [Beat.load]
+  claim never panics
   claim is_errand(old steps.now(), steps.now(), :bedding)
   claim if old steps.now().load() == 0 {
     has_moved(
@@ -231,7 +231,7 @@ fn make_bed(edit steps: Trail, bed: Chamber, old_nest: Peg?) {
 fn fill_pantry(edit steps: Trail, pantry: Chamber, old_hoard: Peg?) {
   proved require can_reach(steps.plan, pantry)
   proved require if old_hoard is some(peg) { is_joined_to_cage(steps.plan, peg) }
-  claim never panics except [Beat.load]
+  claim never panics
   claim is_errand(old steps.now(), steps.now(), :seeds)
   claim if old steps.now().load() == 0 {
     has_moved(
@@ -265,7 +265,7 @@ fn fill_pantry(edit steps: Trail, pantry: Chamber, old_hoard: Peg?) {
 
 fn wind_down(edit steps: Trail, pantry: Chamber, is_in_week: Bool) {
   proved require can_reach(steps.plan, pantry)
-  claim never panics except [Beat.load]
+  claim never panics
   claim steps.now().act == :sleep
   claim is_errand(old steps.now(), steps.now(), :seeds)
   claim if old steps.now().load() == 0 {
@@ -294,7 +294,7 @@ fn wind_down(edit steps: Trail, pantry: Chamber, is_in_week: Bool) {
 // In a week, she goes on from pile to pile until she's fed, or there's none that she can reach.
 fn snack(edit steps: Trail, hoard: Peg, is_in_week: Bool) {
   proved require is_joined_to_cage(steps.plan, hoard)
-  claim never panics except [Beat.load]
+  claim never panics
   claim terminates
   spec start = old steps.now()
   claim is_errand(start, steps.now(), :seeds)
@@ -326,7 +326,7 @@ fn snack(edit steps: Trail, hoard: Peg, is_in_week: Bool) {
 // She goes to a pile and eats from it, unless there's nothing there.
 fn eat_at(edit steps: Trail, peg: Peg, wanted: Size) {
   proved require is_joined_to_cage(steps.plan, peg)
-  claim never panics except [Beat.load]
+  claim never panics
   spec start = old steps.now()
   spec count = min(wanted, start.seeds.at(:pile(peg)))
   claim is_errand(start, steps.now(), :seeds)
@@ -367,7 +367,7 @@ fn nearest_pile(steps: Trail) -> Peg? {
 // there is still there to fetch.
 fn move_house(edit steps: Trail, cargo: Cargo, from: Peg, goal: Peg) {
   proved require is_joined_to_cage(steps.plan, from) and is_joined_to_cage(steps.plan, goal)
-  claim never panics except [Beat.load]
+  claim never panics
   claim terminates
   spec start = old steps.now()
   claim is_errand(start, steps.now(), cargo) and steps.now().seeds.dish == start.seeds.dish
@@ -394,7 +394,7 @@ fn move_house(edit steps: Trail, cargo: Cargo, from: Peg, goal: Peg) {
 fn carry(edit steps: Trail, cargo: Cargo, wanted: Int, from: Place, goal: Peg) {
   proved require from == :dish or (from is :pile(peg) and is_joined_to_cage(steps.plan, peg))
   proved require is_joined_to_cage(steps.plan, goal)
-  claim never panics except [Beat.load]
+  claim never panics
   claim is_errand(old steps.now(), steps.now(), cargo)
   spec fetched = if cargo == :seeds and from == :dish { max(wanted, 0) } else { 0 }
   claim steps.now().seeds.dish == max(old steps.now().seeds.dish - fetched, 0)
@@ -436,7 +436,7 @@ fn visit(edit steps: Trail, chamber: Chamber) {
 // her whole load.
 fn walk(edit steps: Trail, goal: Peg, is_delivery: Bool = false) {
   proved require is_joined_to_cage(steps.plan, goal)
-  claim never panics except [Beat.load]
+  claim never panics
   claim steps.now().at == goal or (is_delivery and steps.now().load() == 0)
   claim drops_only_if_she_must(steps.plan, old steps.now(), steps.now(), goal)
   claim has_not_dined(old steps.now(), steps.now())
@@ -470,7 +470,7 @@ fn walk(edit steps: Trail, goal: Peg, is_delivery: Bool = false) {
 
 fn go_round(edit steps: Trail, route: [Peg]) {
   proved require routes.is_open_all_along(steps.plan, steps.now().at, route, :wide)
-  claim never panics except [Beat.load]
+  claim never panics
   claim steps.now().at == (route.last() else old steps.now().at)
   claim is_all_untouched(old steps.now(), steps.now())
 
@@ -483,7 +483,7 @@ fn go_round(edit steps: Trail, route: [Peg]) {
 }
 
 fn lighten(edit steps: Trail) {
-  claim never panics except [Beat.load]
+  claim never panics
   claim steps.now().at == old steps.now().at and has_not_dined(old steps.now(), steps.now())
 
   // She drops just enough to fit.

@@ -119,8 +119,8 @@ While you agree, and no week is running, you can start one. The notebook's Week 
 - **Damage to one saved home costs only that home.** That hamster starts afresh, and the page says
   whose home couldn't be read, until the game is next saved. The other homes and every readable
   record stay. A home is damaged if it isn't in the right shape, its seeds or tufts don't add up, two
-  of its chambers share a peg, its potty is in a chamber that isn't on the board, or it's under the
-  wrong hamster's name.
+  of its chambers share a peg, its potty is in a chamber that isn't on the board, it's under the
+  wrong hamster's name, or its last night has more than 2^63 − 1 seeds and tufts ever served.
 - A save from before there were weeks or potties opens as it did, with its records, and with each
   potty spare.
 - If a save isn't a JSON object at all, the page says so and a new game starts.
@@ -186,7 +186,8 @@ So are these:
   starting over or starting another week. Starting a week or giving it up changes nothing else in
   the home (`home.stet`).
 - **Every night plays to its end,** with her asleep (`night.stet`). Lights out doesn't crash, and is
-  refused only at the limits on nights, seeds and changes under "Saved games" (`home.stet`).
+  refused only at the limits on nights, seeds and changes under "Saved games". Nor does working out
+  any last night that a save can give (`home.stet`).
 - **By day, a pile stays where it is,** or moves with its chamber, or goes back in the dish or the
   rack because it was swept up, scrubbed out or left with no floor (`home_spec.stet`).
 - **A change that's refused alters nothing** (`home_spec.stet`). It's refused only for a part that
@@ -214,9 +215,8 @@ So are these:
   her, or that droppings stay until they're cleaned up. Agreement and stars depend on both.
 - The proofs about moving house and hunger assume that her cheeks are empty at dusk. They always
   are, unless a save was edited by hand.
-- They rule out a crash only in Lights out and the night itself, and a hang only in the night. Even
-  there they leave out one case, which is only tested: a save that was edited to put more in her
-  cheeks than can be counted.
+- They rule out a crash only in Lights out and in working out a night, new or saved. They say that a
+  night ends, but not how soon, and rule out no other hang.
 - They take the tables as given: each hamster's limit, her weights and her kit, and each night's
   weather.
 - A save is checked as it's read, for the damage that "Saved games" lists. The rest is trusted.

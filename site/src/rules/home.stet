@@ -244,7 +244,8 @@ fn week_after(dawn: Home, played: Night) -> Week? {
 }
 
 pub fn Home.replay(self) -> Night? {
-  // The page replays whatever last night a save gave it, so a crash here would come at every reload.
+  // The page replays whatever last night a save gave it, so a crash here would come at every
+  // reload.
   claim never panics
   claim identical(result, @last_night.map(last => Night(last.evening)))
 

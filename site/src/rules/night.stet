@@ -29,7 +29,10 @@ const most_droppings = 9
 // She tires of carrying seeds from the dish after this many trips.
 const most_trips = 4
 
+// Her load counts seeds and tufts together, so a saved evening with too many for that can't be
+// read.
 pub data Evening is Json { outlook: Outlook, seeds: Stock, bedding: Stock }
+  where seeds.served <= Int.max_value() - bedding.served
 
 pub type Night {
   pub readonly evening: Evening,

@@ -54,6 +54,8 @@ pub type Trail {
   // No seed or tuft appears or vanishes during the night.
   claim every beat in @beats { beat.seeds.served == @beats[0].seeds.served }
   claim every beat in @beats { beat.bedding.served == @beats[0].bedding.served }
+  // So her load can always be counted.
+  claim @beats[0].seeds.served + @beats[0].bedding.served <= Int.max_value()
   // Seeds that she can't reach stay where they lay.
   claim is_untouched_out_of_reach(@plan, @beats[0].seeds, @beats[@beats.size - 1].seeds)
   // What she has eaten stays eaten.
@@ -145,6 +147,7 @@ pub fn Trail.new(
   take first: Beat,
 ) -> Trail {
   require first.act == :wake
+  proved require first.seeds.served + first.bedding.served <= Int.max_value()
   proved require is_joined_to_cage(home, first.at)
   proved require is_joined_to_cage(home, bed) and is_joined_to_cage(home, toilet)
 

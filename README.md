@@ -4,8 +4,8 @@ Connect tubes and chambers for a hamster that decides for herself which is the b
 and the toilet. You put up the signs, but she can't read.
 
 - **By day,** hang chambers on the pegboard, and drag wide or narrow tubes between the pegs. To hang
-  one, drag it from the tray by mouse or finger, or tap it and then a peg. Let go anywhere but over
-  a peg, and nothing changes.
+  one, drag it from the tray by mouse or finger, or tap it and then a peg. A drag from the tray
+  that ends anywhere but over a peg changes nothing.
 - **At night,** watch her rate each room by darkness, draft, traffic and distance, and then move her
   bedding and seeds. With stuffed cheeks she sticks in narrow tubes, and goes round or drops a pile.
 - **In the morning,** read her reasons, clean carefully and remodel, until your three signs and her
@@ -20,6 +20,7 @@ It's written in Stet, whose pages are experimental, and has only been tried in C
 
     stet run --watch    # serves it at http://127.0.0.1:8080 (needs Node 22.15 or later)
     stet test           # some of the page tests need Chromium
+    stet test --scripts # also pinches and high contrast, which need Python 3
     stet prove
     stet release        # writes the site to site/dist
 
@@ -118,14 +119,14 @@ While you agree, and no week is running, you can start one. The notebook's Week 
 
 - **Damage to one saved home costs only that home.** That hamster starts afresh, and the page says
   whose home couldn't be read, until the game is next saved. The other homes and every readable
-  record stay. A home is damaged if it isn't in the right shape, its seeds or tufts don't add up, two
-  of its chambers share a peg, its potty is in a chamber that isn't on the board, it's under the
+  record stay. A home is damaged if a value is of the wrong kind, its seeds or tufts don't add up,
+  two of its chambers share a peg, its potty is in a chamber that isn't on the board, it's under the
   wrong hamster's name, or its last night has more than 2^63 − 1 seeds and tufts ever served.
 - A save from before there were weeks or potties opens as it did, with its records, and with each
   potty spare.
 - If a save isn't a JSON object at all, the page says so and a new game starts.
-- Either way, the next save keeps the damaged text aside, under `floor-plan.unread`, or if that's
-  taken, `floor-plan.unread.2` and so on.
+- Either way, the next save keeps the damaged text aside if there's room, under `floor-plan.unread`,
+  or if that's taken, `floor-plan.unread.2` and so on.
 - A last night is saved as its evening, and worked out again by today's rules. So if an older version
   of the page played it, its replay and wishes may not match the piles until she has had another.
 - **A home can have at most 72,057,594,037,927,936 nights** (2^56). After that, Lights out is
@@ -135,11 +136,19 @@ While you agree, and no week is running, you can start one. The notebook's Week 
 - If a save is edited to have four changes in a week, Lights out is refused, and so is any change
   or cleaning that leaves more than three. Giving the week up still works.
 
-## Two accepted limits
+## Accepted limits
 
 - A tab that's still running an older version may drop what's newer when it saves, such as a potty,
   a week or the best weeks.
 - Labels may overlap where four share a corner.
+- With the storage full, a damaged home's text may not be kept aside.
+- A misspelled field in an edited save may be taken as missing, without a warning.
+- A chamber that's dragged off the board lands on the last peg that it crossed, and a double click
+  with Remove counts as two clicks. Undo covers both.
+- Her wishes name the potty only when the toilet sign is missed, or another sign is on the potty's
+  room. The ratings name it whenever it decided.
+- Hunger doesn't cost agreement, even once the week is given up. After a night of a week, the wishes
+  don't say that remodeling cost it.
 
 ## The rules, and what's proved
 
@@ -244,7 +253,11 @@ So are these:
   chores, the diary, the ratings, the calendar, the weather and the potty. They also cover dragging,
   Undo, the keys, the records, starting over, a second tab, a missed or damaged save, a full storage
   and a phone's screen. In four crowded homes, they measure that labels and seed counts keep clear
-  of each other, but for a corner's fourth label.
+  of each other, but for a corner's fourth label. In every kind of room, they measure where her
+  droppings are, and that her face shows.
+- The rules under "Touch" and "Lights out". Touch is emulated, and hasn't been tried on a real phone.
+- With forced colors, light or dark, every chosen button and tab has a contrast of at least 4.5 to 1,
+  and the tool in hand stands out.
 
 ## What I decided where the brief is silent
 
@@ -271,9 +284,11 @@ So are these:
 - `site/src/picture/` draws the board in SVG, and `site/src/panels/` has what's beside and below it.
 - `game.stet`, `workshop.stet` and `playback.stet` hold the page's state, and `saved.stet` reads it
   back from the browser.
+- `fingers.stet` shares touches between a drag and the browser.
+- `test/` has two scripts that drive Chromium, for what a page test can't do.
 - `site/src/samples/` has saves from earlier versions, for the tests.
 - `proofs/found/` keeps the proofs that took a long search.
 
 The page uses Stet's look, icons, dialogs, toasts, tabs, tooltips, shortcuts, data table and undo. It
-leaves out extra/zoomable, because a drag on the board lays tubes and can't also pan, and
-extra/sortable, because chambers go on pegs and have no order.
+leaves out extra/zoomable, because a drag on the board lays tubes and the browser does the zooming,
+and extra/sortable, because chambers go on pegs and have no order.

@@ -2,25 +2,11 @@ import json
 import test_tabs { BrowserTab, css, open_tab }
 import ./rules/helpers
 import ./steps {
-  begin_again, call_on, give_the_week_up, open_home, pick_tube, scoop_and_skip, skip_a_night,
-  start_a_week,
+  badges, begin_again, call_on, give_the_week_up, open_home, pick_tube, please_biscuit, saved_text,
+  scoop_and_skip, skip_a_night, start_a_week, store_text,
 }
 
 with test_tabs
-
-// The tower gets the blanket and the dark peg at E1, with wide tubes all the way there.
-fn please_biscuit(tab: BrowserTab) {
-  tab.click("Wooden hut at E1")
-  tab.click("Hang elsewhere")
-  tab.click("Glass tower at B1")
-  tab.click("Glass tower at E1")
-  tab.click("Add a blanket (1 left)")
-  tab.click("Hang the cardboard box")
-  tab.click("Peg at B3")
-  pick_tube(tab, "Wide")
-  tab.click("D1–D2, narrow tube")
-  tab.click("D1–E1, narrow tube")
-}
 
 test "a home is agreed on, and the record outlasts starting over" {
   tab = open_tab("/")
@@ -32,8 +18,7 @@ test "a home is agreed on, and the record outlasts starting over" {
 
   begin_again(tab, "Biscuit")
   expect tab.is_visible("Golden Syrian · Day 1") and tab.is_visible("Wooden hut at E1")
-  tab.click("Hamsters")
-  expect tab.texts(css(".hamster .badge")) == ["Agreed in 1 night"]
+  expect badges(tab) == ["Agreed in 1 night"]
 }
 
 test "remodeling an agreed home calls for another night" {
@@ -73,13 +58,10 @@ test "giving in about the last sign earns the record, but not in a plan that she
   tab.click("Remove")
   tab.click("A3–B3, wide tube")
   tab.click("Let her have her way about the toilet")
-  tab.click("Hamsters")
-  expect tab.count(css(".hamster .badge")) == 0
-  tab.click("Close")
+  expect badges(tab) == []
   pick_tube(tab, "Wide")
   tab.click("A3–B3, no tube")
-  tab.click("Hamsters")
-  expect tab.texts(css(".hamster .badge")) == ["Agreed in 1 night"]
+  expect badges(tab) == ["Agreed in 1 night"]
 }
 
 test "each hamster keeps her own home, and a change of hamster ends the playback" {
@@ -182,17 +164,14 @@ test "a quicker agreement betters the record" {
   skip_a_night(tab)
   pick_tube(tab, "Wide")
   tab.click("A3–B3, no tube")
-  tab.click("Clean 1")
-  tab.click("Scoop: Droppings in the sand bath")
-  skip_a_night(tab)
+  scoop_and_skip(tab)
   expect tab.is_visible("You and Biscuit agree, after 2 nights.")
 
   begin_again(tab, "Biscuit")
   tab.click("Move")
   please_biscuit(tab)
   skip_a_night(tab)
-  tab.click("Hamsters")
-  expect tab.texts(css(".hamster .badge")) == ["Agreed in 1 night"]
+  expect badges(tab) == ["Agreed in 1 night"]
 }
 
 test "a change that's refused leaves the save as it was, with nothing to undo" {
@@ -200,11 +179,11 @@ test "a change that's refused leaves the save as it was, with nothing to undo" {
   tab.click("Glass tower at B1")
   tab.click("Add a blanket (1 left)")
   skip_a_night(tab)
-  before = tab.stored(:local, "floor-plan")
+  before = saved_text(tab)
   tab.click("Wooden hut at E1")
   tab.click("Add a blanket (0 left)")
   expect tab.is_visible("You have no blanket to spare.") and tab.is_disabled("Undo")
-  expect before is not none and tab.stored(:local, "floor-plan") == before
+  expect saved_text(tab) == before
 }
 
 test "a night that's being watched gives way when another tab plays the next one" {
@@ -222,7 +201,7 @@ test "a home whose seeds don't add up starts afresh" {
   tab = open_tab("/")
   skip_a_night(tab)
   text = saved_text(tab)
-  tab.store(:local, "floor-plan", text.replace(`"eaten":7`, `"eaten":6`))
+  store_text(tab, text.replace(`"eaten":7`, `"eaten":6`))
   tab.reload()
   expect tab.is_visible("Golden Syrian · Day 1")
 }
@@ -231,17 +210,14 @@ test "agreeing again on a later night doesn't spoil the record" {
   tab = open_tab("/")
   please_biscuit(tab)
   skip_a_night(tab)
-  tab.click("Clean 1")
-  tab.click("Scoop: Droppings in the sand bath")
-  skip_a_night(tab)
+  scoop_and_skip(tab)
   expect tab.is_visible("You and Biscuit agree, after 2 nights.")
-  tab.click("Hamsters")
-  expect tab.texts(css(".hamster .badge")) == ["Agreed in 1 night"]
+  expect badges(tab) == ["Agreed in 1 night"]
 }
 
 // Gives a tab another's save without telling it, as happens while a tab is frozen.
 fn miss_save(tab: BrowserTab, other: BrowserTab) {
-  tab.store(:local, "floor-plan", saved_text(other), is_heard: false)
+  store_text(tab, saved_text(other), is_heard: false)
 }
 
 test "a tab that missed another's nights doesn't save over them" {
@@ -286,7 +262,7 @@ test "nothing that's done in a tab that has fallen behind changes a saved home" 
 
       // The other tab has the same home for Biscuit, and then plays her night or Pip's.
       other = open_tab("/", browser: "other {deed.name} {name}")
-      other.store(:local, "floor-plan", tab.stored(:local, "floor-plan") else "")
+      store_text(other, saved_text(tab))
       call_on(other, name)
       skip_a_night(other)
       miss_save(tab, other)
@@ -313,7 +289,7 @@ test "play goes on while the storage is full, and is saved once there's room" {
 
 test "a home that's saved under another hamster's name isn't taken for hers" {
   tab = open_tab("/")
-  tab.store(:local, "floor-plan", `{"homes":[["biscuit",` + json.encode(Home(:pip)) + "]]}")
+  store_text(tab, `{"homes":[["biscuit",` + json.encode(Home(:pip)) + "]]}")
   skip_a_night(tab)
   expect tab.is_visible("Golden Syrian · Day 2") and tab.is_visible("Cage at C3")
 }
@@ -338,10 +314,10 @@ test "the page says when a save can't be read, before anything is saved over it"
     ),
   ]
   for (damaged, notice) in cases {
-    tab.store(:local, "floor-plan", damaged)
+    store_text(tab, damaged)
     tab.reload()
     expect tab.texts(css(".unreadable")) == [notice]
-    expect tab.stored(:local, "floor-plan") == damaged
+    expect saved_text(tab) == damaged
     skip_a_night(tab)
     expect tab.count(css(".unreadable")) == 0
   }
@@ -349,10 +325,6 @@ test "the page says when a save can't be read, before anything is saved over it"
   // No text that's kept aside takes the place of another.
   expect ["", ".2", ".3", ".4"].filter_map(end => tab.stored(:local, "floor-plan.unread{end}"))
     == cases.map(each => each.0)
-}
-
-fn saved_text(tab: BrowserTab) -> Text {
-  tab.stored(:local, "floor-plan") else panic("nothing was saved")
 }
 
 test "a damaged home costs only that home, and its text is kept aside" {
@@ -363,7 +335,7 @@ test "a damaged home costs only that home, and its text is kept aside" {
   call_on(tab, "Pip")
   skip_a_night(tab)
   damaged = saved_text(tab).replace("teapot", "kettle")
-  tab.store(:local, "floor-plan", damaged)
+  store_text(tab, damaged)
   tab.reload()
   expect tab.texts(css(".unreadable")) == ["Pip's home couldn't be read, so she's starting afresh."]
   expect tab.is_visible("Roborovski dwarf · Day 1") and saved_text(tab) == damaged
@@ -373,8 +345,7 @@ test "a damaged home costs only that home, and its text is kept aside" {
   expect tab.is_visible("Roborovski dwarf · Day 2") and tab.count(css(".unreadable")) == 0
   call_on(tab, "Biscuit")
   expect tab.is_visible("Golden Syrian · Day 2") and tab.is_visible("Home, sweet home")
-  tab.click("Hamsters")
-  expect tab.texts(css(".hamster .badge")) == ["Agreed in 1 night"]
+  expect badges(tab) == ["Agreed in 1 night"]
   expect tab.stored(:local, "floor-plan.unread") == damaged
 }
 
@@ -394,7 +365,7 @@ test "a last night with more in her cheeks than can be counted costs only that h
   }
 
   edited = saved_text(tab).replace(json.encode(evening), stuffed)
-  tab.store(:local, "floor-plan", edited)
+  store_text(tab, edited)
   tab.reload()
   expect tab.texts(css(".unreadable")) == ["Pip's home couldn't be read, so she's starting afresh."]
   expect tab.is_visible("Roborovski dwarf · Day 1")
@@ -411,7 +382,7 @@ fn save_with_damage() -> Text {
 
 test "damage is told of and kept aside, even if the tab missed it, and its next save is a visit" {
   tab = open_tab("/")
-  tab.store(:local, "floor-plan", save_with_damage(), is_heard: false)
+  store_text(tab, save_with_damage(), is_heard: false)
   call_on(tab, "Duchess")
   expect tab.is_visible("Pip's home couldn't be read, so she's starting afresh.")
   expect tab.stored(:local, "floor-plan.unread") == save_with_damage()
@@ -420,7 +391,7 @@ test "damage is told of and kept aside, even if the tab missed it, and its next 
 
 test "if the storage is full, damaged text is kept aside once there's room" {
   tab = open_tab("/")
-  tab.store(:local, "floor-plan", save_with_damage())
+  store_text(tab, save_with_damage())
   tab.set_storage_full(true)
   call_on(tab, "Duchess")
   expect saved_text(tab) == save_with_damage()
@@ -434,11 +405,7 @@ test "with the night count at its largest, lights out is refused, and changes no
   set_time_limit(2m)
   tab = open_tab("/")
   skip_a_night(tab)
-  tab.store(
-    :local,
-    "floor-plan",
-    saved_text(tab).replace(`"nights":1`, `"nights":72057594037927936`),
-  )
+  store_text(tab, saved_text(tab).replace(`"nights":1`, `"nights":72057594037927936`))
   tab.reload()
   tab.click("Remove")
   tab.press_in("Wheel at A3", "enter")
@@ -451,13 +418,6 @@ test "with the night count at its largest, lights out is refused, and changes no
   begin_again(tab, "Biscuit")
   skip_a_night(tab)
   expect tab.is_visible("Golden Syrian · Day 2")
-}
-
-fn badges(tab: BrowserTab) -> List<Text> {
-  tab.click("Hamsters")
-  found = tab.texts(css(".hamster .badge"))
-  tab.click("Close")
-  found
 }
 
 test "the best finished week is a record, which outlasts starting over and a worse week" {
@@ -495,11 +455,7 @@ fn open_sunday() -> BrowserTab {
 
 test "a better week betters the record, and Undo doesn't reach back into it" {
   tab = open_sunday()
-  tab.store(
-    :local,
-    "floor-plan",
-    saved_text(tab).replace(`"homes":`, `"best_weeks":[["biscuit",1]],"homes":`),
-  )
+  store_text(tab, saved_text(tab).replace(`"homes":`, `"best_weeks":[["biscuit",1]],"homes":`))
   expect badges(tab) == ["Best week: 1 star"]
   scoop_and_skip(tab)
   expect badges(tab) == ["Best week: 2 stars"] and tab.is_disabled("Undo")
@@ -532,7 +488,7 @@ const save_before_weeks: [u8] = embed "samples/before_weeks.json"
 
 test "a save from before there were weeks opens with its record, and can start one" {
   tab = open_tab("/")
-  tab.store(:local, "floor-plan", save_before_weeks.utf8_lossy())
+  store_text(tab, save_before_weeks.utf8_lossy())
   tab.reload()
   expect tab.count(css(".unreadable")) == 0 and badges(tab) == ["Agreed in 1 night"]
   expect saved_homes(tab)[:biscuit] == helpers.pleased_biscuit()
@@ -544,7 +500,7 @@ const save_before_potties: [u8] = embed "samples/before_potties.json"
 
 test "a save from before there were potties opens in the middle of its week, with the potty spare" {
   tab = open_tab("/")
-  tab.store(:local, "floor-plan", save_before_potties.utf8_lossy())
+  store_text(tab, save_before_potties.utf8_lossy())
   tab.reload()
   expect tab.count(css(".unreadable")) == 0 and tab.is_visible("2 changes left")
 

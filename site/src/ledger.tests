@@ -1,7 +1,7 @@
 import test_tabs { BrowserTab, css }
 import ./rules/home { Home }
 import ./rules/sketch
-import ./steps { open_home }
+import ./steps { ledger, open_home }
 
 with test_tabs
 
@@ -11,8 +11,6 @@ fn after_six_nights() -> BrowserTab {
   for _ in 0..6 { neglected.lights_out() }
   open_home(neglected)
 }
-
-fn ledger(tab: BrowserTab) -> List<Text> { tab.texts(css(".ledger b")) }
 
 fn numbers(tab: BrowserTab, selector: Str) -> List<Int> {
   tab.texts(css(selector)).map(text => text.to_int() else panic("that isn't a number"))

@@ -1,6 +1,6 @@
 import test_tabs { BrowserTab, becomes_true, css, open_tab, wait }
 import ./rules/helpers
-import ./steps { open_home }
+import ./steps { open_home, scoop, seek_to_dawn }
 
 with test_tabs
 
@@ -18,22 +18,20 @@ fn click_switch(tab: BrowserTab) {
 // Lets the night play to its end, and stops within a tenth of a second of that.
 fn watch_to_the_end(tab: BrowserTab) {
   tab.set_frame_rate(10)
-  tab.type("Time of night", tab.attribute("Time of night", "max") else panic("it has an end"))
+  seek_to_dawn(tab)
   tab.click("Play")
   expect becomes_true(5s, () => tab.is_visible("Lights out"))
 }
 
 test "a click on Skip that comes just after Monday has ended doesn't play Tuesday" {
   tab = open_home(helpers.monday_morning())
-  tab.click("Clean 1")
-  tab.click("Scoop: Droppings in the sand bath")
+  scoop(tab)
   tab.click("Lights out")
   watch_to_the_end(tab)
   wait(100ms)
   click_switch(tab)
   expect shows(tab, "Day 3")
-  tab.click("Clean 1")
-  tab.click("Scoop: Droppings in the sand bath")
+  scoop(tab)
   wait(2s)
   tab.click("Lights out")
   expect shows(tab, "Night 3")

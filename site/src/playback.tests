@@ -2,7 +2,7 @@ import test_tabs { BrowserTab, css, open_tab, wait }
 import ./rules/helpers
 import ./rules/home { Home }
 import ./rules/sketch
-import ./steps { begin_again, call_on, open_home, shows_tube, skip_a_night }
+import ./steps { begin_again, call_on, ledger, open_home, shows_tube, skip_a_night }
 
 with test_tabs
 
@@ -12,8 +12,6 @@ fn at_night() -> BrowserTab {
   tab.click("Lights out")
   tab
 }
-
-fn ledger(tab: BrowserTab) -> List<Text> { tab.texts(css(".ledger b")) }
 
 test "a night plays through to the morning, and the seeds add up in every frame" {
   tab = at_night()

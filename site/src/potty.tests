@@ -1,6 +1,6 @@
 import test_tabs { BrowserTab, css, open_tab }
 import ./rules/helpers { monday_morning, pleased_biscuit }
-import ./steps { begin_again, call_on, open_home, pick_tube, scoop_and_skip, skip_a_night }
+import ./steps { begin_again, call_on, open_home, pick_tube, scoop, scoop_and_skip, skip_a_night }
 
 with test_tabs
 
@@ -16,11 +16,6 @@ fn toilet_is(tab: BrowserTab, room: Str) -> Bool {
 fn put_in_box(tab: BrowserTab) {
   tab.click("Cardboard box at B3")
   tab.click("Put the potty here")
-}
-
-fn scoop_box(tab: BrowserTab) {
-  tab.click("Clean 1")
-  tab.click("Scoop: Droppings in the cardboard box")
 }
 
 test "the potty calls for another night, decides her toilet, and stays in last night's replay" {
@@ -51,8 +46,7 @@ test "the potty calls for another night, decides her toilet, and stays in last n
   expect potty_at(tab) == "B3"
   tab.click("Skip to morning")
 
-  scoop_box(tab)
-  skip_a_night(tab)
+  scoop_and_skip(tab, room: "cardboard box")
   expect toilet_is(tab, "sand") and not tab.has_text(css(".scorecard"), "potty")
 }
 
@@ -86,7 +80,7 @@ test "in a week, moving the potty is refused as a fourth change" {
   expect tab.texts(css("[data-room=tower] .paw-mark")) == ["bedroom"] and toilet_is(tab, "carton")
   expect tab.texts(css("[data-room=hut] .paw-mark")) == ["pantry"]
 
-  scoop_box(tab)
+  scoop(tab, room: "cardboard box")
   tab.click("Wheel at A3")
   tab.click("Move the potty here")
   tab.click("Hang elsewhere")

@@ -143,7 +143,7 @@ test "wherever a last night's seeds and tufts are, it's damaged just if they're 
         expect game.homes.all((name, kept) => name == :pip or found.homes.get(name) == kept)
 
         kept = found.homes.get(:pip) else continue
-        last = kept.replay() else panic("it has a last night")
+        last = helpers.last_night(kept)
         expect wishes.count_met(kept, last) <= 7 and not diary.entries(last).is_empty()
       }
     }

@@ -1,6 +1,6 @@
 import test_tabs { BrowserTab, css, open_blank_tab }
 import ./rules/helpers
-import ./steps { pick_tube, shows_tube }
+import ./steps { pick_tube, shows_tube, stored_text }
 
 with test_tabs
 
@@ -37,12 +37,12 @@ test "on a phone held sideways, swipes get from the board to Lights out, and bac
       ("n", "Skip to morning", "Pause"),
     ] {
       tab.press(key)
-      saved = tab.stored(:local, "floor-plan")
+      saved = stored_text(tab)
       tab.scroll_by(above, 0.0, 168.0 - scrolled(tab))
       expect scrolled(tab) == 168.0
       swipe_to(tab, below, F64(height))
       swipe_to(tab, above, F64(height))
-      expect tab.stored(:local, "floor-plan") == saved and (key == "n" or tab.is_disabled("Undo"))
+      expect stored_text(tab) == saved and (key == "n" or tab.is_disabled("Undo"))
     }
   }
 }
@@ -101,14 +101,14 @@ test "a swipe scrolls from wherever the tool in hand has nothing to drag" {
   ]
   for (button, starts) in swipes {
     tab.tap(button)
-    saved = tab.stored(:local, "floor-plan")
+    saved = stored_text(tab)
     for (x, y) in starts {
       tab.scroll_by(css(".caption"), 0.0, -1000.0)
       expect scrolled(tab) == 0.0
       tab.finger_down(board, x, y)
       tab.finger_move(board, x, y - 150.0)
       tab.finger_up()
-      expect scrolled(tab) > 30.0 and tab.stored(:local, "floor-plan") == saved
+      expect scrolled(tab) > 30.0 and stored_text(tab) == saved
     }
   }
 }

@@ -1,5 +1,5 @@
 import test_tabs { BrowserTab, css, open_tab }
-import ./steps { pick_tube, shows_tube, skip_a_night, tubes_left }
+import ./steps { ledger, pick_tube, shows_tube, skip_a_night, tubes_left }
 
 with test_tabs
 
@@ -163,7 +163,7 @@ test "a drag that runs out of tubes keeps those that it laid, and every seed" {
   tab.pointer_up()
   expect tab.is_visible("You're out of wide tubes. Remove one to use it somewhere else.")
   expect shows_tube(tab, "F3–F4", "wide") and not shows_tube(tab, "E4–F4", "wide")
-  expect tab.texts(css(".ledger b")) == ["12", "0", "0", "5", "7"] and tab.count(css(".tuft")) == 6
+  expect ledger(tab) == ["12", "0", "0", "5", "7"] and tab.count(css(".tuft")) == 6
 }
 
 test "a chamber that's dragged onto another trades places with it" {

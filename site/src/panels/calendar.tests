@@ -1,8 +1,8 @@
 import test_tabs { BrowserTab, css, open_tab }
 import ../rules/helpers { monday_morning, pleased_biscuit, scoop_and_play }
 import ../steps {
-  begin_again, call_on, give_the_week_up, open_home, pick_tube, scoop_and_skip, skip_a_night,
-  start_a_week,
+  begin_again, call_on, give_the_week_up, ledger, open_home, pick_tube, scoop, scoop_and_skip,
+  skip_a_night, start_a_week,
 }
 
 with test_tabs
@@ -66,7 +66,7 @@ test "a week shows tonight, the eighth wish and the stars, and ends with what ea
       "Missed: Bedroom in the glass tower; Pantry in the wooden hut",
       "Missed: Pantry in the wooden hut",
     ]
-  expect tab.texts(css(".ledger b")) == ["60", "0", "0", "8", "52"]
+  expect ledger(tab) == ["60", "0", "0", "8", "52"]
 
   scoop_and_skip(tab)
   expect tab.count(css(".yours li, .hers li")) == 7
@@ -80,8 +80,7 @@ test "while a week runs, last night's star takes the place of Home, sweet home" 
   for _ in 0..7 {
     expect not tab.is_visible("Home, sweet home") and not tab.is_visible("Meet Pip")
     mornings.push(tab.texts(css(".last-star")).join(""))
-    tab.click("Clean 1")
-    tab.click("Scoop: Droppings in the sand bath")
+    scoop(tab)
     steps.turn_lights_out(tab)
     expect tab.count(css(".last-star")) == 0
     tab.click("Skip to morning")
@@ -125,8 +124,7 @@ test "a fourth change is refused, also after a reload, but cleaning is free" {
     tab.reload()
   }
 
-  tab.click("Clean 1")
-  tab.click("Scoop: Droppings in the sand bath")
+  scoop(tab)
   expect tab.count(css(".droppings")) == 0
   tab.click("Remove")
   tab.click("A1–A2, narrow tube")
@@ -154,8 +152,7 @@ test "a week survives a reload and a visit, and can be given up" {
   expect forecast(tab) == ["Monday night. Full moon: darkness −5 in rows 1–2. Dish filled."]
   tab.click("Skip to morning")
 
-  tab.click("Clean 1")
-  tab.click("Scoop: Droppings in the sand bath")
+  scoop(tab)
   tab.click("Week")
   tab.click("Give the week up")
   tab.click("Cancel")

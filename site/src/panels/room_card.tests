@@ -1,5 +1,5 @@
 import test_tabs { BrowserTab, css, open_tab }
-import ../steps { skip_a_night }
+import ../steps { ledger, skip_a_night }
 
 with test_tabs
 
@@ -40,7 +40,7 @@ test "scrubbing her pantry puts the hoard in the dish, and she sulks" {
   expect tab.is_visible("Scrubbing this room or removing it will upset her. Moving it won't.")
   tab.click("Scrub")
   expect tab.texts(css(".holdings")) == ["Nothing of hers is here."]
-  expect tab.texts(css(".ledger b")) == ["12", "5", "0", "0", "7"]
+  expect ledger(tab) == ["12", "5", "0", "0", "7"]
   skip_a_night(tab)
   expect tab.texts(css(".unmet .title")).has("Her nest and hoard left alone")
 }

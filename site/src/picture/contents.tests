@@ -2,7 +2,7 @@ import test_tabs { BoundingBox, BrowserTab, css, open_tab }
 import ../rules/helpers { gap, peg }
 import ../rules/home { Home }
 import ../rules/sketch
-import ../steps { call_on, open_home, scoop_and_skip, skip_a_night }
+import ../steps { call_on, is_inside, open_home, scoop_and_skip, skip_a_night }
 
 with test_tabs
 
@@ -21,12 +21,7 @@ fn are_droppings_off_dish(tab: BrowserTab) -> Bool {
 fn are_droppings_in_potty(tab: BrowserTab) -> Bool {
   potty = tab.bounding_box(css(".potty"))
   peg = tab.attribute(css(".potty"), "data-peg") else panic("it's at a peg")
-  tab.bounding_boxes(css(".droppings[data-peg={peg}] rect")).all(each => {
-    potty.x <= each.x
-      and each.x + each.width <= potty.x + potty.width
-      and potty.y <= each.y
-      and each.y + each.height <= potty.y + potty.height
-  })
+  tab.bounding_boxes(css(".droppings[data-peg={peg}] rect")).all(each => is_inside(each, potty))
 }
 
 // Whether these parts of the picture are clear of every shape that's drawn after their group.
@@ -92,7 +87,7 @@ test "in any room, by day and night, droppings are in its potty and off the dish
         // The dish is full at dusk, and she's asleep at dawn.
         steps.turn_lights_out(tab)
         expect are_droppings_off_dish(tab)
-        tab.type("Time of night", tab.attribute("Time of night", "max") else panic("it has an end"))
+        steps.seek_to_dawn(tab)
         expect are_droppings_off_dish(tab) and does_face_show(tab)
         if potty is not none { expect are_droppings_in_potty(tab) }
       }

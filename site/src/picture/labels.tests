@@ -1,24 +1,15 @@
 import json
-import test_tabs { BrowserTab, css }
+import test_tabs { BoundingBox, BrowserTab, css }
 import ../rules/helpers { gap, peg }
 import ../rules/home { Home }
 import ../rules/parts { Bore }
 import ../rules/sketch
 import ../rules/stock { Stock }
-import ../steps { open_home }
+import ../steps { is_inside, open_home, right }
 
 with test_tabs
 
-data Bounds { left: F64, top: F64, right: F64, bottom: F64 }
-
-fn bounds(tab: BrowserTab, selector: Str) -> Bounds {
-  box = tab.bounding_box(css(selector))
-  Bounds { left: box.x, top: box.y, right: box.x + box.width, bottom: box.y + box.height }
-}
-
-fn Bounds.overlaps(self, other: Bounds) -> Bool {
-  @left < other.right and other.left < @right and @top < other.bottom and other.top < @bottom
-}
+fn box(tab: BrowserTab, selector: Str) -> BoundingBox { tab.bounding_box(css(selector)) }
 
 // Her one room has every paw mark, with a long count in it and at each peg round it.
 fn crowded_cage(bore: Bore, count: Size) -> Home {
@@ -65,32 +56,29 @@ test "no paw mark or seed count overlaps another, or a sign, on a phone or a wid
     tab = open_home(built)
     for width in [360, 1280] {
       tab.resize(width, 800)
-      counts = [bounds(tab, ".dish .count")]
-        + built.seeds.piles.map((at, _) => bounds(tab, ".pile[data-peg={at.name()}] .count"))
-      marks = Role.all.map(role => bounds(tab, ".paw-mark.{role.name} rect"))
+      counts = [box(tab, ".dish .count")]
+        + built.seeds.piles.map((at, _) => box(tab, ".pile[data-peg={at.name()}] .count"))
+      marks = Role.all.map(role => box(tab, ".paw-mark.{role.name} rect"))
       signs = Role.all
         .filter(role => built.plan.chambers.has(built.signs.of(role)))
-        .map(role => bounds(tab, ".sign.{role.name} rect"))
+        .map(role => box(tab, ".sign.{role.name} rect"))
       for mark in marks {
         expect (marks + signs + counts).count(other => mark.overlaps(other)) == 1
       }
 
       // A corner's fourth label may cover a count, and in the crowded corner that's the pantry's.
-      clear = if built == crowded_corner() { [bounds(tab, ".sign.bed rect")] } else { signs }
+      clear = if built == crowded_corner() { [box(tab, ".sign.bed rect")] } else { signs }
       for count in counts {
         expect (clear + counts).count(other => count.overlaps(other)) == 1
       }
 
       for room in built.traces.scents.values() {
-        paw = bounds(tab, "[data-room={room.name}] .paw-print")
+        paw = box(tab, "[data-room={room.name}] .paw-print")
         expect not counts.any(count => paw.overlaps(count))
       }
 
-      board = bounds(tab, ".board")
-      for label in marks + signs {
-        expect board.left <= label.left and label.right <= board.right
-        expect board.top <= label.top and label.bottom <= board.bottom
-      }
+      board = box(tab, ".board")
+      for label in marks + signs { expect is_inside(label, board) }
     }
   }
 }
@@ -100,10 +88,9 @@ test "on a phone, each sign's and paw mark's word is at least 11 pixels high, an
   tab.resize(360, 740)
   for kind in ["sign", "paw-mark"] {
     for role in Role.all {
-      (word, label) =
-        (bounds(tab, ".{kind}.{role.name} text"), bounds(tab, ".{kind}.{role.name} rect"))
-      expect word.bottom - word.top >= 11.0
-      expect label.left <= word.left and word.right <= label.right
+      (word, label) = (box(tab, ".{kind}.{role.name} text"), box(tab, ".{kind}.{role.name} rect"))
+      expect word.height >= 11.0
+      expect label.x <= word.x and right(word) <= right(label)
     }
   }
 }
@@ -111,9 +98,9 @@ test "on a phone, each sign's and paw mark's word is at least 11 pixels high, an
 test "on a phone, a seed count is about as tall as a sign's word" {
   tab = open_home(with_seeds_everywhere(helpers.pleased_biscuit()))
   tab.resize(360, 740)
-  word = tab.bounding_box(css(".sign.pantry text")).height
+  word = box(tab, ".sign.pantry text").height
   for place in [".dish", ".pile[data-peg=B1]", ".pile[data-peg=C2]"] {
-    expect 0.9 * word <= tab.bounding_box(css("{place} .count")).height <= 1.2 * word
+    expect 0.9 * word <= box(tab, "{place} .count").height <= 1.2 * word
   }
 }
 
@@ -122,13 +109,13 @@ test "the bunting hangs clear of the column letters" {
   for width in [360, 1280] {
     tab.resize(width, 800)
     swags = List.filled_by(tab.count(css(".bunting > g")), i => {
-      bounds(tab, ".bunting > g:nth-of-type({i + 1})")
+      box(tab, ".bunting > g:nth-of-type({i + 1})")
     })
 
     expect swags.size == 7
     for letter in ["A", "B", "C", "D", "E", "F"] {
-      box = tab.bounding_box(css(".coordinate", text: letter))
-      expect swags.all(swag => swag.right <= box.x or box.x + box.width <= swag.left)
+      column = tab.bounding_box(css(".coordinate", text: letter))
+      expect swags.all(swag => right(swag) <= column.x or right(column) <= swag.x)
     }
   }
 }

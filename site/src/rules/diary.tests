@@ -1,5 +1,5 @@
 import ./choice { Outlook }
-import ./helpers { gap }
+import ./helpers { gap, last_night }
 import ./home { Home }
 import ./night { Evening }
 import ./sketch
@@ -7,7 +7,7 @@ import ./stock { Stock }
 
 fn next_night(edit current: Home) -> List<Entry> {
   current.lights_out()
-  entries(current.replay() else panic("a night has just passed"))
+  entries(last_night(current))
 }
 
 test "a night is told from nine until six" {

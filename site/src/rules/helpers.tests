@@ -1,6 +1,7 @@
 import random
 import ./grid { Gap, Peg }
 import ./home { Home }
+import ./night { Night }
 import ./parts { Bore, Chamber }
 import ./plan { Plan }
 import ./stock { Stock }
@@ -18,6 +19,8 @@ pub fn gap(from: Str, to: Str) -> Gap {
 pub fn piles(stock: Stock) -> List<Text> {
   stock.piles.map((where_at, count) => "{where_at.name()} {count}").sorted()
 }
+
+pub fn last_night(current: Home) -> Night { current.replay() else panic("no night has passed") }
 
 // The tower gets the blanket and the dark peg at E1, with wide tubes all the way there. After one
 // night we agree, and she has five seeds in the hut at B1.

@@ -1,5 +1,5 @@
 import ./choice { Choice, Outlook, Traces }
-import ./helpers { gap, monday_morning, peg, piles, pleased_biscuit, scoop_and_play }
+import ./helpers { gap, last_night, monday_morning, peg, piles, pleased_biscuit, scoop_and_play }
 import ./home { Home }
 import ./night { Evening, Night }
 import ./parts { Chamber }
@@ -7,8 +7,6 @@ import ./survey
 import ./tastes { Hamster, Role }
 import ./weather { Weekday }
 import ./wishes
-
-fn last_night(current: Home) -> Night { current.replay() else panic("no night has passed") }
 
 fn scores(current: Home, role: Role, rooms: [Chamber]) -> List<Int> {
   last = last_night(current)

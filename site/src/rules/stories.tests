@@ -31,7 +31,7 @@ fn rebuild(edit built: Home) {
 fn play(edit built: Home) -> Night {
   for chamber in built.story().chambers { built.apply(:scoop(chamber)) }
   built.lights_out()
-  built.replay() else panic("a night has just passed")
+  helpers.last_night(built)
 }
 
 test "each first try fits its kit, and doesn't get the owner's way" {

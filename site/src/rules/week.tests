@@ -1,13 +1,10 @@
 import json
 import ./diary
-import ./helpers { gap, monday_morning, peg, piles, pleased_biscuit, scoop_and_play }
+import ./helpers { gap, last_night, monday_morning, peg, piles, pleased_biscuit, scoop_and_play }
 import ./home { Change, Home, Refusal }
-import ./night { Night }
 import ./parts { Chamber }
 import ./plan { Plan }
 import ./grid
-
-fn last_night(current: Home) -> Night { current.replay() else panic("no night has passed") }
 
 fn week_of(current: Home) -> Week { current.week else panic("there's no week") }
 

@@ -1,11 +1,9 @@
 import random
 import ./chores
-import ./helpers { gap, peg, piles }
+import ./helpers { gap, last_night, peg, piles }
 import ./home { Change }
 import ./parts { Bore }
 import ./sketch
-
-fn last_night(current: Home) -> Night { current.replay() else panic("no night has passed") }
 
 fn after_a_night(drawing: Str) -> Home {
   var built = Home.built(:biscuit, sketch.read(drawing))

@@ -186,26 +186,6 @@ test "a change that's refused leaves the save as it was, with nothing to undo" {
   expect saved_text(tab) == before
 }
 
-test "a night that's being watched gives way when another tab plays the next one" {
-  tab = open_tab("/")
-  tab.click("Lights out")
-  tab.type("Time of night", "80")
-  other = open_tab("/")
-  other.click("Remove")
-  other.click("C2–C3, wide tube")
-  skip_a_night(other)
-  expect tab.is_visible("Golden Syrian · Day 3")
-}
-
-test "a home whose seeds don't add up starts afresh" {
-  tab = open_tab("/")
-  skip_a_night(tab)
-  text = saved_text(tab)
-  store_text(tab, text.replace(`"eaten":7`, `"eaten":6`))
-  tab.reload()
-  expect tab.is_visible("Golden Syrian · Day 1")
-}
-
 test "agreeing again on a later night doesn't spoil the record" {
   tab = open_tab("/")
   please_biscuit(tab)
@@ -213,65 +193,6 @@ test "agreeing again on a later night doesn't spoil the record" {
   scoop_and_skip(tab)
   expect tab.is_visible("You and Biscuit agree, after 2 nights.")
   expect badges(tab) == ["Agreed in 1 night"]
-}
-
-// Gives a tab another's save without telling it, as happens while a tab is frozen.
-fn miss_save(tab: BrowserTab, other: BrowserTab) {
-  store_text(tab, saved_text(other), is_heard: false)
-}
-
-test "a tab that missed another's nights doesn't save over them" {
-  (tab, other) = (open_tab("/"), open_tab("/", browser: "other"))
-  for _ in 0..3 { skip_a_night(other) }
-  miss_save(tab, other)
-  tab.click("Remove")
-  tab.press_in("Wheel at A3", "enter")
-  expect tab.is_visible("Golden Syrian · Day 4") and tab.is_visible("Wheel at A3")
-  expect tab.is_visible("The game had moved on in another tab. Take a look, and try again.")
-  tab.press_in("Wheel at A3", "enter")
-  tab.reload()
-  expect tab.is_visible("Golden Syrian · Day 4") and tab.is_visible("Hang the wheel")
-}
-
-type Deed = remodel | undo | redo | lights_out | start_over | visit
-
-fn Deed.perform(self, tab: BrowserTab) {
-  match self {
-    :remodel => tab.press_in("Wooden hut at E1", "enter")
-    :undo => tab.click("Undo")
-    :redo => tab.click("Redo")
-    :lights_out => tab.click("Lights out")
-    :start_over => begin_again(tab, "Biscuit")
-    :visit => call_on(tab, "Pip")
-  }
-}
-
-fn saved_homes(tab: BrowserTab) -> Map<Hamster, Home> {
-  text = saved_text(tab)
-  json.try_decode<Saved>(text)?.homes else panic("the save can't be read")
-}
-
-test "nothing that's done in a tab that has fallen behind changes a saved home" {
-  set_time_limit(2m)
-  for deed in Deed.all {
-    for name in ["Biscuit", "Pip"] {
-      tab = open_tab("/", browser: "{deed.name} {name}")
-      tab.click("Remove")
-      for chamber in ["Wheel at A3", "Sand bath at E4"] { tab.press_in(chamber, "enter") }
-      tab.click("Undo")
-
-      // The other tab has the same home for Biscuit, and then plays her night or Pip's.
-      other = open_tab("/", browser: "other {deed.name} {name}")
-      store_text(other, saved_text(tab))
-      call_on(other, name)
-      skip_a_night(other)
-      miss_save(tab, other)
-
-      deed.perform(tab)
-      expect saved_homes(tab) == saved_homes(other)
-      expect tab.is_visible("Lights out") and tab.is_disabled("Undo") and tab.is_disabled("Redo")
-    }
-  }
 }
 
 test "play goes on while the storage is full, and is saved once there's room" {
@@ -285,120 +206,6 @@ test "play goes on while the storage is full, and is saved once there's room" {
   skip_a_night(tab)
   tab.reload()
   expect tab.is_visible("Golden Syrian · Day 5")
-}
-
-test "a home that's saved under another hamster's name isn't taken for hers" {
-  tab = open_tab("/")
-  store_text(tab, `{"homes":[["biscuit",` + json.encode(Home(:pip)) + "]]}")
-  skip_a_night(tab)
-  expect tab.is_visible("Golden Syrian · Day 2") and tab.is_visible("Cage at C3")
-}
-
-test "the page says when a save can't be read, before anything is saved over it" {
-  set_time_limit(2m)
-  tab = open_tab("/")
-  skip_a_night(tab)
-  expect tab.count(css(".unreadable")) == 0
-  text = saved_text(tab)
-  one_home = "Biscuit's home couldn't be read, so she's starting afresh."
-  cases = [
-    (text.replace(`"eaten":7`, `"eaten":6`), one_home),
-    (
-      text.replace("]}", ""),
-      "Your saved homes and records couldn't be read, so this is a new game.",
-    ),
-    (text.replace("hut", "shed"), one_home),
-    (
-      text.replace("biscuit", "cookie"),
-      "Part of your saved game couldn't be read. The rest has been kept.",
-    ),
-  ]
-  for (damaged, notice) in cases {
-    store_text(tab, damaged)
-    tab.reload()
-    expect tab.texts(css(".unreadable")) == [notice]
-    expect saved_text(tab) == damaged
-    skip_a_night(tab)
-    expect tab.count(css(".unreadable")) == 0
-  }
-
-  // No text that's kept aside takes the place of another.
-  expect ["", ".2", ".3", ".4"].filter_map(end => tab.stored(:local, "floor-plan.unread{end}"))
-    == cases.map(each => each.0)
-}
-
-test "a damaged home costs only that home, and its text is kept aside" {
-  set_time_limit(2m)
-  tab = open_tab("/")
-  please_biscuit(tab)
-  skip_a_night(tab)
-  call_on(tab, "Pip")
-  skip_a_night(tab)
-  damaged = saved_text(tab).replace("teapot", "kettle")
-  store_text(tab, damaged)
-  tab.reload()
-  expect tab.texts(css(".unreadable")) == ["Pip's home couldn't be read, so she's starting afresh."]
-  expect tab.is_visible("Roborovski dwarf · Day 1") and saved_text(tab) == damaged
-
-  skip_a_night(tab)
-  tab.reload()
-  expect tab.is_visible("Roborovski dwarf · Day 2") and tab.count(css(".unreadable")) == 0
-  call_on(tab, "Biscuit")
-  expect tab.is_visible("Golden Syrian · Day 2") and tab.is_visible("Home, sweet home")
-  expect badges(tab) == ["Agreed in 1 night"]
-  expect tab.stored(:local, "floor-plan.unread") == damaged
-}
-
-test "a last night with more in her cheeks than can be counted costs only that home" {
-  set_time_limit(2m)
-  tab = open_tab("/")
-  please_biscuit(tab)
-  skip_a_night(tab)
-  call_on(tab, "Pip")
-  skip_a_night(tab)
-  evening = saved_homes(tab)[:pip].last_night?.evening else panic("she has had a night")
-  var stuffed = json.encode(evening)
-  for stock in [evening.seeds, evening.bedding] {
-    cheeks = 4611686018427387909
-    full = json.fill(`{"served":?,"dish":?,"cheeks":?}`, stock.served + cheeks, stock.dish, cheeks)
-    stuffed = stuffed.replace(json.encode(stock), full)
-  }
-
-  edited = saved_text(tab).replace(json.encode(evening), stuffed)
-  store_text(tab, edited)
-  tab.reload()
-  expect tab.texts(css(".unreadable")) == ["Pip's home couldn't be read, so she's starting afresh."]
-  expect tab.is_visible("Roborovski dwarf · Day 1")
-  call_on(tab, "Biscuit")
-  expect tab.is_visible("Home, sweet home") and badges(tab) == ["Agreed in 1 night"]
-  expect tab.stored(:local, "floor-plan.unread") == edited
-}
-
-// Biscuit's home is as new, and Pip's is damaged.
-fn save_with_damage() -> Text {
-  json.fill(`{"homes":[["biscuit",?],["pip",?]]}`, Home(:biscuit), Home(:pip))
-    .replace("teapot", "kettle")
-}
-
-test "damage is told of and kept aside, even if the tab missed it, and its next save is a visit" {
-  tab = open_tab("/")
-  store_text(tab, save_with_damage(), is_heard: false)
-  call_on(tab, "Duchess")
-  expect tab.is_visible("Pip's home couldn't be read, so she's starting afresh.")
-  expect tab.stored(:local, "floor-plan.unread") == save_with_damage()
-  expect saved_homes(tab).keys() == [Hamster.biscuit]
-}
-
-test "if the storage is full, damaged text is kept aside once there's room" {
-  tab = open_tab("/")
-  store_text(tab, save_with_damage())
-  tab.set_storage_full(true)
-  call_on(tab, "Duchess")
-  expect saved_text(tab) == save_with_damage()
-  tab.set_storage_full(false)
-  skip_a_night(tab)
-  expect tab.stored(:local, "floor-plan.unread") == save_with_damage()
-  expect saved_homes(tab).keys() == [Hamster.biscuit, :duchess]
 }
 
 test "with the night count at its largest, lights out is refused, and changes nothing" {
@@ -471,42 +278,4 @@ test "a week that's given up or started over sets no record" {
   begin_again(other, "Biscuit")
   skip_a_night(other)
   expect badges(other) == []
-}
-
-test "a tab that missed the start of a week can't change the home behind its back" {
-  (tab, other) = (open_home(helpers.pleased_biscuit()), open_tab("/", browser: "other"))
-  miss_save(other, tab)
-  other.reload()
-  start_a_week(other)
-  miss_save(tab, other)
-  tab.click("Cardboard box at B3")
-  tab.click("Pantry")
-  expect saved_homes(tab) == saved_homes(other) and tab.is_visible("3 changes left")
-}
-
-const save_before_weeks: [u8] = embed "samples/before_weeks.json"
-
-test "a save from before there were weeks opens with its record, and can start one" {
-  tab = open_tab("/")
-  store_text(tab, save_before_weeks.utf8_lossy())
-  tab.reload()
-  expect tab.count(css(".unreadable")) == 0 and badges(tab) == ["Agreed in 1 night"]
-  expect saved_homes(tab)[:biscuit] == helpers.pleased_biscuit()
-  start_a_week(tab)
-  expect tab.is_visible("3 changes left")
-}
-
-const save_before_potties: [u8] = embed "samples/before_potties.json"
-
-test "a save from before there were potties opens in the middle of its week, with the potty spare" {
-  tab = open_tab("/")
-  store_text(tab, save_before_potties.utf8_lossy())
-  tab.reload()
-  expect tab.count(css(".unreadable")) == 0 and tab.is_visible("2 changes left")
-
-  var expected = helpers.monday_morning()
-  for _ in 0..2 { helpers.scoop_and_play(edit expected) }
-  expected.apply(:lay(helpers.gap("A1", "A2"), :narrow))
-  expect saved_homes(tab)[:biscuit] == expected and expected.plan.potty is none
-  expect badges(tab) == ["Agreed in 1 night", "Best week: 2 stars"]
 }

@@ -2,6 +2,8 @@
 import json
 import test_tabs { BoundingBox, BrowserTab, becomes_true, css, open_tab }
 import ./rules/home { Home }
+import ./rules/tastes { Hamster }
+import ./saved { Saved }
 
 // Opens a game that has just this home.
 pub fn open_home(kept: Home) -> BrowserTab {
@@ -25,6 +27,10 @@ pub fn store_text(tab: BrowserTab, text: Str, is_heard: Bool = true) {
 pub fn stored_text(tab: BrowserTab) -> Text? { tab.stored(:local, "floor-plan") }
 
 pub fn saved_text(tab: BrowserTab) -> Text { stored_text(tab) else panic("nothing was saved") }
+
+pub fn saved_homes(tab: BrowserTab) -> Map<Hamster, Home> {
+  json.try_decode<Saved>(saved_text(tab))?.homes else panic("the save can't be read")
+}
 
 // The tower gets the blanket and the dark peg at E1, with wide tubes all the way there.
 pub fn please_biscuit(tab: BrowserTab) {

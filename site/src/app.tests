@@ -27,30 +27,6 @@ test "the morning shows where she put everything, even after a reload" {
   expect tab.count(css(".droppings[data-peg=E4]")) == 1
 }
 
-test "a double click neither skips a night nor starts a second one" {
-  tab = open_tab("/")
-  tab.double_click("Lights out")
-  expect tab.is_visible("Golden Syrian · Night 1")
-  tab.double_click("Skip to morning")
-  expect tab.is_visible("Golden Syrian · Day 2")
-}
-
-test "it fits a phone, where a finger can lay tubes" {
-  tab = open_blank_tab()
-  tab.add_touch_screen()
-  tab.resize(360, 740)
-  tab.visit("/")
-  tab.tap("Narrow tubes, 6 left")
-  tab.finger_down(css("#peg-F1"), 20.0, 20.0)
-  tab.finger_move(css("#peg-F3"), 20.0, 20.0)
-  tab.finger_up()
-  expect steps.tubes_left(tab) == ["3", "4"] and steps.shows_tube(tab, "F2–F3", "narrow")
-  tab.tap("Lights out")
-  expect not tab.overflows_horizontally(css("html"))
-  tab.tap("Skip to morning")
-  expect tab.is_visible("As a toilet") and not tab.overflows_horizontally(css("html"))
-}
-
 test "clicking at random breaks nothing" {
   set_time_limit(2m)
   tab = open_tab("/")

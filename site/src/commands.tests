@@ -1,5 +1,5 @@
 import test_tabs { css, open_tab }
-import ./steps { tubes_left }
+import ./steps { move_over, press_on, tubes_left }
 
 with test_tabs
 
@@ -22,9 +22,8 @@ test "Escape abandons a drag, and so does nightfall" {
   for key in ["escape", "n"] {
     tab = open_tab("/", browser: key)
     tab.press("3")
-    tab.point_at(css("#peg-E1"), 40.0, 40.0)
-    tab.pointer_down()
-    tab.point_at(css("#peg-F2"), 40.0, 40.0)
+    press_on(tab, "E1")
+    move_over(tab, "F2")
     expect tubes_left(tab) == ["3", "4"]
     tab.press(key)
     tab.pointer_up()

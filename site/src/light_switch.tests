@@ -169,3 +169,11 @@ test "a press that's held starts a night only if Lights out was ready for it, an
     }
   }
 }
+
+test "a double click neither skips a night nor starts a second one" {
+  tab = open_tab("/")
+  tab.double_click("Lights out")
+  expect tab.is_visible("Golden Syrian · Night 1")
+  tab.double_click("Skip to morning")
+  expect tab.is_visible("Golden Syrian · Day 2")
+}

@@ -96,6 +96,13 @@ pub fn begin_again(tab: BrowserTab, name: Str) {
 
 pub fn pick_tube(tab: BrowserTab, title: Str) { tab.click(css("[aria-label^='{title} tubes']")) }
 
+pub fn move_over(tab: BrowserTab, peg: Str) { tab.point_at(css("#peg-{peg}"), 40.0, 40.0) }
+
+pub fn press_on(tab: BrowserTab, peg: Str) {
+  move_over(tab, peg)
+  tab.pointer_down()
+}
+
 // How many wide and narrow tubes the toolbar says are left.
 pub fn tubes_left(tab: BrowserTab) -> List<Text> { tab.texts(css(".toolbar .left")) }
 

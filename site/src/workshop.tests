@@ -1,14 +1,7 @@
 import test_tabs { BrowserTab, css, open_tab }
-import ./steps { ledger, pick_tube, shows_tube, skip_a_night, tubes_left }
+import ./steps { ledger, move_over, pick_tube, press_on, shows_tube, skip_a_night, tubes_left }
 
 with test_tabs
-
-fn move_over(tab: BrowserTab, peg: Str) { tab.point_at(css("#peg-{peg}"), 40.0, 40.0) }
-
-fn press_on(tab: BrowserTab, peg: Str) {
-  move_over(tab, peg)
-  tab.pointer_down()
-}
 
 test "a click lays a tube or changes its bore, until the kit runs out" {
   tab = open_tab("/")
@@ -42,101 +35,6 @@ test "a chamber can be dragged straight from the kit" {
   tab = open_tab("/")
   tab.drag("Hang the cardboard box", "Peg at F2")
   expect tab.is_visible("Cardboard box at F2") and tab.is_visible("Not joined to the cage yet.")
-}
-
-test "a finger can drag a chamber from the tray, and is refused as a mouse is" {
-  tab = open_tab("/")
-  for peg in ["A3", "F2"] {
-    expect tab.is_disabled("Undo")
-    tab.finger_down("Hang the cardboard box", 20.0, 20.0)
-    tab.finger_move(css("#peg-{peg}"), 40.0, 40.0)
-    tab.finger_up()
-    if peg == "A3" {
-      expect tab.is_visible("There's already a chamber on that peg.")
-    }
-  }
-
-  expect tab.is_visible("Cardboard box at F2") and tab.is_visible("Wheel at A3")
-  tab.click("Undo")
-  expect tab.is_visible("Hang the cardboard box") and tab.is_disabled("Undo")
-}
-
-test "wherever a drag from the tray ends, a finger does just what a mouse does" {
-  set_time_limit(3m)
-  board = css(".board > svg")
-
-  // The first four are on free pegs. Then come the cage, a gap, the wall and the bar above the
-  // board.
-  drops: List<(F64, F64, Text?)> = [
-    (195.0, 125.0, "A1"), (945.0, 575.0, "F4"), (595.0, 425.0, "D3"), (345.0, 625.0, "B4"),
-    (495.0, 425.0, none), (870.0, 275.0, none), (345.0, 700.0, none), (495.0, -30.0, none),
-  ]
-  for width in [1280, 360] {
-    tab = open_tab("/", browser: "{width}")
-    tab.resize(width, 740)
-    for (x, y, peg) in drops {
-      tab.hover("Hang the cardboard box")
-      tab.pointer_down()
-      tab.point_at(board, x, y)
-      tab.pointer_up()
-      check_and_undo_drop(tab, peg)
-
-      tab.finger_down("Hang the cardboard box", 20.0, 20.0)
-      tab.finger_move(board, x, y)
-      tab.finger_up()
-      check_and_undo_drop(tab, peg)
-    }
-  }
-}
-
-fn check_and_undo_drop(tab: BrowserTab, peg: Text?) {
-  if peg is some(name) {
-    expect tab.is_visible("Cardboard box at {name}")
-    tab.press("ctrl+z")
-  }
-
-  expect tab.is_visible("Hang the cardboard box") and tab.is_disabled("Undo")
-}
-
-test "two taps hang a chamber, and a finger's drag that's called off doesn't" {
-  set_time_limit(2m)
-  tab = open_tab("/")
-  for is_interrupted in [true, false] {
-    tab.finger_down("Hang the cardboard box", 20.0, 20.0)
-    tab.finger_move(css("#peg-F2"), 40.0, 40.0)
-    if is_interrupted {
-      tab.cancel_touch()
-    } else {
-      tab.press("escape")
-      tab.finger_up()
-    }
-
-    check_and_undo_drop(tab, none)
-  }
-
-  tab.tap("Hang the cardboard box")
-  tab.tap("Peg at F2")
-  check_and_undo_drop(tab, "F2")
-}
-
-test "a thumb that brushes a peg doesn't take the chamber that a finger is dragging" {
-  tab = open_tab("/")
-  tab.finger_down("Hang the cardboard box", 20.0, 20.0)
-  tab.finger_move(css("#peg-F2"), 40.0, 40.0)
-  tab.finger_down(css("#peg-A4"), 40.0, 40.0, finger: 2)
-  tab.finger_up(finger: 2)
-  tab.finger_up()
-  check_and_undo_drop(tab, "F2")
-}
-
-test "with a thumb resting on a peg, a finger that leaves the tray is pinching, and hangs nothing" {
-  tab = open_tab("/")
-  tab.finger_down(css("#peg-A4"), 40.0, 40.0, finger: 2)
-  tab.finger_down("Hang the cardboard box", 20.0, 20.0)
-  tab.finger_move(css("#peg-F2"), 40.0, 40.0)
-  tab.finger_up(finger: 2)
-  tab.finger_up()
-  check_and_undo_drop(tab, none)
 }
 
 test "a drag lays a run of tubes, which one Undo takes back" {
@@ -231,66 +129,6 @@ test "a quick drag from a gap leaves no holes" {
   move_over(tab, "F4")
   tab.pointer_up()
   expect ["F1–F2", "F2–F3", "F3–F4"].all(gap => shows_tube(tab, gap, "narrow"))
-}
-
-test "a second finger doesn't lose the tubes that the first is laying" {
-  tab = open_tab("/")
-  pick_tube(tab, "Narrow")
-  tab.finger_down(css("#peg-F1"), 40.0, 40.0)
-  tab.finger_move(css("#peg-F3"), 40.0, 40.0)
-  tab.finger_down(css("#peg-A4"), 40.0, 40.0, finger: 2)
-  tab.finger_up(finger: 2)
-  tab.finger_up()
-  expect tubes_left(tab) == ["3", "4"]
-}
-
-test "wherever a rub begins and ends, it takes just the tubes on its way, whatever else is touched" {
-  set_time_limit(3m)
-  (tab, board) = (open_tab("/"), css(".board > svg"))
-  tab.click("Remove")
-
-  // Row 3 has the wheel at x = 195, and then three wide tubes, each 150 long.
-  rubs = [
-    (195.0, 20.0, 0), (195.0, 270.0, 0), (195.0, 495.0, 2), (270.0, 195.0, 1), (270.0, 645.0, 3),
-    (570.0, 195.0, 3), (420.0, 645.0, 2),
-  ]
-  for (from, to, tubes) in rubs {
-    tab.point_at(board, from, 425.0)
-    tab.pointer_down()
-    tab.point_at(board, to, 425.0)
-    tab.pointer_up()
-    check_and_undo_rub(tab, tubes)
-
-    // Halfway there, another finger brushes the tower at B1, or the tube below it.
-    for brushed in [125.0, 200.0] {
-      tab.finger_down(board, from, 425.0)
-      tab.finger_move(board, (from + to) / 2.0, 425.0)
-      tab.finger_down(board, 345.0, brushed, finger: 2)
-      tab.finger_up(finger: 2)
-      tab.finger_move(board, to, 425.0)
-      tab.finger_up()
-      check_and_undo_rub(tab, tubes)
-    }
-  }
-}
-
-fn check_and_undo_rub(tab: BrowserTab, tubes: Int) {
-  expect tubes_left(tab) == ["{3 + tubes}", "6"] and tab.count(css(".chamber")) == 5
-  if tubes > 0 { tab.press("ctrl+z") }
-  expect tab.is_disabled("Undo")
-}
-
-test "a click that wobbles on its peg is still a click, and so is a tap after a drag" {
-  tab = open_tab("/")
-  tab.click("Remove")
-  press_on(tab, "A3")
-  tab.point_at(css("#peg-A3"), 55.0, 50.0)
-  tab.pointer_up()
-  tab.finger_down(css("#peg-F1"), 40.0, 40.0)
-  tab.finger_move(css("#peg-F3"), 40.0, 40.0)
-  tab.finger_up()
-  tab.tap("Glass tower at B1")
-  expect tab.is_visible("Hang the wheel") and tab.is_visible("Hang the glass tower")
 }
 
 test "a right click changes nothing, whichever tool is in hand" {

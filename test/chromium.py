@@ -83,6 +83,13 @@ class Tab:
     def settle(self):
         self.run("new Promise(done => requestAnimationFrame(() => requestAnimationFrame(done)))")
 
+    def box(self, selector):
+        return self.run(f"document.querySelector('{selector}').getBoundingClientRect().toJSON()")
+
+    def middle(self, selector):
+        found = self.box(selector)
+        return found["x"] + found["width"] / 2, found["y"] + found["height"] / 2
+
     def new_game(self, width, height, is_phone=False):
         # A tab that's only reloaded stays zoomed in, so each game has a new one.
         self.session = {}

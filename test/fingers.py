@@ -54,15 +54,6 @@ def saved(tab):
     return tab.run("localStorage.getItem('floor-plan')")
 
 
-def box(tab, selector):
-    return tab.run(f"document.querySelector('{selector}').getBoundingClientRect().toJSON()")
-
-
-def middle(tab, selector):
-    found = box(tab, selector)
-    return found["x"] + found["width"] / 2, found["y"] + found["height"] / 2
-
-
 # Each gesture returns whether the page did what it should.
 
 def spread(tab, x, y):
@@ -90,25 +81,25 @@ def swipe(tab, x, y):
 
 def tap(tab, x, y):
     touch(tab, "touchStart", (x, y))
-    touch(tab, "touchStart", (x, y), middle(tab, ".hint"))
+    touch(tab, "touchStart", (x, y), tab.middle(".hint"))
     lift(tab)
     return True
 
 
 def tap_second(tab, x, y):
-    touch(tab, "touchStart", middle(tab, ".hint"))
-    touch(tab, "touchStart", middle(tab, ".hint"), (x, y))
+    touch(tab, "touchStart", tab.middle(".hint"))
+    touch(tab, "touchStart", tab.middle(".hint"), (x, y))
     lift(tab)
     return True
 
 
 def try_every_gesture(tab):
     tab.new_game(390, 664, is_phone=True)
-    board = box(tab, ".board > svg")
+    board = tab.box(".board > svg")
     scale = board["width"] / 1140
     points = [(board["x"] + x * scale, board["y"] + y * scale) for x, y in SPOTS]
     for tool in TOOLS:
-        for x, y in [middle(tab, ".tray .tool")] if tool.startswith("Hang") else points:
+        for x, y in [tab.middle(".tray .tool")] if tool.startswith("Hang") else points:
             for gesture in [spread, late_spread, swipe, tap, tap_second]:
                 tab.click(tool)
                 has_moved = gesture(tab, x, y)
@@ -124,7 +115,7 @@ def zoom_in_and_out(tab, tool):
     tab.new_game(390, 664, is_phone=True)
     tab.please_biscuit()
     tab.click(tool)
-    before, board, (_, hint) = saved(tab), box(tab, ".board"), middle(tab, ".hint")
+    before, board, (_, hint) = saved(tab), tab.box(".board"), tab.middle(".hint")
     for _ in range(2):
         pinch(tab, hint, 20, 180)
     assert zoom(tab) >= 4

@@ -40,3 +40,18 @@ test "the help gives this hamster's limit, and keeps the keys from the game" {
   tab.click("Close")
   expect tab.is_visible("Golden Syrian · Day 1")
 }
+
+test "Shift with an arrow can't move the cage, but rubs out a tube, which the keys undo and redo" {
+  tab = open_tab("/")
+  tab.focus("Cage at C3")
+  tab.press("shift+down")
+  expect tab.is_visible("The cage is bolted to the board.")
+  expect tab.is_focused("Cage at C3") and tab.is_disabled("Undo")
+  tab.press("4")
+  tab.press("shift+left")
+  expect tab.is_focused("Peg at B3") and tubes_left(tab) == ["4", "6"]
+  tab.press("ctrl+z")
+  expect tubes_left(tab) == ["3", "6"]
+  tab.press("ctrl+shift+z")
+  expect tubes_left(tab) == ["4", "6"]
+}

@@ -81,3 +81,18 @@ test "a tab that missed the start of a week can't change the home behind its bac
   tab.click("Pantry")
   expect saved_homes(tab) == saved_homes(other) and tab.is_visible("3 changes left")
 }
+
+test "no week is given up if another tab visits someone else while the question is open" {
+  tab = open_home(helpers.pleased_biscuit())
+  start_a_week(tab)
+  tab.click("Give the week up")
+  call_on(open_tab("/"), "Pip")
+  tab.click("Yes, give it up")
+  call_on(tab, "Biscuit")
+  expect tab.is_visible("Tonight is Monday.")
+  tab.click("Hamsters")
+  tab.click("Start Biscuit's home over")
+  expect tab.is_visible(
+    "It goes back to how it was on the first day, and this week is given up. Your records are kept."
+  )
+}

@@ -115,3 +115,16 @@ test "each hamster has her own potty, which is spare again when her home is star
   begin_again(tab, "Pip")
   expect potty_at(tab) is none
 }
+
+test "by day she sleeps on beside a potty that's put in her bedroom, and at night she moves out" {
+  tab = open_home(pleased_biscuit())
+  tab.click("Glass tower at E1")
+  tab.click("Put the potty here")
+
+  // E1 is at (795, 125), and B1 is at (345, 125).
+  expect tab.attribute(css(".sleeper"), "transform") == "translate(795 125) translate(18 14)"
+  expect tab.attribute(css(".potty"), "transform") == "translate(795 125) translate(-23 36)"
+  scoop_and_skip(tab)
+  expect tab.attribute(css(".sleeper"), "transform") == "translate(345 125) translate(0 14)"
+  expect tab.is_visible("Wooden hut at B1") and tab.is_visible("Last night met 4 of 7 wishes.")
+}

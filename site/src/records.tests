@@ -1,5 +1,7 @@
+import json
 import test_tabs { BrowserTab, css, open_tab }
 import ./rules/helpers
+import ./rules/tastes { Hamster }
 import ./steps {
   badges, begin_again, give_the_week_up, open_home, pick_tube, please_biscuit, saved_text,
   scoop_and_skip, skip_a_night, start_a_week, store_text,
@@ -114,4 +116,15 @@ test "a week that's given up or started over sets no record" {
   begin_again(other, "Biscuit")
   skip_a_night(other)
   expect badges(other) == []
+}
+
+test "once every hamster has a record, there's nobody left to meet" {
+  tab = open_tab("/")
+  others = Hamster.all.filter(hamster => hamster != :biscuit)
+  store_text(tab, json.fill(`{"records":?}`, others.map(hamster => (hamster, 2))))
+  please_biscuit(tab)
+  skip_a_night(tab)
+  expect tab.texts(css(".agreement p"))
+    == ["You and Biscuit agree, after 1 night. That's every hamster housed."]
+  expect tab.texts(css(".agreement button")) == ["Try a week of weather"]
 }

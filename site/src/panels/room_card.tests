@@ -53,3 +53,17 @@ test "a room's page closes when its chamber is removed" {
   tab.click("Wheel at A3")
   expect levels(tab) == [] and tab.is_visible("You would like")
 }
+
+test "other rooms' cards warn that she'll sulk, until the scrub is undone" {
+  warning = "You've cleared out her things, so she'll sulk tonight."
+  tab = open_tab("/")
+  skip_a_night(tab)
+  tab.click("Glass tower at B1")
+  tab.click("Scrub")
+  tab.click("Sand bath at E4")
+  expect tab.is_visible(warning)
+  tab.click("Undo")
+  expect not tab.is_visible(warning)
+  skip_a_night(tab)
+  expect tab.texts(css(".met .title")).has("Her nest and hoard left alone")
+}

@@ -71,6 +71,11 @@ fn read_with_damage(game: Saved, part: Str, seed: u32) -> Saved {
     else panic("the whole save was lost")
 }
 
+// Judges and explains each wish, as the page does.
+fn details(kept: Home) -> List<Text> {
+  wishes.for_night(kept, helpers.last_night(kept)).map(wish => helpers.detail(kept, wish))
+}
+
 test "whatever is damaged in one home, the others and the records are read as they were saved" (
   victim: Hamster,
   seed: u32,
@@ -90,7 +95,7 @@ test "whatever is damaged in one home, the others and the records are read as th
 
   // A home that's still read mustn't crash the page, which would shut the others away too.
   var kept = copy (found.homes.get(victim) else return)
-  if kept.replay() is some(last) { _ = wishes.count_met(kept, last) }
+  if kept.last_night is not none { _ = details(kept) }
   kept.lights_out()
 }
 
@@ -143,8 +148,7 @@ test "wherever a last night's seeds and tufts are, it's damaged just if they're 
         expect game.homes.all((name, kept) => name == :pip or found.homes.get(name) == kept)
 
         kept = found.homes.get(:pip) else continue
-        last = helpers.last_night(kept)
-        expect wishes.count_met(kept, last) <= 7 and not diary.entries(last).is_empty()
+        expect details(kept).size == 7 and not diary.entries(helpers.last_night(kept)).is_empty()
       }
     }
   }

@@ -52,7 +52,9 @@ view Day(weekday: Weekday, missed: [Wish]?) {
       </div>
       <small class="weather">{weekday.weather.describe()}</small>
       if missed is some(wishes) and not wishes.is_empty() {
-        <small class="missed">"Missed: {wishes.map(wish => wish.title()).join("; ")}"</small>
+        <small class="missed">
+          "Missed: {wishes.map(wish => wish.calendar_title()).join("; ")}"
+        </small>
       }
     </div>
   </li>

@@ -3,10 +3,10 @@ import icons { Icon }
 import ../game
 import ../rules/night { Night }
 import ../rules/tastes { Role }
-import ../rules/wishes { Need, Verdict }
+import ../rules/wishes { Need, Wish }
 
 pub view WishList() {
-  live food = if game.last_night is some(last) { wishes.judge_food(last) } else { none }
+  live short = game.last_night?.shortfall()
 
   if game.last_night is some(last) {
     <Standing last={last}/>
@@ -20,47 +20,36 @@ pub view WishList() {
   </ul>
   <h3>"{game.hamster.title} would like"</h3>
   <ul class="hers">
-    for need in Need.all {
-      <Wish
-        title={need.title}
-        verdict={game.last_night.map(last => wishes.judge_need(game.current, last, need))}
-      />
-    }
-    if game.current.is_in_week() or @food is not none {
-      <Wish title={wishes.food_title} verdict={@food}/>
+    for need in Need.all { <WishRow wish={:need(need)}/> }
+
+    // On Monday the eighth wish is already listed, though last night wasn't judged by it.
+    if game.current.is_in_week() or @short is not none {
+      <WishRow wish={:food(@short else 0)} is_judged={@short is not none}/>
     }
   </ul>
 }
 
 view Standing(last: Night) {
-  live met = wishes.count_met(game.current, last)
+  live judged = wishes.for_night(game.current, last)
+  live met = @judged.count(wish => wish.is_met(game.current, last))
+  live was_in_week = last.evening.outlook.weekday is not none
 
   <p class="standing" role="status">
-    if wishes.judge_food(last) is some(food) {
-      "Last night met {@met + if food.is_met { 1 } else { 0 }} of {wishes.total + 1} wishes."
+    if @was_in_week or @met < @judged.size {
+      "Last night met {@met} of {@judged.size} wishes."
     } else if game.is_agreed {
       "You both agree on this home."
-    } else if @met == wishes.total {
-      "You've remodeled since she agreed. Give her another night."
     } else {
-      "Last night met {@met} of {wishes.total} wishes."
+      "You've remodeled since she agreed. Give her another night."
     }
   </p>
 }
 
 view SignWish(role: Role) {
-  live verdict = game.last_night.map(last => wishes.judge_sign(game.current, last, role))
   live is_fixed = game.current.story().fixed.has(role)
 
-  <Wish
-    title="{role.title} in {game.current.signs.of(role).phrase()}"
-    verdict={@verdict}
-    is_fixed={@is_fixed}
-  >
-    if game.last_night is some(last)
-        and @verdict?.is_met == false
-        and not @is_fixed
-        and not game.current.is_in_week() {
+  <WishRow wish={wishes.for_sign(game.current, role)} is_fixed={@is_fixed}>
+    if game.last_night is some(last) and not @is_fixed and not game.current.is_in_week() {
       <button
         class="link"
         aria-label="Let her have her way about the {role.word()}"
@@ -69,13 +58,20 @@ view SignWish(role: Role) {
         "Let her have her way"
       </button>
     }
-  </Wish>
+  </WishRow>
 }
 
-// A wish has no verdict until there has been a night.
-view Wish(title: Str, verdict: Verdict?, is_fixed: Bool = false, children: view()) {
-  <li class.met={verdict?.is_met == true} class.unmet={verdict?.is_met == false}>
-    match verdict?.is_met {
+// The children are shown only if the wish was missed.
+view WishRow(wish: Wish, is_judged: Bool = true, is_fixed: Bool = false, children: view()) {
+  // It's none until a night has been judged by this wish.
+  live is_met: Bool? = if is_judged and game.last_night is some(last) {
+    wish.is_met(game.current, last)
+  } else {
+    none
+  }
+
+  <li class.met={@is_met == true} class.unmet={@is_met == false}>
+    match @is_met {
       some(true) => <span class="mark" role="img" aria-label="Met"><Icon name={icons.check}/></span>
       some(false) => <span class="mark" role="img" aria-label="Not met">
         <Icon name={icons.x}/>
@@ -83,7 +79,7 @@ view Wish(title: Str, verdict: Verdict?, is_fixed: Bool = false, children: view(
       none => <span class="mark"></span>
     }
     <div>
-      <span class="title">{title}</span>
+      <span class="title">{wish.title()}</span>
       if is_fixed {
         <span
           class="heart"
@@ -94,8 +90,8 @@ view Wish(title: Str, verdict: Verdict?, is_fixed: Bool = false, children: view(
           <Icon name={icons.heart}/>
         </span>
       }
-      if verdict is some(judged) and not judged.is_met {
-        <small>{judged.detail}" "children()</small>
+      if @is_met == false and game.last_night is some(last) {
+        <small>{wish.why_missed(game.current, last)}" "children()</small>
       }
     </div>
   </li>

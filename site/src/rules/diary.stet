@@ -14,7 +14,7 @@ pub fn entries(told: Night) -> List<Entry> {
   for i, beat in told.trail.beats {
     text = sentence(told, i) else continue
     is_trouble = beat.act is :stuck(_) | :detour | :drop(_, _) | :eat(0)
-      or (beat.act == :sleep and went_short(told) is not none)
+      or (beat.act == :sleep and told.went_short())
     found.push(Entry { beat: i, time: time_of(told, i), text, is_trouble })
   }
 
@@ -57,15 +57,10 @@ fn sentence(told: Night, i: Int) -> Text? {
     :eat(count) => "Eats {amount(:seeds, count)} in {here}."
     :run => "Runs for miles, and gets nowhere."
     :relieve => "Uses {here} as her toilet."
-    :sleep if went_short(told) is some(count) =>
-      "Curls up hungry in {here}, {amount(:seeds, count)} short."
+    :sleep if told.went_short() =>
+      "Curls up hungry in {here}, {amount(:seeds, try told.shortfall())} short."
     :sleep => "Curls up in {here}."
   }
-}
-
-fn went_short(told: Night) -> Int? {
-  count = try told.shortfall()
-  if count > 0 { count } else { none }
 }
 
 // Whether she's eating from a pile that isn't her hoard.

@@ -5,6 +5,8 @@ import ./night { Night }
 import ./parts { Bore, Chamber }
 import ./plan { Plan }
 import ./stock { Stock }
+import ./tastes { Role }
+import ./wishes { Wish }
 
 // The peg with a name such as "B3".
 pub fn peg(name: Str) -> Peg {
@@ -21,6 +23,16 @@ pub fn piles(stock: Stock) -> List<Text> {
 }
 
 pub fn last_night(current: Home) -> Night { current.replay() else panic("no night has passed") }
+
+// What the page says under a wish, which is nothing if last night met it.
+pub fn detail(current: Home, wish: Wish) -> Text {
+  last = last_night(current)
+  if wish.is_met(current, last) { "" } else { wish.why_missed(current, last) }
+}
+
+pub fn sign_detail(current: Home, role: Role) -> Text {
+  detail(current, wishes.for_sign(current, role))
+}
 
 // The tower gets the blanket and the dark peg at E1, with wide tubes all the way there. After one
 // night we agree, and she has five seeds in the hut at B1.

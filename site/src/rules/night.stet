@@ -126,6 +126,8 @@ pub fn Night.shortfall(self) -> Int? {
   if @evening.outlook.weekday is none { none } else { hunger(@trail) }
 }
 
+pub fn Night.went_short(self) -> Bool { (@shortfall() else 0) > 0 }
+
 fn hunger(steps: Trail) -> Size {
   claim never panics
   claim result == max(ration - (steps.now().seeds.eaten - steps.beats[0].seeds.eaten), 0)

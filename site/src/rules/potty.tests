@@ -1,5 +1,7 @@
 import ./choice { Choice, Outlook, Traces }
-import ./helpers { gap, last_night, monday_morning, peg, piles, pleased_biscuit, scoop_and_play }
+import ./helpers {
+  gap, last_night, monday_morning, peg, piles, pleased_biscuit, scoop_and_play, sign_detail,
+}
 import ./home { Home }
 import ./night { Evening, Night }
 import ./parts { Chamber }
@@ -15,7 +17,7 @@ fn scores(current: Home, role: Role, rooms: [Chamber]) -> List<Int> {
 }
 
 fn missed(current: Home) -> List<Text> {
-  wishes.missed(current, last_night(current)).map(wish => wish.title())
+  wishes.missed(current, last_night(current)).map(wish => wish.calendar_title())
 }
 
 // Biscuit is pleased, and then has a night with the potty in this room.
@@ -56,7 +58,7 @@ test "a potty in her bedroom makes her move her nest" {
 
 fn reason_with_potty(room: Chamber, role: Role) -> Text {
   built = trained_in(room)
-  wishes.judge_sign(built, last_night(built), role).detail
+  sign_detail(built, role)
 }
 
 test reason_with_potty {
@@ -71,8 +73,7 @@ test "her reason names the potty even if she couldn't get to the room with the t
   var built = pleased_biscuit()
   expect built.apply_all([:potty(:carton), :lift(gap("D4", "E4"))]) is none
   scoop_and_play(edit built)
-  expect wishes.judge_sign(built, last_night(built), :toilet).detail
-    == "She chose the cardboard box, because it had the potty."
+  expect sign_detail(built, :toilet) == "She chose the cardboard box, because it had the potty."
 }
 
 test "she ignores a potty that she can't reach" {

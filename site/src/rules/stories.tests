@@ -73,7 +73,7 @@ test "any change to the plan calls for another night, until it's put back" {
     for (change, reverse_it) in remodelings(built) {
       var changed = copy built
       changed.apply(change)
-      expect wishes.are_all_met(changed, last) and not wishes.is_agreed(changed, last)
+      expect wishes.are_seven_met(changed, last) and not wishes.is_agreed(changed, last)
       changed.apply(reverse_it)
       expect wishes.is_agreed(changed, last)
     }

@@ -9,7 +9,13 @@ import ./grid
 fn week_of(current: Home) -> Week { current.week else panic("there's no week") }
 
 fn missed_titles(current: Home) -> List<Text> {
-  week_of(current).missed.map(night => night.map(wish => wish.title()).join(", "))
+  week_of(current).missed.map(night => night.map(wish => wish.calendar_title()).join(", "))
+}
+
+// What's said under the eighth wish, or none if last night wasn't judged by it.
+fn food_detail(current: Home) -> Text? {
+  judged = wishes.for_night(current, last_night(current))
+  helpers.detail(current, try judged.first_where(wish => wish is :food(_)))
 }
 
 fn hoard(current: Home) -> Int {
@@ -55,7 +61,7 @@ test "a well-kept week earns seven stars, and the night after it is an ordinary 
   scoop_and_play(edit built)
   evening = last_night(built).evening
   expect built.week is none and evening.outlook.weekday is none and evening.seeds.dish == 12
-  expect wishes.judge_food(last_night(built)) is none and piles(built.seeds) == ["B1 14"]
+  expect food_detail(built) is none and piles(built.seeds) == ["B1 14"]
 }
 
 test "when her hoard runs out she eats the nearest pile, and no more than she needs" {
@@ -69,11 +75,11 @@ test "when her hoard runs out she eats the nearest pile, and no more than she ne
     "Eats 2 seeds in the cardboard box.",
     "Still hungry, she eats 5 seeds from a pile in the cage.",
   ]
-  expect wishes.judge_food(last_night(built))?.is_met == true and piles(built.seeds) == ["B2 3"]
+  expect food_detail(built) == "" and piles(built.seeds) == ["B2 3"]
 
   scoop_and_play(edit built)
   expect meals(built) == ["Still hungry, she eats 3 seeds from a pile in the tubes at B2."]
-  expect wishes.judge_food(last_night(built))?.detail == "She went 4 seeds short."
+  expect food_detail(built) == "She went 4 seeds short."
 }
 
 test "a dish that isn't filled keeps what was swept into it" {

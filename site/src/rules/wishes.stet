@@ -22,31 +22,72 @@ pub table Need | title: Str {
 
 pub Need is Json
 
-// In a week there's an eighth wish, which counts toward a star but not toward agreement.
+// There's a wish for each of the owner's three signs, and for each of the hamster's four needs. A
+// night of a week has an eighth, for food, which keeps how many seeds she went short.
 pub type Wish = sign(Role, Chamber) | need(Need) | food(short: Int)
 
 pub Wish is Json
-
-pub const food_title = "Enough to eat"
 
 pub fn Wish.title(self) -> Text {
   match self {
     :sign(role, chamber) => "{role.title} in {chamber.phrase()}"
     :need(need) => need.title
-    :food(short) => "{food_title} ({short} short)"
+    :food(_) => "Enough to eat"
   }
 }
 
-// There's a wish for each of the owner's signs, and one for each of the hamster's needs.
-pub const total: Int = Role.all.size + Need.all.size
+// The calendar has no room for why a wish was missed, but does say by how much.
+pub fn Wish.calendar_title(self) -> Text {
+  if self is :food(short) { "{@title()} ({short} short)" } else { @title() }
+}
 
-pub data Verdict { is_met: Bool, detail: Text = "" }
+pub fn for_sign(current: Home, role: Role) -> Wish { :sign(role, current.signs.of(role)) }
+
+// The seven wishes that agreement goes by.
+fn for_agreement(current: Home) -> List<Wish> {
+  Role.all.map(role => for_sign(current, role)) + Need.all.map(need => Wish.need(need))
+}
+
+// Every wish that a night is judged by: those seven, or all eight if it was a night of a week.
+pub fn for_night(current: Home, last: Night) -> List<Wish> {
+  var found = for_agreement(current)
+  if last.shortfall() is some(short) { found.push(:food(short)) }
+  found
+}
+
+pub fn missed(current: Home, last: Night) -> List<Wish> {
+  claim never panics
+  claim result.is_empty() == (meets_all_seven(current, last) and (last.shortfall() else 0) == 0)
+
+  for_night(current, last).filter(wish => not wish.is_met(current, last))
+}
+
+pub fn are_seven_met(current: Home, last: Night) -> Bool {
+  claim result == meets_all_seven(current, last)
+
+  for_agreement(current).all(wish => wish.is_met(current, last))
+}
 
 // A sign can be moved to suit her after the night, but a new floor plan needs a new night.
 pub fn is_agreed(current: Home, last: Night) -> Bool {
-  claim result == (is_same_plan(current.plan, last.trail.plan) and are_all_met(current, last))
+  claim result == (is_same_plan(current.plan, last.trail.plan) and are_seven_met(current, last))
 
-  are_all_met(current, last) and current.plan == last.evening.outlook.plan
+  are_seven_met(current, last) and current.plan == last.evening.outlook.plan
+}
+
+pub fn Wish.is_met(self, current: Home, last: Night) -> Bool {
+  claim never panics
+  claim if self is :sign(role, chamber) { result == (chamber == last.choice.of(role)) }
+  claim if self is :need(need) { result == is_satisfied(current, last, need) }
+
+  match self {
+    :sign(role, chamber) => last.choice.of(role) == chamber
+    :need(:explore) => unreached(current, last).is_empty()
+    :need(:tidy) => lying_about(last, :seeds) <= 0 and lying_about(last, :bedding) <= 0
+    :need(:fresh) => last.evening.outlook.traces.droppings.is_empty()
+    :need(:calm) => current.last_night?.was_upset != true
+    :food(_) => not last.went_short()
+  }
 }
 
 spec fn is_same_plan(today: Plan, tried: Plan) -> Bool {
@@ -75,75 +116,55 @@ pub spec fn meets_all_seven(current: Home, last: Night) -> Bool {
   current.signs == last.choice and every need: Need { is_satisfied(current, last, need) }
 }
 
-pub fn are_all_met(current: Home, last: Night) -> Bool {
-  claim result == meets_all_seven(current, last)
-
-  count_met(current, last) == total
-}
-
-pub fn count_met(current: Home, last: Night) -> Int {
-  Role.all.count(role => judge_sign(current, last, role).is_met)
-    + Need.all.count(need => judge_need(current, last, need).is_met)
-}
-
-pub fn judge_sign(current: Home, last: Night, role: Role) -> Verdict {
-  claim result.is_met == (current.signs.of(role) == last.choice.of(role))
-
-  intended = current.signs.of(role)
-  if last.choice.of(role) == intended { return Verdict { is_met: true } }
-  Verdict { is_met: false, detail: reasons.why_not(last, role, intended) }
-}
-
-pub fn judge_need(current: Home, last: Night, need: Need) -> Verdict {
-  claim never panics
-  claim result.is_met == is_satisfied(current, last, need)
-
-  complaint = match need {
-    :explore => missed_chambers(current, last)
-    :tidy => abandoned_piles(last)
-    :fresh => old_droppings(last)
-    :calm => disturbance(current)
+// It's only for a wish that wasn't met.
+pub fn Wish.why_missed(self, current: Home, last: Night) -> Text {
+  match self {
+    :sign(role, chamber) => reasons.why_not(last, role, chamber)
+    :need(need) => complaint(current, last, need)
+    :food(short) => "She went {diary.amount(:seeds, short)} short."
   }
-
-  Verdict { is_met: complaint is none, detail: complaint else "" }
 }
 
-// It's none unless that was a night of a week.
-pub fn judge_food(last: Night) -> Verdict? {
-  short = try last.shortfall()
-  if short == 0 { return Verdict { is_met: true } }
-  Verdict { is_met: false, detail: "She went {diary.amount(:seeds, short)} short." }
-}
-
-pub fn missed(current: Home, last: Night) -> List<Wish> {
+fn complaint(current: Home, last: Night, need: Need) -> Text {
   claim never panics
-  claim result.is_empty() == (meets_all_seven(current, last) and (last.shortfall() else 0) == 0)
 
-  signs = Role.all.filter(role => current.signs.of(role) != last.choice.of(role))
-  needs = Need.all.filter(need => not judge_need(current, last, need).is_met)
-  var found = signs.map(role => Wish.sign(role, current.signs.of(role)))
-  found.append(needs.map(need => Wish.need(need)))
-  if last.shortfall() is some(short) and short > 0 { found.push(:food(short)) }
-  found
+  match need {
+    :explore => "She couldn't get to {listed(unreached(current, last))}."
+    :tidy => abandoned_piles(last)
+    :fresh => "Nobody had scooped {listed(last.evening.outlook.traces.droppings.keys())}."
+    :calm => "You cleared out her things, and she sulked all night."
+  }
 }
 
-fn missed_chambers(current: Home, last: Night) -> Text? {
+fn listed(chambers: [Chamber]) -> Text { reasons.listed(chambers.map(chamber => chamber.phrase())) }
+
+fn unreached(current: Home, last: Night) -> List<Chamber> {
   reached = survey.reachable(last.evening.outlook.plan)
-  missed = current.story().chambers.filter(chamber => not reached.has(chamber))
-  if missed.is_empty() { return none }
-  "She couldn't get to {reasons.listed(missed.map(chamber => chamber.phrase()))}."
+  current.story().chambers.filter(chamber => not reached.has(chamber))
 }
 
-fn abandoned_piles(last: Night) -> Text? {
-  dawn = last.trail.now()
-  seeds = lying_outside(dawn.seeds, last, last.choice.pantry)
-  tufts = lying_outside(dawn.bedding, last, last.choice.bed)
+// How many seeds lay outside her pantry at dawn, or tufts outside her bedroom.
+fn lying_about(last: Night, cargo: Cargo) -> Int {
+  match cargo {
+    :seeds => lying_outside(last.trail.now().seeds, last, last.choice.pantry)
+    :bedding => lying_outside(last.trail.now().bedding, last, last.choice.bed)
+  }
+}
+
+fn lying_outside(piles: Stock, last: Night, room: Chamber) -> Int {
+  proved require last.evening.outlook.plan.chambers.has(room)
+  claim never panics
+  claim (result <= 0) == is_all_in(piles, last.evening.outlook.plan.chambers.get(room))
+
+  piles.in_piles() - piles.at(:pile(last.evening.outlook.plan.chambers[room]))
+}
+
+fn abandoned_piles(last: Night) -> Text {
+  (seeds, tufts) = (lying_about(last, :seeds), lying_about(last, :bedding))
 
   var found = List<Text>()
   if seeds > 0 { found.push(diary.amount(:seeds, seeds)) }
   if tufts > 0 { found.push(diary.amount(:bedding, tufts)) }
-
-  if found.is_empty() { return none }
 
   causes = causes_of_piles(last, :seeds) + causes_of_piles(last, :bedding)
   advice = Cause.all.filter(cause => causes.has(cause)).map(cause => "{cause.advice}")
@@ -191,23 +212,4 @@ fn dropped_at(last: Night, cargo: Cargo, peg: Peg) -> i128 {
       if beat.at == peg and beat.act is :drop(what, count) and what == cargo { count } else { 0 }
     )
   })
-}
-
-fn lying_outside(piles: Stock, last: Night, room: Chamber) -> Int {
-  proved require last.evening.outlook.plan.chambers.has(room)
-  claim never panics
-  claim (result <= 0) == is_all_in(piles, last.evening.outlook.plan.chambers.get(room))
-
-  piles.in_piles() - piles.at(:pile(last.evening.outlook.plan.chambers[room]))
-}
-
-fn old_droppings(last: Night) -> Text? {
-  dirty = last.evening.outlook.traces.droppings.keys()
-  if dirty.is_empty() { return none }
-  "Nobody had scooped {reasons.listed(dirty.map(chamber => chamber.phrase()))}."
-}
-
-fn disturbance(current: Home) -> Text? {
-  if current.last_night?.was_upset != true { return none }
-  "You cleared out her things, and she sulked all night."
 }

@@ -1,6 +1,6 @@
 import random
 import ./chores
-import ./helpers { gap, last_night, peg, piles }
+import ./helpers { gap, last_night, peg, piles, sign_detail }
 import ./home { Change }
 import ./parts { Bore }
 import ./sketch
@@ -11,13 +11,7 @@ fn after_a_night(drawing: Str) -> Home {
   built
 }
 
-fn sign_detail(current: Home, role: Role) -> Text {
-  judge_sign(current, last_night(current), role).detail
-}
-
-fn need_detail(current: Home, need: Need) -> Text {
-  judge_need(current, last_night(current), need).detail
-}
+fn need_detail(current: Home, need: Need) -> Text { helpers.detail(current, :need(need)) }
 
 test "she gives the two biggest reasons for her choice" {
   // The hut has darkness 6 and draft 2. The tower has darkness 0 and draft 2, and is on the way to
@@ -27,7 +21,7 @@ test "she gives the two biggest reasons for her choice" {
     == "She chose the wooden hut, scoring it 9 against −7. It is darker and is quieter."
   expect sign_detail(built, :pantry)
     == "She chose the glass tower. She had already made the wooden hut her bedroom."
-  expect judge_sign(built, last_night(built), :toilet).is_met
+  expect for_sign(built, :toilet).is_met(built, last_night(built))
 }
 
 test "she names the chambers that she couldn't get to" {
@@ -54,7 +48,7 @@ test "she minds old droppings, and a nest that was scrubbed" {
   built.apply(:scrub(:hut))
   built.lights_out()
   expect need_detail(built, :fresh) == "Nobody had scooped the sand bath."
-  expect not judge_need(built, last_night(built), :calm).is_met
+  expect not Wish.need(:calm).is_met(built, last_night(built))
 }
 
 test "placing the potty needs another night before we agree, unless it's put back" {
@@ -166,7 +160,7 @@ fn sweepings(built: Home) -> List<Change> {
   chores.due(built).map(chore => chore.change).filter(change => change is :sweep(_, _))
 }
 
-fn lying_about(built: Home) -> Int {
+fn outside_own_piles(built: Home) -> Int {
   built.seeds.in_piles()
     - own_pile(built, :pantry)
     + built.bedding.in_piles()
@@ -176,7 +170,7 @@ fn lying_about(built: Home) -> Int {
 // What's swept goes back in the dish, and she may drop it again, so her drops are left out.
 fn not_dropped(built: Home) -> Int {
   beats = last_night(built).trail.beats
-  lying_about(built) - beats.sum(beat => if beat.act is :drop(_, count) { count } else { 0 })
+  outside_own_piles(built) - beats.sum(beat => if beat.act is :drop(_, count) { count } else { 0 })
 }
 
 fn own_pile(built: Home, role: Role) -> Int {
@@ -202,7 +196,7 @@ fn check_advice(seed: u32, is_swept: Bool) {
   if_swept.lights_out()
 
   advice = need_detail(dawn, :tidy).cut_text(" lay about. ").1 else ""
-  expect advice.is_empty() == (lying_about(dawn) == 0)
+  expect advice.is_empty() == (outside_own_piles(dawn) == 0)
   expect advice.contains("Sweep up before") == (not_dropped(if_swept) < not_dropped(dawn))
   expect advice.contains("wide tubes") == last_night(dawn).trail.beats.any(beat => {
     beat.act is :drop(cargo, _) and sweepings(dawn).has(:sweep(cargo, beat.at))

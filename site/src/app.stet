@@ -18,13 +18,14 @@ import ./panels/scorecard { Scorecard }
 import ./picture/critter { Portrait }
 import ./playback
 import ./rules/home { Home }
+import ./saved { Saved }
 import ./toolbar { Toolbar }
 import ./workshop
 
 // A home's own claims cover what's done to it by day. These keep a night, and a new home, to the
 // functions that are meant for them.
 claim never uses Home.lights_out except [game.lights_out]
-claim never uses Home.built except [game.start_over, game.kept_home]
+claim never uses Home.built except [game.start_over, Saved.visited_home]
 
 // A home is started over only after a yes.
 claim before game.start_over() { dialog.confirm returned true }

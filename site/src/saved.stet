@@ -22,6 +22,30 @@ pub Saved is Json {
   skip losses
 }
 
+// It's new if she has none yet.
+pub fn Saved.visited_home(self) -> Home {
+  claim result.hamster == @hamster
+
+  // `read_save` lets no home through under another's name. That's only tested, so the claim needs
+  // this check too.
+  if @homes.get(@hamster) is some(kept) and kept.hamster == @hamster { return kept }
+  Home(@hamster)
+}
+
+// Any change to a home may be the one that earns a record.
+pub fn Saved.keep(edit self, changed: Home) {
+  @homes[changed.hamster] = changed
+  if changed.is_agreed() {
+    edit record = @records.get_or_insert(changed.hamster, changed.nights)
+    record = min(record, changed.nights)
+  }
+
+  if changed.week is some(week) and week.is_over() {
+    edit best = @best_weeks.get_or_insert(changed.hamster, week.stars())
+    best = max(best, week.stars())
+  }
+}
+
 // It's none if the text isn't a JSON object.
 pub fn read_save(text: Str) -> Saved? {
   whole = json.try_decode<Saved>(text) else return rescue(text)

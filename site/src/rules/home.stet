@@ -158,13 +158,15 @@ pub fn Home.tonight(self) -> Outlook {
   Outlook { hamster: @hamster, plan: @plan, traces: @traces, weekday: @weekday() }
 }
 
+pub fn Home.is_agreed(self) -> Bool { wishes.is_agreed(self, @replay()) }
+
 pub fn Home.start_week(edit self) fails Refusal {
   spec is_agreed = old @replay() is some(last) and wishes.is_agreed(old self, last)
   claim succeeds == (is_agreed and home_spec.weekday(old self) is none)
   claim identical(self, Home { ..old self, week: if succeeds { Week {} } else { old @week } })
 
   if @is_in_week() { fail Refusal.week_is_running }
-  if not (@replay() is some(last) and wishes.is_agreed(self, last)) { fail Refusal.not_agreed }
+  if not @is_agreed() { fail Refusal.not_agreed }
   @week = Week {}
 }
 

@@ -35,7 +35,7 @@ test "the potty's room is her toilet, whatever it scores, until the potty is tak
   expect scores(built, :toilet, [:carton, :sand]) == [9, 24]
   expect missed(built) == ["Toilet in the sand bath"]
   built.apply(:sign(:toilet, :carton))
-  expect wishes.is_agreed(built, last_night(built))
+  expect built.is_agreed()
 
   built.apply(:potty(none))
   expect last_night(built).choice.toilet == :carton

@@ -132,7 +132,7 @@ test "a week starts only while we agree, and no other is running" {
 test "going hungry costs the star, but not the agreement" {
   var built = monday_morning()
   for _ in 0..3 { scoop_and_play(edit built) }
-  expect wishes.is_agreed(built, last_night(built)) and week_of(built).stars() == 0
+  expect built.is_agreed() and week_of(built).stars() == 0
 }
 
 test "a week that's given up leaves the home as it is, and the next night is an ordinary one" {
@@ -144,7 +144,7 @@ test "a week that's given up leaves the home as it is, and the next night is an 
   expect last_night(built).evening.outlook.weekday == :monday
 
   scoop_and_play(edit built)
-  expect piles(built.seeds) == ["B1 15"] and wishes.is_agreed(built, last_night(built))
+  expect piles(built.seeds) == ["B1 15"] and built.is_agreed()
 }
 
 test "after Sunday, moving a sign changes no star, and a new week starts with none" {

@@ -69,9 +69,13 @@ pub fn are_seven_met(current: Home, last: Night) -> Bool {
 }
 
 // A sign can be moved to suit her after the night, but a new floor plan needs a new night.
-pub fn is_agreed(current: Home, last: Night) -> Bool {
-  claim result == (is_same_plan(current.plan, last.trail.plan) and are_seven_met(current, last))
+pub fn is_agreed(current: Home, last_night: Night?) -> Bool {
+  claim result
+    == (last_night is some(last)
+      and is_same_plan(current.plan, last.trail.plan)
+      and are_seven_met(current, last))
 
+  last = last_night else return false
   are_seven_met(current, last) and current.plan == last.evening.outlook.plan
 }
 

@@ -54,12 +54,12 @@ test "she minds old droppings, and a nest that was scrubbed" {
 test "placing the potty needs another night before we agree, unless it's put back" {
   var built = helpers.pleased_biscuit()
   built.apply(:potty(:sand))
-  expect not is_agreed(built, last_night(built))
+  expect not built.is_agreed()
   helpers.scoop_and_play(edit built)
   rooms: List<Chamber?> = [:sand, :wheel, none, :sand]
   for room in rooms {
     built.apply(:potty(room))
-    expect is_agreed(built, last_night(built)) == (room == :sand)
+    expect built.is_agreed() == (room == :sand)
   }
 }
 

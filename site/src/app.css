@@ -42,7 +42,6 @@ main {
 .resident { display: grid; grid-template-columns: 60px 1fr; align-items: center; gap: 6px 12px; }
 .resident h2 { font-size: 1.4rem; }
 .resident p { color: var(--muted-foreground); font-size: 0.9rem; }
-.resident > button { grid-column: 1 / -1; min-height: 44px; font-size: 1.05rem; font-weight: 700; }
 
 aside {
   gap: 12px;

@@ -12,6 +12,7 @@ import ./game
 import ./help { Help }
 import ./ledger { Ledger }
 import ./lens { LensPicker }
+import ./light_switch { LightSwitch }
 import ./night_bar { NightBar }
 import ./panels/notebook { Notebook }
 import ./panels/scorecard { Scorecard }
@@ -34,12 +35,10 @@ type Popup = hamsters | help
 
 var popup: Popup? = none
 
-live is_night = playback.watched is not none
-
 view Page() {
   <div
     class="page"
-    class.dark={@is_night}
+    class.dark={playback.is_night}
     on.keydown={commands.press(event)}
     on.touchstart={if fingers.are_several(event.handle) { workshop.add_finger() }}
   >
@@ -56,12 +55,12 @@ view Page() {
       <Stage/>
       <aside>
         <Resident/>
-        if not @is_night {
+        if not playback.is_night {
           if game.current.is_in_week() { <LastStar/> } else if game.is_agreed { <Agreement/> }
         }
         <Notebook/>
       </aside>
-      if game.last_night is some(last) and not @is_night { <Scorecard last={last}/> }
+      if game.last_night is some(last) and not playback.is_night { <Scorecard last={last}/> }
     </main>
     if @popup == :hamsters { <Adoption on.close={@popup = none}/> }
     if @popup == :help { <Help on.close={@popup = none}/> }
@@ -106,45 +105,13 @@ view Resident() {
       <h2>{game.hamster.title}</h2>
       <p>
         "{game.hamster.breed} · "
-        if @is_night { "Night {game.current.nights}" } else { "Day {game.current.nights + 1}" }
+        if playback.is_night {
+          "Night {game.current.nights}"
+        } else {
+          "Day {game.current.nights + 1}"
+        }
       </p>
     </hgroup>
     <LightSwitch/>
   </section>
-}
-
-// One button both starts a night and skips it, so a press counts for what it was when it began.
-view LightSwitch() {
-  var began_too_soon = false
-
-  fn press_key(event: KeyEvent) {
-    if event.key is not "Enter" | " " { return }
-
-    // A held Enter would click again at each repeat.
-    if event.repeat { event.prevent_default() } else { @began_too_soon = not playback.is_broad_day }
-  }
-
-  fn flip(event: PointerEvent) {
-    was_too_soon = replace(edit @began_too_soon, false)
-    if @is_night {
-      // The second half of a double click on Lights out doesn't skip the night.
-      if event.click_count <= 1 { commands.run(:skip) }
-    } else if not was_too_soon {
-      commands.run(:lights_out)
-    }
-  }
-
-  <button
-    class="primary"
-    aria-disabled={not @is_night and not playback.is_broad_day}
-    on.pointerdown={@began_too_soon = not playback.is_broad_day}
-    on.keydown={press_key(event)}
-    on.click={flip(event)}
-  >
-    if @is_night {
-      <Icon name={icons.sunrise}/>"Skip to morning"
-    } else {
-      <Icon name={icons.moon}/>"Lights out"
-    }
-  </button>
 }

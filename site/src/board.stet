@@ -24,7 +24,7 @@ pub view Board() {
     game.current.weekday()
   }
 
-  <div class="board" class.at-night={playback.watched is not none}>
+  <div class="board" class.at-night={playback.is_night}>
     <svg
       viewBox="0 0 {layout.width} {layout.height}"
       role="group"

@@ -1,6 +1,7 @@
 // The keyboard shortcuts.
 import widgets/shortcuts { Command }
 import ./game
+import ./light_switch
 import ./playback
 import ./workshop { Tool }
 
@@ -27,20 +28,16 @@ live by_night: List<Command<Order>> = [
 
 pub live all: List<Command<Order>> = @by_day + @by_night
 
-live available = if playback.watched is none { @by_day } else { @by_night }
+live available = if playback.is_night { @by_night } else { @by_day }
 
 pub fn press(event: KeyEvent) {
   order = @listener.press(event, @available) else return
-  if not (event.repeat and order == :lights_out) { run(order) }
-}
-
-pub fn run(order: Order) {
   match order {
     :pick(tool) => workshop.choose(tool)
     :put_down => workshop.put_down()
     :undo => game.undo_change()
     :redo => game.redo_change()
-    :lights_out => if playback.is_broad_day and game.lights_out() { playback.start() }
+    :lights_out => light_switch.press_shortcut(event)
     :pause => playback.toggle_pause()
     :skip => playback.stop()
   }

@@ -7,9 +7,6 @@ import ./rules/night { Evening, Night }
 
 const fast_speed = 3.0
 
-// A press that's meant for Skip may come half a second after the night has ended.
-const daybreak = 750ms
-
 // The night that was asked for. It's over as soon as it's no longer the last one, as when
 // another hamster is visited, or another tab plays on.
 var opened: Evening? = none
@@ -20,14 +17,12 @@ pub var part = 0.0
 pub var is_paused = false
 pub var is_fast = false
 
-// It's false from the start of a night until a moment after its end, however that came.
-pub var is_broad_day = true
+// It's night on the page for as long as a night, or its replay, is on show.
+pub live is_night = @opened is not none and @opened == game.last_night?.evening
 
-live is_open = @opened is not none and @opened == game.last_night?.evening
-
-pub live watched: Night? = if @is_open { game.last_night } else { none }
+pub live watched: Night? = if @is_night { game.last_night } else { none }
 pub live entries: List<diary.Entry> = game.last_night.map(last => diary.entries(last)) else []
-pub live entries_so_far = @entries.filter(entry => not @is_open or entry.beat <= @index)
+pub live entries_so_far = @entries.filter(entry => not @is_night or entry.beat <= @index)
 
 pub fn start() {
   (@opened, @is_paused, @index, @part) = (game.last_night?.evening, false, 0, 0.0)
@@ -45,20 +40,13 @@ pub fn seek(beat: Int) {
 }
 
 task forget_left_night {
-  run while @opened is not none and not @is_open
+  run while @opened is not none and not @is_night
 
   stop()
 }
 
-task follow_daylight {
-  restart on @is_open
-
-  if not @is_open { await sleep(daybreak) }
-  @is_broad_day = not @is_open
-}
-
 task play {
-  run while @is_open and not @is_paused
+  run while @is_night and not @is_paused
 
   var last_frame = await Window.next_frame()
   loop {

@@ -60,7 +60,7 @@ fn with_changes(take changed: Home, changes: [Change]) -> Home {
 }
 
 task put_tools_away {
-  restart on game.hamster, playback.watched is none
+  restart on game.hamster, playback.is_night
 
   put_down()
 }

@@ -3,8 +3,7 @@ import icons { Icon }
 import ../playback
 
 pub view DiaryPage() {
-  live is_watching = playback.watched is not none
-  live entries = if @is_watching {
+  live entries = if playback.is_night {
     playback.entries_so_far.reversed()
   } else {
     playback.entries_so_far
@@ -15,7 +14,7 @@ pub view DiaryPage() {
       "Nothing has happened yet. Turn the lights out, and see what she gets up to."
     </p>
   } else {
-    if not @is_watching {
+    if not playback.is_night {
       <button on.click={playback.start()}><Icon name={icons.play}/>"Watch it again"</button>
     }
     <ol class="diary">

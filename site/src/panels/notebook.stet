@@ -22,7 +22,7 @@ var chosen = Section.wishes
 
 // Each morning opens at the wishes, or after Sunday night, at the week's stars.
 task open_for_the_day {
-  restart on game.hamster, playback.watched is none
+  restart on game.hamster, playback.is_night
 
   @chosen = if game.current.week?.is_over() == true { :week } else { :wishes }
 }
@@ -36,10 +36,10 @@ pub fn turn_to_week() { turn_to(:week) }
 
 // At night there's only the diary, since the rest would give the morning away.
 pub view Notebook() {
-  if playback.watched is none {
-    <Sections/>
-  } else {
+  if playback.is_night {
     <div class="leaf"><DiaryPage/></div>
+  } else {
+    <Sections/>
   }
 }
 

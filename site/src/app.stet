@@ -6,7 +6,7 @@ import ./adoption { Adoption }
 import ./agreement { Agreement, LastStar }
 import ./board { Board }
 import ./commands
-import ./fingers
+import ./drag
 import ./forecast { Forecast }
 import ./game
 import ./help { Help }
@@ -40,7 +40,7 @@ view Page() {
     class="page"
     class.dark={playback.is_night}
     on.keydown={commands.press(event)}
-    on.touchstart={if fingers.are_several(event.handle) { workshop.add_finger() }}
+    on.touchstart={drag.touch_anywhere(event.handle)}
   >
     <Masthead/>
     if game.is_save_unreadable {

@@ -1,5 +1,5 @@
 // The picture of the home.
-import ./fingers
+import ./drag
 import ./game
 import ./handles { Handles }
 import ./lens { Readings }
@@ -15,7 +15,6 @@ import ./rules/home { Home }
 import ./rules/night { Night }
 import ./rules/trail { Trail }
 import ./rules/weather { weather_on }
-import ./workshop
 
 pub view Board() {
   live weekday = if playback.watched is some(shown) {
@@ -29,25 +28,19 @@ pub view Board() {
       viewBox="0 0 {layout.width} {layout.height}"
       role="group"
       aria-label="{game.hamster.title}'s home"
-      on.pointermove={follow(event)}
-      on.pointerup={workshop.release(event.id)}
-      on.pointercancel={workshop.cancel_drag()}
-      on.touchmove={if workshop.is_dragging { fingers.hold_if_alone(event.handle) }}
+      on.pointermove={drag.move_on_board(event)}
+      on.pointerup={drag.release_on_board(event)}
+      on.pointercancel={drag.cancel()}
+      on.touchmove={drag.slide_on_board(event.handle)}
     >
       <Scenery sky={weather_on(@weekday)}/>
       if playback.watched is some(shown) {
         <ByNight shown={shown}/>
       } else {
-        <ByDay shown={workshop.preview}/>
+        <ByDay shown={drag.preview}/>
       }
     </svg>
   </div>
-}
-
-// The event gives pixels on the screen, and the picture may be drawn at any size.
-fn follow(event: PointerEvent) {
-  scale = F64(layout.width) / event.width
-  workshop.drag_to(layout.peg_near(event.x * scale, event.y * scale), event.id)
 }
 
 view ByDay(shown: Home) {

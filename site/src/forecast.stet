@@ -1,9 +1,9 @@
 // The line above the board in a week. It tells of tonight, or of the night that's being watched.
+import ./drag
 import ./game
 import ./picture/sky { WeatherIcon }
 import ./playback
 import ./rules/weather { Weekday }
-import ./workshop
 
 pub view Forecast() {
   if playback.watched is some(shown) {
@@ -13,7 +13,7 @@ pub view Forecast() {
   } else if game.current.weekday() is some(weekday) {
     <div class="forecast">
       <Conditions lead="Tonight is {weekday.title}." weekday={weekday}/>
-      if workshop.preview.changes_left() is some(left) {
+      if drag.preview.changes_left() is some(left) {
         <span class="badge changes" class.warning={left <= 0} role="status">
           "{left.with_noun("change", "changes")} left"
         </span>

@@ -1,5 +1,5 @@
 // The parts of the board that can be pressed. They lie over the picture, and are mostly invisible.
-import page
+import ./drag
 import ./game
 import ./picture/layout
 import ./rules/grid { Gap, Peg }
@@ -46,18 +46,12 @@ view PegHandle(peg: Peg, is_tab_stop: Bool, on.focus) {
     aria-label="{@chamber?.title else "Peg"} at {peg.name()}"
     tabindex={if is_tab_stop { 0 } else { -1 }}
     on.focus={on.focus()}
-    on.pointerdown={if event.button == 0 { workshop.press_peg(peg, event.id) }}
+    on.pointerdown={drag.press_peg(peg, event)}
     on.pointermove={}
-    on.pointerup={if event.button == 0 and not event.touch { workshop.drop_from_tray(peg) }}
-    on.click={workshop.click_peg(peg)}
+    on.pointerup={drag.release_on_peg(peg, event)}
+    on.click={drag.click_peg(peg)}
     on.keydown={press_key(peg, event)}
   />
-}
-
-// The peg that a pointer is over, whichever element its event went to.
-pub fn peg_under(event: PointerEvent) -> Peg? {
-  tip = page.Rect { x: event.client_x, y: event.client_y, width: 1.0, height: 1.0 }
-  grid.pegs.first_where(peg => page.rect("#peg-{peg.name()}")?.overlaps(tip) == true)
 }
 
 view GapHandle(gap: Gap) {
@@ -77,9 +71,9 @@ view GapHandle(gap: Gap) {
     aria-label={
       if @tube is some(bore) { "{gap.name()}, {bore.name} tube" } else { "{gap.name()}, no tube" }
     }
-    on.pointerdown={if event.button == 0 { workshop.press_gap(gap, event.id) }}
+    on.pointerdown={drag.press_gap(gap, event)}
     on.pointermove={}
-    on.click={workshop.click_gap(gap)}
+    on.click={drag.click_gap(gap)}
     on.keydown.enter={workshop.use_on_gap(gap)}
   />
 }

@@ -1,10 +1,9 @@
 // The tools, the parts that are left in the kit, and Undo.
 import icons { Icon }
-import ./fingers
+import ./drag
 import ./game
-import ./handles
 import ./picture/chambers
-import ./rules/parts { Bore }
+import ./rules/parts { Bore, Chamber }
 import ./workshop { Tool }
 
 pub view Toolbar() {
@@ -41,29 +40,21 @@ pub view Toolbar() {
   </div>
 }
 
-view ToolButton(tool: Tool, label: Str, tip: Str, children: view()) {
+view ToolButton(tool: Tool, label: Str, tip: Str, children: view(), ...button) {
   <button
     class="tool"
     aria-label={label}
     data-tip={tip}
     aria-pressed={workshop.tool == tool}
     on.click={workshop.choose(tool)}
-    on.pointerdown={if tool is :hanger(_) and event.button == 0 { workshop.choose(tool) }}
-    on.pointerup={if tool is :hanger(_) and workshop.tool == tool { lift_finger(event) }}
-    on.touchmove={if tool is :hanger(_) { fingers.hold_if_alone(event.handle) }}
+    ...
   >
     children()
   </button>
 }
 
-// A peg hears a mouse's release itself, but a finger's or a pen's goes to where it was pressed.
-fn lift_finger(event: PointerEvent) {
-  if not (event.touch or event.pen) or event.button != 0 { return }
-  workshop.use_on_peg(handles.peg_under(event) else return)
-}
-
 view TubeButton(bore: Bore, title: Str) {
-  live left = workshop.preview.spare_tubes(bore)
+  live left = drag.preview.spare_tubes(bore)
 
   <ToolButton tool={:tube(bore)} label="{title} tubes, {@left} left" tip="Lay {bore.name} tubes">
     <span class="swatch {bore.name}"></span>
@@ -78,13 +69,22 @@ view Tray() {
   if not @spare.is_empty() {
     <div class="tray">
       <span class="muted">"To hang"</span>
-      for chamber in @spare key chamber.name {
-        <ToolButton tool={:hanger(chamber)} label="Hang {chamber.phrase()}" tip={chamber.title}>
-          <svg viewBox="-70 -74 140 140" aria-hidden="true">
-            <chambers.Shell chamber={chamber}/>
-          </svg>
-        </ToolButton>
-      }
+      for chamber in @spare key chamber.name { <TrayButton chamber={chamber}/> }
     </div>
   }
+}
+
+view TrayButton(chamber: Chamber) {
+  <ToolButton
+    tool={:hanger(chamber)}
+    label="Hang {chamber.phrase()}"
+    tip={chamber.title}
+    on.pointerdown={drag.press_tray(chamber, event)}
+    on.pointerup={drag.release_on_tray(chamber, event)}
+    on.touchmove={drag.slide_from_tray(event.handle)}
+  >
+    <svg viewBox="-70 -74 140 140" aria-hidden="true">
+      <chambers.Shell chamber={chamber}/>
+    </svg>
+  </ToolButton>
 }

@@ -3,11 +3,12 @@ import ./drag
 import ./game
 import ./handles { Handles }
 import ./lens { Readings }
-import ./picture/contents { Bedding, Droppings, Potty, Seeds }
+import ./picture/contents { Contents }
 import ./picture/critter
 import ./picture/habitat { Habitat }
 import ./picture/labels { Labels }
 import ./picture/layout
+import ./picture/places { Thing }
 import ./picture/pose
 import ./picture/scenery { Bunting, Scenery }
 import ./playback
@@ -46,10 +47,12 @@ pub view Board() {
 view ByDay(shown: Home) {
   <Habitat built={shown.plan}/>
   <g aria-hidden="true">
-    <Bedding built={shown.plan} bedding={shown.bedding}/>
-    <Potty built={shown.plan}/>
-    <Seeds built={shown.plan} seeds={shown.seeds}/>
-    <Droppings built={shown.plan} droppings={shown.traces.droppings}/>
+    <Contents
+      built={shown.plan}
+      bedding={shown.bedding}
+      seeds={shown.seeds}
+      droppings={shown.traces.droppings}
+    />
   </g>
   if game.is_agreed { <Bunting/> }
   <Handles/>
@@ -58,22 +61,14 @@ view ByDay(shown: Home) {
   <Readings built={shown.plan} sky={shown.weather()}/>
 }
 
-// How far she lies from the middle of her room, to leave the dish and the toilet corner in view.
-table aside(is_in_cage: Bool, is_corner_used: Bool) -> Int {
-  true  | true  => 0
-  true  | false => 18
-  false | true  => 18
-  false | false => 0
-}
-
 // She's drawn over what's in her room, and the labels round it, so that nothing covers her face.
 view Sleeper(shown: Home) {
   live peg = shown.sleeping_at()
   live is_corner_used = shown.plan.chamber_at(@peg) is some(room)
     and (shown.plan.potty == room or shown.traces.droppings.has(room))
-  live x = aside(@peg == shown.plan.cage(), @is_corner_used)
+  live thing: Thing = if @is_corner_used { :sleeper_by_used_corner } else { :sleeper }
 
-  <g class="sleeper" aria-hidden="true" transform="{layout.place(@peg)} translate({@x} 14)">
+  <g class="sleeper" aria-hidden="true" transform={places.of(@thing, shown.plan, @peg)}>
     <critter.Asleep hamster={shown.hamster}/>
   </g>
 }
@@ -86,10 +81,12 @@ view ByNight(shown: Night) {
 
   <g class="dimmed"><Habitat built={@built} is_wheel_spinning={@beat.act == :run}/></g>
   <g aria-hidden="true">
-    <Bedding built={@built} bedding={@beat.bedding}/>
-    <Potty built={@built}/>
-    <Seeds built={@built} seeds={@beat.seeds}/>
-    <Droppings built={@built} droppings={@traces.droppings}/>
+    <Contents
+      built={@built}
+      bedding={@beat.bedding}
+      seeds={@beat.seeds}
+      droppings={@traces.droppings}
+    />
     <Runner steps={shown.trail}/>
   </g>
 }

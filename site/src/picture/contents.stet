@@ -1,9 +1,8 @@
 // What lies about in a home: seeds, bedding, droppings and the potty.
-import ../rules/grid { Peg }
 import ../rules/parts { Chamber }
 import ../rules/plan { Plan }
 import ../rules/stock { Stock }
-import ./layout
+import ./places
 
 // Where each item of a heap goes, from the middle of its base outward. A larger heap shows no more.
 const heap: List<(Int, Int)> = [
@@ -11,20 +10,17 @@ const heap: List<(Int, Int)> = [
   (8, -12), (-8, -12), (4, -18), (-4, -18), (0, -24),
 ]
 
-// The height of the floor at a peg, below the peg itself.
-fn floor(built: Plan, peg: Peg) -> Int {
-  if built.chamber_at(peg) is not none { return 35 }
-  if built.tubes_at(peg).has(:wide) { 17 } else { 7 }
+// The layers, from back to front. The hamster is drawn after them, so that she lies in her bedding.
+pub view Contents(built: Plan, bedding: Stock, seeds: Stock, droppings: Map<Chamber, u8>) {
+  <Bedding built={built} bedding={bedding}/>
+  <Potty built={built}/>
+  <Seeds built={built} seeds={seeds}/>
+  <Droppings built={built} droppings={droppings}/>
 }
 
-// Bedding is drawn behind the hamster, so that she lies in it.
-pub view Bedding(built: Plan, bedding: Stock) {
+view Bedding(built: Plan, bedding: Stock) {
   for peg, count in bedding.piles key peg.name() {
-    <g
-      class="tufts"
-      data-peg={peg.name()}
-      transform="{layout.place(peg)} translate(-4 {floor(built, peg) - 3})"
-    >
+    <g class="tufts" data-peg={peg.name()} transform={places.of(:bedding, built, peg)}>
       for i, (x, y) in heap[..min(count, heap.size)] key i {
         <path
           class="tuft"
@@ -36,24 +32,16 @@ pub view Bedding(built: Plan, bedding: Stock) {
   }
 }
 
-pub view Seeds(built: Plan, seeds: Stock) {
-  <g class="dish" transform="{layout.place(built.cage())} translate(-32 26)">
+view Seeds(built: Plan, seeds: Stock) {
+  <g class="dish" transform={places.of(:dish, built, built.cage())}>
     <Heap count={seeds.dish}/>
     <path class="bowl" d="M -22 1 H 22 L 17 13 H -17 Z"/>
     if seeds.dish > 0 { <Count count={seeds.dish}/> }
   </g>
   for peg, count in seeds.piles key peg.name() {
-    <g
-      class="pile"
-      class.in-tube={built.chamber_at(peg) is none}
-      data-peg={peg.name()}
-      transform="{layout.place(peg)} translate({if built.chamber_at(peg) is none { 6 } else { 18 }} {floor(built, peg)})"
-    >
-      // In the cage, the heap keeps out of the toilet corner.
-      <g transform={if peg == built.cage() { "translate(-17 2)" } else { none }}>
-        <Heap count={count}/>
-      </g>
-      <Count count={count}/>
+    <g class="pile" class.in-tube={built.chamber_at(peg) is none} data-peg={peg.name()}>
+      <g transform={places.of(:seed_heap, built, peg)}><Heap count={count}/></g>
+      <g transform={places.of(:seed_count, built, peg)}><Count count={count}/></g>
     </g>
   }
 }
@@ -72,16 +60,10 @@ view Count(count: Int) {
   <text class="count" style.--digits={"{count}".size} y="24">"{count}"</text>
 }
 
-// The corner where the potty stands and droppings fall. It's the left one, except in the cage,
-// where the dish is in the way.
-fn corner(room: Chamber, peg: Peg) -> Text {
-  "{layout.place(peg)} {if room == :cage { "translate(40 35) scale(-0.85 0.85)" } else { "translate(-23 36)" }}"
-}
-
-pub view Potty(built: Plan) {
+view Potty(built: Plan) {
   if built.potty is some(room) {
     peg = built.chambers[room]
-    <g class="potty" data-peg={peg.name()} transform={corner(room, peg)}>
+    <g class="potty" data-peg={peg.name()} transform={places.of(:toilet_corner, built, peg)}>
       <path class="back" d="M -22 0 V -20 Q -22 -31 -11 -28 Q 4 -22 20 -6 V 0 Z"/>
       <ellipse class="litter" cy="-4" rx="19" ry="6"/>
       <path class="front" d="M -23 -5 Q 0 5 23 -5 L 19 10 Q 0 16 -19 10 Z"/>
@@ -89,10 +71,11 @@ pub view Potty(built: Plan) {
   }
 }
 
-pub view Droppings(built: Plan, droppings: Map<Chamber, u8>) {
+view Droppings(built: Plan, droppings: Map<Chamber, u8>) {
   for chamber, nights in droppings key chamber.name {
     peg = built.chambers.get(chamber) else continue
-    <g class="droppings" data-peg={peg.name()} transform="{corner(chamber, peg)} translate(0 -4)">
+    corner = places.of(:toilet_corner, built, peg)
+    <g class="droppings" data-peg={peg.name()} transform="{corner} translate(0 -4)">
       for i, (x, y) in heap[..min(3 * Int(nights), heap.size)] key i {
         <rect
           x="-4.5"

@@ -25,6 +25,9 @@ pub Saved is Json {
 // It's new if she has none yet.
 pub fn Saved.visited_home(self) -> Home {
   claim result.hamster == @hamster
+  claim if @homes.get(@hamster) is some(kept) and kept.hamster == @hamster {
+    identical(result, kept)
+  }
 
   // `read_save` lets no home through under another's name. That's only tested, so the claim needs
   // this check too.

@@ -32,7 +32,8 @@ pub fn saved_homes(tab: BrowserTab) -> Map<Hamster, Home> {
   json.try_decode<Saved>(saved_text(tab))?.homes else panic("the save can't be read")
 }
 
-// The tower gets the blanket and the dark peg at E1, with wide tubes all the way there.
+// The README's first game, up to Lights out. The tower gets the blanket and the dark peg at E1,
+// with wide tubes all the way there.
 pub fn please_biscuit(tab: BrowserTab) {
   tab.click("Wooden hut at E1")
   tab.click("Hang elsewhere")

@@ -1,5 +1,5 @@
 import json
-import test_tabs { BrowserTab, css, open_tab }
+import test_tabs { css, open_tab }
 import ./rules/home { Home }
 import ./rules/tastes { Hamster }
 import ./steps {

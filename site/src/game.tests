@@ -1,7 +1,6 @@
-import test_tabs { BrowserTab, css, open_tab }
+import test_tabs { css, open_tab }
 import ./steps {
-  badges, begin_again, call_on, give_the_week_up, open_home, pick_tube, please_biscuit, saved_text,
-  scoop_and_skip, skip_a_night, start_a_week, store_text,
+  begin_again, call_on, pick_tube, please_biscuit, saved_text, skip_a_night, store_text,
 }
 
 with test_tabs

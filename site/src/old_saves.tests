@@ -1,4 +1,4 @@
-import test_tabs { BrowserTab, css, open_tab }
+import test_tabs { css, open_tab }
 import ./rules/helpers
 import ./steps { badges, saved_homes, start_a_week, store_text }
 

@@ -1,4 +1,4 @@
-import test_tabs { BrowserTab, css, open_tab }
+import test_tabs { open_tab }
 import ./rules/helpers
 import ./steps { begin_again, call_on, saved_text, skip_a_night }
 

@@ -1,5 +1,5 @@
-import test_tabs { BrowserTab, css, open_tab }
-import ./steps { ledger, move_over, pick_tube, press_on, shows_tube, skip_a_night, tubes_left }
+import test_tabs { css, open_tab }
+import ./steps { pick_tube, shows_tube, skip_a_night, tubes_left }
 
 with test_tabs
 

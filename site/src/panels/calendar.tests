@@ -1,5 +1,5 @@
 import test_tabs { BrowserTab, css, open_tab }
-import ../rules/helpers { monday_morning, pleased_biscuit, scoop_and_play }
+import ../rules/helpers { monday_morning, pleased_biscuit }
 import ../steps {
   begin_again, call_on, give_the_week_up, ledger, open_home, pick_tube, scoop, scoop_and_skip,
   skip_a_night, start_a_week,

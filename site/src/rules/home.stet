@@ -14,7 +14,7 @@ import ./sketch
 import ./stock { Stock }
 import ./stories { Story }
 import ./tastes { Hamster, Role }
-import ./trail { Beat, Cargo }
+import ./trail { Cargo }
 import ./weather { Weather, Weekday, weather_on }
 import ./week { Week, most_changes }
 import ./wishes

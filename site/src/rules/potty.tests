@@ -1,7 +1,5 @@
 import ./choice { Choice, Outlook, Traces }
-import ./helpers {
-  gap, last_night, monday_morning, peg, piles, pleased_biscuit, scoop_and_play, sign_detail,
-}
+import ./helpers { gap, last_night, piles, pleased_biscuit, scoop_and_play, sign_detail }
 import ./home { Home }
 import ./night { Evening, Night }
 import ./parts { Chamber }

@@ -94,32 +94,6 @@ pub fn Wish.is_met(self, current: Home, last: Night) -> Bool {
   }
 }
 
-spec fn is_same_plan(today: Plan, tried: Plan) -> Bool {
-  today.chambers == tried.chambers
-    and today.tubes == tried.tubes
-    and today.covered == tried.covered
-    and today.potty == tried.potty
-}
-
-spec fn is_satisfied(current: Home, last: Night, need: Need) -> Bool {
-  (tried, dawn) = (last.evening.outlook.plan, last.trail.now())
-  match need {
-    :explore => every chamber in current.story().chambers { survey.reachable(tried).has(chamber) }
-    :tidy => is_all_in(dawn.seeds, tried.chambers.get(last.choice.pantry))
-      and is_all_in(dawn.bedding, tried.chambers.get(last.choice.bed))
-    :fresh => last.evening.outlook.traces.droppings.is_empty()
-    :calm => current.last_night?.was_upset != true
-  }
-}
-
-spec fn is_all_in(things: Stock, room: Peg?) -> Bool {
-  every peg, _ in things.piles { peg == room }
-}
-
-pub spec fn meets_all_seven(current: Home, last: Night) -> Bool {
-  current.signs == last.choice and every need: Need { is_satisfied(current, last, need) }
-}
-
 // It's only for a wish that wasn't met.
 pub fn Wish.why_missed(self, current: Home, last: Night) -> Text {
   match self {
@@ -216,4 +190,32 @@ fn dropped_at(last: Night, cargo: Cargo, peg: Peg) -> i128 {
       if beat.at == peg and beat.act is :drop(what, count) and what == cargo { count } else { 0 }
     )
   })
+}
+
+// What the claims above mean. None of this runs, and it mustn't be merged with the code that it
+// checks.
+pub spec fn meets_all_seven(current: Home, last: Night) -> Bool {
+  current.signs == last.choice and every need: Need { is_satisfied(current, last, need) }
+}
+
+spec fn is_satisfied(current: Home, last: Night, need: Need) -> Bool {
+  (tried, dawn) = (last.evening.outlook.plan, last.trail.now())
+  match need {
+    :explore => every chamber in current.story().chambers { survey.reachable(tried).has(chamber) }
+    :tidy => is_all_in(dawn.seeds, tried.chambers.get(last.choice.pantry))
+      and is_all_in(dawn.bedding, tried.chambers.get(last.choice.bed))
+    :fresh => last.evening.outlook.traces.droppings.is_empty()
+    :calm => current.last_night?.was_upset != true
+  }
+}
+
+spec fn is_all_in(things: Stock, room: Peg?) -> Bool {
+  every peg, _ in things.piles { peg == room }
+}
+
+spec fn is_same_plan(today: Plan, tried: Plan) -> Bool {
+  today.chambers == tried.chambers
+    and today.tubes == tried.tubes
+    and today.covered == tried.covered
+    and today.potty == tried.potty
 }

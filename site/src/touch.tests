@@ -106,7 +106,9 @@ test "a swipe scrolls from wherever the tool in hand has nothing to drag" {
       tab.scroll_by(css(".caption"), 0.0, -1000.0)
       expect scrolled(tab) == 0.0
       tab.finger_down(board, x, y)
-      tab.finger_move(board, x, y - 150.0)
+
+      // On a busy machine, Chromium loses part of a swipe that's made in a few long moves.
+      for part in 1..=5 { tab.finger_move(board, x, y - 30.0 * F64(part)) }
       tab.finger_up()
       expect scrolled(tab) > 30.0 and stored_text(tab) == saved
     }
